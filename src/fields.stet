@@ -1,0 +1,24 @@
+// The text that people give, and its limits. It ends up in mail headers and in the audit trail, so
+// none of it can have a line break or a character that hides or reorders what's around it.
+import smtp
+import unicode
+import server/account
+
+pub type Title = Text where is_line(it, 200), "must be one line of 1 to 200 characters"
+pub type Name = Text where is_line(it, 100), "must be one line of 1 to 100 characters"
+pub type Email = Text where is_email(it), "must be an email address"
+
+fn is_line(text: Str, max_chars: Int) -> Bool {
+  not unicode.trim(text).is_empty()
+    and text.char_count() <= max_chars
+    and not text.chars.any(char => char.is_unsafe_to_print())
+}
+
+fn is_email(text: Str) -> Bool {
+  account.is_email(text) and smtp.Address.parse_international(text) is not none
+}
+
+expect is_line("Zoë O'Neil", 10) and not is_line("Zoë O'Neill", 10)
+expect not is_line(each("", " ", "\u{a0}", "a\nb", "a\rb", "a\u{202e}b"), 10)
+expect is_email("ann@example.com")
+expect not is_email(each("", "ann", "a@example.com,b@example.com", "a@example.com\r\nbcc: b"))
