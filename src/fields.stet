@@ -8,10 +8,18 @@ pub type Title = Text where is_line(it, 200), "must be one line of 1 to 200 char
 pub type Name = Text where is_line(it, 100), "must be one line of 1 to 100 characters"
 pub type Email = Text where is_email(it), "must be an email address"
 
+pub type FileName = Text
+  where is_file_name(it), "must be one line of 1 to 200 characters, with no slash"
+
 fn is_line(text: Str, max_chars: Int) -> Bool {
   not unicode.trim(text).is_empty()
     and text.char_count() <= max_chars
     and not text.chars.any(char => char.is_unsafe_to_print())
+}
+
+// A file's name is a segment of a URL's path, and what a download is saved as.
+fn is_file_name(text: Str) -> Bool {
+  is_line(text, 200) and not text.has('/') and not text.has('\\') and text != "." and text != ".."
 }
 
 fn is_email(text: Str) -> Bool {
@@ -22,3 +30,5 @@ expect is_line("Zoë O'Neil", 10) and not is_line("Zoë O'Neill", 10)
 expect not is_line(each("", " ", "\u{a0}", "a\nb", "a\rb", "a\u{202e}b"), 10)
 expect is_email("ann@example.com")
 expect not is_email(each("", "ann", "a@example.com,b@example.com", "a@example.com\r\nbcc: b"))
+expect is_file_name("Lease (final).pdf")
+expect not is_file_name(each("", ".", "..", "a/b", "a\\b"))

@@ -1,20 +1,119 @@
-// A packet, and the rules of signing it. Nothing here uses a port.
+// A packet, and the rules of signing it. Nothing here uses a port. A signer is named by their
+// position in `Packet.signers`.
 import server/store
-import ./fields { Email, Name, Title }
+import ./fields { Email, FileName, Name, Title }
 
 pub const max_signers = 100
+pub const max_documents = 50
 
 pub data Person { name: Name, email: Email }
 
-// Groups are numbered from 1, in the order that they sign.
-pub data Signer { person: Person, group: Int }
+// The digest is the file's SHA-256, in hex.
+pub data Document { name: FileName, digest: Text }
 
-pub type Packet { pub readonly title: Title, pub readonly signers: List<Signer> }
+pub data Signature { documents: List<Document>, at: Moment }
+
+pub data Signer {
+  person: Person,
+  group: Int,               // Groups are numbered from 1, in the order that they sign.
+  was_asked: Bool = false,  // It has been their turn at some time.
+  signature: Signature? = none,
+}
+
+pub type Stage = draft | open | complete
+
+pub type Packet {
+  pub readonly title: Title,
+  pub readonly signers: List<Signer>,
+  pub readonly documents: List<Document> = [],
+  pub readonly stage: Stage = :draft,
+}
+  claim 1 <= @signers.size <= max_signers
+  claim @stage is :draft or not @documents.is_empty()
+  // Every signature that's held counts, since it covers exactly the current files.
+  claim every signer in @signers {
+    if signer.signature is some(signature) { signature.documents == @documents }
+  }
+  // A packet is complete exactly when everyone has signed.
+  claim (@stage is :complete) == every signer in @signers { signer.signature is not none }
+  // Nobody's signature comes before one from an earlier group.
+  // allow(slow-guard): there are at most `max_signers`.
+  claim every signer in @signers {
+    if signer.signature is not none { earlier_have_signed(@signers, signer.group) }
+  }
+  // Nobody is asked in a draft, and nobody signs without being asked.
+  claim every signer in @signers {
+    if signer.was_asked { @stage is not :draft } else { signer.signature is none }
+  }
+  // Nobody is passed over when their turn comes.
+  // allow(slow-guard): there are at most `max_signers`.
+  claim every signer in @signers {
+    if @stage is :open and earlier_have_signed(@signers, signer.group) { signer.was_asked }
+  }
+
 pub Packet is store.Row
 pub Packet is Equal
 
 // Why a step isn't allowed.
-pub type Refusal = empty_group | too_many_signers
+pub type Refusal =
+  | empty_group
+  | too_many_signers
+  | no_documents
+  | too_many_documents
+  | already_sent
+  | finished
+  | not_your_turn
+  | already_signed
+  | documents_changed
+
+fn earlier_have_signed(signers: [Signer], group: Int) -> Bool {
+  // The code and the claims both call this, so only this claim would notice a mistake in it.
+  claim result == every other in signers {
+    if other.group < group { other.signature is not none }
+  }
+
+  not signers.any(other => other.group < group and other.signature is none)
+}
+
+// ## Whose turn it is
+
+pub fn Packet.is_turn_of(self, index: Size) -> Bool {
+  require index < @signers.size
+  claim result
+    == (@stage is :open and @signers[index].signature is none and every other in @signers {
+      if other.group < @signers[index].group {
+        other.signature is some(signature) and signature.documents == @documents
+      }
+    })
+
+  signer = @signers[index]
+  @stage is :open and signer.signature is none and earlier_have_signed(@signers, signer.group)
+}
+
+// Returns the signers to ask, which are those whose turn has come since `before`.
+pub fn Packet.newly_due(self, before: Packet) -> List<Size> {
+  require before.signers.size == @signers.size
+  claim every index in result { index < @signers.size and @is_turn_of(index) }
+  claim every index in 0..@signers.size {
+    result.has(index) == (@is_turn_of(index) and not before.is_turn_of(index))
+  }
+
+  var due = List<Size>()
+  for index in 0..@signers.size {
+    if @is_turn_of(index) and not before.is_turn_of(index) { due.push(index) }
+  }
+
+  due
+}
+
+fn mark_asked(signers: [Signer]) -> List<Signer> {
+  signers.map(signer => Signer {
+    ..signer,
+    was_asked: signer.was_asked or earlier_have_signed(signers, signer.group),
+  })
+}
+
+// ## The sender's steps
 
 pub fn Packet.new(take title: Title, groups: [List<Person>]) -> Packet {
   if groups.any(group => group.is_empty()) { fail Refusal.empty_group }
@@ -27,4 +126,59 @@ pub fn Packet.new(take title: Title, groups: [List<Person>]) -> Packet {
   if signers.is_empty() { fail Refusal.empty_group }
   if signers.size > max_signers { fail Refusal.too_many_signers }
   Packet { title, signers }
+}
+
+pub fn Packet.add_document(edit self, take document: Document) {
+  claim if fails { self == old self }
+
+  if @stage is not :draft { fail Refusal.already_sent }
+  if @documents.size >= max_documents { fail Refusal.too_many_documents }
+  @documents.push(document)
+}
+
+pub fn Packet.send(edit self) {
+  claim succeeds == (old @stage is :draft and not @documents.is_empty())
+  claim if succeeds { @stage is :open } else { self == old self }
+
+  if @stage is not :draft { fail Refusal.already_sent }
+  if @documents.is_empty() { fail Refusal.no_documents }
+  @signers = mark_asked(@signers)
+  @stage = :open
+}
+
+// ## A signer's steps
+
+// `shown` is the digests of the documents that the signer had in front of them.
+pub fn Packet.sign(edit self, index: Size, shown: [Text], now: Moment) {
+  require index < @signers.size
+  claim succeeds == ((old self).is_turn_of(index) and are_digests_of(shown, old @documents))
+  claim if fails { self == old self }
+  claim @documents == old @documents and @signers.size == (old @signers).size
+  claim every other in 0..@signers.size {
+    @signers[other].signature
+      == if succeeds and other == index {
+        some(Signature { documents: @documents, at: now })
+      } else {
+        (old @signers)[other].signature
+      }
+  }
+
+  @check_may_answer(index, shown)
+  @signers[index].signature = Signature { documents: @documents, at: now }
+  @signers = mark_asked(@signers)
+  if @signers.all(signer => signer.signature is not none) { @stage = :complete }
+}
+
+fn Packet.check_may_answer(self, index: Size, shown: [Text]) {
+  require index < @signers.size
+
+  if @stage is :complete { fail Refusal.finished }
+  if @signers[index].signature is not none { fail Refusal.already_signed }
+  if not @is_turn_of(index) { fail Refusal.not_your_turn }
+  if shown != @documents.map(document => document.digest) { fail Refusal.documents_changed }
+}
+
+spec fn are_digests_of(digests: [Text], documents: [Document]) -> Bool {
+  digests.size == documents.size
+    and every i in 0..digests.size { digests[i] == documents[i].digest }
 }

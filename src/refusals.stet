@@ -1,6 +1,6 @@
 // What a caller is told when a packet refuses a step.
 import error
-import ./packet { Refusal, max_signers }
+import ./packet { Refusal, max_documents, max_signers }
 
 pub fn to_error(refusal: Refusal) -> error.Error {
   match refusal {
@@ -8,5 +8,16 @@ pub fn to_error(refusal: Refusal) -> error.Error {
       error.bad_request("A packet needs a group, and each group a signer.", code: "empty_group")
     :too_many_signers =>
       error.bad_request("A packet can have {max_signers} signers.", code: "too_many_signers")
+    :no_documents => error.conflict("Upload a document first.", code: "no_documents")
+    :too_many_documents =>
+      error.conflict("A packet can have {max_documents} documents.", code: "too_many_documents")
+    :already_sent => error.conflict("The packet has already been sent.", code: "already_sent")
+    :finished => error.conflict("Everyone has signed, so the packet is final.", code: "complete")
+    :not_your_turn => error.conflict("Others have to sign before you.", code: "not_your_turn")
+    :already_signed => error.conflict("You have already signed.", code: "already_signed")
+    :documents_changed => error.conflict(
+      "A document was replaced after you opened this page. Please read it before you answer.",
+      code: "documents_changed",
+    )
   }
 }
