@@ -20,7 +20,9 @@ pub data Signer {
   signature: Signature? = none,
 }
 
-pub type Stage = draft | open | complete
+pub data Decline { signer: Size, reason: Text }
+
+pub type Stage = draft | open | complete | voided(Decline)
 
 pub type Packet {
   pub readonly title: Title,
@@ -29,6 +31,7 @@ pub type Packet {
   pub readonly stage: Stage = :draft,
 }
   claim 1 <= @signers.size <= max_signers
+  claim if @stage is :voided(decline) { decline.signer < @signers.size }
   claim @stage is :draft or not @documents.is_empty()
   // Every signature that's held counts, since it covers exactly the current files.
   claim every signer in @signers {
@@ -50,6 +53,17 @@ pub type Packet {
   claim every signer in @signers {
     if @stage is :open and earlier_have_signed(@signers, signer.group) { signer.was_asked }
   }
+  // A packet that's complete or void never changes.
+  claim every method {
+    if old @stage is :complete | :voided(_) { self == old self }
+  }
+  // The signers and their order are fixed, and whoever has been asked stays asked.
+  claim every method {
+    @signers.size == (old @signers).size and every i in 0..@signers.size {
+      (was, now) = ((old @signers)[i], @signers[i])
+      now.person == was.person and now.group == was.group and (now.was_asked or not was.was_asked)
+    }
+  }
 
 pub Packet is store.Row
 pub Packet is Equal
@@ -62,6 +76,7 @@ pub type Refusal =
   | too_many_documents
   | already_sent
   | finished
+  | voided
   | not_your_turn
   | already_signed
   | documents_changed
@@ -128,12 +143,48 @@ pub fn Packet.new(take title: Title, groups: [List<Person>]) -> Packet {
   Packet { title, signers }
 }
 
-pub fn Packet.add_document(edit self, take document: Document) {
-  claim if fails { self == old self }
+pub type Upload = added | replaced(old_digest: Text) | unchanged
 
+// Adds a document to a draft, or replaces the one that has its name.
+pub fn Packet.put_document(edit self, take document: Document) -> Upload {
+  claim if fails { self == old self } else { @documents.has(old document) }
+  claim if succeeds { (result is :unchanged) == (@documents == old @documents) }
+  claim if succeeds and result is :unchanged { self == old self }
+  claim every other in old @documents {
+    if other.name != (old document).name { @documents.has(other) }
+  }
+
+  // Any new digest ends every signature, even if it's one that the packet has had before.
+  claim if @documents != old @documents {
+    every signer in @signers { signer.signature is none }
+  }
+
+  claim @stage == old @stage
+  claim if old @stage is :complete | :voided(_) {
+    fails
+  } else if any other in old @documents { other.name == (old document).name } {
+    succeeds
+  }
+
+  @check_may_upload(document.name)
+  index = @documents.find_where(other => other.name == document.name) else {
+    @documents.push(document)
+    return :added
+  }
+
+  old_digest = copy @documents[index].digest
+  if document.digest == old_digest { return :unchanged }
+  @documents[index] = document
+  @signers = @signers.map(signer => Signer { ..signer, signature: none })
+  :replaced(old_digest)
+}
+
+// A sent packet takes no new names, so that a typo can't add a file that was meant to replace one.
+pub fn Packet.check_may_upload(self, name: Str) {
+  @check_unfinished()
+  if @documents.any(document => document.name == name) { return }
   if @stage is not :draft { fail Refusal.already_sent }
   if @documents.size >= max_documents { fail Refusal.too_many_documents }
-  @documents.push(document)
 }
 
 pub fn Packet.send(edit self) {
@@ -169,13 +220,37 @@ pub fn Packet.sign(edit self, index: Size, shown: [Text], now: Moment) {
   if @signers.all(signer => signer.signature is not none) { @stage = :complete }
 }
 
+// Voids the packet. That can't be undone, so it's refused if the sender has since replaced a file.
+pub fn Packet.decline(edit self, index: Size, shown: [Text], take reason: Text) {
+  require index < @signers.size
+  claim succeeds == ((old self).is_turn_of(index) and are_digests_of(shown, old @documents))
+  claim if succeeds {
+    @stage is :voided(decline) and decline.signer == index
+  } else {
+    self == old self
+  }
+
+  claim @signers == old @signers and @documents == old @documents
+
+  @check_may_answer(index, shown)
+  @stage = :voided(Decline { signer: index, reason })
+}
+
 fn Packet.check_may_answer(self, index: Size, shown: [Text]) {
   require index < @signers.size
 
-  if @stage is :complete { fail Refusal.finished }
+  @check_unfinished()
   if @signers[index].signature is not none { fail Refusal.already_signed }
   if not @is_turn_of(index) { fail Refusal.not_your_turn }
   if shown != @documents.map(document => document.digest) { fail Refusal.documents_changed }
+}
+
+fn Packet.check_unfinished(self) {
+  match @stage {
+    :draft | :open => {}
+    :complete => fail Refusal.finished
+    :voided(_) => fail Refusal.voided
+  }
 }
 
 spec fn are_digests_of(digests: [Text], documents: [Document]) -> Bool {

@@ -4,8 +4,8 @@ const now = Moment.epoch()
 fn drafted(group_sizes: [Size]) -> Packet {
   person = Person { name: "Bo", email: "bo@example.com" }
   var packet = Packet("Lease", group_sizes.map(size => List.filled(size, person)))
-  packet.add_document(Document { name: "lease.pdf", digest: "a" })
-  packet.add_document(Document { name: "rules.pdf", digest: "b" })
+  _ = packet.put_document(Document { name: "lease.pdf", digest: "a" })
+  _ = packet.put_document(Document { name: "rules.pdf", digest: "b" })
   packet
 }
 
@@ -51,14 +51,89 @@ test "a packet is sent once, with documents, and nobody signs before then" {
   expect packet.sign(0, ["a", "b"], now) fails :not_your_turn
   packet.send()
   expect packet.send() fails :already_sent
-  expect packet.add_document(Document { name: "extra.pdf", digest: "c" }) fails :already_sent
+  expect packet.put_document(Document { name: "extra.pdf", digest: "c" }) fails :already_sent
 }
 
 test "a packet has at most 50 documents" {
   var packet = drafted([1])
   for i in 3..=50 {
-    packet.add_document(Document { name: "{i}.pdf", digest: "c" })
+    _ = packet.put_document(Document { name: "{i}.pdf", digest: "c" })
   }
 
-  expect packet.add_document(Document { name: "51.pdf", digest: "c" }) fails :too_many_documents
+  expect packet.put_document(Document { name: "51.pdf", digest: "c" }) fails :too_many_documents
+}
+
+fn Packet.put_lease(edit self, digest: Str) -> Upload {
+  @put_document(Document { name: "lease.pdf", digest })
+}
+
+test "a new digest starts the signing again from the first group" {
+  var packet = sent([2, 1, 1])
+  for signer in 0..3 { packet.sign(signer, ["a", "b"], now) }
+
+  before = copy packet
+  expect packet.put_lease("a") is :unchanged and packet == before
+  expect packet.put_lease("c") == :replaced("a")
+  expect packet.newly_due(before) == [0, 1] and packet.turns() == [0, 1]
+  expect packet.sign(3, ["c", "b"], now) fails :not_your_turn
+  expect packet.sign(0, ["a", "b"], now) fails :documents_changed
+  expect packet.decline(0, ["a", "b"], "") fails :documents_changed
+}
+
+test "putting the old file back revives no signature" {
+  var packet = sent([2])
+  packet.sign(0, ["a", "b"], now)
+  for digest in ["c", "a"] { _ = packet.put_lease(digest) }
+  expect packet.turns() == [0, 1]
+}
+
+test "a packet that's void or complete takes no more steps" {
+  var voided = sent([2]), complete = sent([1])
+  voided.decline(0, ["a", "b"], "The rent is wrong.")
+  expect voided.sign(1, ["a", "b"], now) fails :voided
+  expect voided.decline(1, ["a", "b"], "") fails :voided
+  expect voided.put_lease(each("a", "c")) fails :voided
+
+  complete.sign(0, ["a", "b"], now)
+  expect complete.decline(0, ["a", "b"], "") fails :finished
+  expect complete.put_lease("c") fails :finished
+}
+
+type Seat = Int where 0 <= it < 4
+type Step = sign(Seat) | decline(Seat) | replace(is_original: Bool)
+
+// The model knows only the spec's words: who has signed which file, and whether anyone declined.
+test "any steps end as a plain model says" (steps: List<Step>) {
+  groups = [1, 1, 2, 3]
+  var packet = sent([2, 1, 1]), signed = Set<Int>(), lease: Text = "a", is_void = false
+  for step in steps {
+    is_over = is_void or signed.size == 4
+    match step {
+      :sign(seat) | :decline(seat) => {
+        is_allowed = not is_over
+          and not signed.has(seat)
+          and [0, 1, 2, 3].all(other => groups[other] >= groups[seat] or signed.has(other))
+        if step is :sign(_) {
+          packet.sign(seat, [lease, "b"], now) catch _ {}
+          if is_allowed { signed.add(seat) }
+        } else {
+          packet.decline(seat, [lease, "b"], "") catch _ {}
+          if is_allowed { is_void = true }
+        }
+      }
+      :replace(is_original) => {
+        digest = if is_original { "a" } else { "c" }
+        _ = packet.put_lease(digest) catch _ {}
+        if not is_over and digest != lease {
+          lease = digest
+          signed.clear()
+        }
+      }
+    }
+
+    for seat, signer in packet.signers { expect (signer.signature is not none) == signed.has(seat) }
+    expect (packet.stage is :voided(_)) == is_void
+    expect (packet.stage is :complete) == (signed.size == 4)
+    expect packet.documents[0].digest == lease
+  }
 }

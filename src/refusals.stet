@@ -13,6 +13,7 @@ pub fn to_error(refusal: Refusal) -> error.Error {
       error.conflict("A packet can have {max_documents} documents.", code: "too_many_documents")
     :already_sent => error.conflict("The packet has already been sent.", code: "already_sent")
     :finished => error.conflict("Everyone has signed, so the packet is final.", code: "complete")
+    :voided => error.conflict("A signer declined, so the packet is void.", code: "voided")
     :not_your_turn => error.conflict("Others have to sign before you.", code: "not_your_turn")
     :already_signed => error.conflict("You have already signed.", code: "already_signed")
     :documents_changed => error.conflict(
