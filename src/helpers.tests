@@ -1,17 +1,37 @@
 // Steps that the scenes share. A scene runs the real server on a simulated network, disk and clock.
 import json
-import server/scenarios { Reply, TestClient, anonymous, as_user }
+import server/scenarios {
+  Checkpoint, OutgoingCall, Reply, TestClient, anonymous, as_user, becomes_true, checkpoint,
+  mail_relay_address,
+}
 import ./main
 
-pub fn with_server(scene: fn()) { scenarios.run(main.main, scene) }
-
-pub fn sign_up(name: Str) -> TestClient {
-  as_user(name).with_login(anonymous().post("/join", "name={name}&password={name}+password", :form))
+pub fn with_server(scene: fn()) {
+  smtp = "SMTP={mail_relay_address("smtp")}"
+  scenarios.run(main.main, settings: [smtp, "MAIL_FROM=sign@example.com"], scene)
 }
 
+pub fn mails_to(since: Checkpoint, name: Str) -> List<OutgoingCall> {
+  since.outgoing_calls("MAIL {name}@example.com")
+}
+
+pub fn mailed_code(name: Str) -> Text {
+  since = checkpoint()
+  _ = anonymous().post("/codes", json.object().put("email", "{name}@example.com").finish())
+  expect becomes_true(20s, () => not mails_to(since, name).is_empty())
+  mails_to(since, name)[0].body.words().last() else panic("the mail is empty")
+}
+
+pub fn join(name: Str, code: Str) -> Reply {
+  login = json.object().put("email", "{name}@example.com").put("password", "{name} password")
+  anonymous().post("/join", login.put("code", code).finish())
+}
+
+pub fn sign_up(name: Str) -> TestClient { as_user(name).with_login(join(name, mailed_code(name))) }
+
 pub fn log_in(name: Str) -> TestClient {
-  as_user(name)
-    .with_login(anonymous().post("/login", "name={name}&password={name}+password", :form))
+  login = json.object().put("email", "{name}@example.com").put("password", "{name} password")
+  as_user(name).with_login(anonymous().post("/login", login.finish()))
 }
 
 // `groups` is like "bo cy, di", in which Bo and Cy sign in either order, and then Di.

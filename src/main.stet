@@ -8,11 +8,16 @@ import server/http
 import server/members
 import server/saved_state
 import ./accounts
+import ./mailer { Mailer }
 import ./sending
 import ./state { database }
 
-fn add_routes(edit router: http.Router<Text>) {
-  accounts.add_routes(edit router)
+const store_options = saved_state.Options { members: members.Options { names: :confirmed_emails } }
+
+fn add_routes(edit router: http.Router<Text>, outbox: Mailer) {
+  from outbox
+
+  accounts.add_routes(edit router, outbox)
   sending.add_routes(edit router)
   router.health("/healthz", () => true)
 }
@@ -29,15 +34,17 @@ fn main() {
 
   // Check the settings first, since opening the data may upgrade it, and that can't be undone.
   http_config.validate(host)
-  with saved_state.Store = database.open() {
+  _ = mailer.from_settings()
+  with saved_state.Store = database.open(store_options) {
     cores.each(config.core_count(port), _ => {
+      outbox = mailer.from_settings()  // Each core needs its own.
       http.serve(
         host,
         port,
         http_config,
         sign_in,
         http.coded_errors,
-        add_routes,
+        router => add_routes(edit router, outbox),
         store: database.upkeep(),
       )
     })
