@@ -6,12 +6,14 @@ import ./fields { Email, FileName, Name, Title }
 pub const max_signers = 100
 pub const max_documents = 50
 
+pub data Sender { id: Text, email: Text }
 pub data Person { name: Name, email: Email }
 
 // The digest is the file's SHA-256, in hex.
 pub data Document { name: FileName, digest: Text }
 
-pub data Signature { documents: List<Document>, at: Moment }
+// It has a digest for each document, in the packet's order.
+pub data Signature { digests: List<Text>, at: Moment }
 
 pub data Signer {
   person: Person,
@@ -25,6 +27,7 @@ pub data Decline { signer: Size, reason: Text }
 pub type Stage = draft | open | complete | voided(Decline)
 
 pub type Packet {
+  pub readonly sender: Sender,
   pub readonly title: Title,
   pub readonly signers: List<Signer>,
   pub readonly documents: List<Document> = [],
@@ -34,8 +37,9 @@ pub type Packet {
   claim if @stage is :voided(decline) { decline.signer < @signers.size }
   claim @stage is :draft or not @documents.is_empty()
   // Every signature that's held counts, since it covers exactly the current files.
+  // allow(slow-guard): there are at most `max_signers` and `max_documents`.
   claim every signer in @signers {
-    if signer.signature is some(signature) { signature.documents == @documents }
+    if signer.signature is some(signature) { signature.digests == digests_of(@documents) }
   }
   // A packet is complete exactly when everyone has signed.
   claim (@stage is :complete) == every signer in @signers { signer.signature is not none }
@@ -81,8 +85,15 @@ pub type Refusal =
   | already_signed
   | documents_changed
 
+// The code and the claims both call these two, so only their own claims would notice a mistake.
+fn digests_of(documents: [Document]) -> List<Text> {
+  claim result.size == documents.size
+  claim every i in 0..documents.size { result[i] == documents[i].digest }
+
+  documents.map(document => document.digest)
+}
+
 fn earlier_have_signed(signers: [Signer], group: Int) -> Bool {
-  // The code and the claims both call this, so only this claim would notice a mistake in it.
   claim result == every other in signers {
     if other.group < group { other.signature is not none }
   }
@@ -97,7 +108,7 @@ pub fn Packet.is_turn_of(self, index: Size) -> Bool {
   claim result
     == (@stage is :open and @signers[index].signature is none and every other in @signers {
       if other.group < @signers[index].group {
-        other.signature is some(signature) and signature.documents == @documents
+        other.signature is some(signature) and signature.digests == digests_of(@documents)
       }
     })
 
@@ -130,7 +141,7 @@ fn mark_asked(signers: [Signer]) -> List<Signer> {
 
 // ## The sender's steps
 
-pub fn Packet.new(take title: Title, groups: [List<Person>]) -> Packet {
+pub fn Packet.new(take sender: Sender, take title: Title, groups: [List<Person>]) -> Packet {
   if groups.any(group => group.is_empty()) { fail Refusal.empty_group }
 
   var signers = List<Signer>()
@@ -140,7 +151,7 @@ pub fn Packet.new(take title: Title, groups: [List<Person>]) -> Packet {
 
   if signers.is_empty() { fail Refusal.empty_group }
   if signers.size > max_signers { fail Refusal.too_many_signers }
-  Packet { title, signers }
+  Packet { sender, title, signers }
 }
 
 pub type Upload = added | replaced(old_digest: Text) | unchanged
@@ -202,20 +213,20 @@ pub fn Packet.send(edit self) {
 // `shown` is the digests of the documents that the signer had in front of them.
 pub fn Packet.sign(edit self, index: Size, shown: [Text], now: Moment) {
   require index < @signers.size
-  claim succeeds == ((old self).is_turn_of(index) and are_digests_of(shown, old @documents))
+  claim succeeds == ((old self).is_turn_of(index) and shown == digests_of(old @documents))
   claim if fails { self == old self }
   claim @documents == old @documents and @signers.size == (old @signers).size
   claim every other in 0..@signers.size {
     @signers[other].signature
       == if succeeds and other == index {
-        some(Signature { documents: @documents, at: now })
+        some(Signature { digests: shown, at: now })
       } else {
         (old @signers)[other].signature
       }
   }
 
   @check_may_answer(index, shown)
-  @signers[index].signature = Signature { documents: @documents, at: now }
+  @signers[index].signature = Signature { digests: shown, at: now }
   @signers = mark_asked(@signers)
   if @signers.all(signer => signer.signature is not none) { @stage = :complete }
 }
@@ -223,7 +234,7 @@ pub fn Packet.sign(edit self, index: Size, shown: [Text], now: Moment) {
 // Voids the packet. That can't be undone, so it's refused if the sender has since replaced a file.
 pub fn Packet.decline(edit self, index: Size, shown: [Text], take reason: Text) {
   require index < @signers.size
-  claim succeeds == ((old self).is_turn_of(index) and are_digests_of(shown, old @documents))
+  claim succeeds == ((old self).is_turn_of(index) and shown == digests_of(old @documents))
   claim if succeeds {
     @stage is :voided(decline) and decline.signer == index
   } else {
@@ -242,7 +253,7 @@ fn Packet.check_may_answer(self, index: Size, shown: [Text]) {
   @check_unfinished()
   if @signers[index].signature is not none { fail Refusal.already_signed }
   if not @is_turn_of(index) { fail Refusal.not_your_turn }
-  if shown != @documents.map(document => document.digest) { fail Refusal.documents_changed }
+  if shown != digests_of(@documents) { fail Refusal.documents_changed }
 }
 
 fn Packet.check_unfinished(self) {
@@ -251,9 +262,4 @@ fn Packet.check_unfinished(self) {
     :complete => fail Refusal.finished
     :voided(_) => fail Refusal.voided
   }
-}
-
-spec fn are_digests_of(digests: [Text], documents: [Document]) -> Bool {
-  digests.size == documents.size
-    and every i in 0..digests.size { digests[i] == documents[i].digest }
 }

@@ -1,9 +1,10 @@
 const now = Moment.epoch()
+const ann: Sender = Sender { id: "1", email: "ann@example.com" }
 
 // Returns a draft whose groups have these sizes, and whose documents have the digests "a" and "b".
 fn drafted(group_sizes: [Size]) -> Packet {
   person = Person { name: "Bo", email: "bo@example.com" }
-  var packet = Packet("Lease", group_sizes.map(size => List.filled(size, person)))
+  var packet = Packet(ann, "Lease", group_sizes.map(size => List.filled(size, person)))
   _ = packet.put_document(Document { name: "lease.pdf", digest: "a" })
   _ = packet.put_document(Document { name: "rules.pdf", digest: "b" })
   packet
@@ -44,7 +45,7 @@ test "a signature needs the digest of every document, in order" {
 }
 
 test "a packet is sent once, with documents, and nobody signs before then" {
-  var empty = Packet("Lease", [[Person { name: "Bo", email: "bo@example.com" }]])
+  var empty = Packet(ann, "Lease", [[Person { name: "Bo", email: "bo@example.com" }]])
   expect empty.send() fails :no_documents
 
   var packet = drafted([1])

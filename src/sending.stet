@@ -2,21 +2,46 @@
 import json { Json }
 import server/http { Created, Reply, Request, Response, SignedIn }
 import server/verbs { Verbs }
+import ./access
 import ./fields { Title }
-import ./packet { Packet, Person, Refusal }
+import ./packet { Packet, Person, Sender }
 import ./refusals
 import ./state { database }
+import ./views { PacketView, Summary }
 
-pub fn add_routes(edit router: http.Router<Text>) { router.write("POST /packets", create) }
+pub fn add_routes(edit router: http.Router<Text>) {
+  router.write("POST /packets", create)
+  router.read("GET /packets", list)
+  router.read("GET /packets/:id", show)
+}
 
 data NewPacket is Json { title: Title, groups: List<List<Person>> }
-data PacketView is Json { id: Text, title: Text }
 
 fn create(caller: SignedIn<Text>, request: Request, new: NewPacket) -> Response {
-  packet = Packet(new.title, new.groups) catch Refusal(why) { fail refusals.to_error(why) }
   database.write(request, caller, (state, tx) => {
+    member = tx.members.get(tx.user_id) else panic("the caller is a member")
+    sender = Sender { id: tx.user_id, email: member.name }
+    packet = refusals.as_http(() => Packet(sender, new.title, new.groups))
     id = tx.new_id()
-    state.packets.insert((tx.user_id, id), packet)
-    Created(PacketView { id, title: packet.title }).respond()
+    state.packets.insert(id, packet)
+    Created(views.whole(id, packet)).respond()
   })
+}
+
+type PageSize = Int where 1 <= it <= 200
+data Wanted is http.Query { from: Text = "", limit: PageSize = 50 }
+
+data PacketList { packets: List<Summary>, next: Text? }
+PacketList is Json { writes_null = true }
+
+fn list(caller: SignedIn<Text>, request: Request, wanted: Wanted) -> PacketList {
+  database.read(request, state => {
+    newest_first = state.packets.all_with_key(it => it.sender, caller.id).reversed()
+    page = newest_first.page(wanted.from, wanted.limit, (id, packet) => views.summary(id, packet))
+    PacketList { packets: page.items, next: page.next }
+  })
+}
+
+fn show(caller: SignedIn<Text>, request: Request, id: Str) -> PacketView {
+  database.read(request, state => views.whole(id, access.own_packet(state, caller.id, id)))
 }

@@ -26,3 +26,23 @@ test "a packet needs a sender, a title and signers in every group" {
     expect draft(ann, "bo ".repeat(100)).status() == 201
   })
 }
+
+test "a sender sees their own packets, newest first" {
+  with_server(() => {
+    (ann, eve) = (sign_up("ann"), sign_up("eve"))
+    id = draft(ann, "bo cy, di").text_at("id")
+    _ = draft(ann, "bo", title: "Offer")
+
+    packet = ann.get("/packets/{id}")
+    expect packet.text_at("status") == "draft"
+    expect packet.json_at("signers.2")
+      == `{"name":"di","email":"di@example.com","group":2,"status":"waiting"}`
+
+    first = ann.get("/packets?limit=1")
+    expect first.int_at("packets.size") == 1 and first.text_at("packets.0.title") == "Offer"
+    expect ann.get("/packets?from={first.text_at("next")}").text_at("packets.0.id") == id
+
+    expect eve.get("/packets/{id}").status() == 404
+    expect eve.get("/packets").int_at("packets.size") == 0
+  })
+}

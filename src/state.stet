@@ -5,10 +5,16 @@ import ./packet { Packet }
 
 const max_packets_per_sender = 10_000
 
-// The sender's member id, and the packet's id.
-pub type PacketKey = (Text, Text)
+pub data PacketIndexes { sender: store.Index<Text> }
 
-pub type State { pub packets: store.Table<PacketKey, Packet> = store.Table() }
+pub PacketIndexes is store.Indexes<Text, Packet> {
+  fn add_keys(edit self, _id: Text, packet: Packet) { @sender.add(packet.sender.id) }
+}
+
+pub type State {
+  pub packets: store.Table<Text, Packet, store.InMemory, PacketIndexes> = store.Table(),
+}
+
 pub State is store.Tables
 
 pub const database = saved_state.Database<State>.new()
@@ -21,12 +27,12 @@ pub State is saved_state.Stored {
     // A new table won't compile until it's listed here.
     State { packets } = after
 
-    by_sender = packets.all_changes(before.packets, ((sender, _), _, _) => sender == tx.user_id)
+    by_sender = packets.all_new_values(before.packets, it => it.sender.id, id => id == tx.user_id)
     tx.guard_rule("only its sender makes a packet", by_sender)
 
     tx.guard_rule(
       "a sender's packets are within the quota",
-      packets.count_under(tx.user_id) <= max_packets_per_sender,
+      packets.count_by(it => it.sender, tx.user_id) <= max_packets_per_sender,
       message: "You have too many packets.",
     )
   }

@@ -1,0 +1,58 @@
+// What the sender's routes reply. These have their own types, so that a field that's added to a
+// stored row isn't sent by accident.
+import json { Json }
+import ./packet { Document, Packet, Signature }
+
+pub data Summary is Json { id: Text, title: Text, status: Text }
+
+pub data PacketView is Json {
+  id: Text,
+  title: Text,
+  status: Text,
+  documents: List<Document>,
+  signers: List<SignerView>,
+}
+
+pub data SignerView { name: Text, email: Text, group: Int, status: Standing, signature: Signature? }
+
+pub type Standing = waiting | asked | signed | declined
+
+pub fn summary(id: Str, packet: Packet) -> Summary {
+  Summary { id, title: packet.title, status: status(packet) }
+}
+
+pub fn whole(id: Str, packet: Packet) -> PacketView {
+  var signers = List<SignerView>()
+  for index, signer in packet.signers {
+    signers.push(SignerView {
+      name: signer.person.name,
+      email: signer.person.email,
+      group: signer.group,
+      status: standing(packet, index),
+      signature: signer.signature,
+    })
+  }
+
+  PacketView {
+    id,
+    title: packet.title,
+    status: status(packet),
+    documents: packet.documents,
+    signers,
+  }
+}
+
+pub fn standing(packet: Packet, index: Size) -> Standing {
+  if packet.stage is :voided(decline) and decline.signer == index { return :declined }
+  if packet.signers[index].signature is not none { return :signed }
+  if packet.is_turn_of(index) { :asked } else { :waiting }
+}
+
+fn status(packet: Packet) -> Str {
+  match packet.stage {
+    :draft => "draft"
+    :open => "open"
+    :complete => "complete"
+    :voided(_) => "voided"
+  }
+}
