@@ -1,5 +1,7 @@
 // Steps that the scenes share. A scene runs the real server on a simulated network, disk and clock.
+import codec
 import json
+import sha256
 import server/scenarios {
   Checkpoint, OutgoingCall, Reply, TestClient, anonymous, as_user, becomes_true, checkpoint,
   mail_relay_address,
@@ -45,4 +47,20 @@ pub fn draft(sender: TestClient, groups: Str, title: Str = "Lease") -> Reply {
   })
 
   sender.post("/packets", "\{\"title\":{json.quote(title)},\"groups\":[{lists.join(",")}]}")
+}
+
+pub fn upload(sender: TestClient, id: Str, contents: Str, name: Str = "lease.txt") -> Reply {
+  sender.call_with_bytes("PUT", "/packets/{id}/documents/{name}", contents)
+}
+
+pub fn digest(contents: Str) -> Text { codec.hex(sha256.sha256(contents)) }
+
+// Returns the audit trail in short, as in "created ann, added ann".
+pub fn story(sender: TestClient, id: Str) -> Text {
+  trail = sender.get("/packets/{id}/trail")
+  steps = List<Text>.filled_by(trail.int_at("entries.size"), i => {
+    "{trail.text_at("entries.{i}.action")} {trail.text_at("entries.{i}.who").cut('@').0}"
+  })
+
+  steps.join(", ")
 }

@@ -2,23 +2,29 @@
 import cores
 import settings
 import system
+import server/attachments
 import server/auth
 import server/config
 import server/http
 import server/members
 import server/saved_state
 import ./accounts
+import ./documents
 import ./mailer { Mailer }
 import ./sending
 import ./state { database }
 
-const store_options = saved_state.Options { members: members.Options { names: :confirmed_emails } }
+const store_options = saved_state.Options {
+  members: members.Options { names: :confirmed_emails },
+  files: attachments.Options { max_bytes_per_owner: 10 << 30 },
+}
 
 fn add_routes(edit router: http.Router<Text>, outbox: Mailer) {
   from outbox
 
   accounts.add_routes(edit router, outbox)
   sending.add_routes(edit router)
+  documents.add_routes(edit router)
   router.health("/healthz", () => true)
 }
 

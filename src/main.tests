@@ -2,13 +2,15 @@
 import server/access_test { Customer }
 import server/request_search
 import server/scenarios
-import ./helpers { draft, log_in, sign_up, with_server }
+import ./helpers { digest, draft, log_in, sign_up, upload, with_server }
 
 with scenarios
 
 fn set_up_customer(name: Str) -> Customer {
   (owner, spare) = (sign_up(name), log_in(name))
-  _ = draft(owner, "{name}-signer", title: "{name}'s lease")
+  id = draft(owner, "{name}-signer", title: "{name}'s lease").text_at("id")
+  _ = upload(owner, id, "{name}'s terms")
+  _ = owner.get("/packets/{id}/files/{digest("{name}'s terms")}")
   Customer { people: [owner], leavers: [(spare, spare.new_request("POST", "/logout", ""))] }
 }
 

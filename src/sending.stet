@@ -7,12 +7,13 @@ import ./fields { Title }
 import ./packet { Packet, Person, Sender }
 import ./refusals
 import ./state { database }
-import ./views { PacketView, Summary }
+import ./views { PacketView, Summary, TrailView }
 
 pub fn add_routes(edit router: http.Router<Text>) {
   router.write("POST /packets", create)
   router.read("GET /packets", list)
   router.read("GET /packets/:id", show)
+  router.read("GET /packets/:id/trail", show_trail)
 }
 
 data NewPacket is Json { title: Title, groups: List<List<Person>> }
@@ -23,7 +24,7 @@ fn create(caller: SignedIn<Text>, request: Request, new: NewPacket) -> Response 
     sender = Sender { id: tx.user_id, email: member.name }
     packet = refusals.as_http(() => Packet(sender, new.title, new.groups))
     id = tx.new_id()
-    state.packets.insert(id, packet)
+    state.save(edit tx, id, packet, :created)
     Created(views.whole(id, packet)).respond()
   })
 }
@@ -44,4 +45,10 @@ fn list(caller: SignedIn<Text>, request: Request, wanted: Wanted) -> PacketList 
 
 fn show(caller: SignedIn<Text>, request: Request, id: Str) -> PacketView {
   database.read(request, state => views.whole(id, access.own_packet(state, caller.id, id)))
+}
+
+fn show_trail(caller: SignedIn<Text>, request: Request, id: Str) -> TrailView {
+  database.read(request, state => {
+    views.audit_trail(access.own_packet(state, caller.id, id), state.trail(id))
+  })
 }

@@ -1,7 +1,9 @@
 // The stored data, and the rules that every change to it follows.
+import server/attachments { File }
 import server/saved_state { Tx }
 import server/store
 import ./packet { Packet }
+import ./trail { Action, Entry }
 
 const max_packets_per_sender = 10_000
 
@@ -12,23 +14,66 @@ pub PacketIndexes is store.Indexes<Text, Packet> {
 }
 
 pub type State {
-  pub packets: store.Table<Text, Packet, store.InMemory, PacketIndexes> = store.Table(),
+  pub readonly packets: store.Table<Text, Packet, store.InMemory, PacketIndexes> = store.Table(),
+  entries: store.Table<(Text, Int), Entry> = store.Table(),  // by packet, and numbered from 0
+  files: store.Table<(Text, Text), File> = store.Table(),    // every version, by packet and digest
 }
 
 pub State is store.Tables
 
 pub const database = saved_state.Database<State>.new()
 
+pub fn State.trail(self, packet_id: Str) -> List<Entry> { @entries.all().under(packet_id).values() }
+pub fn State.trail_size(self, packet_id: Str) -> Int { @entries.count_under(packet_id) }
+pub fn State.file(self, packet_id: Str, digest: Str) -> File? { @files.get((packet_id, digest)) }
+
+// Saves a packet as `action` has left it.
+pub fn State.save(edit self, edit tx: Tx, id: Str, take packet: Packet, take action: Action) {
+  @record(tx, id, action)
+  @packets.put(id, packet)
+}
+
+fn State.record(edit self, tx: Tx, packet_id: Str, take action: Action) {
+  @entries.insert((packet_id, @trail_size(packet_id)), Entry { at: tx.now, action })
+}
+
+// If the packet has had these bytes before, the first copy is kept.
+pub fn State.keep_file(edit self, packet_id: Str, file: File) {
+  if not @files.has((packet_id, file.sha256)) { @files.insert((packet_id, file.sha256), file) }
+}
+
 pub State is saved_state.Stored {
   keeps_members = true
   keeps_jobs = true
+  keeps_files = true
 
   fn rules(before: State, after: State, edit tx: Tx) {
     // A new table won't compile until it's listed here.
-    State { packets } = after
+    State { packets, entries, files } = after
 
-    by_sender = packets.all_new_values(before.packets, it => it.sender.id, id => id == tx.user_id)
-    tx.guard_rule("only its sender makes a packet", by_sender)
+    is_kept = entries.all_old_rows(before.entries, _ => false)
+      and files.all_old_rows(before.files, _ => false)
+      and packets.all_changes(before.packets, (_, _, now) => now is not none)
+    tx.guard_rule("no packet is removed, and no audit entry or file is changed", is_kept)
+
+    is_recorded = packets.all_changes(before.packets, (id, _, _) => {
+      entries.count_under(id) > before.entries.count_under(id)
+    })
+
+    tx.guard_rule("every change to a packet is in its audit trail", is_recorded)
+
+    has_files = packets.all_changes(before.packets, (id, _, now) => {
+      now is some(packet) and packet.documents.all(document => files.has((id, document.digest)))
+    })
+
+    tx.guard_rule("every document has its file", has_files)
+
+    by_sender = packets.all_changes(before.packets, (_, was, now) => {
+      (was?.documents == now?.documents and was?.sender == now?.sender)
+        or ((was else now)?.sender.id == tx.user_id and now?.sender.id == tx.user_id)
+    })
+
+    tx.guard_rule("only its sender makes a packet or changes its documents", by_sender)
 
     tx.guard_rule(
       "a sender's packets are within the quota",

@@ -2,6 +2,7 @@
 // stored row isn't sent by accident.
 import json { Json }
 import ./packet { Document, Packet, Signature }
+import ./trail { Entry }
 
 pub data Summary is Json { id: Text, title: Text, status: Text }
 
@@ -54,5 +55,35 @@ fn status(packet: Packet) -> Str {
     :open => "open"
     :complete => "complete"
     :voided(_) => "voided"
+  }
+}
+
+pub data TrailView is Json { entries: List<EntryView> }
+
+// `who` is the address of the person who acted.
+pub data EntryView {
+  at: Moment,
+  action: Text,
+  who: Text,
+  documents: List<Document>? = none,
+  old_digest: Text? = none,
+}
+
+pub fn audit_trail(packet: Packet, entries: [Entry]) -> TrailView {
+  TrailView { entries: entries.map(entry => entry_view(packet, entry)) }
+}
+
+fn entry_view(packet: Packet, entry: Entry) -> EntryView {
+  (at, sender) = (entry.at, packet.sender.email)
+  match entry.action {
+    :created => EntryView { at, action: "created", who: sender }
+    :added(document) => EntryView { at, action: "added", who: sender, documents: [document] }
+    :replaced(document, old_digest) => EntryView {
+      at,
+      action: "replaced",
+      who: sender,
+      documents: [document],
+      old_digest,
+    }
   }
 }

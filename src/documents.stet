@@ -1,0 +1,101 @@
+// A sender's uploads and downloads.
+import error
+import server/attachments
+import server/http { Request, SignedIn }
+import server/rules
+import server/verbs { Verbs }
+import ./access
+import ./fields { FileName }
+import ./packet { Document }
+import ./refusals
+import ./state { database, State }
+import ./views
+
+const max_file_bytes = 100 << 20
+
+// Only uploads can keep a trail growing, so only they are refused at this size.
+const max_trail_size = 2_000
+
+pub fn add_routes(edit router: http.Router<Text>) {
+  router.with(http.Options { max_body: max_file_bytes, stream_body: true }, group => {
+    group.write_stream("PUT /packets/:id/documents/:name", upload)
+  })
+
+  router.stream("GET /packets/:id/documents/:name", download_current)
+  router.stream("GET /packets/:id/files/:digest", download_version)
+}
+
+fn upload(caller: SignedIn<Text>, edit out: http.Stream, request: Request, id: Str, name: Str) {
+  file_name =
+    error.check_field("name", FileName.of(name), "isn't a file name of 1 to 200 characters")
+  attachments.receive(
+    request,
+    rules.caller(caller),
+    database.upload_folder(),
+    max_file_bytes,
+    edit out,
+    database,
+    (state, tx) => {
+      check_upload(state, tx.user_id, id, name)
+      copy tx.user_id  // whose quota the file counts against
+    },
+    (state, tx, file) => {
+      error.check(file.blob.size > 0, "The file is empty.", code: "empty_file")
+      var packet = access.own_packet(state, tx.user_id, id)
+      document = Document { name: file_name, digest: file.sha256 }
+      outcome = refusals.as_http(() => packet.put_document(document))
+      state.keep_file(id, file)
+      match outcome {
+        :added => state.save(edit tx, id, packet, :added(document))
+        :replaced(old_digest) => state.save(edit tx, id, packet, :replaced(document, old_digest))
+        :unchanged => {}
+      }
+
+      http.json_of(if outcome is :added { 201 } else { 200 }, views.whole(id, packet))
+    },
+  )
+}
+
+// This runs before the body is read, and again in the change that saves it.
+fn check_upload(state: State, member_id: Str, id: Str, name: Str) {
+  packet = access.own_packet(state, member_id, id)
+  refusals.as_http(() => packet.check_may_upload(name))
+  if state.trail_size(id) >= max_trail_size {
+    fail error.conflict("This packet has been changed too often.", code: "too_many_changes")
+  }
+}
+
+fn download_current(
+  caller: SignedIn<Text>,
+  edit out: http.Stream,
+  request: Request,
+  id: Str,
+  name: Str,
+) {
+  packet = access.own_packet(database.state(), caller.id, id)
+  send(request, id, error.found(packet.documents.first_where(it => it.name == name)), edit out)
+}
+
+// Sends any version that the audit trail cites.
+fn download_version(
+  caller: SignedIn<Text>,
+  edit out: http.Stream,
+  request: Request,
+  id: Str,
+  digest: Str,
+) {
+  document = database.read(request, state => {
+    _ = access.own_packet(state, caller.id, id)
+    uploads = state.trail(id).filter_map(entry => entry.uploaded())
+    copy error.found(uploads.first_where(it => it.digest == digest))
+  })
+
+  send(request, id, document, edit out)
+}
+
+// It's sent as a download, whatever it is, so that it can't run as a page of this site.
+pub fn send(request: Request, packet_id: Str, document: Document, edit out: http.Stream) {
+  file = database.state().file(packet_id, document.digest) else panic("every version is kept")
+  media_type = "application/octet-stream"
+  attachments.send(request, database.upload_folder(), file, media_type, document.name, edit out)
+}

@@ -1,0 +1,10 @@
+// The audit trail's entries. A signer is named by their position in the packet.
+import ./packet { Document }
+
+pub type Action = created | added(Document) | replaced(document: Document, old_digest: Text)
+
+pub data Entry { at: Moment, action: Action }
+
+pub fn Entry.uploaded(self) -> Document? {
+  if @action is :added(document) | :replaced(document, _) { document } else { none }
+}
