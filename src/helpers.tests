@@ -4,13 +4,14 @@ import json
 import sha256
 import server/scenarios {
   Checkpoint, OutgoingCall, Reply, TestClient, anonymous, as_user, becomes_true, checkpoint,
-  mail_relay_address,
+  mail_relay_address, wait,
 }
 import ./main
 
 pub fn with_server(scene: fn()) {
   smtp = "SMTP={mail_relay_address("smtp")}"
-  scenarios.run(main.main, settings: [smtp, "MAIL_FROM=sign@example.com"], scene)
+  settings: List<Str> = [smtp, "MAIL_FROM=sign@example.com", "PUBLIC_URL=http://localhost:8090"]
+  scenarios.run(main.main, settings: settings, scene)
 }
 
 pub fn mails_to(since: Checkpoint, name: Str) -> List<OutgoingCall> {
@@ -63,4 +64,26 @@ pub fn story(sender: TestClient, id: Str) -> Text {
   })
 
   steps.join(", ")
+}
+
+// Sends a packet whose one document says "v1", and returns its id.
+pub fn send_packet(sender: TestClient, groups: Str) -> Text {
+  id = draft(sender, groups).text_at("id")
+  expect upload(sender, id, "v1").status() == 201
+  expect sender.post("/packets/{id}/send", "").status() == 200
+  id
+}
+
+// Waits for the mail that's on its way, and returns the subjects of those that `name` has had.
+pub fn subjects(since: Checkpoint, name: Str) -> List<Text> {
+  wait(2s)
+  mails_to(since, name).map(mail => mail.header("subject"))
+}
+
+// Returns the path of the last link that `name` has been mailed.
+pub fn link(since: Checkpoint, name: Str) -> Text {
+  wait(2s)
+  mail = mails_to(since, name).last() else panic("{name} has no mail")
+  url = mail.body.words().first_where(word => word.contains("/sign/")) else panic("it has no link")
+  url.strip_prefix("http://localhost:8090") else panic("the link leads to another site")
 }

@@ -4,26 +4,43 @@ import settings
 import smtp
 import server/mail
 
-pub type Mailer { relay: mail.Relay, from: smtp.Address }
+// `site` is where links lead. It's a setting, since a request's Host is up to its client.
+pub type Mailer { relay: mail.Relay, from: smtp.Address, pub readonly site: Text }
 
-pub fn from_settings() -> Mailer {
+pub fn from_settings(public_url: Url) -> Mailer {
   from = settings.parsed("MAIL_FROM", smtp.Address.parse, "an email address")
     else fail settings.invalid("MAIL_FROM", "it isn't set")
-  relay = mail.relay("SMTP")
-  if not settings.has("SMTP_LOGIN") { return Mailer { relay, from } }
-  Mailer { relay: relay.with_login_from_env("SMTP_LOGIN"), from }
+  var relay = mail.relay("SMTP")
+  if settings.has("SMTP_LOGIN") { relay = relay.with_login_from_env("SMTP_LOGIN") }
+  Mailer { relay, from, site: Str(public_url).trim_suffix("/") }
 }
 
-pub data Letter { to: smtp.Address, subject: Text, text: Text }
+pub data Letter { to: smtp.Address, reply_to: smtp.Address? = none, subject: Text, text: Text }
 
-// Makes one attempt. There's no idempotency key, since each attempt has a new code.
+// Makes one attempt. There's no idempotency key, since each attempt has a new code or link.
 pub fn Mailer.send(self, letter: Letter) -> error.Verdict<Text> {
-  message = smtp.Mail {
+  mail.try_send_smtp(@relay, "", @message(letter))
+}
+
+// The same, but the relay discards the mail unless `confirm` returns true at the last moment.
+pub fn Mailer.send_if(
+  self,
+  letter: Letter,
+  confirm: fn() -> Bool fails error.Error,
+) -> error.Verdict<Text> {
+  mail.try_send_smtp_if(@relay, "", @message(letter), confirm: confirm)
+}
+
+fn Mailer.message(self, letter: Letter) -> smtp.Mail {
+  smtp.Mail {
     sender: smtp.Mailbox { name: "", address: @from },
     to: [smtp.Mailbox { name: "", address: letter.to }],
+    reply_to: if letter.reply_to is some(address) {
+      [smtp.Mailbox { name: "", address }]
+    } else {
+      []
+    },
     subject: letter.subject,
     text: letter.text,
   }
-
-  mail.try_send_smtp(@relay, "", message)
 }

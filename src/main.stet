@@ -9,6 +9,7 @@ import server/http
 import server/members
 import server/saved_state
 import ./accounts
+import ./delivery
 import ./documents
 import ./mailer { Mailer }
 import ./sending
@@ -25,6 +26,7 @@ fn add_routes(edit router: http.Router<Text>, outbox: Mailer) {
   accounts.add_routes(edit router, outbox)
   sending.add_routes(edit router)
   documents.add_routes(edit router)
+  delivery.add_worker(edit router, outbox)
   router.health("/healthz", () => true)
 }
 
@@ -36,14 +38,15 @@ fn main() {
   system.private_file_modes()  // so that this machine's other users can't read what it saves
   host = settings.host("HOST") else "127.0.0.1"
   port = settings.port("PORT") else 8080
-  http_config = http.Config { max_body: 256 << 10, logged_params: ["id"] }
+  public_url = settings.url("PUBLIC_URL") else fail settings.invalid("PUBLIC_URL", "it isn't set")
+  http_config = http.Config { public_url, max_body: 256 << 10, logged_params: ["id"] }
 
   // Check the settings first, since opening the data may upgrade it, and that can't be undone.
   http_config.validate(host)
-  _ = mailer.from_settings()
+  _ = mailer.from_settings(public_url)
   with saved_state.Store = database.open(store_options) {
     cores.each(config.core_count(port), _ => {
-      outbox = mailer.from_settings()  // Each core needs its own.
+      outbox = mailer.from_settings(public_url)  // Each core needs its own.
       http.serve(
         host,
         port,

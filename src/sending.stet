@@ -11,6 +11,7 @@ import ./views { PacketView, Summary, TrailView }
 
 pub fn add_routes(edit router: http.Router<Text>) {
   router.write("POST /packets", create)
+  router.write("POST /packets/:id/send", send)
   router.read("GET /packets", list)
   router.read("GET /packets/:id", show)
   router.read("GET /packets/:id/trail", show_trail)
@@ -26,6 +27,15 @@ fn create(caller: SignedIn<Text>, request: Request, new: NewPacket) -> Response 
     id = tx.new_id()
     state.save(edit tx, id, packet, :created)
     Created(views.whole(id, packet)).respond()
+  })
+}
+
+fn send(caller: SignedIn<Text>, request: Request, id: Str) -> Response {
+  database.write(request, caller, (state, tx) => {
+    var packet = access.own_packet(state, tx.user_id, id)
+    refusals.as_http(() => packet.send())
+    state.save(edit tx, id, packet, :sent)
+    http.json_of(200, views.whole(id, packet))
   })
 }
 

@@ -1,7 +1,10 @@
 // The stored data, and the rules that every change to it follows.
+import sha256
 import server/attachments { File }
+import server/jobs { Queue }
 import server/saved_state { Tx }
 import server/store
+import ./notices { Outbox, Queued }
 import ./packet { Packet }
 import ./trail { Action, Entry }
 
@@ -13,10 +16,14 @@ pub PacketIndexes is store.Indexes<Text, Packet> {
   fn add_keys(edit self, _id: Text, packet: Packet) { @sender.add(packet.sender.id) }
 }
 
+// Whom a mailed link is for.
+pub data Link { packet_id: Text, signer: Size }
+
 pub type State {
   pub readonly packets: store.Table<Text, Packet, store.InMemory, PacketIndexes> = store.Table(),
   entries: store.Table<(Text, Int), Entry> = store.Table(),  // by packet, and numbered from 0
   files: store.Table<(Text, Text), File> = store.Table(),    // every version, by packet and digest
+  links: store.Table<[u8; 32], Link> = store.Table(),        // by the hash of the link's token
 }
 
 pub State is store.Tables
@@ -27,13 +34,24 @@ pub fn State.trail(self, packet_id: Str) -> List<Entry> { @entries.all().under(p
 pub fn State.trail_size(self, packet_id: Str) -> Int { @entries.count_under(packet_id) }
 pub fn State.file(self, packet_id: Str, digest: Str) -> File? { @files.get((packet_id, digest)) }
 
-// Saves a packet as `action` has left it.
+pub fn State.add_link(edit self, token: Str, take link: Link) {
+  @links.insert(sha256.sha256(token), link)
+}
+
+// Saves a packet as `action` has left it, with the audit entries and the mail that follow from
+// that.
 pub fn State.save(edit self, edit tx: Tx, id: Str, take packet: Packet, take action: Action) {
+  before = @packets.get(id) else packet
   @record(tx, id, action)
+  for signer in packet.newly_due(before) { @record(tx, id, :asked(signer)) }
+  for notice in notices.for_step(before, packet) {
+    Outbox {}.add(edit tx, packet.sender.id, Queued { packet_id: id, notice })
+  }
+
   @packets.put(id, packet)
 }
 
-fn State.record(edit self, tx: Tx, packet_id: Str, take action: Action) {
+pub fn State.record(edit self, tx: Tx, packet_id: Str, take action: Action) {
   @entries.insert((packet_id, @trail_size(packet_id)), Entry { at: tx.now, action })
 }
 
@@ -49,7 +67,7 @@ pub State is saved_state.Stored {
 
   fn rules(before: State, after: State, edit tx: Tx) {
     // A new table won't compile until it's listed here.
-    State { packets, entries, files } = after
+    State { packets, entries, files, links } = after
 
     is_kept = entries.all_old_rows(before.entries, _ => false)
       and files.all_old_rows(before.files, _ => false)
@@ -74,6 +92,15 @@ pub State is saved_state.Stored {
     })
 
     tx.guard_rule("only its sender makes a packet or changes its documents", by_sender)
+
+    is_in_turn = links.all_changes(before.links, (_, was, now) => {
+      was is none
+        and now is some(link)
+        and packets.get(link.packet_id) is some(packet)
+        and packet.is_turn_of(link.signer)
+    })
+
+    tx.guard_rule("a link is made only in its signer's turn, and never changes", is_in_turn)
 
     tx.guard_rule(
       "a sender's packets are within the quota",

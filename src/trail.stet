@@ -1,7 +1,13 @@
 // The audit trail's entries. A signer is named by their position in the packet.
 import ./packet { Document }
 
-pub type Action = created | added(Document) | replaced(document: Document, old_digest: Text)
+pub type Action =
+  | created
+  | added(Document)
+  | replaced(document: Document, old_digest: Text)
+  | sent
+  | asked(signer: Size)
+  | undelivered(signer: Size)
 
 pub data Entry { at: Moment, action: Action }
 

@@ -60,11 +60,12 @@ fn status(packet: Packet) -> Str {
 
 pub data TrailView is Json { entries: List<EntryView> }
 
-// `who` is the address of the person who acted.
+// `who` is the address of the person who acted, or who was mailed.
 pub data EntryView {
   at: Moment,
   action: Text,
   who: Text,
+  name: Text? = none,
   documents: List<Document>? = none,
   old_digest: Text? = none,
 }
@@ -85,5 +86,13 @@ fn entry_view(packet: Packet, entry: Entry) -> EntryView {
       documents: [document],
       old_digest,
     }
+    :sent => EntryView { at, action: "sent", who: sender }
+    :asked(signer) => about_signer(packet, at, "asked", signer)
+    :undelivered(signer) => about_signer(packet, at, "undelivered", signer)
   }
+}
+
+fn about_signer(packet: Packet, at: Moment, action: Str, signer: Size) -> EntryView {
+  person = packet.signers[signer].person
+  EntryView { at, action, who: person.email, name: person.name }
 }

@@ -1,0 +1,62 @@
+// Mails the notices that have been queued, and makes the links in them.
+import codec
+import server/http
+import server/jobs { Queue }
+import server/rules
+import server/saved_state { Tx }
+import ./letters
+import ./mailer { Mailer }
+import ./notices { Outbox, Queued }
+import ./packet { Packet }
+import ./state { database, Link, State }
+
+// A signer can do nothing without their mail, so this outlasts a long outage of the relay.
+const options: jobs.Options = jobs.Options { give_up: :after(720h) }
+
+pub fn add_worker(edit router: http.Router<Text>, mailer: Mailer) {
+  from mailer
+
+  router.background(() => {
+    Outbox {}.run(database, :one_peer, job => deliver(mailer, job), save_outcome, options)
+  })
+}
+
+type Outcome = sent | outdated | undelivered
+
+fn deliver(mailer: Mailer, job: jobs.Job<Queued>) -> Outcome {
+  queued = job.value
+  packet = packet_of(database.state(), queued)
+  if not queued.notice.is_current(packet) { return :outdated }
+
+  // The token is made here, and only its hash is saved, so that the store's files can't sign.
+  token = codec.hex(Random.bytes(32))
+  letter = letters.write(packet, queued.notice, "{mailer.site}/sign/{token}")
+  verdict = mailer.send_if(letter, () => save_link_if_current(queued, token))
+  if verdict is :give_up(_, _) { return :undelivered }
+  jobs.require_sent(verdict) catch failure {
+    if job.is_last_try { return :undelivered }
+    fail failure
+  }
+
+  :sent
+}
+
+// This runs just before the relay takes the mail, so a link works by the time that it's read, and
+// an attempt that ends earlier saves nothing.
+fn save_link_if_current(queued: Queued, token: Str) -> Bool {
+  database.change(rules.no_caller(), (state, _) => {
+    if not queued.notice.is_current(packet_of(state, queued)) { return false }
+    state.add_link(token, Link { packet_id: queued.packet_id, signer: queued.notice.signer() })
+    true
+  })
+}
+
+fn save_outcome(edit state: State, edit tx: Tx, queued: Queued, outcome: Outcome) {
+  if outcome is :undelivered {
+    state.record(tx, queued.packet_id, :undelivered(queued.notice.signer()))
+  }
+}
+
+fn packet_of(state: State, queued: Queued) -> Packet {
+  state.packets.get(queued.packet_id) else panic("no packet is ever removed")
+}

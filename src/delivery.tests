@@ -1,0 +1,70 @@
+import server/scenarios {
+  becomes_true, checkpoint, count_writes_containing, day, move_clock, power_loss, set_peer, start,
+  wait,
+}
+import ./helpers { draft, link, mails_to, send_packet, sign_up, story, subjects, with_server }
+
+with scenarios
+
+test "sending mails a link of their own to each signer in the first group, and to nobody else" {
+  with_server(() => {
+    ann = sign_up("ann")
+    since = checkpoint()
+    id = send_packet(ann, "bo cy, di")
+    for name in ["bo", "cy"] { expect subjects(since, name) == ["Please sign: Lease"] }
+    expect link(since, "bo") != link(since, "cy")
+    expect since.outgoing_calls("MAIL").size == 2
+    expect story(ann, id) == "created ann, added ann, sent ann, asked bo, asked cy"
+
+    token = link(since, "bo").trim_prefix("/sign/")
+    expect count_writes_containing(token) == 0 and not since.was_logged(token)
+  })
+}
+
+test "a packet is sent once, and only with documents" {
+  with_server(() => {
+    ann = sign_up("ann")
+    empty = draft(ann, "bo").text_at("id")
+    expect ann.post("/packets/{empty}/send", "").text_at("error") == "no_documents"
+
+    id = send_packet(ann, "bo")
+    expect ann.post("/packets/{id}/send", "").text_at("error") == "already_sent"
+    expect helpers.upload(ann, id, "v1", name: "extra.txt").text_at("error") == "already_sent"
+  })
+}
+
+test "a link arrives after an outage of the relay and a power failure" {
+  with_server(() => {
+    ann = sign_up("ann")
+    set_peer("smtp", :down)
+    _ = send_packet(ann, "bo")
+    wait(1h, jumps: 10)
+    power_loss()
+    start([])
+
+    since = checkpoint()
+    set_peer("smtp", :ok)
+    expect becomes_true(15m, () => mails_to(since, "bo").size == 1)
+  })
+}
+
+test "the audit trail shows a mail that the relay refused" {
+  with_server(() => {
+    ann = sign_up("ann")
+    set_peer("smtp", :status(550))
+    id = send_packet(ann, "bo")
+    expect becomes_true(1m, () => story(ann, id).ends_with("asked bo, undelivered bo"))
+  })
+}
+
+test "the audit trail shows a mail that couldn't be sent for 30 days" {
+  with_server(() => {
+    ann = sign_up("ann")
+    set_peer("smtp", :down)
+    id = send_packet(ann, "bo")
+    wait(day * 29)
+    expect story(ann, id).ends_with("asked bo")
+    wait(day * 2)
+    expect story(helpers.log_in("ann"), id).ends_with("asked bo, undelivered bo")
+  })
+}
