@@ -1,6 +1,6 @@
 // Who may reach what. Handlers find packets only through these functions.
 import error
-import ./packet { Packet }
+import ./packet { Document, Packet }
 import ./state { State }
 
 // Someone else's packet gets 404, as if it didn't exist.
@@ -11,4 +11,36 @@ pub fn own_packet(state: State, member_id: Str, packet_id: Str) -> Packet {
   packet = error.found(state.packets.get(packet_id))
   if packet.sender.id != member_id { fail error.not_found() }
   packet
+}
+
+// What a link opens: one packet, as one of its signers.
+pub type Visit {
+  pub readonly packet_id: Text,
+  pub readonly packet: Packet,
+  pub readonly signer: Size,
+}
+
+pub fn visit(state: State, token: Str) -> Visit {
+  link = state.link(token)
+    else fail error.not_found("This link isn't valid. Please use the whole link from your email.")
+  packet = state.packets.get(link.packet_id) else panic("no packet is ever removed")
+  Visit { packet_id: link.packet_id, packet, signer: link.signer }
+}
+
+// A signer may read the current files, and any that they once signed. They can't read other old
+// ones, since the sender may have replaced a file because it was meant for someone else.
+pub fn readable_document(state: State, visit: Visit, digest: Str) -> Document {
+  documents = visit.packet.documents
+  if documents.first_where(it => it.digest == digest) is some(current) { return current }
+
+  for entry in state.trail(visit.packet_id) {
+    :signed(signer, digests) = entry.action else continue
+    if signer == visit.signer and digests.find(digest) is some(position) {
+      return Document { name: documents[position].name, digest }
+    }
+  }
+
+  fail error.not_found(
+    "That file isn't in the packet any more. Please go back and reload the page."
+  )
 }

@@ -60,7 +60,9 @@ pub fn digest(contents: Str) -> Text { codec.hex(sha256.sha256(contents)) }
 pub fn story(sender: TestClient, id: Str) -> Text {
   trail = sender.get("/packets/{id}/trail")
   steps = List<Text>.filled_by(trail.int_at("entries.size"), i => {
-    "{trail.text_at("entries.{i}.action")} {trail.text_at("entries.{i}.who").cut('@').0}"
+    action = trail.text_at("entries.{i}.action")
+    if action == "completed" { return action }
+    "{action} {trail.text_at("entries.{i}.who").cut('@').0}"
   })
 
   steps.join(", ")
@@ -87,3 +89,10 @@ pub fn link(since: Checkpoint, name: Str) -> Text {
   url = mail.body.words().first_where(word => word.contains("/sign/")) else panic("it has no link")
   url.strip_prefix("http://localhost:8090") else panic("the link leads to another site")
 }
+
+// Posts the form that signs, as it is on a page whose one document said `contents`.
+pub fn sign(path: Str, contents: Str = "v1") -> Reply {
+  anonymous().post("{path}/sign", "digests={digest(contents)}", :form)
+}
+
+pub fn status(sender: TestClient, id: Str) -> Text { sender.get("/packets/{id}").text_at("status") }

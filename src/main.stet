@@ -13,6 +13,7 @@ import ./delivery
 import ./documents
 import ./mailer { Mailer }
 import ./sending
+import ./signing
 import ./state { database }
 
 const store_options = saved_state.Options {
@@ -26,6 +27,7 @@ fn add_routes(edit router: http.Router<Text>, outbox: Mailer) {
   accounts.add_routes(edit router, outbox)
   sending.add_routes(edit router)
   documents.add_routes(edit router)
+  signing.add_routes(edit router)
   delivery.add_worker(edit router, outbox)
   router.health("/healthz", () => true)
 }

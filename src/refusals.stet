@@ -7,7 +7,7 @@ pub fn as_http<T: Owned>(step: fn() -> T fails Refusal) -> T {
   step() catch refusal { fail to_error(refusal) }
 }
 
-fn to_error(refusal: Refusal) -> error.Error {
+pub fn to_error(refusal: Refusal) -> error.Error {
   match refusal {
     :empty_group =>
       error.bad_request("A packet needs a group, and each group a signer.", code: "empty_group")

@@ -34,6 +34,8 @@ pub fn State.trail(self, packet_id: Str) -> List<Entry> { @entries.all().under(p
 pub fn State.trail_size(self, packet_id: Str) -> Int { @entries.count_under(packet_id) }
 pub fn State.file(self, packet_id: Str, digest: Str) -> File? { @files.get((packet_id, digest)) }
 
+pub fn State.link(self, token: Str) -> Link? { @links.get(sha256.sha256(token)) }
+
 pub fn State.add_link(edit self, token: Str, take link: Link) {
   @links.insert(sha256.sha256(token), link)
 }
@@ -44,6 +46,8 @@ pub fn State.save(edit self, edit tx: Tx, id: Str, take packet: Packet, take act
   before = @packets.get(id) else packet
   @record(tx, id, action)
   for signer in packet.newly_due(before) { @record(tx, id, :asked(signer)) }
+  if packet.stage is :complete { @record(tx, id, :completed) }
+
   for notice in notices.for_step(before, packet) {
     Outbox {}.add(edit tx, packet.sender.id, Queued { packet_id: id, notice })
   }

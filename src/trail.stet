@@ -8,6 +8,8 @@ pub type Action =
   | sent
   | asked(signer: Size)
   | undelivered(signer: Size)
+  | signed(signer: Size, digests: List<Text>)
+  | completed
 
 pub data Entry { at: Moment, action: Action }
 

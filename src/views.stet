@@ -64,7 +64,7 @@ pub data TrailView is Json { entries: List<EntryView> }
 pub data EntryView {
   at: Moment,
   action: Text,
-  who: Text,
+  who: Text? = none,
   name: Text? = none,
   documents: List<Document>? = none,
   old_digest: Text? = none,
@@ -89,10 +89,20 @@ fn entry_view(packet: Packet, entry: Entry) -> EntryView {
     :sent => EntryView { at, action: "sent", who: sender }
     :asked(signer) => about_signer(packet, at, "asked", signer)
     :undelivered(signer) => about_signer(packet, at, "undelivered", signer)
+    :signed(signer, digests) => EntryView {
+      ..about_signer(packet, at, "signed", signer),
+      documents: covered(packet, digests),
+    }
+    :completed => EntryView { at, action: "completed" }
   }
 }
 
 fn about_signer(packet: Packet, at: Moment, action: Str, signer: Size) -> EntryView {
   person = packet.signers[signer].person
   EntryView { at, action, who: person.email, name: person.name }
+}
+
+// A packet's documents keep their names and their order once it's sent.
+pub fn covered(packet: Packet, digests: [Text]) -> List<Document> {
+  List.filled_by(digests.size, i => Document { name: packet.documents[i].name, digest: digests[i] })
 }

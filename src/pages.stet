@@ -1,0 +1,90 @@
+// The pages that a signer sees.
+import markup
+import ./access { Visit }
+import ./packet { Packet }
+import ./views
+
+const style: Html = embed "style.html"
+
+// `problem` is why the signer's answer was just refused, if it was.
+pub fn signing(token: Str, visit: Visit, problem: Str? = none) -> Html {
+  packet = visit.packet
+  alert: Html = if problem is some(text) {
+    "<p class='problem' role='alert'>{text}</p>"
+  } else {
+    ""
+  }
+
+  forms: Html = if packet.is_turn_of(visit.signer) { answer_forms(token, visit) } else { "" }
+  layout(packet.title, """
+    <p>From {packet.sender.email} to {packet.signers[visit.signer].person.name}</p>
+    {alert}
+    <p class="status">{status(visit)}</p>
+    <h2>Documents</h2>
+    <ol>{document_items(token, packet)}</ol>
+    <h2>Signers</h2>
+    <table><tr><th>Group</th><th>Name</th><th>Status</th></tr>{signer_rows(packet)}</table>
+    {forms}
+    """)
+}
+
+pub fn message(title: Str, text: Str) -> Html { layout(title, "<p>{text}</p>") }
+
+fn layout(title: Str, body: Html) -> Html {
+  """
+    <!doctype html>
+    <html lang="en">
+    <head>
+    <meta charset="utf-8">
+    <meta name="viewport" content="width=device-width, initial-scale=1">
+    <meta name="robots" content="noindex">
+    <title>{title}</title>
+    {style}
+    </head>
+    <body><h1>{title}</h1>{body}</body>
+    </html>
+    """
+}
+
+fn status(visit: Visit) -> Text {
+  match visit.packet.stage {
+    :draft => panic("nobody has a link to a draft")
+    :complete => "Everyone has signed."
+    :voided(_) => "This packet is void."
+    :open => match views.standing(visit.packet, visit.signer) {
+      :asked => "It's your turn. Please read the documents, and then sign or decline."
+      :signed => "You have signed. The packet is waiting for others."
+      :waiting | :declined => "A document was replaced, so signing has started again. You'll get an email when it's your turn."
+    }
+  }
+}
+
+// Each link names a digest, so it can't lead to a newer file than the one that the form signs.
+fn document_items(token: Str, packet: Packet) -> List<Html> {
+  packet.documents.map(document => """
+    <li><a href="/sign/{token}/files/{document.digest}">{document.name}</a>
+    <small>SHA-256 {document.digest}</small></li>
+    """)
+}
+
+fn signer_rows(packet: Packet) -> List<Html> {
+  var rows = List<Html>()
+  for index, signer in packet.signers {
+    standing = views.standing(packet, index).name
+    rows.push("<tr><td>{signer.group}</td><td>{signer.person.name}</td><td>{standing}</td></tr>")
+  }
+
+  rows
+}
+
+fn answer_forms(token: Str, visit: Visit) -> Html {
+  digests = visit.packet.documents.map(document => document.digest).join(",")
+  """
+    <h2>Your answer</h2>
+    <form method="post" action="/sign/{token}/sign">
+    <input type="hidden" name="digests" value="{digests}">
+    <p>I am {visit.packet.signers[visit.signer].person.name}. I have read the documents above, and I agree to them.</p>
+    <button>Sign</button>
+    </form>
+    """
+}

@@ -1,0 +1,77 @@
+// The routes behind a signer's link. The token in the path is their only credential.
+import error
+import markup
+import server/http { Anyone, Request, Response }
+import server/page
+import server/rate
+import server/rules
+import server/verbs { Verbs }
+import ./access { Visit }
+import ./documents
+import ./packet { Refusal }
+import ./pages
+import ./refusals
+import ./state { database }
+
+pub fn add_routes(edit router: http.Router<Text>) {
+  router.with(http.Options { sensitive: true }, private => {
+    private.with_errors(error_page, group => {
+      group.read("GET /sign/:token", show)
+      group.stream("GET /sign/:token/files/:digest", download)
+      group.write("POST /sign/:token/sign", sign)
+    })
+  })
+}
+
+// This is for each address, which a whole office may share.
+type Answers {}
+Answers is http.Limit { rate = rate.Rate { name: "answers", n: 2_000, per: 1h } }
+
+fn show(_: Anyone, request: Request, token: Str) -> Response {
+  visit = database.read(request, state => access.visit(state, token))
+  private_page(200, pages.signing(token, visit))
+}
+
+fn download(_: Anyone, edit out: http.Stream, request: Request, token: Str, digest: Str) {
+  // `with_errors` doesn't cover a stream.
+  (id, document) = database.read(request, state => {
+    visit = access.visit(state, token)
+    (copy visit.packet_id, access.readable_document(state, visit, digest))
+  }) catch failure {
+    if failure.status != 404 { fail failure }
+    return out.send(error_page(request, failure))
+  }
+
+  documents.send(request, id, document, edit out)
+}
+
+// `digests` is those of the documents on the page, with commas between them.
+data SignForm is http.Form { digests: Text }
+
+fn sign(_: Anyone<Answers>, request: Request, token: Str, form: SignForm) -> Response {
+  shown = form.digests.split(',').map(digest => copy digest)
+  database.write(request, rules.no_caller(), (state, tx) => {
+    visit = access.visit(state, token)
+    var packet = copy visit.packet
+    packet.sign(visit.signer, shown, tx.now) catch refusal { return refused(token, visit, refusal) }
+    state.save(edit tx, visit.packet_id, packet, :signed(visit.signer, shown))
+    http.redirect("/sign/{token}")
+  })
+}
+
+// Shows the packet as it is now, under the reason.
+fn refused(token: Str, visit: Visit, refusal: Refusal) -> Response {
+  failure = refusals.to_error(refusal)
+  private_page(failure.status, pages.signing(token, visit, failure.public_message()))
+}
+
+fn error_page(_: Request, failure: error.Error) -> Response {
+  private_page(failure.status, pages.message("That didn't work", failure.public_message()))
+}
+
+// A page's address has the token in it, so no cache or other site may be given it.
+fn private_page(status: u16, take html: Html) -> Response {
+  page.html(status, html)
+    .header("cache-control", "no-store")
+    .header("referrer-policy", "same-origin")
+}

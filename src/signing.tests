@@ -1,0 +1,144 @@
+import tasks
+import server/scenarios { anonymous, becomes_true, checkpoint, consistently, set_peer, wait }
+import ./helpers {
+  digest, draft, link, mails_to, send_packet, sign_up, status, story, subjects, upload, with_server,
+}
+
+with scenarios
+
+// Returns the value of each attribute in the page that follows `start`.
+fn attributes(html: Str, start: Str) -> List<Text> {
+  html.split_text(start).list()[1..].map(rest => copy rest.cut('"').0)
+}
+
+test "a signer reads the documents on the page, and signs with its form" {
+  with_server(() => {
+    ann = sign_up("ann")
+    since = checkpoint()
+    id = draft(ann, "bo", title: "<b>Lease</b>").text_at("id")
+    _ = upload(ann, id, "terms")
+    _ = upload(ann, id, "<script>rules</script>", name: "house%20rules.html")
+    _ = ann.post("/packets/{id}/send", "")
+
+    var browser = anonymous().with_cookies()
+    shown = browser.get(link(since, "bo"))
+    expect shown.body.contains("&lt;b&gt;Lease") and not shown.body.contains("<b>")
+    expect shown.header("cache-control").contains("no-store")
+    files = attributes(shown.body, `href="`).map(path => anonymous().get(path))
+    expect files.map(file => file.body) == ["terms", "<script>rules</script>"]
+    expect files[1].header("content-disposition").starts_with("attachment")
+
+    action = attributes(shown.body, `action="`)[0]
+    form = "digests={attributes(shown.body, `value="`)[0].percent_encode()}"
+    expect browser.post_cross_site(action, form).status() == 403
+    expect browser.post(action, form).contains("Everyone has signed.")
+    expect ann.get("/packets/{id}").json_at("signers.0.signature.digests")
+      == "[\"{digest("terms")}\",\"{digest("<script>rules</script>")}\"]"
+  })
+}
+
+test "each group is asked once all of the one before it have signed" {
+  with_server(() => {
+    ann = sign_up("ann")
+    since = checkpoint()
+    id = send_packet(ann, "bo cy, di")
+    expect helpers.sign(link(since, "cy")).status() == 303
+    expect helpers.sign(link(since, "cy")).contains("You have already signed.")
+    expect subjects(since, "di") == []
+
+    expect helpers.sign(link(since, "bo")).status() == 303
+    expect subjects(since, "di") == ["Please sign: Lease"] and status(ann, id) == "open"
+
+    expect helpers.sign(link(since, "di")).status() == 303
+    expect status(ann, id) == "complete"
+    expect upload(ann, id, "v2").text_at("error") == "complete"
+    expect story(ann, id).ends_with("signed cy, signed bo, asked di, signed di, completed")
+  })
+}
+
+test "a replacement asks those who had signed again, in their order" {
+  with_server(() => {
+    ann = sign_up("ann")
+    at_first = checkpoint()
+    id = send_packet(ann, "bo, cy, di")
+    for name in ["bo", "cy"] { _ = helpers.sign(link(at_first, name)) }
+    (bo, cy, di) = (link(at_first, "bo"), link(at_first, "cy"), link(at_first, "di"))
+
+    since = checkpoint()
+    expect upload(ann, id, "v1").text_at("signers.0.status") == "signed"
+    expect upload(ann, id, "v2").text_at("signers.0.status") == "asked"
+    expect subjects(since, "bo") == ["Please sign again: Lease"]
+    expect since.outgoing_calls("MAIL").size == 1
+    expect not anonymous().get(di).contains("<form")
+    expect helpers.sign(di, "v2").contains("Others have to sign before you.")
+
+    // Bo still has the old page open.
+    stale = helpers.sign(bo, "v1")
+    expect stale.status() == 409 and stale.contains("A document was replaced after you opened")
+
+    for path in [bo, cy, di] { expect helpers.sign(path, "v2").status() == 303 }
+    expect status(ann, id) == "complete"
+
+    // Only those who signed the old file can still read it.
+    expect anonymous().get("{bo}/files/{digest("v1")}").body == "v1"
+    expect anonymous().get("{di}/files/{digest("v1")}").status() == 404
+  })
+}
+
+test "a request that's still queued isn't mailed once a replacement has taken the turn away" {
+  with_server(() => {
+    ann = sign_up("ann")
+    since = checkpoint()
+    id = send_packet(ann, "bo, cy")
+    bo = link(since, "bo")
+    set_peer("smtp", :down)
+    _ = helpers.sign(bo)
+    wait(2s)
+    _ = upload(ann, id, "v2")
+
+    set_peer("smtp", :ok)
+    expect becomes_true(1m, () => mails_to(since, "bo").size == 2)
+    expect consistently(1m, () => mails_to(since, "cy").is_empty())
+  })
+}
+
+test "a link opens only its own packet, and a made-up one opens nothing" {
+  with_server(() => {
+    ann = sign_up("ann")
+    since = checkpoint()
+    id = send_packet(ann, "bo")
+    _ = upload(ann, draft(ann, "cy").text_at("id"), "secret")
+    expect anonymous().get("{link(since, "bo")}/files/{digest("secret")}").status() == 404
+
+    for made_up in ["/sign/{id}", "/sign/{digest("")}"] {
+      expect anonymous().get(made_up).contains("This link isn't valid.")
+      expect anonymous().get("{made_up}/files/{digest("v1")}").status() == 404
+      expect helpers.sign(made_up).status() == 404
+    }
+  })
+}
+
+test "when a group signs at the same time, the next one is asked once" {
+  with_server(() => {
+    ann = sign_up("ann")
+    since = checkpoint()
+    _ = send_packet(ann, "bo cy, di")
+    paths = [link(since, "bo"), link(since, "bo"), link(since, "cy")]
+    statuses = simulate(only: [], () => tasks.map(paths, path => helpers.sign(path).status()))
+    expect statuses.sorted() == [303, 303, 409]
+    expect subjects(since, "di") == ["Please sign: Lease"]
+  })
+}
+
+test "of a last signature and a replacement at the same time, just one is taken" {
+  with_server(() => {
+    ann = sign_up("ann")
+    since = checkpoint()
+    id = send_packet(ann, "bo")
+    bo = link(since, "bo")
+    (signed, replaced) =
+      simulate(only: [], () => tasks.all(() => helpers.sign(bo), () => upload(ann, id, "v2")))
+    outcome = "{signed.status()} {replaced.status()} {status(ann, id)}"
+    expect outcome == "303 409 complete" or outcome == "409 200 open"
+  })
+}
