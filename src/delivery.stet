@@ -44,16 +44,17 @@ fn deliver(mailer: Mailer, job: jobs.Job<Queued>) -> Outcome {
 // This runs just before the relay takes the mail, so a link works by the time that it's read, and
 // an attempt that ends earlier saves nothing.
 fn save_link_if_current(queued: Queued, token: Str) -> Bool {
+  signer = queued.notice.link_holder() else return true
   database.change(rules.no_caller(), (state, _) => {
     if not queued.notice.is_current(packet_of(state, queued)) { return false }
-    state.add_link(token, Link { packet_id: queued.packet_id, signer: queued.notice.signer() })
+    state.add_link(token, Link { packet_id: queued.packet_id, signer })
     true
   })
 }
 
 fn save_outcome(edit state: State, edit tx: Tx, queued: Queued, outcome: Outcome) {
   if outcome is :undelivered {
-    state.record(tx, queued.packet_id, :undelivered(queued.notice.signer()))
+    state.record(tx, queued.packet_id, :undelivered(queued.notice.to))
   }
 }
 

@@ -11,6 +11,14 @@ pub type Email = Text where is_email(it), "must be an email address"
 pub type FileName = Text
   where is_file_name(it), "must be one line of 1 to 200 characters, with no slash"
 
+pub type Reason = Text where it.char_count() <= 1_000, "can have up to 1,000 characters"
+
+// Someone who is declining shouldn't be turned away for a tab that they pasted.
+pub fn on_one_line(reason: Str) -> Text {
+  parts = unicode.split_where(reason, char => char.is_unsafe_to_print())
+  unicode.trim(parts.filter(part => not part.is_empty()).join(" "))
+}
+
 fn is_line(text: Str, max_chars: Int) -> Bool {
   not unicode.trim(text).is_empty()
     and text.char_count() <= max_chars
@@ -32,3 +40,4 @@ expect is_email("ann@example.com")
 expect not is_email(each("", "ann", "a@example.com,b@example.com", "a@example.com\r\nbcc: b"))
 expect is_file_name("Lease (final).pdf")
 expect not is_file_name(each("", ".", "..", "a/b", "a\\b"))
+expect on_one_line(" Too\tdear\u{0}for me\r\n") == "Too dear for me"

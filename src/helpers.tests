@@ -96,3 +96,8 @@ pub fn sign(path: Str, contents: Str = "v1") -> Reply {
 }
 
 pub fn status(sender: TestClient, id: Str) -> Text { sender.get("/packets/{id}").text_at("status") }
+
+pub fn decline(path: Str, contents: Str = "v1", reason: Str = "") -> Reply {
+  form = "digests={digest(contents)}&reason={reason.percent_encode()}"
+  anonymous().post("{path}/decline", form, :form)
+}

@@ -2,31 +2,44 @@
 import smtp
 import ./mailer { Letter }
 import ./notices { Notice }
-import ./packet { Packet }
+import ./packet { Decline, Packet }
 
 pub fn write(packet: Packet, notice: Notice, link: Str) -> Letter {
   (title, sender) = (packet.title, packet.sender.email)
-  person = packet.signers[notice.signer()].person
-  (subject, news) = match notice {
-    :ask(_) => ("Please sign: {title}", "{sender} asks you to sign \"{title}\".")
-    :ask_again(_) => (
+  (subject, news) = match notice.news {
+    :ask =>
+      ("Please sign: {title}", "{sender} asks you to read \"{title}\", and to sign or decline.")
+    :ask_again => (
       "Please sign again: {title}",
-      "{sender} has replaced a document in \"{title}\", so no earlier signature counts.",
+      "{sender} has replaced a document in \"{title}\", so no earlier signature counts. "
+        + "Please read it again, and then sign or decline.",
     )
+    :voided => {
+      :voided(decline) = packet.stage else panic("a void packet stays void")
+      ("Voided: {title}", why_void(packet, decline))
+    }
   }
 
-  text = """
-    Hello {person.name},
+  (greeting, to) = match notice.to {
+    :sender => ("Hello,", copy sender)
+    :signer(index) => {
+      person = packet.signers[index].person
+      ("Hello {person.name},", copy person.email)
+    }
+  }
 
-    {news}
+  var text = "{greeting}\n\n{news}\n"
+  if notice.link_holder() is not none {
+    text.add("\nThis link is yours alone, so don't pass it on:\n\n{link}\n")
+  }
 
-    Read the documents, and then sign or decline, at this link. It's yours alone, so don't pass it on.
+  Letter { to: address(to), reply_to: address(sender), subject, text }
+}
 
-    {link}
-
-    """
-
-  Letter { to: address(person.email), reply_to: address(sender), subject, text }
+pub fn why_void(packet: Packet, decline: Decline) -> Text {
+  name = packet.signers[decline.signer].person.name
+  news = "{name} declined to sign \"{packet.title}\", so it's void and nobody can sign it."
+  if decline.reason.is_empty() { news } else { "{news} Their reason: {decline.reason}" }
 }
 
 fn address(email: Str) -> smtp.Address {

@@ -3,25 +3,68 @@ import json { Json }
 import server/jobs
 import ./packet { Packet }
 
-pub type Notice = ask(signer: Size) | ask_again(signer: Size)
-
-pub fn Notice.signer(self) -> Size {
-  match self {
-    :ask(signer) | :ask_again(signer) => signer
-  }
-}
+pub type Recipient = sender | signer(Size)
+pub type News = ask | ask_again | voided
+pub data Notice { to: Recipient, news: News }
 
 // Returns the notices for a step that took a packet from `before` to `after`.
 pub fn for_step(before: Packet, after: Packet) -> List<Notice> {
   require before.signers.size == after.signers.size
 
-  after.newly_due(before).map(signer => {
-    if before.signers[signer].was_asked { Notice.ask_again(signer) } else { Notice.ask(signer) }
+  // Only those whose turn it is are asked.
+  claim every notice in result {
+    if notice.news is :ask | :ask_again {
+      notice.to is :signer(index) and index < after.signers.size and after.is_turn_of(index)
+    }
+  }
+
+  // Everyone is asked when their turn comes, or comes again.
+  claim every index in 0..after.signers.size {
+    if after.is_turn_of(index) and not before.is_turn_of(index) {
+      any notice in result {
+        notice.to == :signer(index) and notice.news is :ask | :ask_again
+      }
+    }
+  }
+
+  // Those who were asked are told of a decline, and no other signer is.
+  claim every index in 0..after.signers.size {
+    result.has(Notice { to: :signer(index), news: :voided })
+      == (after.stage is :voided(_) and after.signers[index].was_asked)
+  }
+
+  if after.stage is :voided(_) { return tell_everyone(after, :voided) }
+
+  after.newly_due(before).map(index => {
+    Notice {
+      to: :signer(index),
+      news: if before.signers[index].was_asked { :ask_again } else { :ask },
+    }
   })
 }
 
-// A request to sign can wait in the queue until after a replacement has taken the turn away.
-pub fn Notice.is_current(self, packet: Packet) -> Bool { packet.is_turn_of(@signer()) }
+// That's the sender, and every signer who has ever been asked.
+fn tell_everyone(packet: Packet, news: News) -> List<Notice> {
+  var all: List<Notice> = [Notice { to: :sender, news }]
+  for index, signer in packet.signers {
+    if signer.was_asked { all.push(Notice { to: :signer(index), news }) }
+  }
+
+  all
+}
+
+// A request to sign can wait in the queue until after its signer's turn has ended.
+pub fn Notice.is_current(self, packet: Packet) -> Bool {
+  match @news {
+    :ask | :ask_again => @to is :signer(index) and packet.is_turn_of(index)
+    :voided => true
+  }
+}
+
+// Returns the signer whose link goes in the mail, if it has one.
+pub fn Notice.link_holder(self) -> Size? {
+  if @to is :signer(index) and @news is not :voided { index } else { none }
+}
 
 pub data Queued { packet_id: Text, notice: Notice }
 pub Queued is Json { is_saved = true }

@@ -1,6 +1,7 @@
 // The pages that a signer sees.
 import markup
 import ./access { Visit }
+import ./letters
 import ./packet { Packet }
 import ./views
 
@@ -50,7 +51,7 @@ fn status(visit: Visit) -> Text {
   match visit.packet.stage {
     :draft => panic("nobody has a link to a draft")
     :complete => "Everyone has signed."
-    :voided(_) => "This packet is void."
+    :voided(decline) => letters.why_void(visit.packet, decline)
     :open => match views.standing(visit.packet, visit.signer) {
       :asked => "It's your turn. Please read the documents, and then sign or decline."
       :signed => "You have signed. The packet is waiting for others."
@@ -86,5 +87,15 @@ fn answer_forms(token: Str, visit: Visit) -> Html {
     <p>I am {visit.packet.signers[visit.signer].person.name}. I have read the documents above, and I agree to them.</p>
     <button>Sign</button>
     </form>
+    <details>
+    <summary>I don't want to sign</summary>
+    <form method="post" action="/sign/{token}/decline">
+    <input type="hidden" name="digests" value="{digests}">
+    <p>Declining voids the packet for everyone, and can't be undone.</p>
+    <label>Your reason, which the sender and the other signers will see (optional)
+    <input name="reason" maxlength="1000"></label>
+    <button>Decline</button>
+    </form>
+    </details>
     """
 }

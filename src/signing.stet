@@ -8,7 +8,8 @@ import server/rules
 import server/verbs { Verbs }
 import ./access { Visit }
 import ./documents
-import ./packet { Refusal }
+import ./fields { Reason }
+import ./packet { Decline, Refusal }
 import ./pages
 import ./refusals
 import ./state { database }
@@ -19,6 +20,7 @@ pub fn add_routes(edit router: http.Router<Text>) {
       group.read("GET /sign/:token", show)
       group.stream("GET /sign/:token/files/:digest", download)
       group.write("POST /sign/:token/sign", sign)
+      group.write("POST /sign/:token/decline", decline)
     })
   })
 }
@@ -45,11 +47,10 @@ fn download(_: Anyone, edit out: http.Stream, request: Request, token: Str, dige
   documents.send(request, id, document, edit out)
 }
 
-// `digests` is those of the documents on the page, with commas between them.
 data SignForm is http.Form { digests: Text }
 
 fn sign(_: Anyone<Answers>, request: Request, token: Str, form: SignForm) -> Response {
-  shown = form.digests.split(',').map(digest => copy digest)
+  shown = split_digests(form.digests)
   database.write(request, rules.no_caller(), (state, tx) => {
     visit = access.visit(state, token)
     var packet = copy visit.packet
@@ -58,6 +59,29 @@ fn sign(_: Anyone<Answers>, request: Request, token: Str, form: SignForm) -> Res
     http.redirect("/sign/{token}")
   })
 }
+
+data DeclineForm is http.Form { digests: Text, reason: Reason = "" }
+
+fn decline(_: Anyone<Answers>, request: Request, token: Str, form: DeclineForm) -> Response {
+  (shown, reason) = (split_digests(form.digests), fields.on_one_line(form.reason))
+  database.write(request, rules.no_caller(), (state, tx) => {
+    visit = access.visit(state, token)
+    var packet = copy visit.packet
+    packet.decline(visit.signer, shown, reason) catch refusal {
+      return refused(token, visit, refusal)
+    }
+
+    state.save(edit tx, visit.packet_id, packet, :declined(Decline {
+      signer: visit.signer,
+      reason,
+    }))
+
+    http.redirect("/sign/{token}")
+  })
+}
+
+// Each form has the digests of the documents on its page, with commas between them.
+fn split_digests(field: Str) -> List<Text> { field.split(',').map(digest => copy digest) }
 
 // Shows the packet as it is now, under the reason.
 fn refused(token: Str, visit: Visit, refusal: Refusal) -> Response {

@@ -142,3 +142,58 @@ test "of a last signature and a replacement at the same time, just one is taken"
     expect outcome == "303 409 complete" or outcome == "409 200 open"
   })
 }
+
+test "a decline voids the packet, and the sender and everyone who was asked are told" {
+  with_server(() => {
+    ann = sign_up("ann")
+    at_first = checkpoint()
+    id = send_packet(ann, "bo, cy di, ed")
+    _ = helpers.sign(link(at_first, "bo"))
+    (cy, di) = (link(at_first, "cy"), link(at_first, "di"))
+
+    since = checkpoint()
+    expect helpers.decline(cy, reason: "The <rent>\r\nis wrong").status() == 303
+    for name in ["ann", "bo", "cy", "di"] {
+      expect subjects(since, name) == ["Voided: Lease"]
+      expect mails_to(since, name)[0].body.contains("Their reason: The <rent> is wrong")
+    }
+
+    expect subjects(at_first, "ed") == []
+    expect status(ann, id) == "voided" and story(ann, id).ends_with("asked di, declined cy")
+    expect anonymous().get(di).body.contains("The &lt;rent&gt; is wrong")
+    expect not anonymous().get(di).contains("<form")
+
+    expect helpers.sign(di).status() == 409 and helpers.decline(di).status() == 409
+    expect upload(ann, id, "v2").text_at("error") == "voided"
+  })
+}
+
+test "someone who was asked before a replacement is told of a decline after it" {
+  with_server(() => {
+    ann = sign_up("ann")
+    since = checkpoint()
+    id = send_packet(ann, "bo, cy")
+    bo = link(since, "bo")
+    _ = helpers.sign(bo)
+    expect helpers.decline(bo).contains("You have already signed.")
+
+    cy = link(since, "cy")
+    _ = upload(ann, id, "v2")
+    expect helpers.decline(cy, "v2").status() == 409 and helpers.decline(bo, "v1").status() == 409
+    expect helpers.decline(bo, "v2").status() == 303
+    expect subjects(since, "cy") == ["Please sign: Lease", "Voided: Lease"]
+  })
+}
+
+test "of two declines at the same time, one is taken, and everyone is told once" {
+  with_server(() => {
+    ann = sign_up("ann")
+    at_first = checkpoint()
+    _ = send_packet(ann, "bo cy")
+    paths = [link(at_first, "bo"), link(at_first, "cy")]
+    since = checkpoint()
+    statuses = simulate(only: [], () => tasks.map(paths, path => helpers.decline(path).status()))
+    expect statuses.sorted() == [303, 409]
+    for name in ["ann", "bo", "cy"] { expect subjects(since, name) == ["Voided: Lease"] }
+  })
+}

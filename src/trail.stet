@@ -1,5 +1,6 @@
 // The audit trail's entries. A signer is named by their position in the packet.
-import ./packet { Document }
+import ./notices { Recipient }
+import ./packet { Decline, Document }
 
 pub type Action =
   | created
@@ -7,8 +8,9 @@ pub type Action =
   | replaced(document: Document, old_digest: Text)
   | sent
   | asked(signer: Size)
-  | undelivered(signer: Size)
+  | undelivered(Recipient)
   | signed(signer: Size, digests: List<Text>)
+  | declined(Decline)
   | completed
 
 pub data Entry { at: Moment, action: Action }

@@ -68,6 +68,7 @@ pub data EntryView {
   name: Text? = none,
   documents: List<Document>? = none,
   old_digest: Text? = none,
+  reason: Text? = none,
 }
 
 pub fn audit_trail(packet: Packet, entries: [Entry]) -> TrailView {
@@ -88,10 +89,15 @@ fn entry_view(packet: Packet, entry: Entry) -> EntryView {
     }
     :sent => EntryView { at, action: "sent", who: sender }
     :asked(signer) => about_signer(packet, at, "asked", signer)
-    :undelivered(signer) => about_signer(packet, at, "undelivered", signer)
+    :undelivered(:sender) => EntryView { at, action: "undelivered", who: sender }
+    :undelivered(:signer(signer)) => about_signer(packet, at, "undelivered", signer)
     :signed(signer, digests) => EntryView {
       ..about_signer(packet, at, "signed", signer),
       documents: covered(packet, digests),
+    }
+    :declined(decline) => EntryView {
+      ..about_signer(packet, at, "declined", decline.signer),
+      reason: decline.reason,
     }
     :completed => EntryView { at, action: "completed" }
   }
