@@ -18,6 +18,10 @@ pub fn write(packet: Packet, notice: Notice, link: Str) -> Letter {
       :voided(decline) = packet.stage else panic("a void packet stays void")
       ("Voided: {title}", why_void(packet, decline))
     }
+    :completed => (
+      "Signed by everyone: {title}",
+      "Everyone has signed \"{title}\". You can now download it with its audit trail.",
+    )
   }
 
   (greeting, to) = match notice.to {

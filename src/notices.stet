@@ -4,7 +4,7 @@ import server/jobs
 import ./packet { Packet }
 
 pub type Recipient = sender | signer(Size)
-pub type News = ask | ask_again | voided
+pub type News = ask | ask_again | voided | completed
 pub data Notice { to: Recipient, news: News }
 
 // Returns the notices for a step that took a packet from `before` to `after`.
@@ -34,6 +34,7 @@ pub fn for_step(before: Packet, after: Packet) -> List<Notice> {
   }
 
   if after.stage is :voided(_) { return tell_everyone(after, :voided) }
+  if after.stage is :complete { return tell_everyone(after, :completed) }
 
   after.newly_due(before).map(index => {
     Notice {
@@ -57,7 +58,7 @@ fn tell_everyone(packet: Packet, news: News) -> List<Notice> {
 pub fn Notice.is_current(self, packet: Packet) -> Bool {
   match @news {
     :ask | :ask_again => @to is :signer(index) and packet.is_turn_of(index)
-    :voided => true
+    :voided | :completed => true
   }
 }
 

@@ -16,7 +16,6 @@ pub fn signing(token: Str, visit: Visit, problem: Str? = none) -> Html {
     ""
   }
 
-  forms: Html = if packet.is_turn_of(visit.signer) { answer_forms(token, visit) } else { "" }
   layout(packet.title, """
     <p>From {packet.sender.email} to {packet.signers[visit.signer].person.name}</p>
     {alert}
@@ -25,7 +24,7 @@ pub fn signing(token: Str, visit: Visit, problem: Str? = none) -> Html {
     <ol>{document_items(token, packet)}</ol>
     <h2>Signers</h2>
     <table><tr><th>Group</th><th>Name</th><th>Status</th></tr>{signer_rows(packet)}</table>
-    {forms}
+    {next_step(token, visit)}
     """)
 }
 
@@ -76,6 +75,16 @@ fn signer_rows(packet: Packet) -> List<Html> {
   }
 
   rows
+}
+
+fn next_step(token: Str, visit: Visit) -> Html {
+  if visit.packet.is_turn_of(visit.signer) { return answer_forms(token, visit) }
+  if visit.packet.stage is not :complete { return "" }
+  """
+    <h2>For your records</h2>
+    <p>Save the documents above, and the
+    <a href="/sign/{token}/certificate">certificate with the audit trail</a>.</p>
+    """
 }
 
 fn answer_forms(token: Str, visit: Visit) -> Html {

@@ -3,6 +3,7 @@ import json { Json }
 import server/http { Created, Reply, Request, Response, SignedIn }
 import server/verbs { Verbs }
 import ./access
+import ./certificate
 import ./fields { Title }
 import ./packet { Packet, Person, Sender }
 import ./refusals
@@ -15,6 +16,7 @@ pub fn add_routes(edit router: http.Router<Text>) {
   router.read("GET /packets", list)
   router.read("GET /packets/:id", show)
   router.read("GET /packets/:id/trail", show_trail)
+  router.read("GET /packets/:id/certificate", download_certificate)
 }
 
 data NewPacket is Json { title: Title, groups: List<List<Person>> }
@@ -61,4 +63,11 @@ fn show_trail(caller: SignedIn<Text>, request: Request, id: Str) -> TrailView {
   database.read(request, state => {
     views.audit_trail(access.own_packet(state, caller.id, id), state.trail(id))
   })
+}
+
+fn download_certificate(caller: SignedIn<Text>, request: Request, id: Str) -> Response {
+  database.read(
+    request,
+    state => certificate.download(state, id, access.own_packet(state, caller.id, id)),
+  )
 }

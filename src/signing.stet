@@ -7,6 +7,7 @@ import server/rate
 import server/rules
 import server/verbs { Verbs }
 import ./access { Visit }
+import ./certificate
 import ./documents
 import ./fields { Reason }
 import ./packet { Decline, Refusal }
@@ -19,6 +20,7 @@ pub fn add_routes(edit router: http.Router<Text>) {
     private.with_errors(error_page, group => {
       group.read("GET /sign/:token", show)
       group.stream("GET /sign/:token/files/:digest", download)
+      group.read("GET /sign/:token/certificate", download_certificate)
       group.write("POST /sign/:token/sign", sign)
       group.write("POST /sign/:token/decline", decline)
     })
@@ -45,6 +47,13 @@ fn download(_: Anyone, edit out: http.Stream, request: Request, token: Str, dige
   }
 
   documents.send(request, id, document, edit out)
+}
+
+fn download_certificate(_: Anyone, request: Request, token: Str) -> Response {
+  database.read(request, state => {
+    visit = access.visit(state, token)
+    certificate.download(state, visit.packet_id, visit.packet).header("cache-control", "no-store")
+  })
 }
 
 data SignForm is http.Form { digests: Text }

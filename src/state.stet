@@ -101,10 +101,13 @@ pub State is saved_state.Stored {
       was is none
         and now is some(link)
         and packets.get(link.packet_id) is some(packet)
-        and packet.is_turn_of(link.signer)
+        and (packet.is_turn_of(link.signer) or packet.stage is :complete)
     })
 
-    tx.guard_rule("a link is made only in its signer's turn, and never changes", is_in_turn)
+    tx.guard_rule(
+      "a link is made only in its signer's turn or at the end, and never changes",
+      is_in_turn,
+    )
 
     tx.guard_rule(
       "a sender's packets are within the quota",

@@ -1,0 +1,55 @@
+// The record of a complete packet, as a text file to keep beside its documents.
+import error
+import server/http
+import ./packet { Packet }
+import ./state { State }
+import ./trail { Action }
+
+pub fn download(state: State, id: Str, packet: Packet) -> http.Response {
+  claim succeeds == (packet.stage is :complete)
+
+  if packet.stage is not :complete {
+    fail error.conflict("Not everyone has signed this packet.", code: "not_complete")
+  }
+
+  http.download("certificate-{id}.txt", write(state, id, packet).into_bytes())
+}
+
+fn write(state: State, id: Str, packet: Packet) -> Text {
+  var text = "{packet.title}\nPacket {id}, sent by {packet.sender.email}. Everyone has signed.\n"
+
+  // These lines are in the format that sha256sum checks.
+  text.add("\nDOCUMENTS (SHA-256)\n")
+  for document in packet.documents { text.add("{document.digest}  {document.name}\n") }
+
+  text.add("\nSIGNATURES\n")
+  for index, signer in packet.signers {
+    signature = signer.signature else panic("everyone has signed a complete packet")
+    text.add("Group {signer.group}: {signer_name(packet, index)} at {signature.at}\n")
+  }
+
+  text.add("\nAUDIT TRAIL (UTC)\n")
+  for entry in state.trail(id) { text.add("{entry.at}  {describe(packet, entry.action)}\n") }
+  text
+}
+
+fn describe(packet: Packet, action: Action) -> Text {
+  sender = packet.sender.email
+  match action {
+    :created => "{sender} created the packet"
+    :added(document) => "{sender} added {document.name} ({document.digest})"
+    :replaced(document, old_digest) => "{sender} replaced {document.name} ({old_digest}) with {document.digest}, ending any signatures"
+    :sent => "{sender} sent the packet"
+    :asked(signer) => "{signer_name(packet, signer)} was asked to sign"
+    :undelivered(:sender) => "An email to {sender} couldn't be sent"
+    :undelivered(:signer(signer)) => "An email to {signer_name(packet, signer)} couldn't be sent"
+    :signed(signer, digests) => "{signer_name(packet, signer)} signed {digests.join(", ")}"
+    :declined(decline) => "{signer_name(packet, decline.signer)} declined"
+    :completed => "The packet was complete"
+  }
+}
+
+fn signer_name(packet: Packet, index: Size) -> Text {
+  person = packet.signers[index].person
+  "{person.name} <{person.email}>"
+}

@@ -1,0 +1,65 @@
+import server/scenarios { anonymous, checkpoint, wait }
+import ./helpers { digest, link, send_packet, sign, sign_up, subjects, upload, with_server }
+
+with scenarios
+
+test "a complete packet comes with a record of who did what and when" {
+  with_server(() => {
+    ann = sign_up("ann")
+    since = checkpoint()
+    id = send_packet(ann, "bo, cy")
+    _ = sign(link(since, "bo"))
+    wait(1h, jumps: 10)
+    _ = upload(ann, id, "v2")
+    _ = sign(link(since, "bo"), "v2")
+    expect ann.get("/packets/{id}/certificate").text_at("error") == "not_complete"
+    expect anonymous().get("{link(since, "bo")}/certificate").status() == 409
+
+    wait(1h, jumps: 10)
+    _ = sign(link(since, "cy"), "v2")
+    certificate = ann.get("/packets/{id}/certificate").body
+    (v1, v2) = (digest("v1"), digest("v2"))
+    expect to_the_hour(certificate) == """
+      Lease
+      Packet {id}, sent by ann@example.com. Everyone has signed.
+
+      DOCUMENTS (SHA-256)
+      {v2}  lease.txt
+
+      SIGNATURES
+      Group 1: bo <bo@example.com> at 10h
+      Group 2: cy <cy@example.com> at 11h
+
+      AUDIT TRAIL (UTC)
+      09h  ann@example.com created the packet
+      09h  ann@example.com added lease.txt ({v1})
+      09h  ann@example.com sent the packet
+      09h  bo <bo@example.com> was asked to sign
+      09h  bo <bo@example.com> signed {v1}
+      09h  cy <cy@example.com> was asked to sign
+      10h  ann@example.com replaced lease.txt ({v1}) with {v2}, ending any signatures
+      10h  bo <bo@example.com> was asked to sign
+      10h  bo <bo@example.com> signed {v2}
+      10h  cy <cy@example.com> was asked to sign
+      11h  cy <cy@example.com> signed {v2}
+      11h  The packet was complete
+
+      """
+
+    // Everyone is told, and a signer's mail leads to the same record and to the documents.
+    for name in ["ann", "bo", "cy"] {
+      expect subjects(since, name).last() == "Signed by everyone: Lease"
+    }
+
+    bo = link(since, "bo")
+    expect anonymous().get(bo).contains("{bo}/certificate")
+    expect anonymous().get("{bo}/certificate").body == certificate
+    expect anonymous().get("{bo}/files/{v2}").body == "v2"
+  })
+}
+
+// Shortens each time on the scene's first day, such as 2027-03-01T09:00:02.5Z, to 09h.
+fn to_the_hour(text: Str) -> Text {
+  parts = text.split_text("2027-03-01T").list()
+  parts[0] + parts[1..].map(part => "{part[..2]}h{part.cut('Z').1 else ""}").join("")
+}
