@@ -58,7 +58,8 @@ fn tell_everyone(packet: Packet, news: News) -> List<Notice> {
 pub fn Notice.is_current(self, packet: Packet) -> Bool {
   match @news {
     :ask | :ask_again => @to is :signer(index) and packet.is_turn_of(index)
-    :voided | :completed => true
+    :voided => packet.stage is :voided(_)
+    :completed => packet.stage is :complete
   }
 }
 

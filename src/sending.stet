@@ -27,7 +27,7 @@ fn create(caller: SignedIn<Text>, request: Request, new: NewPacket) -> Response 
     sender = Sender { id: tx.user_id, email: member.name }
     packet = refusals.as_http(() => Packet(sender, new.title, new.groups))
     id = tx.new_id()
-    state.save(edit tx, id, packet, :created)
+    state.add_packet(tx, id, packet)
     Created(views.whole(id, packet)).respond()
   })
 }

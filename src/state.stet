@@ -40,10 +40,15 @@ pub fn State.add_link(edit self, token: Str, take link: Link) {
   @links.insert(sha256.sha256(token), link)
 }
 
+pub fn State.add_packet(edit self, tx: Tx, id: Str, take packet: Packet) {
+  @packets.insert(id, packet)
+  @record(tx, id, :created)
+}
+
 // Saves a packet as `action` has left it, with the audit entries and the mail that follow from
 // that.
 pub fn State.save(edit self, edit tx: Tx, id: Str, take packet: Packet, take action: Action) {
-  before = @packets.get(id) else packet
+  before = @packets.get(id) else panic("no packet is ever removed")
   @record(tx, id, action)
   for signer in packet.newly_due(before) { @record(tx, id, :asked(signer)) }
   if packet.stage is :complete { @record(tx, id, :completed) }
@@ -73,29 +78,43 @@ pub State is saved_state.Stored {
     // A new table won't compile until it's listed here.
     State { packets, entries, files, links } = after
 
-    is_kept = entries.all_old_rows(before.entries, _ => false)
+    keeps_history = entries.all_old_rows(before.entries, _ => false)
       and files.all_old_rows(before.files, _ => false)
       and packets.all_changes(before.packets, (_, _, now) => now is not none)
-    tx.guard_rule("no packet is removed, and no audit entry or file is changed", is_kept)
+    kept_history =
+      tx.keeps_rule("no packet is removed, and no audit entry or file is changed", keeps_history)
+    proved require kept_history
+
+    is_final = packets.all_old_rows(before.packets, packet => packet.stage is :draft | :open)
+    kept_final = tx.keeps_rule("a packet that's complete or void never changes", is_final)
+    proved require kept_final
 
     is_recorded = packets.all_changes(before.packets, (id, _, _) => {
-      entries.count_under(id) > before.entries.count_under(id)
+      next = (id, before.trail_size(id))
+      entries.has(next) and not before.entries.has(next)
     })
 
-    tx.guard_rule("every change to a packet is in its audit trail", is_recorded)
+    kept_recorded = tx.keeps_rule("every change to a packet is in its audit trail", is_recorded)
+    proved require kept_recorded
 
-    has_files = packets.all_changes(before.packets, (id, _, now) => {
-      now is some(packet) and packet.documents.all(document => files.has((id, document.digest)))
+    has_files = packets.all_changes(before.packets, (id, was, now) => {
+      now is some(packet) and packet.documents.all(document => {
+        files.has((id, document.digest))
+          or (was is some(earlier) and earlier.documents.has(document))
+      })
     })
 
-    tx.guard_rule("every document has its file", has_files)
+    kept_files = tx.keeps_rule("every new document has its file", has_files)
+    proved require kept_files
 
     by_sender = packets.all_changes(before.packets, (_, was, now) => {
       (was?.documents == now?.documents and was?.sender == now?.sender)
         or ((was else now)?.sender.id == tx.user_id and now?.sender.id == tx.user_id)
     })
 
-    tx.guard_rule("only its sender makes a packet or changes its documents", by_sender)
+    kept_by_sender =
+      tx.keeps_rule("only its sender makes a packet or changes its documents", by_sender)
+    proved require kept_by_sender
 
     is_in_turn = links.all_changes(before.links, (_, was, now) => {
       was is none
@@ -104,10 +123,11 @@ pub State is saved_state.Stored {
         and (packet.is_turn_of(link.signer) or packet.stage is :complete)
     })
 
-    tx.guard_rule(
+    kept_in_turn = tx.keeps_rule(
       "a link is made only in its signer's turn or at the end, and never changes",
       is_in_turn,
     )
+    proved require kept_in_turn
 
     tx.guard_rule(
       "a sender's packets are within the quota",
