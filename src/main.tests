@@ -1,24 +1,122 @@
-// Tests of the whole server, which find each route by themselves.
+// Tests of the whole server: who may call each route, and what survives a failure.
 import server/access_test { Customer }
 import server/request_search
-import server/scenarios
-import ./helpers { digest, draft, log_in, sign_up, upload, with_server }
+import server/scenarios { anonymous, checkpoint, wait }
+import server/two_worlds
+import ./helpers {
+  decline, digest, draft, link, log_in, mails_to, send_packet, sign, sign_up, status, story, upload,
+  with_server,
+}
 
 with scenarios
 
+// The next two tests find each route by themselves, and copy the requests that work here.
 fn set_up_customer(name: Str) -> Customer {
   (owner, spare) = (sign_up(name), log_in(name))
-  id = draft(owner, "{name}-signer", title: "{name}'s lease").text_at("id")
-  _ = upload(owner, id, "{name}'s terms")
-  _ = owner.get("/packets/{id}/files/{digest("{name}'s terms")}")
+  (signer, terms) = ("{name}-signer", "{name}'s terms")
+  for ending in ["signed", "declined", "open"] {
+    since = checkpoint()
+    id = draft(owner, signer, title: "{name}'s lease").text_at("id")
+    _ = upload(owner, id, terms)
+    _ = owner.post("/packets/{id}/send", "")
+    path = link(since, signer)
+    _ = anonymous().get(path)
+    if ending == "declined" { _ = decline(path, terms) }
+    if ending != "signed" { continue }
+
+    _ = sign(path, terms)
+    for rest in ["", "/certificate", "/files/{digest(terms)}"] {
+      expect anonymous().get("{path}{rest}").status() == 200
+      expect owner.get("/packets/{id}{rest}").status() == 200
+    }
+
+    wait(2s)  // for the mail that says it's complete
+  }
+
   Customer { people: [owner], leavers: [(spare, spare.new_request("POST", "/logout", ""))] }
 }
 
 test "each route keeps senders apart" {
   set_time_limit(5m)
-  access_test.run(with_server, set_up_customer)
+
+  // A link works for whoever has it, and doesn't depend on the sender's session.
+  access_test.run(with_server, set_up_customer, [
+    :shared_input("/sign/*", "token"),
+    :shared_input("POST /sign/*", "digests"),
+    :outlives_removal("/sign/*"),
+  ])
 }
 
 test "no sequence of requests breaks a rule" (seed: request_search.Seed) {
+  set_time_limit(5m)
   request_search.run(with_server, seed, set_up_customer)
+}
+
+test "nobody else can tell that Ann has a packet" {
+  two_worlds.run(with_server, worlds => {
+    (ann, eve) = (sign_up("ann"), sign_up("eve"))
+    _ = worlds.secretly(owner: ann, outsiders: [eve, anonymous()], () => draft(ann, "bo"))
+  })
+}
+
+// Each of these runs many times, with a crash, a power loss, a bad disk or a lost mail somewhere
+// inside `simulate`. A caller whose request wasn't acknowledged then tries again.
+
+test "whatever fails, a signature is kept, and the next signer gets a link that works" {
+  set_time_limit(5m)
+  with_server(() => {
+    ann = sign_up("ann")
+    since = checkpoint()
+    id = send_packet(ann, "bo, cy")
+    bo = link(since, "bo")
+    reply = simulate(() => {
+      signed = sign(bo)
+      wait(1s)
+      signed
+    })
+
+    if reply.end is not :status(303) { _ = sign(bo) }
+    expect story(ann, id).ends_with("asked bo, signed bo, asked cy")
+    expect scenarios.becomes_true(30m, () => not mails_to(since, "cy").is_empty())
+    expect sign(link(since, "cy")).status() == 303 and status(ann, id) == "complete"
+  })
+}
+
+test "whatever fails, a replacement changes the file and the signatures together" {
+  set_time_limit(5m)
+  with_server(() => {
+    ann = sign_up("ann")
+    since = checkpoint()
+    id = send_packet(ann, "bo, cy")
+    _ = sign(link(since, "bo"))
+    wait(2s)
+    reply = simulate(() => upload(ann, id, "v2"))
+
+    contents = ann.get("/packets/{id}/documents/lease.txt").body
+    outcome = "{contents} {ann.get("/packets/{id}").text_at("signers.0.status")}"
+    expect outcome == "v2 asked" or (outcome == "v1 signed" and reply.end is not :status(200))
+    expect ann.get("/packets/{id}/files/{digest("v1")}").body == "v1"
+  })
+}
+
+test "whatever fails, everyone who was asked hears of a decline" {
+  set_time_limit(5m)
+  with_server(() => {
+    ann = sign_up("ann")
+    at_first = checkpoint()
+    id = send_packet(ann, "bo cy")
+    bo = link(at_first, "bo")
+    since = checkpoint()
+    reply = simulate(() => {
+      declined = decline(bo)
+      wait(1s)
+      declined
+    })
+
+    if reply.end is not :status(303) { _ = decline(bo) }
+    expect status(ann, id) == "voided"
+    expect scenarios.becomes_true(30m, () => ["ann", "bo", "cy"].all(name => {
+      mails_to(since, name).any(mail => mail.header("subject") == "Voided: Lease")
+    }))
+  })
 }
