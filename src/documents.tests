@@ -21,7 +21,7 @@ test "every version of a document is kept, and is in the audit trail" {
     expect story(ann, id) == "created ann, added ann, replaced ann, replaced ann, replaced ann"
     trail = ann.get("/packets/{id}/trail")
     expect trail.text_at("entries.2.old_digest") == digest("v1")
-    expect trail.text_at("entries.2.documents.0.digest") == digest("v2")
+    expect trail.text_at("entries.2.document.digest") == digest("v2")
   })
 }
 

@@ -32,8 +32,9 @@ test "a signer reads the documents on the page, and signs with its form" {
     form = "digests={attributes(shown.body, `value="`)[0].percent_encode()}"
     expect browser.post_cross_site(action, form).status() == 403
     expect browser.post(action, form).contains("Everyone has signed.")
-    expect ann.get("/packets/{id}").json_at("signers.0.signature.digests")
-      == "[\"{digest("terms")}\",\"{digest("<script>rules</script>")}\"]"
+    digests = "[\"{digest("terms")}\",\"{digest("<script>rules</script>")}\"]"
+    expect ann.get("/packets/{id}").json_at("signers.0.signature.digests") == digests
+    expect ann.get("/packets/{id}/trail").json_at("entries.5.digests") == digests
   })
 }
 

@@ -66,8 +66,9 @@ pub data EntryView {
   action: Text,
   who: Text? = none,
   name: Text? = none,
-  documents: List<Document>? = none,
+  document: Document? = none,
   old_digest: Text? = none,
+  digests: List<Text>? = none,
   reason: Text? = none,
 }
 
@@ -79,22 +80,19 @@ fn entry_view(packet: Packet, entry: Entry) -> EntryView {
   (at, sender) = (entry.at, packet.sender.email)
   match entry.action {
     :created => EntryView { at, action: "created", who: sender }
-    :added(document) => EntryView { at, action: "added", who: sender, documents: [document] }
+    :added(document) => EntryView { at, action: "added", who: sender, document }
     :replaced(document, old_digest) => EntryView {
       at,
       action: "replaced",
       who: sender,
-      documents: [document],
+      document,
       old_digest,
     }
     :sent => EntryView { at, action: "sent", who: sender }
     :asked(signer) => about_signer(packet, at, "asked", signer)
     :undelivered(:sender) => EntryView { at, action: "undelivered", who: sender }
     :undelivered(:signer(signer)) => about_signer(packet, at, "undelivered", signer)
-    :signed(signer, digests) => EntryView {
-      ..about_signer(packet, at, "signed", signer),
-      documents: covered(packet, digests),
-    }
+    :signed(signer, digests) => EntryView { ..about_signer(packet, at, "signed", signer), digests }
     :declined(decline) => EntryView {
       ..about_signer(packet, at, "declined", decline.signer),
       reason: decline.reason,
@@ -106,9 +104,4 @@ fn entry_view(packet: Packet, entry: Entry) -> EntryView {
 fn about_signer(packet: Packet, at: Moment, action: Str, signer: Size) -> EntryView {
   person = packet.signers[signer].person
   EntryView { at, action, who: person.email, name: person.name }
-}
-
-// A packet's documents keep their names and their order once it's sent.
-pub fn covered(packet: Packet, digests: [Text]) -> List<Document> {
-  List.filled_by(digests.size, i => Document { name: packet.documents[i].name, digest: digests[i] })
 }
