@@ -10,7 +10,7 @@ pub fn write(packet: Packet, notice: Notice, link: Str) -> Letter {
     :ask =>
       ("Please sign: {title}", "{sender} asks you to read \"{title}\", and to sign or decline.")
     :ask_again => (
-      "Please sign again: {title}",
+      "Updated, please sign: {title}",
       "{sender} has replaced a document in \"{title}\", so no earlier signature counts. "
         + "Please read it again, and then sign or decline.",
     )

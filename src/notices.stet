@@ -18,9 +18,10 @@ pub fn for_step(before: Packet, after: Packet) -> List<Notice> {
     }
   }
 
-  // Everyone is asked when their turn comes, or comes again.
+  // Everyone is asked when their turn comes or comes again, or a document changes during it.
   claim every index in 0..after.signers.size {
-    if after.is_turn_of(index) and not before.is_turn_of(index) {
+    if after.is_turn_of(index)
+        and (not before.is_turn_of(index) or after.documents != before.documents) {
       any notice in result {
         notice.to == :signer(index) and notice.news is :ask | :ask_again
       }

@@ -116,17 +116,20 @@ pub fn Packet.is_turn_of(self, index: Size) -> Bool {
   @stage is :open and signer.signature is none and earlier_have_signed(@signers, signer.group)
 }
 
-// Returns the signers to ask, which are those whose turn has come since `before`.
+// Returns the signers to ask. That's those whose turn has come since `before`, and after a
+// replacement everyone whose turn it is, since they may already have read the old file.
 pub fn Packet.newly_due(self, before: Packet) -> List<Size> {
   require before.signers.size == @signers.size
   claim every index in result { index < @signers.size and @is_turn_of(index) }
   claim every index in 0..@signers.size {
-    result.has(index) == (@is_turn_of(index) and not before.is_turn_of(index))
+    result.has(index)
+      == (@is_turn_of(index) and (not before.is_turn_of(index) or @documents != before.documents))
   }
 
+  is_replaced = @documents != before.documents
   var due = List<Size>()
   for index in 0..@signers.size {
-    if @is_turn_of(index) and not before.is_turn_of(index) { due.push(index) }
+    if @is_turn_of(index) and (is_replaced or not before.is_turn_of(index)) { due.push(index) }
   }
 
   due

@@ -68,7 +68,7 @@ test "a replacement asks those who had signed again, in their order" {
     since = checkpoint()
     expect upload(ann, id, "v1").text_at("signers.0.status") == "signed"
     expect upload(ann, id, "v2").text_at("signers.0.status") == "asked"
-    expect subjects(since, "bo") == ["Please sign again: Lease"]
+    expect subjects(since, "bo") == ["Updated, please sign: Lease"]
     expect since.outgoing_calls("MAIL").size == 1
     expect not anonymous().get(di).contains("<form")
     expect helpers.sign(di, "v2").contains("Others have to sign before you.")
@@ -83,6 +83,17 @@ test "a replacement asks those who had signed again, in their order" {
     // Only those who signed the old file can still read it.
     expect anonymous().get("{bo}/files/{digest("v1")}").body == "v1"
     expect anonymous().get("{di}/files/{digest("v1")}").status() == 404
+  })
+}
+
+test "someone who may have read a document, but hasn't signed, is told that it was replaced" {
+  with_server(() => {
+    ann = sign_up("ann")
+    since = checkpoint()
+    id = send_packet(ann, "bo")
+    wait(2s)
+    _ = upload(ann, id, "v2")
+    expect subjects(since, "bo") == ["Please sign: Lease", "Updated, please sign: Lease"]
   })
 }
 
