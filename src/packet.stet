@@ -145,6 +145,19 @@ fn mark_asked(signers: [Signer]) -> List<Signer> {
 // ## The sender's steps
 
 pub fn Packet.new(take sender: Sender, take title: Title, groups: [List<Person>]) -> Packet {
+  // The signers are just those who were listed, each in the group that they were listed in.
+  claim if succeeds {
+    every signer in result.signers {
+      1 <= signer.group <= groups.size and groups[signer.group - 1].has(signer.person)
+    }
+  }
+
+  claim if succeeds {
+    every index, group in groups {
+      every person in group { result.signers.has(Signer { person, group: index + 1 }) }
+    }
+  }
+
   if groups.any(group => group.is_empty()) { fail Refusal.empty_group }
 
   var signers = List<Signer>()
