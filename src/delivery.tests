@@ -68,3 +68,24 @@ test "the audit trail shows a mail that couldn't be sent for 30 days" {
     expect story(helpers.log_in("ann"), id).ends_with("asked bo, undelivered bo")
   })
 }
+
+test "the longest title and an awkward one reach the signer as they were written" {
+  with_server(() => {
+    ann = sign_up("ann")
+    for title in ["𝒜".repeat(200), "=?utf-8?q?Lease?= \"A\" <b>"] {
+      since = checkpoint()
+      id = draft(ann, "bo", title: title).text_at("id")
+      _ = helpers.upload(ann, id, "v1")
+      _ = ann.post("/packets/{id}/send", "")
+      expect subjects(since, "bo") == ["Please sign: {title}"]
+    }
+  })
+}
+
+test "mail goes through a relay that needs a login" {
+  with_server(() => {
+    scenarios.kill()
+    start(["SMTP_LOGIN=office:secret@{scenarios.mail_relay_address("smtp").cut_last(':').0}"])
+    expect not helpers.mailed_code("ann").is_empty()
+  })
+}

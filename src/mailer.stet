@@ -10,9 +10,14 @@ pub type Mailer { relay: mail.Relay, from: smtp.Address, pub readonly site: Text
 pub fn from_settings(public_url: Url) -> Mailer {
   from = settings.parsed("MAIL_FROM", smtp.Address.parse, "an email address")
     else fail settings.invalid("MAIL_FROM", "it isn't set")
+  site = copy Str(public_url.origin())
+  if Str(public_url).trim_suffix("/") != site {
+    fail settings.invalid("PUBLIC_URL", "it can't have a path, since the pages link from the root")
+  }
+
   var relay = mail.relay("SMTP")
   if settings.has("SMTP_LOGIN") { relay = relay.with_login_from_env("SMTP_LOGIN") }
-  Mailer { relay, from, site: Str(public_url).trim_suffix("/") }
+  Mailer { relay, from, site }
 }
 
 pub data Letter { to: smtp.Address, reply_to: smtp.Address? = none, subject: Text, text: Text }
