@@ -82,10 +82,19 @@ pub fn subjects(since: Checkpoint, name: Str) -> List<Text> {
   mails_to(since, name).map(mail => mail.header("subject"))
 }
 
+// Returns the path of the link in each mail that `name` has had.
+pub fn links(since: Checkpoint, name: Str) -> List<Text> {
+  wait(2s)
+  mails_to(since, name).map(mail => link_in(mail))
+}
+
 // Returns the path of the last link that `name` has been mailed.
 pub fn link(since: Checkpoint, name: Str) -> Text {
   wait(2s)
-  mail = mails_to(since, name).last() else panic("{name} has no mail")
+  link_in(mails_to(since, name).last() else panic("{name} has no mail"))
+}
+
+fn link_in(mail: OutgoingCall) -> Text {
   url = mail.body.words().first_where(word => word.contains("/sign/")) else panic("it has no link")
   url.strip_prefix("http://localhost:8090") else panic("the link leads to another site")
 }

@@ -61,6 +61,12 @@ pub type Packet {
   claim every method {
     if old @stage is :complete | :voided(_) { self == old self }
   }
+  claim every method { @sender == old @sender and @title == old @title }
+  // Documents keep their positions, which is how an old signature's digests are matched to them.
+  claim every method {
+    @documents.size >= (old @documents).size
+      and every i in 0..(old @documents).size { @documents[i].name == (old @documents)[i].name }
+  }
   // The signers and their order are fixed, and whoever has been asked stays asked.
   claim every method {
     @signers.size == (old @signers).size and every i in 0..@signers.size {
@@ -158,6 +164,19 @@ pub fn Packet.new(take sender: Sender, take title: Title, groups: [List<Person>]
     }
   }
 
+  // Someone who's listed twice is two signers.
+  claim if succeeds { result.signers.size == groups.sum(group => group.size) }
+  claim succeeds
+    == (every group in groups { not group.is_empty() }
+      and 1 <= groups.sum(group => group.size) <= 100)
+
+  claim if succeeds {
+    result.sender == old sender
+      and result.title == old title
+      and result.stage is :draft
+      and result.documents.is_empty()
+  }
+
   if groups.any(group => group.is_empty()) { fail Refusal.empty_group }
 
   var signers = List<Signer>()
@@ -181,6 +200,16 @@ pub fn Packet.put_document(edit self, take document: Document) -> Upload {
     if other.name != (old document).name { @documents.has(other) }
   }
 
+  // Only the first document with that name changes, and a new one goes at the end of a draft.
+  claim if succeeds {
+    match (old @documents).find_where(other => other.name == (old document).name) {
+      none =>
+        result is :added and @stage is :draft and @documents == old @documents + [old document]
+      some(at) => @documents == (old @documents)[..at] + [old document] + (old @documents)[at + 1..]
+        and (result is :unchanged or result == :replaced((old @documents)[at].digest))
+    }
+  }
+
   // Any new digest ends every signature, even if it's one that the packet has had before.
   claim if @documents != old @documents {
     every signer in @signers { signer.signature is none }
@@ -191,6 +220,8 @@ pub fn Packet.put_document(edit self, take document: Document) -> Upload {
     fails
   } else if any other in old @documents { other.name == (old document).name } {
     succeeds
+  } else {
+    succeeds == (@stage is :draft and (old @documents).size < 50)
   }
 
   @check_may_upload(document.name)
@@ -217,6 +248,7 @@ pub fn Packet.check_may_upload(self, name: Str) {
 pub fn Packet.send(edit self) {
   claim succeeds == (old @stage is :draft and not @documents.is_empty())
   claim if succeeds { @stage is :open } else { self == old self }
+  claim @documents == old @documents
 
   if @stage is not :draft { fail Refusal.already_sent }
   if @documents.is_empty() { fail Refusal.no_documents }
@@ -252,7 +284,7 @@ pub fn Packet.decline(edit self, index: Size, shown: [Text], take reason: Text) 
   require index < @signers.size
   claim succeeds == ((old self).is_turn_of(index) and shown == digests_of(old @documents))
   claim if succeeds {
-    @stage is :voided(decline) and decline.signer == index
+    @stage is :voided(decline) and decline.signer == index and decline.reason == old reason
   } else {
     self == old self
   }

@@ -57,6 +57,26 @@ test "each group is asked once all of the one before it have signed" {
   })
 }
 
+test "an address that's listed three times has three links, and each signs just once" {
+  with_server(() => {
+    ann = sign_up("ann")
+    since = checkpoint()
+    id = send_packet(ann, "bo bo, bo")
+    [first, second] = helpers.links(since, "bo") else panic("the first group has two links")
+    expect helpers.sign(first).status() == 303
+    expect helpers.sign(first).contains("You have already signed.")
+    expect subjects(since, "bo").size == 2
+
+    expect helpers.sign(second).status() == 303
+    for used in [first, second] {
+      expect helpers.sign(used).status() == 409 and helpers.decline(used).status() == 409
+    }
+
+    expect status(ann, id) == "open"
+    expect helpers.sign(link(since, "bo")).status() == 303 and status(ann, id) == "complete"
+  })
+}
+
 test "a replacement asks those who had signed again, in their order" {
   with_server(() => {
     ann = sign_up("ann")
