@@ -4,6 +4,7 @@ import server/attachments { File }
 import server/jobs { Queue }
 import server/saved_state { Tx }
 import server/store
+import ./changes
 import ./notices { Outbox, Queued }
 import ./packet { Packet }
 import ./trail { Action, Entry }
@@ -48,6 +49,9 @@ pub fn State.add_packet(edit self, tx: Tx, id: Str, take packet: Packet) {
 // Saves a packet as `action` has left it, with the audit entries and the mail that follow from
 // that.
 pub fn State.save(edit self, edit tx: Tx, id: Str, take packet: Packet, take action: Action) {
+  claim @entries.row((id, (old self).trail_size(id)))
+    == some(Entry { at: old tx.now, action: old action })
+
   before = @packets.get(id) else panic("no packet is ever removed")
   @record(tx, id, action)
   for signer in packet.newly_due(before) { @record(tx, id, :asked(signer)) }
@@ -89,6 +93,17 @@ pub State is saved_state.Stored {
     kept_final = tx.keeps_rule("a packet that's complete or void never changes", is_final)
     proved require kept_final
 
+    keeps_terms = packets.all_changes(before.packets, (_, was, now) => {
+      if was is some(earlier) and now is some(packet) {
+        changes.keeps_terms(earlier, packet)
+      } else {
+        true
+      }
+    })
+
+    kept_terms = tx.keeps_rule("a packet keeps its title, its signers and their order", keeps_terms)
+    proved require kept_terms
+
     is_recorded = packets.all_changes(before.packets, (id, _, _) => {
       next = (id, before.trail_size(id))
       entries.has(next) and not before.entries.has(next)
@@ -96,6 +111,15 @@ pub State is saved_state.Stored {
 
     kept_recorded = tx.keeps_rule("every change to a packet is in its audit trail", is_recorded)
     proved require kept_recorded
+
+    is_described = packets.all_changes(before.packets, (id, was, now) => {
+      now is some(packet)
+        and entries.get((id, before.trail_size(id))) is some(entry)
+        and changes.is_described_by(entry, was, packet)
+    })
+
+    kept_described = tx.keeps_rule("a packet changes just as its audit entry says", is_described)
+    proved require kept_described
 
     has_files = packets.all_changes(before.packets, (id, was, now) => {
       now is some(packet) and packet.documents.all(document => {

@@ -1,44 +1,73 @@
 // These break each rule in `State.rules` on purpose. The routes never do, so nothing else would
 // notice if a rule were weakened.
-import ./packet { Document, Person, Sender }
+import ./fields { Name, Title }
+import ./packet { Decline, Document, Person, Sender }
 
 fn fake_tx(user_id: Str) -> Tx { saved_state.fake_tx(user_id, Moment.epoch()) }
 
-fn anns_draft() -> Packet {
-  bo = Person { name: "Bo", email: "bo@example.com" }
-  Packet(Sender { id: "ann", email: "ann@example.com" }, "Lease", [[bo], [bo]])
+// `groups` has each signer's name, as in [["bo", "cy"], ["di"]].
+fn anns_draft(groups: [List<Name>] = [["bo"], ["cy"]], title: Title = "Lease") -> Packet {
+  people = groups.map(group => group.map(name => Person { name, email: "office@example.com" }))
+  Packet(Sender { id: "ann", email: "ann@example.com" }, title, people)
 }
 
 fn State.stored(self) -> Packet { @packets.get("p") else panic("the test has added it") }
 
-fn State.put_recorded(edit self, take packet: Packet) {
+fn State.put_recorded(edit self, take packet: Packet, take action: Action) {
   @packets.put("p", packet)
-  @record(fake_tx(""), "p", :sent)
+  @record(fake_tx(""), "p", action)
+}
+
+fn lease(contents: Str) -> Document {
+  Document { name: "lease.txt", digest: attachments.fake_file(contents).sha256 }
 }
 
 fn State.upload(edit self, contents: Str, keeps_file: Bool = true) {
-  file = attachments.fake_file(contents)
   var packet = @stored()
-  _ = packet.put_document(Document { name: "lease.txt", digest: file.sha256 })
-  if keeps_file { @keep_file("p", file) }
-  @put_recorded(packet)
+  action: Action = match packet.put_document(lease(contents)) {
+    :replaced(old_digest) => :replaced(lease(contents), old_digest)
+    :added | :unchanged => :added(lease(contents))
+  }
+
+  if keeps_file { @keep_file("p", attachments.fake_file(contents)) }
+  @put_recorded(packet, action)
 }
 
-// Ann has sent the packet "p", which has two groups of one.
-fn with_open_packet() -> State {
+// Ann has drafted the packet "p", whose one document says "v1".
+fn with_draft(take packet: Packet = anns_draft()) -> State {
   var state = State {}
-  state.add_packet(fake_tx("ann"), "p", anns_draft())
+  state.add_packet(fake_tx("ann"), "p", packet)
   state.upload("v1")
-  var packet = state.stored()
-  packet.send()
-  state.put_recorded(packet)
   state
+}
+
+// She has also sent it.
+fn with_open_packet(take packet: Packet = anns_draft()) -> State {
+  var state = with_draft(packet)
+  state.put_recorded(sent(state.stored()), :sent)
+  state
+}
+
+fn sent(take packet: Packet) -> Packet {
+  packet.send()
+  packet
+}
+
+fn signed(take packet: Packet, signer: Size = 0, at: Moment = Moment.epoch()) -> Packet {
+  packet.sign(signer, [packet.documents[0].digest], at)
+  packet
 }
 
 fn declined(take packet: Packet) -> Packet {
   packet.decline(0, [packet.documents[0].digest], "")
   packet
 }
+
+fn signing(signer: Size, contents: Str = "v1") -> Action {
+  :signed(signer, [lease(contents).digest])
+}
+
+fn declining(signer: Size, reason: Str = "") -> Action { :declined(Decline { signer, reason }) }
 
 // Returns the name or the message of the rule that the edit breaks, or "" if it's allowed.
 fn broken_by(user_id: Str, before: State, make_edit: fn(edit State)) -> Text {
@@ -61,11 +90,88 @@ test "nothing is removed or rewritten" {
 test "a change to a packet has to be recorded, and a void one can't be put back" {
   var before = with_open_packet()
   open = before.stored()
-  expect broken_by("", before, state => state.put_recorded(declined(open))) == ""
+  expect broken_by("", before, state => state.put_recorded(declined(open), declining(0))) == ""
   expect broken_by("", before, state => state.packets.put("p", declined(open))).contains("trail")
 
-  before.put_recorded(declined(open))
-  expect broken_by("ann", before, state => state.put_recorded(open)).contains("never changes")
+  before.put_recorded(declined(open), declining(0))
+  expect broken_by("ann", before, state => state.put_recorded(open, :sent))
+    .contains("never changes")
+}
+
+test "a packet can't be swapped for one with another title, other signers or another order" {
+  other = each(
+    anns_draft(title: "Loan"),
+    anns_draft([["bo"], ["eve"]]),
+    anns_draft([["bo"]]),
+    anns_draft([["bo"], ["cy"], ["eve"]]),
+    anns_draft([["bo", "cy"]]),
+  )
+
+  swapped = with_open_packet(other).stored()
+  expect broken_by("ann", with_draft(), state => state.put_recorded(swapped, :sent))
+    .contains("keeps its title")
+}
+
+const misdescribed = "just as its audit entry says"
+
+test "an earlier copy of a packet can't be put back, to revive a signature or to drop one" {
+  var before = with_open_packet(anns_draft([["bo", "cy"]]))
+  unsigned = before.stored()
+  before.put_recorded(signed(unsigned), signing(0))
+  with_signature = before.stored()
+  action = each(:sent, signing(0), :replaced(lease("v1"), lease("v2").digest))
+  expect broken_by("ann", before, state => state.put_recorded(unsigned, action))
+    .contains(misdescribed)
+
+  before.upload("v2")
+  expect broken_by("ann", before, state => state.put_recorded(with_signature, action))
+    .contains(misdescribed)
+}
+
+test "the entry for a signature has its signer, its digests and its time" {
+  before = with_open_packet(anns_draft([["bo", "cy", "di"]]))
+  by_bo = signed(before.stored())
+  expect broken_by("", before, state => state.put_recorded(by_bo, signing(0))) == ""
+
+  (packet, action) = each(
+    (by_bo, signing(1)),
+    (by_bo, signing(3)),
+    (by_bo, signing(0, "v2")),
+    (by_bo, declining(0)),
+    (by_bo, Action.sent),
+    (by_bo, Action.asked(0)),
+    (signed(by_bo, 1), signing(0)),
+    (signed(before.stored(), at: Moment.epoch() + 1h), signing(0)),
+  )
+
+  expect broken_by("", before, state => state.put_recorded(packet, action)).contains(misdescribed)
+}
+
+test "the entry for a decline has its signer and its reason" {
+  before = with_open_packet(anns_draft([["bo", "cy"]]))
+  action = each(declining(1), declining(0, "Too dear"), signing(0), :sent)
+  expect broken_by("", before, state => state.put_recorded(declined(before.stored()), action))
+    .contains(misdescribed)
+}
+
+test "the entry for a replacement has both digests" {
+  before = with_open_packet()
+  var packet = before.stored()
+  _ = packet.put_document(lease("v2"))
+  action: Action = each(
+    :added(lease("v2")),
+    :replaced(lease("v3"), lease("v1").digest),
+    :replaced(lease("v2"), lease("v3").digest),
+  )
+
+  expect broken_by("ann", before, state => state.put_recorded(packet, action))
+    .contains(misdescribed)
+}
+
+test "a new packet is an empty draft" {
+  packet = each(with_draft().stored(), signed(with_open_packet().stored()))
+  expect broken_by("ann", State {}, state => state.add_packet(fake_tx("ann"), "p", packet))
+    .contains(misdescribed)
 }
 
 test "only its sender makes a packet or replaces a document, and the file has to be kept" {
