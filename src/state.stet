@@ -52,6 +52,18 @@ pub fn State.save(edit self, edit tx: Tx, id: Str, take packet: Packet, take act
   claim @entries.row((id, (old self).trail_size(id)))
     == some(Entry { at: old tx.now, action: old action })
 
+  claim (old self).packets.row(id) is some(was) and every signer in (old packet).newly_due(was) {
+    any State.record(_, _, recorded_id, recorded) returned _ {
+      recorded_id == id and recorded == :asked(signer)
+    }
+  }
+
+  claim if (old packet).stage is :complete {
+    any State.record(_, _, recorded_id, recorded) returned _ {
+      recorded_id == id and recorded is :completed
+    }
+  }
+
   before = @packets.get(id) else panic("no packet is ever removed")
   @record(tx, id, action)
   for signer in packet.newly_due(before) { @record(tx, id, :asked(signer)) }
@@ -120,6 +132,22 @@ pub State is saved_state.Stored {
 
     kept_described = tx.keeps_rule("a packet changes just as its audit entry says", is_described)
     proved require kept_described
+
+    is_true = entries.all_changes(before.entries, ((id, number), _, now) => {
+      now is some(entry) and entry.at == tx.now and match entry.action {
+        :undelivered(_) => true
+        :asked(signer) => packets.get(id) is some(packet)
+          and signer < packet.signers.size
+          and packet.is_turn_of(signer)
+        :completed => packets.get(id) is some(packet) and packet.stage is :complete
+        else => number == before.trail_size(id)
+          and packets.get(id) is some(packet)
+          and changes.is_described_by(entry, before.packets.get(id), packet)
+      }
+    })
+
+    kept_true = tx.keeps_rule("an audit entry says only what has happened, and when", is_true)
+    proved require kept_true
 
     has_files = packets.all_changes(before.packets, (id, was, now) => {
       now is some(packet) and packet.documents.all(document => {

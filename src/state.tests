@@ -168,6 +168,35 @@ test "the entry for a replacement has both digests" {
     .contains(misdescribed)
 }
 
+test "nothing is recorded that didn't happen, or at another time" {
+  before = with_open_packet()
+  rule = "says only what has happened"
+  expect broken_by("", before, state => state.record(fake_tx(""), "p", :asked(0))) == ""
+
+  later = saved_state.fake_tx("", Moment.epoch() + 1h)
+  expect broken_by("", before, state => state.record(later, "p", :asked(0))).contains(rule)
+
+  action: Action = each(
+    :created,
+    :added(lease("v1")),
+    :replaced(lease("v1"), lease("v2").digest),
+    :sent,
+    :asked(1),
+    :asked(2),
+    signing(0),
+    declining(0),
+    :completed,
+  )
+
+  expect broken_by("", before, state => state.record(fake_tx(""), "p", action)).contains(rule)
+
+  // Nor can it follow a step that did happen.
+  expect broken_by("", before, state => {
+    state.put_recorded(declined(before.stored()), declining(0))
+    state.record(fake_tx(""), "p", action)
+  }).contains(rule)
+}
+
 test "a new packet is an empty draft" {
   packet = each(with_draft().stored(), signed(with_open_packet().stored()))
   expect broken_by("ann", State {}, state => state.add_packet(fake_tx("ann"), "p", packet))
