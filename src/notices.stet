@@ -34,6 +34,26 @@ pub fn for_step(before: Packet, after: Packet) -> List<Notice> {
       == (after.stage is :voided(_) and after.signers[index].was_asked)
   }
 
+  claim result.has(Notice { to: :sender, news: :voided }) == (after.stage is :voided(_))
+
+  // The sender and every signer are told when it's complete, and not before.
+  claim result.has(Notice { to: :sender, news: :completed }) == (after.stage is :complete)
+  claim every index in 0..after.signers.size {
+    result.has(Notice { to: :signer(index), news: :completed }) == (after.stage is :complete)
+  }
+
+  // Nobody is mailed twice for one step, and no notice is for someone who isn't in the packet.
+  claim every i in 0..result.size {
+    every j in 0..i { result[j].to != result[i].to }
+  }
+
+  claim every notice in result {
+    if notice.to is :signer(index) { index < after.signers.size }
+  }
+
+  // None of them is dropped as out of date, unless the packet changes again.
+  claim every notice in result { notice.is_current(after) }
+
   if after.stage is :voided(_) { return tell_everyone(after, :voided) }
   if after.stage is :complete { return tell_everyone(after, :completed) }
 
@@ -57,6 +77,10 @@ fn tell_everyone(packet: Packet, news: News) -> List<Notice> {
 
 // A request to sign can wait in the queue until after its signer's turn has ended.
 pub fn Notice.is_current(self, packet: Packet) -> Bool {
+  claim if result and @news is :ask | :ask_again {
+    @to is :signer(index) and packet.is_turn_of(index)
+  }
+
   match @news {
     :ask | :ask_again => @to is :signer(index) and packet.is_turn_of(index)
     :voided => packet.stage is :voided(_)

@@ -127,6 +127,10 @@ pub fn Packet.is_turn_of(self, index: Size) -> Bool {
 pub fn Packet.newly_due(self, before: Packet) -> List<Size> {
   require before.signers.size == @signers.size
   claim every index in result { index < @signers.size and @is_turn_of(index) }
+  claim every i in 0..result.size {
+    every j in 0..i { result[j] < result[i] }
+  }
+
   claim every index in 0..@signers.size {
     result.has(index)
       == (@is_turn_of(index) and (not before.is_turn_of(index) or @documents != before.documents))

@@ -49,6 +49,7 @@ pub fn State.add_packet(edit self, tx: Tx, id: Str, take packet: Packet) {
 // Saves a packet as `action` has left it, with the audit entries and the mail that follow from
 // that.
 pub fn State.save(edit self, edit tx: Tx, id: Str, take packet: Packet, take action: Action) {
+  // The step is recorded, and so are the requests to sign and the completion that follow from it.
   claim @entries.row((id, (old self).trail_size(id)))
     == some(Entry { at: old tx.now, action: old action })
 
@@ -64,16 +65,32 @@ pub fn State.save(edit self, edit tx: Tx, id: Str, take packet: Packet, take act
     }
   }
 
+  // Each of the step's notices is queued, and nothing else is.
+  claim (old self).packets.row(id) is some(was)
+    and every notice in notices.for_step(was, old packet) {
+      any queue_mail(_, _, queued) returned _ { queued == Queued { packet_id: id, notice } }
+    }
+
+  claim (old self).packets.row(id) is some(was)
+    and queue_mail.calls.size == notices.for_step(was, old packet).size
+
   before = @packets.get(id) else panic("no packet is ever removed")
   @record(tx, id, action)
   for signer in packet.newly_due(before) { @record(tx, id, :asked(signer)) }
   if packet.stage is :complete { @record(tx, id, :completed) }
 
   for notice in notices.for_step(before, packet) {
-    Outbox {}.add(edit tx, packet.sender.id, Queued { packet_id: id, notice })
+    queue_mail(edit tx, packet.sender.id, Queued { packet_id: id, notice })
   }
 
   @packets.put(id, packet)
+}
+
+// A claim can't read the value that's given to the library's `add`, so `save`'s claims name this.
+fn queue_mail(edit tx: Tx, sender_id: Str, queued: Queued) {
+  claim Queue.add<Outbox>.calls.size == 1
+
+  Outbox {}.add(edit tx, sender_id, queued)
 }
 
 pub fn State.record(edit self, tx: Tx, packet_id: Str, take action: Action) {
