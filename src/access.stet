@@ -21,6 +21,14 @@ pub type Visit {
 }
 
 pub fn visit(state: State, token: Str) -> Visit {
+  claim succeeds == (state.link(token) is not none)
+  claim if succeeds {
+    state.link(token) is some(link)
+      and result.packet_id == link.packet_id
+      and result.signer == link.signer
+      and state.packets.row(link.packet_id) == some(result.packet)
+  }
+
   link = state.link(token)
     else fail error.not_found("This link isn't valid. Please use the whole link from your email.")
   packet = state.packets.get(link.packet_id) else panic("no packet is ever removed")

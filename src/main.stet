@@ -8,13 +8,26 @@ import server/config
 import server/http
 import server/members
 import server/saved_state
+import ./access
 import ./accounts
 import ./delivery
 import ./documents
 import ./mailer { Mailer }
+import ./packet { Decline }
 import ./sending
 import ./signing
-import ./state { database }
+import ./state { database, State }
+
+// Only a signer's link can sign or decline for them. `State.rules` lets neither happen without its
+// audit entry, and that's never written until a link has led to the same packet and signer.
+claim before State.record(_, _, id, action) {
+  if action is :signed(signer, _) | :declined(Decline { signer, .. }) {
+    any access.visit returned visit { visit.packet_id == id and visit.signer == signer }
+  }
+}
+
+// No route can make itself a link.
+claim never uses State.add_link except [delivery.deliver]
 
 const store_options = saved_state.Options {
   members: members.Options { names: :confirmed_emails },

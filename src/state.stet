@@ -35,7 +35,11 @@ pub fn State.trail(self, packet_id: Str) -> List<Entry> { @entries.all().under(p
 pub fn State.trail_size(self, packet_id: Str) -> Int { @entries.count_under(packet_id) }
 pub fn State.file(self, packet_id: Str, digest: Str) -> File? { @files.get((packet_id, digest)) }
 
-pub fn State.link(self, token: Str) -> Link? { @links.get(sha256.sha256(token)) }
+pub fn State.link(self, token: Str) -> Link? {
+  claim result == @links.row(sha256.sha256(token))
+
+  @links.get(sha256.sha256(token))
+}
 
 pub fn State.add_link(edit self, token: Str, take link: Link) {
   @links.insert(sha256.sha256(token), link)
@@ -101,6 +105,8 @@ pub fn State.record(edit self, tx: Tx, packet_id: Str, take action: Action) {
 pub fn State.keep_file(edit self, packet_id: Str, file: File) {
   if not @files.has((packet_id, file.sha256)) { @files.insert((packet_id, file.sha256), file) }
 }
+
+fn is_draft(packet: Packet?) -> Bool { packet?.stage is some(:draft) }
 
 pub State is saved_state.Stored {
   keeps_members = true
@@ -177,12 +183,14 @@ pub State is saved_state.Stored {
     proved require kept_files
 
     by_sender = packets.all_changes(before.packets, (_, was, now) => {
-      (was?.documents == now?.documents and was?.sender == now?.sender)
+      (was?.documents == now?.documents
+          and was?.sender == now?.sender
+          and is_draft(was) == is_draft(now))
         or ((was else now)?.sender.id == tx.user_id and now?.sender.id == tx.user_id)
     })
 
     kept_by_sender =
-      tx.keeps_rule("only its sender makes a packet or changes its documents", by_sender)
+      tx.keeps_rule("only its sender makes a packet, changes its documents or sends it", by_sender)
     proved require kept_by_sender
 
     is_in_turn = links.all_changes(before.links, (_, was, now) => {

@@ -214,6 +214,23 @@ test "only its sender makes a packet or replaces a document, and the file has to
     .contains("has its file")
 }
 
+test "only its sender sends a packet" {
+  before = with_draft()
+  open = sent(before.stored())
+  expect broken_by("ann", before, state => state.put_recorded(open, :sent)) == ""
+  expect broken_by(each("eve", ""), before, state => state.put_recorded(open, :sent))
+    .contains("only its sender")
+}
+
+test "a link is never given to another signer, or removed" {
+  var before = with_open_packet(anns_draft([["bo", "cy"]]))
+  before.add_link("t", Link { packet_id: "p", signer: 0 })
+  key = sha256.sha256("t")
+  expect broken_by("", before, state => state.links.put(key, Link { packet_id: "p", signer: 1 }))
+    .contains("never changes")
+  expect broken_by("", before, state => state.links.remove(key)).contains("never changes")
+}
+
 test "a later group gets no link" {
   before = with_open_packet()
   expect broken_by("", before, state => state.add_link("t", Link { packet_id: "p", signer: 0 }))
