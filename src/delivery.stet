@@ -24,6 +24,22 @@ pub fn add_worker(edit router: http.Router<Text>, mailer: Mailer) {
 type Outcome = sent | outdated | undelivered
 
 fn deliver(mailer: Mailer, job: jobs.Job<Queued>) -> Outcome {
+  // A link is made only for the signer whom the letter is written to.
+  claim before State.add_link(_, _, link) {
+    link.packet_id == job.value.packet_id and job.value.notice.to == :signer(link.signer)
+  }
+
+  claim before letters.write(packet, notice, _) {
+    notice == job.value.notice
+      and last packet_of(_, wanted) returned found
+      and wanted == job.value
+      and identical(found, packet)
+  }
+
+  claim before Mailer.send_if(_, letter, _) {
+    last letters.write returned written and identical(written, letter)
+  }
+
   queued = job.value
   packet = packet_of(database.state(), queued)
   if not queued.notice.is_current(packet) { return :outdated }
@@ -59,5 +75,7 @@ fn save_outcome(edit state: State, edit tx: Tx, queued: Queued, outcome: Outcome
 }
 
 fn packet_of(state: State, queued: Queued) -> Packet {
+  claim state.packets.row(queued.packet_id) == some(result)
+
   state.packets.get(queued.packet_id) else panic("no packet is ever removed")
 }

@@ -1,3 +1,4 @@
+import tasks
 import server/scenarios {
   becomes_true, checkpoint, count_writes_containing, day, move_clock, power_loss, set_peer, start,
   wait,
@@ -18,6 +19,46 @@ test "sending mails a link of their own to each signer in the first group, and t
 
     token = link(since, "bo").trim_prefix("/sign/")
     expect count_writes_containing(token) == 0 and not since.was_logged(token)
+  })
+}
+
+test "a link isn't saved or logged when it's used, even by a client that sends an idempotency key" {
+  with_server(() => {
+    ann = sign_up("ann")
+    since = checkpoint()
+    _ = send_packet(ann, "bo cy")
+    for (name, answer) in [("bo", "sign"), ("cy", "decline")] {
+      path = link(since, name)
+      client = scenarios.anonymous()
+        .with_header("idempotency-key", "{name}-0123456789abcdef0123456789abcdef")
+      expect client.get(path).status() == 200
+      expect client.get("{path}/files/{helpers.digest("v1")}").status() == 200
+      expect client.post("{path}/{answer}", "digests={helpers.digest("v1")}", :form).status() == 303
+
+      token = path.trim_prefix("/sign/")
+      expect count_writes_containing(token) == 0 and not since.was_logged(token)
+    }
+  })
+}
+
+test "a request that's overtaken by a replacement is dropped, or else has a link that works" {
+  with_server(() => {
+    ann = sign_up("ann")
+    since = checkpoint()
+    id = send_packet(ann, "bo, cy")
+    bo = link(since, "bo")
+    _ = simulate(
+      only: [],
+      () => tasks.all(() => helpers.sign(bo), () => helpers.upload(ann, id, "v2")),
+    )
+
+    wait(10s)
+    for path in helpers.links(since, "cy") {
+      expect scenarios.anonymous().get(path).status() == 200
+    }
+
+    expect subjects(since, "bo") == ["Please sign: Lease", "Updated, please sign: Lease"]
+    expect story(ann, id).ends_with("replaced ann, asked bo")
   })
 }
 

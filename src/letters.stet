@@ -5,6 +5,11 @@ import ./notices { Notice }
 import ./packet { Decline, Packet }
 
 pub fn write(packet: Packet, notice: Notice, link: Str) -> Letter {
+  claim smtp.Address.parse_international(match notice.to {
+    :sender => packet.sender.email
+    :signer(index) => packet.signers[index].person.email
+  }) == some(result.to)
+
   (title, sender) = (packet.title, packet.sender.email)
   (subject, news) = match notice.news {
     :ask =>
