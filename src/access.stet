@@ -38,6 +38,24 @@ pub fn visit(state: State, token: Str) -> Visit {
 // A signer may read the current files, and any that they once signed. They can't read other old
 // ones, since the sender may have replaced a file because it was meant for someone else.
 pub fn readable_document(state: State, visit: Visit, digest: Str) -> Document {
+  claim succeeds
+    == (any document in visit.packet.documents { document.digest == digest }
+      or any entry in state.trail(visit.packet_id) {
+        entry.action is :signed(signer, digests) and signer == visit.signer and digests.has(digest)
+      })
+
+  claim if succeeds { result.digest == digest }
+
+  // An old version has the name of the document that it was a version of.
+  claim if succeeds {
+    visit.packet.documents.has(result) or any entry in state.trail(visit.packet_id) {
+      entry.action is :signed(_, digests) and any position in 0..digests.size {
+        digests[position] == digest
+          and visit.packet.documents.get(position)?.name == some(result.name)
+      }
+    }
+  }
+
   documents = visit.packet.documents
   if documents.first_where(it => it.digest == digest) is some(current) { return current }
 

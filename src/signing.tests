@@ -106,6 +106,37 @@ test "a replacement asks those who had signed again, in their order" {
   })
 }
 
+test "a signer can read the old version of any document that they signed, under its own name" {
+  with_server(() => {
+    ann = sign_up("ann")
+    since = checkpoint()
+    id = draft(ann, "bo cy").text_at("id")
+    _ = upload(ann, id, "lease 1")
+    for text in ["rules 0", "rules 1"] { _ = upload(ann, id, text, name: "rules.txt") }
+    _ = ann.post("/packets/{id}/send", "")
+    (bo, cy) = (link(since, "bo"), link(since, "cy"))
+    form = "digests={digest("lease 1")},{digest("rules 1")}"
+    expect anonymous().post("{bo}/sign", form, :form).status() == 303
+
+    for text in ["rules 2", "rules 3"] { _ = upload(ann, id, text, name: "rules.txt") }
+    _ = upload(ann, id, "lease 2")
+    for text in ["lease 1", "lease 2", "rules 1", "rules 3"] {
+      for file in [
+        anonymous().get("{bo}/files/{digest(text)}"),
+        ann.get("/packets/{id}/files/{digest(text)}"),
+      ] {
+        expect file.body == text
+        expect file.header("content-disposition").contains("{text.cut(' ').0}.txt")
+      }
+    }
+
+    // Bo never signed the first two, and Cy signed nothing.
+    for (path, text) in [(bo, "rules 0"), (bo, "rules 2"), (cy, "rules 1"), (cy, "lease 1")] {
+      expect anonymous().get("{path}/files/{digest(text)}").status() == 404
+    }
+  })
+}
+
 test "someone who may have read a document, but hasn't signed, is told that it was replaced" {
   with_server(() => {
     ann = sign_up("ann")

@@ -31,7 +31,19 @@ pub State is store.Tables
 
 pub const database = saved_state.Database<State>.new()
 
-pub fn State.trail(self, packet_id: Str) -> List<Entry> { @entries.all().under(packet_id).values() }
+pub fn State.trail(self, packet_id: Str) -> List<Entry> {
+  // It has all of this packet's entries, and no others.
+  claim every entry in result {
+    any row in @entries.entries() { row.0.0 == packet_id and row.1 == entry }
+  }
+
+  claim every number: Int {
+    if @entries.row((packet_id, number)) is some(entry) { result.has(entry) }
+  }
+
+  @entries.all().under(packet_id).values()
+}
+
 pub fn State.trail_size(self, packet_id: Str) -> Int { @entries.count_under(packet_id) }
 pub fn State.file(self, packet_id: Str, digest: Str) -> File? { @files.get((packet_id, digest)) }
 
