@@ -2,20 +2,19 @@
 import error
 import server/http
 import ./packet { Packet }
-import ./state { State }
-import ./trail { Action }
+import ./trail { Action, Entry }
 
-pub fn download(state: State, id: Str, packet: Packet) -> http.Response {
+pub fn download(id: Str, packet: Packet, entries: [Entry]) -> http.Response {
   claim succeeds == (packet.stage is :complete)
 
   if packet.stage is not :complete {
     fail error.conflict("Not everyone has signed this packet.", code: "not_complete")
   }
 
-  http.download("certificate-{id}.txt", write(state, id, packet).into_bytes())
+  http.download("certificate-{id}.txt", write(id, packet, entries).into_bytes())
 }
 
-fn write(state: State, id: Str, packet: Packet) -> Text {
+fn write(id: Str, packet: Packet, entries: [Entry]) -> Text {
   var text = "{packet.title}\nPacket {id}, sent by {packet.sender.email}. Everyone has signed.\n"
 
   // These lines are in the format that sha256sum checks.
@@ -29,7 +28,7 @@ fn write(state: State, id: Str, packet: Packet) -> Text {
   }
 
   text.add("\nAUDIT TRAIL (UTC)\n")
-  for entry in state.trail(id) { text.add("{entry.at}  {describe(packet, entry.action)}\n") }
+  for entry in entries { text.add("{entry.at}  {describe(packet, entry.action)}\n") }
   text
 }
 

@@ -8,6 +8,7 @@ import ./access
 import ./fields { FileName }
 import ./packet { Document }
 import ./refusals
+import ./replies
 import ./state { database, State }
 import ./views
 
@@ -72,8 +73,7 @@ fn download_current(
   id: Str,
   name: Str,
 ) {
-  packet = access.own_packet(database.state(), caller.id, id)
-  send(request, id, error.found(packet.documents.first_where(it => it.name == name)), edit out)
+  send(request, id, replies.current_document(database.state(), caller.id, id, name), edit out)
 }
 
 // Sends any version that the audit trail cites.
@@ -84,12 +84,7 @@ fn download_version(
   id: Str,
   digest: Str,
 ) {
-  document = database.read(request, state => {
-    _ = access.own_packet(state, caller.id, id)
-    uploads = state.trail(id).filter_map(entry => entry.uploaded())
-    copy error.found(uploads.first_where(it => it.digest == digest))
-  })
-
+  document = database.read(request, state => replies.version(state, caller.id, id, digest))
   send(request, id, document, edit out)
 }
 

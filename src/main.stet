@@ -14,6 +14,7 @@ import ./delivery
 import ./documents
 import ./mailer { Mailer }
 import ./packet { Decline }
+import ./privacy
 import ./sending
 import ./signing
 import ./state { database, State }

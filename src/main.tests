@@ -59,6 +59,43 @@ test "nobody else can tell that Ann has a packet" {
   })
 }
 
+// The outsiders try every path in the scene, so it can't open Ann's link, which works for anyone.
+test "Eve and her signer Bo can't tell that Ann has sent Bo the same file" {
+  set_time_limit(5m)
+  two_worlds.run(with_server, worlds => {
+    (ann, eve) = (sign_up("ann"), sign_up("eve"))
+    at_first = checkpoint()
+    _ = send_packet(eve, "bo")
+    _ = anonymous().get(link(at_first, "bo"))
+    _ = worlds.secretly(owner: ann, outsiders: [eve, anonymous()], () => {
+      id = send_packet(ann, "bo")
+      wait(2s)  // for its mail
+      ann.get("/packets/{id}")
+    })
+  })
+}
+
+test "a signer can't tell which file was replaced before they signed" {
+  set_time_limit(5m)
+  two_worlds.run(with_server, worlds => {
+    ann = sign_up("ann")
+    since = checkpoint()
+    id = draft(ann, "bo cy").text_at("id")
+    _ = worlds.secretly_either(
+      owner: ann,
+      outsiders: [anonymous()],
+      () => upload(ann, id, "Di's terms"),
+      () => upload(ann, id, "Ed's terms"),
+    )
+
+    _ = upload(ann, id, "v1")
+    _ = ann.post("/packets/{id}/send", "")
+    bo = link(since, "bo")
+    expect sign(bo).status() == 303
+    worlds.also_get([bo, "{bo}/files/{digest("Di's terms")}"])
+  })
+}
+
 // Each of these runs many times, with a crash, a power loss, a bad disk or a lost mail somewhere
 // inside `simulate`. A caller whose request wasn't acknowledged then tries again.
 

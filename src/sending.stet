@@ -3,12 +3,12 @@ import json { Json }
 import server/http { Created, Reply, Request, Response, SignedIn }
 import server/verbs { Verbs }
 import ./access
-import ./certificate
 import ./fields { Title }
 import ./packet { Packet, Person, Sender }
 import ./refusals
+import ./replies
 import ./state { database }
-import ./views { PacketView, Summary, TrailView }
+import ./views { PacketList, PacketView, TrailView }
 
 pub fn add_routes(edit router: http.Router<Text>) {
   router.write("POST /packets", create)
@@ -44,30 +44,18 @@ fn send(caller: SignedIn<Text>, request: Request, id: Str) -> Response {
 type PageSize = Int where 1 <= it <= 200
 data Wanted is http.Query { from: Text = "", limit: PageSize = 50 }
 
-data PacketList { packets: List<Summary>, next: Text? }
-PacketList is Json { writes_null = true }
-
 fn list(caller: SignedIn<Text>, request: Request, wanted: Wanted) -> PacketList {
-  database.read(request, state => {
-    newest_first = state.packets.all_with_key(it => it.sender, caller.id).reversed()
-    page = newest_first.page(wanted.from, wanted.limit, (id, packet) => views.summary(id, packet))
-    PacketList { packets: page.items, next: page.next }
-  })
+  database.read(request, state => replies.list(state, caller.id, wanted.from, wanted.limit))
 }
 
 fn show(caller: SignedIn<Text>, request: Request, id: Str) -> PacketView {
-  database.read(request, state => views.whole(id, access.own_packet(state, caller.id, id)))
+  database.read(request, state => replies.whole(state, caller.id, id))
 }
 
 fn show_trail(caller: SignedIn<Text>, request: Request, id: Str) -> TrailView {
-  database.read(request, state => {
-    views.audit_trail(access.own_packet(state, caller.id, id), state.trail(id))
-  })
+  database.read(request, state => replies.audit_trail(state, caller.id, id))
 }
 
 fn download_certificate(caller: SignedIn<Text>, request: Request, id: Str) -> Response {
-  database.read(
-    request,
-    state => certificate.download(state, id, access.own_packet(state, caller.id, id)),
-  )
+  database.read(request, state => replies.certificate_file(state, caller.id, id))
 }

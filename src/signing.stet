@@ -52,7 +52,8 @@ fn download(_: Anyone, edit out: http.Stream, request: Request, token: Str, dige
 fn download_certificate(_: Anyone, request: Request, token: Str) -> Response {
   database.read(request, state => {
     visit = access.visit(state, token)
-    certificate.download(state, visit.packet_id, visit.packet).header("cache-control", "no-store")
+    certificate.download(visit.packet_id, visit.packet, state.trail(visit.packet_id))
+      .header("cache-control", "no-store")
   })
 }
 

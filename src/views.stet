@@ -6,6 +6,9 @@ import ./trail { Entry }
 
 pub data Summary is Json { id: Text, title: Text, status: Text }
 
+pub data PacketList { packets: List<Summary>, next: Text? }
+pub PacketList is Json { writes_null = true }
+
 pub data PacketView is Json {
   id: Text,
   title: Text,
