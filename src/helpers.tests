@@ -8,10 +8,12 @@ import server/scenarios {
 }
 import ./main
 
-pub fn with_server(scene: fn()) {
+pub fn with_server(scene: fn()) { with_main(main.main, scene) }
+
+pub fn with_main(program: concurrent fn() -> u8, scene: fn()) {
   smtp = "SMTP={mail_relay_address("smtp")}"
   settings: List<Str> = [smtp, "MAIL_FROM=sign@example.com", "PUBLIC_URL=http://localhost:8090"]
-  scenarios.run(main.main, settings: settings, scene)
+  scenarios.run(program, settings: settings, scene)
 }
 
 pub fn mails_to(since: Checkpoint, name: Str) -> List<OutgoingCall> {

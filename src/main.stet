@@ -30,10 +30,7 @@ claim before State.record(_, _, id, action) {
 // No route can make itself a link.
 claim never uses State.add_link except [delivery.deliver]
 
-const store_options = saved_state.Options {
-  members: members.Options { names: :confirmed_emails },
-  files: attachments.Options { max_bytes_per_owner: 10 << 30 },
-}
+const max_bytes_per_sender = 10 << 30
 
 fn add_routes(edit router: http.Router<Text>, outbox: Mailer) {
   from outbox
@@ -50,12 +47,19 @@ fn sign_in(request: http.SignInRequest) -> auth.SignIn<Text> {
   members.identify_caller(request, database.members())
 }
 
-fn main() {
+fn main() { serve(max_bytes_per_sender) }
+
+// The quota is a parameter so that a test can reach it.
+fn serve(max_bytes_per_owner: Size) {
   system.private_file_modes()  // so that this machine's other users can't read what it saves
   host = settings.host("HOST") else "127.0.0.1"
   port = settings.port("PORT") else 8080
   public_url = settings.url("PUBLIC_URL") else fail settings.invalid("PUBLIC_URL", "it isn't set")
   http_config = http.Config { public_url, max_body: 256 << 10, logged_params: ["id"] }
+  store_options = saved_state.Options {
+    members: members.Options { names: :confirmed_emails },
+    files: attachments.Options { max_bytes_per_owner },
+  }
 
   // Check the settings first, since opening the data may upgrade it, and that can't be undone.
   http_config.validate(host)

@@ -96,6 +96,35 @@ test "a signer can't tell which file was replaced before they signed" {
   })
 }
 
+// slow/quota.py fills the real quota.
+expect max_bytes_per_sender == 10 * 1024 * 1024 * 1024
+
+fn serve_with_small_quota() -> u8 {
+  serve(10) catch _ { return 1 }
+  0
+}
+
+test "a sender's quota counts every version in all their packets, and nobody else's" {
+  helpers.with_main(serve_with_small_quota, () => {
+    (ann, eve) = (sign_up("ann"), sign_up("eve"))
+    since = checkpoint()
+    (id, other_id) = (send_packet(ann, "bo"), draft(ann, "bo").text_at("id"))
+    expect upload(ann, id, "v2").status() == 200
+    expect upload(ann, other_id, "7 bytes").text_at("error") == "over_quota"
+    expect upload(ann, other_id, "6bytes").status() == 201
+
+    // A file that the packet has had before takes no more room.
+    expect upload(ann, id, "v1").status() == 200
+
+    scenarios.kill()
+    scenarios.start([])
+    trail = story(ann, id)
+    expect upload(ann, id, "x").text_at("error") == "over_quota" and story(ann, id) == trail
+    expect sign(link(since, "bo")).status() == 303 and status(ann, id) == "complete"
+    expect upload(eve, draft(eve, "bo").text_at("id"), "just 10 B.").status() == 201
+  })
+}
+
 // Each of these runs many times, with a crash, a power loss, a bad disk or a lost mail somewhere
 // inside `simulate`. A caller whose request wasn't acknowledged then tries again.
 

@@ -260,3 +260,25 @@ test "of two declines at the same time, one is taken, and everyone is told once"
     for name in ["ann", "bo", "cy"] { expect subjects(since, name) == ["Voided: Lease"] }
   })
 }
+
+test "one network address can answer 2,000 times in an hour" {
+  set_time_limit(120s)
+  with_server(() => {
+    ann = sign_up("ann")
+    since = checkpoint()
+    id = send_packet(ann, "bo cy")
+    (bo, cy) = (link(since, "bo"), link(since, "cy"))
+
+    // Signing and declining share the limit, and a refused answer counts.
+    for _ in 0..1_000 { expect helpers.decline("/sign/guess").status() == 404 }
+    for _ in 0..999 { expect helpers.sign("/sign/guess").status() == 404 }
+    expect helpers.sign(bo).status() == 303
+    expect helpers.sign(cy).status() == 429 and helpers.decline(cy).status() == 429
+    expect anonymous().get(cy).status() == 200 and status(ann, id) == "open"
+
+    wait(55m, jumps: 10)
+    expect helpers.sign(cy).status() == 429
+    wait(10m, jumps: 10)
+    expect helpers.sign(cy).status() == 303 and status(ann, id) == "complete"
+  })
+}
