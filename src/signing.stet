@@ -10,7 +10,7 @@ import ./access { Visit }
 import ./certificate
 import ./documents
 import ./fields { Reason }
-import ./packet { Decline, Refusal }
+import ./packet { Decline, Packet, Refusal }
 import ./pages
 import ./refusals
 import ./state { database }
@@ -60,6 +60,11 @@ fn download_certificate(_: Anyone, request: Request, token: Str) -> Response {
 data SignForm is http.Form { digests: Text }
 
 fn sign(_: Anyone<Answers>, request: Request, token: Str, form: SignForm) -> Response {
+  claim before access.visit(_, used) { used == token }
+
+  // What's signed is what the page showed, and not whatever the packet has by now.
+  claim before Packet.sign(_, _, digests, _) { digests == split_digests(form.digests) }
+
   shown = split_digests(form.digests)
   database.write(request, rules.no_caller(), (state, tx) => {
     visit = access.visit(state, token)
@@ -73,6 +78,9 @@ fn sign(_: Anyone<Answers>, request: Request, token: Str, form: SignForm) -> Res
 data DeclineForm is http.Form { digests: Text, reason: Reason = "" }
 
 fn decline(_: Anyone<Answers>, request: Request, token: Str, form: DeclineForm) -> Response {
+  claim before access.visit(_, used) { used == token }
+  claim before Packet.decline(_, _, digests, _) { digests == split_digests(form.digests) }
+
   (shown, reason) = (split_digests(form.digests), fields.on_one_line(form.reason))
   database.write(request, rules.no_caller(), (state, tx) => {
     visit = access.visit(state, token)

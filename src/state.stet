@@ -194,6 +194,10 @@ pub State is saved_state.Stored {
     kept_files = tx.keeps_rule("every new document has its file", has_files)
     proved require kept_files
 
+    is_named = files.all_changes(before.files, ((_, digest), _, now) => now?.sha256 == some(digest))
+    kept_named = tx.keeps_rule("a file is kept under its own digest", is_named)
+    proved require kept_named
+
     by_sender = packets.all_changes(before.packets, (_, was, now) => {
       (was?.documents == now?.documents
           and was?.sender == now?.sender

@@ -214,6 +214,15 @@ test "only its sender makes a packet or replaces a document, and the file has to
     .contains("has its file")
 }
 
+test "a digest can't lead to another file" {
+  key = ("p", lease("v2").digest)
+  expect broken_by(
+    "ann",
+    with_draft(),
+    state => state.files.insert(key, attachments.fake_file("v3")),
+  ).contains("its own digest")
+}
+
 test "only its sender sends a packet" {
   before = with_draft()
   open = sent(before.stored())
