@@ -13,7 +13,7 @@
 3. One decline voids the packet for good. It takes no more signatures or replacements, and everyone who was asked is told.
 4. A packet is complete exactly when every signer holds a counting signature, and then it never changes.
 5. Only the sender, and signers with their own links, can see a packet. Only my link can sign or decline for me.
-6. The audit trail has every step, and nothing in it, or any file that it cites, is ever changed or lost.
+6. The audit trail has every step, and none that didn't happen. Nothing in it, or any file that it cites, is ever changed or lost.
 
 ## Other rules
 - A packet's title and signers are fixed when it's drafted. Once it's sent, its documents can be replaced but not added to.
@@ -29,5 +29,6 @@
 - Mail is retried for 30 days. If that runs out, or the relay refuses it, the audit trail gets an `undelivered` entry.
 - Nothing is ever deleted, including drafts and accounts, and there's no password reset.
 - A packet can have 100 signers and 50 documents of 100 MiB each. Once its audit trail has 2,000 entries it takes no more uploads, but can still be signed.
-- A sender can have 10,000 packets and 10 GiB of files. One network address can sign or decline 2,000 times an hour.
+- A sender can have 10,000 packets, and 100,000 files that add up to 10 GiB, counting old versions.
+- One network address can try to sign or decline 2,000 times an hour, counting the tries that are refused.
 - A title or a file's name can have 200 characters, a signer's name 100, and a reason 1,000. Each is one line.
