@@ -168,7 +168,8 @@ pub fn Packet.new(take sender: Sender, take title: Title, groups: [List<Person>]
     }
   }
 
-  // Someone who's listed twice is two signers.
+  // They're in the order that they were listed, and someone who's listed twice is two signers.
+  claim if succeeds { result.signers == listed(groups) }
   claim if succeeds { result.signers.size == groups.sum(group => group.size) }
   claim succeeds
     == (every group in groups { not group.is_empty() }
@@ -185,12 +186,27 @@ pub fn Packet.new(take sender: Sender, take title: Title, groups: [List<Person>]
 
   var signers = List<Signer>()
   for index, group in groups {
-    for person in group { signers.push(Signer { person, group: index + 1 }) }
+    invariant signers == listed(groups[..index])
+
+    for done, person in group {
+      invariant signers == listed(groups[..index]) + in_group(group[..done], index + 1)
+
+      signers.push(Signer { person, group: index + 1 })
+    }
   }
 
   if signers.is_empty() { fail Refusal.empty_group }
   if signers.size > max_signers { fail Refusal.too_many_signers }
   Packet { sender, title, signers }
+}
+
+spec fn listed(groups: [List<Person>]) -> [Signer] {
+  last = groups.last() else return []
+  listed(groups[..groups.size - 1]) + in_group(last, groups.size)
+}
+
+spec fn in_group(people: [Person], group: Int) -> [Signer] {
+  people.map(person => Signer { person, group })
 }
 
 pub type Upload = added | replaced(old_digest: Text) | unchanged
