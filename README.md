@@ -51,22 +51,22 @@ A refusal is JSON with an `error` code and a `message`. NOTES.md has the limits 
 | Proved | Only tested |
 |-|-|
 | A new packet has every signer who was listed, in their group, and no more. No route can change its title, its signers or their order. | Reading those from the request, and the limits on text |
-| No route can sign, decline or make a link for someone whose earlier groups lack a counting signature. Everyone whose turn has come is picked to be asked. | |
+| No route can sign, decline or make a link for someone whose earlier groups lack a counting signature. Everyone whose turn has come is picked to be asked. | That the pages and the JSON show whose turn it is |
 | A packet takes a signature or a decline exactly when it's that signer's turn and their form has the current digests. Any new digest ends every signature, and no route can put an old one back. | That the page shows, and its form sends, those documents' digests, that a digest is its file's SHA-256, and that the routes accept what the packet does |
 | No route can sign or decline for someone without looking up a link of theirs. Only the mail worker makes links. It makes each for the signer whose address is on the letter, and a letter to the sender has none. | That the letter has that link, and that tokens differ and aren't saved or logged |
 | A packet is complete exactly when every signer holds a counting signature. A decline voids it. No route can change a packet that's void or complete. | What the pages, the JSON, the mail and the certificate say |
 | Saving a step queues one mail for each person who has to hear of it. For a decline that's the sender and exactly those who were ever asked, and at completion it's the sender and every signer. | That queued mail is sent, through crashes and outages, and that a request is dropped once its turn has ended |
-| Every change to a packet has an audit entry that says just what changed, such as who signed which digests and when. Each request to sign and each completion has one too, and no route can record a step that didn't happen. | The `undelivered` entries, and the order in which the trail is shown |
+| Every change to a packet has an audit entry that says just what changed, such as who signed which digests and when. Each request to sign and each completion has one too. No route can record a change that didn't happen, a request out of turn or an early completion. | The `undelivered` entries, and the order in which the trail is shown |
 | No route can remove a packet, or change or remove an audit entry or a stored version. Every document has a stored file with its digest. | That a download sends that file's bytes, and that files survive a power loss |
 | No route lets anyone but its sender make a packet, change its documents or send it. | Signing in |
 | A sender's list has only their own packets. Asking for someone else's packet, trail, certificate or file gets the same refusal as if it didn't exist. | That the list leaves none out and its order and cursor give nothing away, that a refused write gives nothing away, and that each handler passes the real caller |
-| A link opens just its own packet. Its signer is allowed exactly the current files, and older ones that they signed. | That their page and their refusals give away nothing else |
+| A link opens just its own packet. Its signer is allowed exactly the current files, and older ones that they signed. | That the download route applies that, and that their page and their refusals give away nothing else |
 
 Where the proofs stop:
 - They take the server library's word for what it saves and queues, and say nothing of timing or panics.
 - Those about mail, and about the entries for requests and completions, cover `State.save`. The one about signing by a link covers every entry that `State.record` writes. Only src/state.stet could go round those two, since no other file can edit the tables.
 - The one about asking for someone else's packet covers the routes that are listed in src/privacy.stet.
 
-The rules in `State.rules` are also checked on every change. The limits on a sender's packets and files, on a file's size, on the trail's length and on answers in an hour are only checked at run time, and tested. The tests use a small quota of files, and `slow/quota.py tmp/main` fills the real 10 GiB.
+The rules in `State.rules` are also checked on every change. The limits on a sender's packets and files, on a file's size, on the trail's length and on answers in an hour are only checked at run time, and tested. The tests use a small quota of files, and `slow/quota.py tmp/main` fills the real 10 GiB. The library's limit of 100,000 files isn't tested.
 
 Start reading at src/packet.stet, which has the rules of signing, and src/state.stet, which saves each step with its audit entries and its mail.
