@@ -1,3 +1,4 @@
+import json
 import server/scenarios { anonymous, checkpoint, wait }
 import ./helpers { digest, link, send_packet, sign, sign_up, subjects, upload, with_server }
 
@@ -55,6 +56,24 @@ test "a complete packet comes with a record of who did what and when" {
     expect anonymous().get(bo).contains("{bo}/certificate")
     expect anonymous().get("{bo}/certificate").body == certificate
     expect anonymous().get("{bo}/files/{v2}").body == "v2"
+  })
+}
+
+test "a title can't list a file in the certificate, and a name can't add an address" {
+  with_server(() => {
+    ann = sign_up("ann")
+    since = checkpoint()
+    title = json.quote("{digest("never signed")}  loan.txt")
+    groups = `[[{"name":"Pat <pat@bank.example>","email":"eve@example.com"}]]`
+    id = ann.post("/packets", "\{\"title\":{title},\"groups\":{groups}}").text_at("id")
+    _ = upload(ann, id, "v1")
+    _ = ann.post("/packets/{id}/send", "")
+    _ = sign(link(since, "eve"))
+
+    certificate = ann.get("/packets/{id}/certificate").body
+    checked_by_sha256sum = certificate.lines().filter(line => line.cut(' ').0.size == 64)
+    expect checked_by_sha256sum == ["{digest("v1")}  lease.txt"]
+    expect not certificate.contains("Group 1: Pat <pat@bank.example>")
   })
 }
 
