@@ -1,6 +1,8 @@
 import json
 import server/scenarios { anonymous, checkpoint, wait }
+import ./fields { FileName, Name, Title }
 import ./helpers { digest, link, send_packet, sign, sign_up, subjects, upload, with_server }
+import ./packet { Decline, Document, Person, Sender }
 
 with scenarios
 
@@ -75,6 +77,42 @@ test "a title can't list a file in the certificate, and a name can't add an addr
     expect checked_by_sha256sum == ["{digest("v1")}  lease.txt"]
     expect not certificate.contains("Group 1: Pat <pat@bank.example>")
   })
+}
+
+test "whatever a sender types, the certificate says the same outside its quotes" (
+  title: Title,
+  name: Name,
+  file_name: FileName,
+) {
+  expect outside_quotes(title, name, file_name) == outside_quotes("Lease", "Bo", "lease.txt")
+}
+
+// Returns a certificate that has every kind of entry, without the text that the sender typed.
+fn outside_quotes(title: Title, name: Name, file_name: FileName) -> Text {
+  (at, document) = (Moment.epoch(), Document { name: file_name, digest: digest("v2") })
+  sender = Sender { id: "1", email: "ann@example.com" }
+  var packet = Packet(sender, title, [[Person { name, email: "bo@example.com" }]])
+  _ = packet.put_document(document)
+  packet.send()
+  packet.sign(0, [document.digest], at)
+  actions: List<Action> = [
+    :created,
+    :added(document),
+    :replaced(document, digest("v1")),
+    :sent,
+    :asked(0),
+    :undelivered(:sender),
+    :undelivered(:signer(0)),
+    :signed(0, [document.digest]),
+    :declined(Decline { signer: 0, reason: "" }),
+    :completed,
+  ]
+
+  // sha256sum takes the rest of a document's line as its name, so that one needs no quotes.
+  text = write("p", packet, actions.map(action => Entry { at, action }))
+    .replace("\n{document.digest}  {file_name}\n", "\n")
+  pieces = text.replace(`\\`, "").replace(`\"`, "").split('"').list()
+  pieces.chunks(2).map(pair => copy pair[0]).join("")
 }
 
 // Shortens each time on the scene's first day, such as 2027-03-01T09:00:02.5Z, to 09h.
