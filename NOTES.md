@@ -24,7 +24,7 @@
 - Whoever has a link acts as its signer. Each request has a new link, and the old ones go on working. None expires, even once the packet is void.
 - A signer can download the current files, and older ones that they signed. They see the other signers' names, and in the certificate their addresses.
 - An address that's listed twice is two signers, each with their own link.
-- Only a complete packet has a certificate.
+- Only a complete packet has a certificate. Its title and names are in quotes, since they're just what the sender typed. Only an address shows who had a link.
 - A request to sign isn't sent if its signer's turn has ended while it waited. After a crash, a mail may arrive twice.
 - Mail is retried for 30 days. If that runs out, or the relay refuses it, the audit trail gets an `undelivered` entry.
 - Nothing is ever deleted, including drafts and accounts, and there's no password reset.

@@ -1,5 +1,7 @@
-// The record of a complete packet, as a text file to keep beside its documents.
+// The record of a complete packet, as a text file to keep beside its documents. Whatever the
+// sender typed is in quotes, so that it can't pass for a digest, an address or an entry.
 import error
+import json { quote }
 import server/http
 import ./packet { Packet }
 import ./trail { Action, Entry }
@@ -15,9 +17,10 @@ pub fn download(id: Str, packet: Packet, entries: [Entry]) -> http.Response {
 }
 
 fn write(id: Str, packet: Packet, entries: [Entry]) -> Text {
-  var text = "{packet.title}\nPacket {id}, sent by {packet.sender.email}. Everyone has signed.\n"
+  var text = "{quote(packet.title)}\n"
+  text.add("Packet {id}, sent by {packet.sender.email}. Everyone has signed.\n")
 
-  // These lines are in the format that sha256sum checks.
+  // These lines are in the format that sha256sum checks, which has no quotes.
   text.add("\nDOCUMENTS (SHA-256)\n")
   for document in packet.documents { text.add("{document.digest}  {document.name}\n") }
 
@@ -36,8 +39,8 @@ fn describe(packet: Packet, action: Action) -> Text {
   sender = packet.sender.email
   match action {
     :created => "{sender} created the packet"
-    :added(document) => "{sender} added {document.name} ({document.digest})"
-    :replaced(document, old_digest) => "{sender} replaced {document.name} ({old_digest}) with {document.digest}, ending any signatures"
+    :added(document) => "{sender} added {quote(document.name)} ({document.digest})"
+    :replaced(document, old_digest) => "{sender} replaced {quote(document.name)} ({old_digest}) with {document.digest}, ending any signatures"
     :sent => "{sender} sent the packet"
     :asked(signer) => "{signer_name(packet, signer)} was asked to sign"
     :undelivered(:sender) => "An email to {sender} couldn't be sent"
@@ -50,5 +53,5 @@ fn describe(packet: Packet, action: Action) -> Text {
 
 fn signer_name(packet: Packet, index: Size) -> Text {
   person = packet.signers[index].person
-  "{person.name} <{person.email}>"
+  "{quote(person.name)} <{person.email}>"
 }

@@ -23,28 +23,28 @@ test "a complete packet comes with a record of who did what and when" {
     certificate = ann.get("/packets/{id}/certificate").body
     (v1, v2) = (digest("v1"), digest("v2"))
     expect to_the_hour(certificate) == """
-      Lease
+      "Lease"
       Packet {id}, sent by ann@example.com. Everyone has signed.
 
       DOCUMENTS (SHA-256)
       {v2}  lease.txt
 
       SIGNATURES
-      Group 1: bo <bo@example.com> at 10h
-      Group 2: cy <cy@example.com> at 11h
+      Group 1: "bo" <bo@example.com> at 10h
+      Group 2: "cy" <cy@example.com> at 11h
 
       AUDIT TRAIL (UTC)
       09h  ann@example.com created the packet
-      09h  ann@example.com added lease.txt ({v1})
+      09h  ann@example.com added "lease.txt" ({v1})
       09h  ann@example.com sent the packet
-      09h  bo <bo@example.com> was asked to sign
-      09h  bo <bo@example.com> signed {v1}
-      09h  cy <cy@example.com> was asked to sign
-      10h  ann@example.com replaced lease.txt ({v1}) with {v2}, ending any signatures
-      10h  bo <bo@example.com> was asked to sign
-      10h  bo <bo@example.com> signed {v2}
-      10h  cy <cy@example.com> was asked to sign
-      11h  cy <cy@example.com> signed {v2}
+      09h  "bo" <bo@example.com> was asked to sign
+      09h  "bo" <bo@example.com> signed {v1}
+      09h  "cy" <cy@example.com> was asked to sign
+      10h  ann@example.com replaced "lease.txt" ({v1}) with {v2}, ending any signatures
+      10h  "bo" <bo@example.com> was asked to sign
+      10h  "bo" <bo@example.com> signed {v2}
+      10h  "cy" <cy@example.com> was asked to sign
+      11h  "cy" <cy@example.com> signed {v2}
       11h  The packet was complete
 
       """
