@@ -38,6 +38,20 @@ test "a signer reads the documents on the page, and signs with its form" {
   })
 }
 
+test "two documents with the same bytes are each downloaded under their own name" {
+  with_server(() => {
+    ann = sign_up("ann")
+    since = checkpoint()
+    id = draft(ann, "bo").text_at("id")
+    for name in ["ours.txt", "yours.txt"] { _ = upload(ann, id, "terms", name: name) }
+    _ = ann.post("/packets/{id}/send", "")
+
+    paths = attributes(anonymous().get(link(since, "bo")).body, `href="`)
+    expect anonymous().get(paths[0]).header("content-disposition").contains(`"ours.txt"`)
+    expect anonymous().get(paths[1]).header("content-disposition").contains(`"yours.txt"`)
+  })
+}
+
 test "each group is asked once all of the one before it have signed" {
   with_server(() => {
     ann = sign_up("ann")
