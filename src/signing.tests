@@ -52,6 +52,36 @@ test "two documents with the same bytes are each downloaded under their own name
   })
 }
 
+// There are few of each, so that documents often share their bytes or swap them.
+type Choice = Int where 0 <= it < 3
+type Uploads = List<(Choice, Choice)> where 1 <= it.size <= 6
+
+test "after any uploads, the page's links give each document's bytes under its name" (
+  uploads: Uploads,
+) {
+  set_time_limit(120s)
+  names = ["lease.txt", "Zoë's #1 & 2?.txt", "a+b %41.txt"]
+  with_server(() => {
+    ann = sign_up("ann")
+    since = checkpoint()
+    id = draft(ann, "bo").text_at("id")
+    var documents = Map<Text, Text>()
+    for (name, version) in uploads {
+      _ = upload(ann, id, "v{version}", name: names[name].percent_encode())
+      documents[names[name].percent_encode()] = "v{version}"
+    }
+
+    _ = ann.post("/packets/{id}/send", "")
+    saved = attributes(anonymous().get(link(since, "bo")).body, `href="`).map(path => {
+      file = anonymous().get(path)
+      name = file.header("content-disposition").cut_text("UTF-8''").1 else panic("it has no name")
+      (copy name, copy file.body)
+    })
+
+    expect saved == documents.map((name, contents) => (copy name, copy contents))
+  })
+}
+
 test "each group is asked once all of the one before it have signed" {
   with_server(() => {
     ann = sign_up("ann")
