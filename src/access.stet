@@ -37,7 +37,8 @@ pub fn visit(state: State, token: Str) -> Visit {
 
 // A signer may read the current files, and any that they once signed. They can't read other old
 // ones, since the sender may have replaced a file because it was meant for someone else.
-pub fn readable_document(state: State, visit: Visit, digest: Str) -> Document {
+// `name` only chooses among documents that have the same bytes.
+pub fn readable_document(state: State, visit: Visit, digest: Str, name: Str) -> Document {
   claim succeeds
     == (any document in visit.packet.documents { document.digest == digest }
       or any entry in state.trail(visit.packet_id) {
@@ -45,6 +46,9 @@ pub fn readable_document(state: State, visit: Visit, digest: Str) -> Document {
       })
 
   claim if succeeds { result.digest == digest }
+  claim every document in visit.packet.documents {
+    if document.digest == digest and document.name == name { succeeds and result == document }
+  }
 
   // An old version has the name of the document that it was a version of.
   claim if succeeds {
@@ -57,6 +61,10 @@ pub fn readable_document(state: State, visit: Visit, digest: Str) -> Document {
   }
 
   documents = visit.packet.documents
+  if documents.first_where(it => it.digest == digest and it.name == name) is some(named) {
+    return named
+  }
+
   if documents.first_where(it => it.digest == digest) is some(current) { return current }
 
   for entry in state.trail(visit.packet_id) {

@@ -62,7 +62,7 @@ fn status(visit: Visit) -> Text {
 // Each link names a digest, so it can't lead to a newer file than the one that the form signs.
 fn document_items(token: Str, packet: Packet) -> List<Html> {
   packet.documents.map(document => """
-    <li><a href="/sign/{token}/files/{document.digest}">{document.name}</a>
+    <li><a href="/sign/{token}/files/{document.digest}?name={document.name}">{document.name}</a>
     <small>SHA-256 {document.digest}</small></li>
     """)
 }

@@ -36,11 +36,20 @@ fn show(_: Anyone, request: Request, token: Str) -> Response {
   private_page(200, pages.signing(token, visit))
 }
 
-fn download(_: Anyone, edit out: http.Stream, request: Request, token: Str, digest: Str) {
+data Wanted is http.Query { name: Text = "" }
+
+fn download(
+  _: Anyone,
+  edit out: http.Stream,
+  request: Request,
+  token: Str,
+  digest: Str,
+  wanted: Wanted,
+) {
   // `with_errors` doesn't cover a stream.
   (id, document) = database.read(request, state => {
     visit = access.visit(state, token)
-    (copy visit.packet_id, access.readable_document(state, visit, digest))
+    (copy visit.packet_id, access.readable_document(state, visit, digest, wanted.name))
   }) catch failure {
     if failure.status != 404 { fail failure }
     return out.send(error_page(request, failure))
