@@ -82,6 +82,20 @@ test "after any uploads, the page's links give each document's bytes under its n
   })
 }
 
+test "a document whose name is invisible still has a link to click" {
+  with_server(() => {
+    ann = sign_up("ann")
+    since = checkpoint()
+    id = draft(ann, "bo").text_at("id")
+    name = each("\u{200b}", "\u{3164}", "\u{2800}")
+    _ = upload(ann, id, "small print", name: name.percent_encode())
+    _ = ann.post("/packets/{id}/send", "")
+
+    page = anonymous().get(link(since, "bo")).body
+    expect page.contains("{name}</a>") and not page.contains(">{name}</a>")
+  })
+}
+
 test "each group is asked once all of the one before it have signed" {
   with_server(() => {
     ann = sign_up("ann")
