@@ -1,5 +1,6 @@
 // The text that people give, and its limits. It ends up in mail headers and in the audit trail, so
-// none of it can have a line break or a character that hides or reorders what's around it.
+// none of it can have a line break, a control character or a mark that reorders what's around it.
+// It can have invisible characters, which some scripts and emoji need.
 import smtp
 import unicode
 import server/account

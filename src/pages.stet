@@ -60,9 +60,10 @@ fn status(visit: Visit) -> Text {
 }
 
 // Each link names a digest, so it can't lead to a newer file than the one that the form signs.
+// It has a word of its own, since a name may be invisible.
 fn document_items(token: Str, packet: Packet) -> List<Html> {
   packet.documents.map(document => """
-    <li><a href="/sign/{token}/files/{document.digest}?name={document.name}">{document.name}</a>
+    <li><a href="/sign/{token}/files/{document.digest}?name={document.name}">Download {document.name}</a>
     <small>SHA-256 {document.digest}</small></li>
     """)
 }
