@@ -110,6 +110,17 @@ test "the audit trail shows a mail that couldn't be sent for 30 days" {
   })
 }
 
+test "a mail that's tried again and again has just one link saved for it" {
+  with_server(() => {
+    ann = sign_up("ann")
+    since = checkpoint()
+    set_peer("smtp", :slow(11m))  // It reads the whole mail, but never confirms it in time.
+    _ = send_packet(ann, "bo")
+    wait(3h)
+    expect mails_to(since, "bo").size > 5 and scenarios.stored_rows("links").size == 1
+  })
+}
+
 test "the longest title and an awkward one reach the signer as they were written" {
   with_server(() => {
     ann = sign_up("ann")
