@@ -121,6 +121,32 @@ test "a mail that's tried again and again has just one link saved for it" {
   })
 }
 
+test "however the relay fails, retries store nothing more, and each link that arrives works" {
+  set_time_limit(120s)
+  with_server(() => {
+    ann = sign_up("ann")
+    since = checkpoint()
+    set_peer(
+      "smtp",
+      each(:slow(11m), :down, :drop, :stall, :status(421), :status(451), :status(554)),
+    )
+    _ = send_packet(ann, "bo cy")
+    wait(1h, jumps: 20)
+    rows = scenarios.stored_rows().size
+    wait(3h, jumps: 20)
+    expect scenarios.stored_rows().size <= rows
+
+    set_peer("smtp", :ok)
+    wait(30m, jumps: 20)
+    for name in ["bo", "cy"] {
+      expect not mails_to(since, name).is_empty()
+      for path in helpers.links(since, name) {
+        expect scenarios.anonymous().get(path).contains("I am {name}.")
+      }
+    }
+  })
+}
+
 test "the longest title and an awkward one reach the signer as they were written" {
   with_server(() => {
     ann = sign_up("ann")
