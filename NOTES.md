@@ -21,7 +21,7 @@
 - After a replacement, the whole first group is mailed, whether or not they had signed. Later groups are mailed when their turn comes again.
 - A signer can sign or decline only in their turn, so not after signing. Both are refused from a page that showed other documents than the current ones.
 - The sender is mailed too when a packet is voided, along with the reason if one was given. The sender and every signer are mailed when it's complete.
-- Whoever has a link acts as its signer. Each request has a new link, and the old ones go on working. None expires, even once the packet is void.
+- Whoever has a link acts as its signer. Each request has a new link, which a retry repeats unless the server has restarted. The old ones go on working. None expires, even once the packet is void.
 - A signer can download the current files, and older ones that they signed. They see the other signers' names, and in the certificate their addresses.
 - An address that's listed twice is two signers, each with their own link.
 - Only a complete packet has a certificate. Its title and names are in quotes, since they're just what the sender typed. Only an address shows who had a link.

@@ -1,5 +1,6 @@
 // Mails the notices that have been queued, and makes the links in them.
 import codec
+import sha256
 import server/http
 import server/jobs { Queue }
 import server/rules
@@ -17,13 +18,14 @@ pub fn add_worker(edit router: http.Router<Text>, mailer: Mailer) {
   from mailer
 
   router.background(() => {
-    Outbox {}.run(database, :one_peer, job => deliver(mailer, job), save_outcome, options)
+    secret = Random.bytes(32)
+    Outbox {}.run(database, :one_peer, job => deliver(mailer, secret, job), save_outcome, options)
   })
 }
 
 type Outcome = sent | outdated | undelivered
 
-fn deliver(mailer: Mailer, job: jobs.Job<Queued>) -> Outcome {
+fn deliver(mailer: Mailer, secret: [u8], job: jobs.Job<Queued>) -> Outcome {
   // A link is made only for the signer whom the letter is written to.
   claim before State.add_link(_, _, link) {
     link.packet_id == job.value.packet_id and job.value.notice.to == :signer(link.signer)
@@ -44,8 +46,7 @@ fn deliver(mailer: Mailer, job: jobs.Job<Queued>) -> Outcome {
   packet = packet_of(database.state(), queued)
   if not queued.notice.is_current(packet) { return :outdated }
 
-  // The token is made here, and only its hash is saved, so that the store's files can't sign.
-  token = codec.hex(Random.bytes(32))
+  token = token_for(secret, job)
   letter = letters.write(packet, queued.notice, "{mailer.site}/sign/{token}")
   verdict = mailer.send_if(letter, () => save_link_if_current(queued, token))
   if verdict is :give_up(_, _) { return :undelivered }
@@ -57,13 +58,23 @@ fn deliver(mailer: Mailer, job: jobs.Job<Queued>) -> Outcome {
   :sent
 }
 
+// Each try at a mail has the same token, since a link is kept for good and there can be thousands
+// of tries. Neither the secret nor the token is saved, so that the store's files can't sign.
+fn token_for(secret: [u8], job: jobs.Job<Queued>) -> Text {
+  mail = "{job.value.packet_id} {job.value.notice.to} {job.idempotency_key}"
+  codec.hex(sha256.hmac(secret, mail).to_send())
+}
+
 // This runs just before the relay takes the mail, so a link works by the time that it's read, and
 // an attempt that ends earlier saves nothing.
 fn save_link_if_current(queued: Queued, token: Str) -> Bool {
   signer = queued.notice.link_holder() else return true
   database.change(rules.no_caller(), (state, _) => {
     if not queued.notice.is_current(packet_of(state, queued)) { return false }
-    state.add_link(token, Link { packet_id: queued.packet_id, signer })
+    if state.link(token) is none {
+      state.add_link(token, Link { packet_id: queued.packet_id, signer })
+    }
+
     true
   })
 }

@@ -147,6 +147,25 @@ test "however the relay fails, retries store nothing more, and each link that ar
   })
 }
 
+test "a link can't be worked out from what's saved, so a restart makes a new one" {
+  with_server(() => {
+    ann = sign_up("ann")
+    since = checkpoint()
+    set_peer("smtp", :slow(11m))
+    _ = send_packet(ann, "bo")
+    wait(12m, jumps: 20)
+    before = link(since, "bo")
+    scenarios.kill()
+    set_peer("smtp", :ok)
+    start([])
+
+    wait(12m, jumps: 20)
+    after = link(since, "bo")
+    expect after != before
+    for path in [before, after] { expect scenarios.anonymous().get(path).status() == 200 }
+  })
+}
+
 test "the longest title and an awkward one reach the signer as they were written" {
   with_server(() => {
     ann = sign_up("ann")

@@ -22,7 +22,7 @@ pub fn from_settings(public_url: Url) -> Mailer {
 
 pub data Letter { to: smtp.Address, reply_to: smtp.Address? = none, subject: Text, text: Text }
 
-// Makes one attempt. There's no idempotency key, since each attempt has a new code or link.
+// Makes one attempt. There's no idempotency key, since another attempt may have a new code or link.
 pub fn Mailer.send(self, letter: Letter) -> error.Verdict<Text> {
   mail.try_send_smtp(@relay, "", @message(letter))
 }
