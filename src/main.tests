@@ -1,4 +1,5 @@
 // Tests of the whole server: who may call each route, and what survives a failure.
+import json
 import server/access_test { Customer }
 import server/request_search
 import server/scenarios { anonymous, checkpoint, wait }
@@ -122,6 +123,61 @@ test "a sender's quota counts every version in all their packets, and nobody els
     expect upload(ann, id, "x").text_at("error") == "over_quota" and story(ann, id) == trail
     expect sign(link(since, "bo")).status() == 303 and status(ann, id) == "complete"
     expect upload(eve, draft(eve, "bo").text_at("id"), "just 10 B.").status() == 201
+  })
+}
+
+// Rows are measured as JSON, which is larger than what's kept in memory.
+fn expect_rows_are_counted() {
+  tables = ["packets", "entries", "files", "links", "kit_jobs"]
+  stored = scenarios.stored_rows().filter(row => tables.has(row.table))
+  counted = scenarios.stored_rows("usage").sum(row => row.value.to_int() else panic("it's a count"))
+  expect stored.sum(row => row.key.size + row.value.size) <= counted
+}
+
+test "all that's stored for a packet counts against its sender, before anyone answers" {
+  set_time_limit(5m)
+  (signers, documents) = each((1, 1), (20, 1), (1, 50), (10, 20))
+  (letter, ending) = (each("a", "𝒜"), each("signed", "declined"))
+  with_server(() => {
+    ann = sign_up("ann")
+    person = json.object().put("name", letter.repeat(100)).put("email", "bo@example.com").finish()
+    group = List.filled(signers, person).join(",")
+    new = "\{\"title\":\"{letter.repeat(200)}\",\"groups\":[[{group}]]}"
+    id = ann.post("/packets", new).text_at("id")
+    expect_rows_are_counted()
+
+    names = List.filled_by(documents, i => "{i}{letter.repeat(198)}".percent_encode())
+    for i, name in names { _ = upload(ann, id, "{i}", name: name) }
+    for version in ["x", "y", "z", "0"] { _ = upload(ann, id, version, name: names[0]) }
+    expect_rows_are_counted()
+
+    since = checkpoint()
+    _ = ann.post("/packets/{id}/send", "")
+    paths = helpers.links(since, "bo")
+    others = List.filled_by(documents - 1, i => ",{digest("{i + 1}")}").join("")
+    scenarios.set_peer("smtp", :down)  // so that the mail stays queued
+    for version in ["0", "1", "2", "3"] {
+      _ = upload(ann, id, version, name: names[0])
+      counted = scenarios.stored_rows("usage")
+      form = "digests={digest(version)}{others}"
+      for path in paths[1..] {
+        expect anonymous().post("{path}/sign", form, :form).status() == 303
+      }
+
+      if version == "3" {
+        reason = "𝒜".repeat(1_000).percent_encode()
+        (path, last_form) = if ending == "signed" {
+          ("sign", form)
+        } else {
+          ("decline", "{form}&reason={reason}")
+        }
+
+        expect anonymous().post("{paths[0]}/{path}", last_form, :form).status() == 303
+      }
+
+      expect scenarios.stored_rows("usage") == counted
+      expect_rows_are_counted()
+    }
   })
 }
 

@@ -11,6 +11,9 @@ import ./trail { Action, Entry }
 
 const max_packets_per_sender = 10_000
 
+// Every row is kept in memory for good, and nobody can sign once that's full.
+const max_usage_per_sender = 256 << 20
+
 pub data PacketIndexes { sender: store.Index<Text> }
 
 pub PacketIndexes is store.Indexes<Text, Packet> {
@@ -25,6 +28,7 @@ pub type State {
   entries: store.Table<(Text, Int), Entry> = store.Table(),  // by packet, and numbered from 0
   files: store.Table<(Text, Text), File> = store.Table(),    // every version, by packet and digest
   links: store.Table<[u8; 32], Link> = store.Table(),        // by the hash of the link's token
+  usage: store.Table<Text, Int> = store.Table(),             // by sender, in bytes of rows
 }
 
 pub State is store.Tables
@@ -127,7 +131,7 @@ pub State is saved_state.Stored {
 
   fn rules(before: State, after: State, edit tx: Tx) {
     // A new table won't compile until it's listed here.
-    State { packets, entries, files, links } = after
+    State { packets, entries, files, links, usage } = after
 
     keeps_history = entries.all_old_rows(before.entries, _ => false)
       and files.all_old_rows(before.files, _ => false)
@@ -226,6 +230,12 @@ pub State is saved_state.Stored {
       "a sender's packets are within the quota",
       packets.count_by(it => it.sender, tx.user_id) <= max_packets_per_sender,
       message: "You have too many packets.",
+    )
+
+    tx.guard_rule(
+      "a sender's rows are within the quota",
+      (usage.get(tx.user_id) else 0) <= max_usage_per_sender,
+      message: "Your packets and their audit trails have used up your room.",
     )
   }
 }

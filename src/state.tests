@@ -256,3 +256,9 @@ test "a sender has at most 10,000 packets" {
   before.add_packet(tx, "a", packet)
   expect broken_by("ann", before, state => state.add_packet(tx, "b", packet)).contains("too many")
 }
+
+test "a sender's rows can take 256 MiB" {
+  limit = 256 * 1024 * 1024
+  expect broken_by("ann", State {}, state => state.usage.put("ann", limit)) == ""
+  expect broken_by("ann", State {}, state => state.usage.put("ann", limit + 1)).contains("room")
+}
