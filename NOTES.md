@@ -30,5 +30,6 @@
 - Nothing is ever deleted, including drafts and accounts, and there's no password reset.
 - A packet can have 100 signers and 50 documents of 100 MiB each. Once its audit trail has 2,000 entries it takes no more uploads, but can still be signed.
 - A sender can have 10,000 packets, and 100,000 files that add up to 10 GiB, counting old versions.
+- A sender's packets and audit trails have 256 MiB of room, which is enough for 10,000 packets of five signers and five documents. Past it, drafting, uploading and sending get 409. Room for the answers is taken when signers are asked, so they can still sign or decline.
 - One network address can try to sign or decline 2,000 times an hour, counting the tries that are refused.
 - A title or a file's name can have 200 characters, a signer's name 100, and a reason 1,000. Each is one line.

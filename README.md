@@ -14,6 +14,7 @@ An HTTP service that routes documents through ordered groups of signers. A sende
 | `MAIL_FROM` | The address that mail comes from |
 | `PUBLIC_URL` | Where signers reach the server, with no path. Behind an https proxy, also set `STET_BEHIND_PROXY=https` |
 | `HOST`, `PORT`, `DATA` | Where it listens and keeps its data: 127.0.0.1, 8080 and data/ by default |
+| `STET_MEMORY` | Its memory limit, which is the machine's by default. Everything but the files is kept in memory, up to about 300 MB for each sender. Once three quarters is used, nobody can send or sign until it's raised |
 
 ## Sending a packet
 
@@ -67,6 +68,6 @@ Where the proofs stop:
 - Those about mail, and about the entries for requests and completions, cover `State.save`. The one about signing by a link covers every entry that `State.record` writes. Only src/state.stet could go round those two, since no other file can edit the tables.
 - The one about asking for someone else's packet covers the routes that are listed in src/privacy.stet.
 
-The rules in `State.rules` are also checked on every change. The limits on a sender's packets and files, on a file's size, on the trail's length and on answers in an hour are only checked at run time, and tested. The tests use a small quota of files, and `slow/quota.py tmp/main` fills the real 10 GiB. The library's limit of 100,000 files isn't tested.
+The rules in `State.rules` are also checked on every change. The limits on a sender's packets, room and files, on a file's size, on the trail's length and on answers in an hour are only checked at run time, and tested. The tests use a small quota of files, and `slow/quota.py tmp/main` fills the real 10 GiB. The library's limit of 100,000 files isn't tested.
 
 Start reading at src/packet.stet, which has the rules of signing, and src/state.stet, which saves each step with its audit entries and its mail.

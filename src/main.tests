@@ -126,7 +126,7 @@ test "a sender's quota counts every version in all their packets, and nobody els
   })
 }
 
-// Rows are measured as JSON, which is larger than what's kept in memory.
+// This measures rows as JSON. test/memory.py shows what they really take.
 fn expect_rows_are_counted() {
   tables = ["packets", "entries", "files", "links", "kit_jobs"]
   stored = scenarios.stored_rows().filter(row => tables.has(row.table))

@@ -7,6 +7,7 @@ import server/store
 import ./changes
 import ./notices { Outbox, Queued }
 import ./packet { Packet }
+import ./room
 import ./trail { Action, Entry }
 
 const max_packets_per_sender = 10_000
@@ -62,6 +63,7 @@ pub fn State.add_link(edit self, token: Str, take link: Link) {
 }
 
 pub fn State.add_packet(edit self, tx: Tx, id: Str, take packet: Packet) {
+  @count_usage(:created, packet)
   @packets.insert(id, packet)
   @record(tx, id, :created)
 }
@@ -95,6 +97,7 @@ pub fn State.save(edit self, edit tx: Tx, id: Str, take packet: Packet, take act
     and queue_mail.calls.size == notices.for_step(was, old packet).size
 
   before = @packets.get(id) else panic("no packet is ever removed")
+  @count_usage(action, packet)
   @record(tx, id, action)
   for signer in packet.newly_due(before) { @record(tx, id, :asked(signer)) }
   if packet.stage is :complete { @record(tx, id, :completed) }
@@ -104,6 +107,11 @@ pub fn State.save(edit self, edit tx: Tx, id: Str, take packet: Packet, take act
   }
 
   @packets.put(id, packet)
+}
+
+fn State.count_usage(edit self, action: Action, packet: Packet) {
+  used = @usage.get(packet.sender.id) else 0
+  @usage.put(packet.sender.id, used + room.needed_for(action, packet))
 }
 
 // A claim can't read the value that's given to the library's `add`, so `save`'s claims name this.

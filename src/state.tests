@@ -262,3 +262,18 @@ test "a sender's rows can take 256 MiB" {
   expect broken_by("ann", State {}, state => state.usage.put("ann", limit)) == ""
   expect broken_by("ann", State {}, state => state.usage.put("ann", limit + 1)).contains("room")
 }
+
+test "a sender has room for 10,000 packets that each have five signers and five documents" {
+  person = Person { name: "Bartholomew Featherstone", email: "b.featherstone@law.example.com" }
+  sender = Sender { id: "ann", email: "ann.armstrong@lettings.example.com" }
+  var packet = Packet(sender, "Lease of 12 Long Street, from March 2027", [List.filled(5, person)])
+  var needed = room.needed_for(:created, packet)
+  for i in 0..5 {
+    document = Document { name: "Schedule {i} to the lease (final).pdf", digest: "a" }
+    _ = packet.put_document(document)
+    needed += room.needed_for(:added(document), packet)
+  }
+
+  needed += room.needed_for(:sent, sent(packet))
+  expect needed * max_packets_per_sender <= max_usage_per_sender
+}

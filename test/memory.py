@@ -11,8 +11,9 @@ import time
 PORT = int(os.environ["PORT"])
 
 
-def start():
+def start(data):
     settings = {
+        "DATA": data,
         "SMTP": "log",
         "MAIL_FROM": "sign@example.com",
         "PUBLIC_URL": os.environ["URL"],
@@ -54,13 +55,30 @@ def sign_up(address):
     return {"authorization": "Bearer " + login["token"]}
 
 
-def fill(sender):
+def fill_with_drafts(sender):
     person = {"name": "𝒜" * 100, "email": "a" * 64 + "@" + ".".join(["d" * 61] * 3) + ".com"}
     largest = json.dumps({"title": "Lease", "groups": [[person] * 100]}, ensure_ascii=False).encode()
     status = 201
     while status == 201:
         status, reply = call("POST", "/packets", largest, {**sender, "content-type": "application/json"})
-    assert status == 409, (status, reply)
+    return reply
+
+
+def fill_with_replacements(sender):
+    new = {"title": "Lease", "groups": [[{"name": "Cy", "email": "cy@example.com"}] * 100]}
+    while True:
+        status, reply = call("POST", "/packets", new, sender)
+        if status != 201:
+            return reply
+
+        # Each of these asks all 100 signers again, until the audit trail is full.
+        packet = "/packets/" + reply["id"]
+        call("PUT", packet + "/documents/a.txt", "first", sender)
+        call("POST", packet + "/send", None, sender)
+        for version in range(19):
+            status, reply = call("PUT", packet + "/documents/a.txt", str(version), sender)
+            if status != 200:
+                return reply
 
 
 def send_and_sign(sender):
@@ -77,10 +95,13 @@ def send_and_sign(sender):
     assert call("GET", packet, None, sender)[1]["status"] == "complete"
 
 
-server = start()
-try:
-    ann, eve = sign_up("ann@example.com"), sign_up("eve@example.com")
-    fill(eve)
-    send_and_sign(ann)
-finally:
-    server.kill()
+for fill in [fill_with_drafts, fill_with_replacements]:
+    server = start(fill.__name__)
+    try:
+        ann, eve = sign_up("ann@example.com"), sign_up("eve@example.com")
+        refusal = fill(eve)
+        assert "used up your room" in refusal["message"], refusal
+        send_and_sign(ann)
+    finally:
+        server.kill()
+        server.wait()
