@@ -65,7 +65,7 @@ A refusal is JSON with an `error` code and a `message`. NOTES.md has the limits 
 
 Where the proofs stop:
 - They take the server library's word for what it saves and queues, and say nothing of timing or panics.
-- Those about mail, and about the entries for requests and completions, cover `State.save`. The one about signing by a link covers every entry that `State.record` writes. Only src/state.stet could go round those two, since no other file can edit the tables.
+- Those about mail, and about the entries for requests and completions, cover `State.save`. New code in src/state.stet could change a packet without it, though no other file can edit the tables. No route can cancel queued mail.
 - The one about asking for someone else's packet covers the routes that are listed in src/privacy.stet.
 
 The rules in `State.rules` are also checked on every change. The limits on a sender's packets, room and files, on a file's size, on the trail's length and on answers in an hour are only checked at run time, and tested. The tests use a small quota of files, and `slow/quota.py tmp/main` fills the real 10 GiB. The library's limit of 100,000 files isn't tested.

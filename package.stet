@@ -9,3 +9,6 @@ limits src/main.stet
   may connect to $SMTP
   // So that no change is left out of the proofs of `State.rules`.
   nobody may use saved_state.Tx.skip_proof
+  // Only a saved step or a sign-up code queues mail, and no route can take it back.
+  only src/state, src/accounts may use jobs.Queue.add
+  nobody may use jobs.Queue.remove_for, jobs.Queue.cancel

@@ -13,7 +13,7 @@ import ./accounts
 import ./delivery
 import ./documents
 import ./mailer { Mailer }
-import ./packet { Decline }
+import ./packet { Decline, Packet }
 import ./privacy
 import ./sending
 import ./signing
@@ -25,6 +25,16 @@ claim before State.record(_, _, id, action) {
   if action is :signed(signer, _) | :declined(Decline { signer, .. }) {
     any access.visit returned visit { visit.packet_id == id and visit.signer == signer }
   }
+}
+
+// Only these two steps can make a signature or a decline, so this also covers code in state.stet
+// that writes an entry without `record`.
+claim before Packet.sign(packet, signer, _, _) {
+  any access.visit returned visit { visit.packet == packet and visit.signer == signer }
+}
+
+claim before Packet.decline(packet, signer, _, _) {
+  any access.visit returned visit { visit.packet == packet and visit.signer == signer }
 }
 
 // No route can make itself a link.
