@@ -68,6 +68,6 @@ Where the proofs stop:
 - Those about mail, and about the entries for requests and completions, cover `State.save`. New code in src/state.stet could change a packet without it, though no other file can edit the tables. No route can cancel queued mail.
 - The one about asking for someone else's packet covers the routes that are listed in src/privacy.stet.
 
-The rules in `State.rules` are also checked on every change. The limits on a sender's packets, room and files, on a file's size, on the trail's length and on answers in an hour are only checked at run time, and tested. The tests use a small quota of files, and `slow/quota.py tmp/main` fills the real 10 GiB. The library's limit of 100,000 files isn't tested.
+The rules in `State.rules` are also checked on every change. The limits on a sender's packets, room and files, on a file's size, on the trail's length and on answers in an hour are only checked at run time, and tested. The tests use a small quota of files, and `slow/quota.py tmp/main` reaches the real 10 GiB and 100,000 files.
 
 Start reading at src/packet.stet, which has the rules of signing, and src/state.stet, which saves each step with its audit entries and its mail.
