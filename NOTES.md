@@ -3,9 +3,9 @@
 ## Open questions
 - **Can a document be replaced once its packet is complete?** The spec only forbids it in a voided packet. It's refused here, since the sender could otherwise undo a contract that everyone has signed.
 - **Does a signature count again if the sender puts the old file back?** Not here. Every new digest ends the signatures for good, and those signers are asked again, since they may have changed their minds.
-- **Should a sender be able to withdraw a packet, correct an address or send a link again?** The spec has none of these, so they don't exist. A link that went to a mistyped address can't be taken back.
+- **Should a sender be able to withdraw a packet, correct an address or send a link again?** The spec has none of these, so they don't exist. A link that went to a mistyped address can't be taken back. And if the relay refuses a request to sign, as some do at a sending limit, its signer still shows as `asked`, and only the audit trail says `undelivered`. The sender then has to start a new packet, or replace a document, which ends every signature.
 - **Does the finished packet have to be a single file?** Here each document is its own download, beside a certificate that has their digests and the audit trail.
-- **Who may be a sender?** Here, anyone who can reach the server and confirm an email address. They can then have it mail anyone, so an office may want its proxy to keep `/codes` and `/join` to itself.
+- **Who may be a sender?** Here, anyone who can reach the server and confirm an email address. They can then have it mail anyone, and quotas are for each account, so someone with enough addresses can fill its memory or its disk and stop all signing. An office may want its proxy to keep `/codes` and `/join` to itself, or the server could take a list of who may join.
 
 ## What must always hold
 1. Nobody is asked to sign before every member of every earlier group has signed.
@@ -26,7 +26,7 @@
 - An address that's listed twice is two signers, each with their own link.
 - Only a complete packet has a certificate. Its title and names are in quotes, since they're just what the sender typed. Only an address shows who had a link.
 - A request to sign isn't sent if its signer's turn has ended while it waited. After a crash, a mail may arrive twice.
-- Mail is retried for 30 days. If that runs out, or the relay refuses it, the audit trail gets an `undelivered` entry.
+- Mail is retried for 30 days. If that runs out, or the relay refuses it, the audit trail gets an `undelivered` entry, even in a packet that's complete or void. A try fails if the relay takes over a minute to be ready for the mail.
 - Nothing is ever deleted, including drafts and accounts, and there's no password reset.
 - A packet can have 100 signers and 50 documents of 100 MiB each. Once its audit trail has 2,000 entries it takes no more uploads, but can still be signed.
 - A sender can have 10,000 packets, and 100,000 files that add up to 10 GiB, counting old versions.
