@@ -55,12 +55,21 @@ def sign_up(address):
     return {"authorization": "Bearer " + login["token"]}
 
 
-def fill_with_drafts(sender):
+def largest_draft(sender):
     person = {"name": "𝒜" * 100, "email": "a" * 64 + "@" + ".".join(["d" * 61] * 3) + ".com"}
-    largest = json.dumps({"title": "Lease", "groups": [[person] * 100]}, ensure_ascii=False).encode()
+    new = json.dumps({"title": "Lease", "groups": [[person] * 100]}, ensure_ascii=False).encode()
+    return call("POST", "/packets", new, {**sender, "content-type": "application/json"})
+
+
+def fill_with_drafts(sender):
+    # First, repeat an upload under new idempotency keys. Each reply has the whole packet.
+    document = f"/packets/{largest_draft(sender)[1]['id']}/documents/a.txt"
+    for key in range(3_000):
+        call("PUT", document, "v1", {**sender, "idempotency-key": str(key)})
+
     status = 201
     while status == 201:
-        status, reply = call("POST", "/packets", largest, {**sender, "content-type": "application/json"})
+        status, reply = largest_draft(sender)
     return reply
 
 
