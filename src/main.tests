@@ -126,12 +126,15 @@ test "a sender's quota counts every version in all their packets, and nobody els
   })
 }
 
+fn counted_bytes() -> Int {
+  scenarios.stored_rows("usage").sum(row => row.value.to_int() else panic("it's a count"))
+}
+
 // This measures rows as JSON. test/memory.py shows what they really take.
 fn expect_rows_are_counted() {
   tables = ["packets", "entries", "files", "links", "kit_jobs"]
   stored = scenarios.stored_rows().filter(row => tables.has(row.table))
-  counted = scenarios.stored_rows("usage").sum(row => row.value.to_int() else panic("it's a count"))
-  expect stored.sum(row => row.key.size + row.value.size) <= counted
+  expect stored.sum(row => row.key.size + row.value.size) <= counted_bytes()
 }
 
 test "all that's stored for a packet counts against its sender, before anyone answers" {
@@ -158,7 +161,7 @@ test "all that's stored for a packet counts against its sender, before anyone an
     scenarios.set_peer("smtp", :down)  // so that the mail stays queued
     for version in ["0", "1", "2", "3"] {
       _ = upload(ann, id, version, name: names[0])
-      counted = scenarios.stored_rows("usage")
+      counted = counted_bytes()
       form = "digests={digest(version)}{others}"
       for path in paths[1..] {
         expect anonymous().post("{path}/sign", form, :form).status() == 303
@@ -175,8 +178,31 @@ test "all that's stored for a packet counts against its sender, before anyone an
         expect anonymous().post("{paths[0]}/{path}", last_form, :form).status() == 303
       }
 
-      expect scenarios.stored_rows("usage") == counted
+      expect counted_bytes() == counted
       expect_rows_are_counted()
+    }
+  })
+}
+
+fn bytes_in_every_table() -> Int {
+  scenarios.stored_rows().sum(row => row.key.size + row.value.size)
+}
+
+test "with an idempotency key, a write stores at most twice the room that it takes, and the key" {
+  with_server(() => {
+    ann = sign_up("ann")
+    scenarios.set_peer("smtp", :down)
+    var id = ""
+    for key, step in ["draft", "v1", "v1", "v2", "send", "v2", "v3"] {
+      (stored, counted) = (bytes_in_every_table(), counted_bytes())
+      keyed = ann.with_header("idempotency-key", "{key}")
+      match step {
+        "draft" => id = draft(keyed, "bo ".repeat(100)).text_at("id")
+        "send" => expect keyed.post("/packets/{id}/send", "").status() == 200
+        else => expect upload(keyed, id, step).status() is 200 | 201
+      }
+
+      expect bytes_in_every_table() - stored <= 2 * (counted_bytes() - counted) + 1_000
     }
   })
 }
