@@ -18,6 +18,7 @@
 ## Other rules
 - A packet's title and signers are fixed when it's drafted. Once it's sent, its documents can be replaced but not added to.
 - Uploading the same bytes again changes nothing. An empty file is refused, and any other type of file is taken.
+- An upload that repeats an `idempotency-key` isn't done again, and gets 409 `already_done`. Drafting and sending get their first reply.
 - After a replacement, the whole first group is mailed, whether or not they had signed. Later groups are mailed when their turn comes again.
 - A signer can sign or decline only in their turn, so not after signing. Both are refused from a page that showed other documents than the current ones.
 - The sender is mailed too when a packet is voided, along with the reason if one was given. The sender and every signer are mailed when it's complete.

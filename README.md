@@ -14,7 +14,7 @@ An HTTP service that routes documents through ordered groups of signers. A sende
 | `MAIL_FROM` | The address that mail comes from |
 | `PUBLIC_URL` | Where signers reach the server, with no path. Behind an https proxy, also set `STET_BEHIND_PROXY=https` |
 | `HOST`, `PORT`, `DATA` | Where it listens and keeps its data: 127.0.0.1, 8080 and data/ by default |
-| `STET_MEMORY` | Its memory limit, which is the machine's by default. Everything but the files is kept in memory, up to about 300 MB for each sender. Once three quarters is used, nobody can send or sign until it's raised |
+| `STET_MEMORY` | Its memory limit, which is the machine's by default. Everything but the files is kept in memory, up to about 300 MB for each sender, or twice that for a day if they send idempotency keys. Once three quarters is used, nobody can send or sign until it's raised |
 
 ## Sending a packet
 

@@ -25,6 +25,18 @@ test "every version of a document is kept, and is in the audit trail" {
   })
 }
 
+test "a late repeat of an upload's idempotency key doesn't put its file back" {
+  with_server(() => {
+    ann = sign_up("ann")
+    id = draft(ann, "bo").text_at("id")
+    keyed = ann.with_header("idempotency-key", "k")
+    expect helpers.upload(keyed, id, "v1").status() == 201
+    _ = helpers.upload(ann, id, "v2")
+    expect helpers.upload(keyed, id, "v1").text_at("error") == "already_done"
+    expect ann.get("/packets/{id}/documents/lease.txt").body == "v2"
+  })
+}
+
 test "an upload needs the sender, a file name and some bytes" {
   with_server(() => {
     (ann, eve) = (sign_up("ann"), sign_up("eve"))
