@@ -3,7 +3,9 @@ import server/scenarios {
   becomes_true, checkpoint, count_writes_containing, day, move_clock, power_loss, set_peer, start,
   wait,
 }
-import ./helpers { draft, link, mails_to, send_packet, sign_up, story, subjects, with_server }
+import ./helpers {
+  draft, link, mails_to, send_packet, sign_up, standings, status, story, subjects, with_server,
+}
 
 with scenarios
 
@@ -95,6 +97,31 @@ test "the audit trail shows a mail that the relay refused" {
     set_peer("smtp", :status(550))
     id = send_packet(ann, "bo")
     expect becomes_true(1m, () => story(ann, id).ends_with("asked bo, undelivered bo"))
+  })
+}
+
+test "when the relay refuses a request, the sender sees that and is mailed, and it's logged" {
+  with_server(() => {
+    ann = sign_up("ann")
+    since = checkpoint()
+    helpers.refuse_mail_to("bo")
+    id = send_packet(ann, "al, bo")
+    al = link(since, "al")
+    _ = helpers.sign(al)
+
+    expect subjects(since, "ann") == ["Couldn't deliver: Lease"]
+    text = mails_to(since, "ann")[0].body
+    expect text.contains(`"bo" <bo@example.com>`) and text.contains(id)
+    expect not text.contains("/sign") and not text.contains("http")
+    expect since.log_lines().count(line => line.contains(id) and line.contains("(550 ")) == 1
+    expect story(ann, id).ends_with("signed al, asked bo, undelivered bo")
+    expect scenarios.anonymous().get(al).body.contains("<td>bo</td><td>asked</td>")
+    expect status(ann, id) == "open" and standings(ann.get("/packets/{id}")) == "signed undelivered"
+
+    scenarios.kill()
+    start([])
+    expect standings(ann.get("/packets/{id}")) == "signed undelivered"
+    expect subjects(since, "ann").size == 1
   })
 }
 

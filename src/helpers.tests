@@ -3,8 +3,8 @@ import codec
 import json
 import sha256
 import server/scenarios {
-  Checkpoint, OutgoingCall, Reply, TestClient, anonymous, as_user, becomes_true, checkpoint,
-  mail_relay_address, wait,
+  Behavior, Checkpoint, OutgoingCall, Reply, TestClient, anonymous, as_user, becomes_true,
+  checkpoint, mail_relay_address, wait,
 }
 import ./main
 
@@ -18,6 +18,14 @@ pub fn with_main(program: concurrent fn() -> u8, scene: fn()) {
 
 pub fn mails_to(since: Checkpoint, name: Str) -> List<OutgoingCall> {
   since.outgoing_calls("MAIL {name}@example.com")
+}
+
+// From now on, the relay answers 550 to mail for `name`.
+pub fn refuse_mail_to(name: Str) {
+  scenarios.set_peer_behavior("smtp", Behavior {
+    path: "{name}@example.com",
+    response: :status(550),
+  })
 }
 
 pub fn mailed_code(name: Str) -> Text {
@@ -107,6 +115,13 @@ pub fn sign(path: Str, contents: Str = "v1") -> Reply {
 }
 
 pub fn status(sender: TestClient, id: Str) -> Text { sender.get("/packets/{id}").text_at("status") }
+
+// Returns the status of each signer in a reply that has a packet, as in "signed asked".
+pub fn standings(packet: Reply) -> Text {
+  List<Text>
+    .filled_by(packet.int_at("signers.size"), i => packet.text_at("signers.{i}.status"))
+    .join(" ")
+}
 
 pub fn decline(path: Str, contents: Str = "v1", reason: Str = "") -> Reply {
   form = "digests={digest(contents)}&reason={reason.percent_encode()}"
