@@ -9,7 +9,7 @@ import ./letters
 import ./mailer { Mailer }
 import ./notices { Outbox, Queued }
 import ./packet { Packet }
-import ./state { database, Link, State }
+import ./state as stored { database, Link, State }
 
 // A signer can do nothing without their mail, so this outlasts a long outage of the relay.
 const options: jobs.Options = jobs.Options { give_up: :after(720h) }
@@ -41,6 +41,11 @@ fn deliver(mailer: Mailer, secret: [u8], job: jobs.Job<Queued>) -> Outcome {
   claim before Mailer.send_if(_, letter, _) {
     last letters.write returned written and identical(written, letter)
   }
+
+  // A mail counts as sent only if the relay took it. The queue tells nobody when it gives up, so a
+  // last try always has an outcome to save.
+  claim if succeeds and result is :sent { last Mailer.send_if returned :done(_) }
+  claim if job.is_last_try { succeeds }
 
   queued = job.value
   packet = packet_of(database.state(), queued)
@@ -80,6 +85,15 @@ fn save_link_if_current(queued: Queued, token: Str) -> Bool {
 }
 
 fn save_outcome(edit state: State, edit tx: Tx, queued: Queued, outcome: Outcome) {
+  // A signer who was to be asked never goes without their link unless their sender is mailed.
+  claim if outcome is not :sent | :outdated
+      and queued.notice.to is :signer(_)
+      and queued.notice.news is not :voided | :completed {
+    any stored.queue_mail(_, _, mail) returned _ {
+      mail.packet_id == queued.packet_id and mail.notice.to is :sender
+    }
+  }
+
   if outcome is :undelivered {
     state.record(tx, queued.packet_id, :undelivered(queued.notice.to))
   }

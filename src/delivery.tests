@@ -1,7 +1,7 @@
 import tasks
 import server/scenarios {
-  becomes_true, checkpoint, count_writes_containing, day, move_clock, power_loss, set_peer, start,
-  wait,
+  Behavior, Checkpoint, PeerResponse, becomes_true, checkpoint, count_writes_containing, day,
+  move_clock, power_loss, set_peer, start, wait,
 }
 import ./helpers {
   draft, link, mails_to, send_packet, sign_up, standings, status, story, subjects, with_server,
@@ -122,6 +122,69 @@ test "when the relay refuses a request, the sender sees that and is mailed, and 
     start([])
     expect standings(ann.get("/packets/{id}")) == "signed undelivered"
     expect subjects(since, "ann").size == 1
+  })
+}
+
+fn times_logged(since: Checkpoint, id: Str) -> Int {
+  since.log_lines().count(line => line.contains("gave up") and line.contains(id))
+}
+
+test "however any request to sign fails for good, its sender and the log are told once" {
+  set_time_limit(5m)
+  request = each("first", "next", "replaced")
+  fault: PeerResponse = each(:status(550), :status(554), :status(451), :down, :drop, :stall)
+  with_server(() => {
+    ann = sign_up("ann")
+    at_first = checkpoint()
+    id = draft(ann, if request == "next" { "al, bo" } else { "bo, al" }).text_at("id")
+    _ = helpers.upload(ann, id, "v1")
+    if request != "first" { _ = ann.post("/packets/{id}/send", "") }
+    wait(2s)
+
+    since = checkpoint()
+    if fault is :status(_) {
+      scenarios.set_peer_behavior("smtp", Behavior { path: "bo@example.com", response: fault })
+    } else {
+      set_peer("smtp", fault)
+    }
+
+    _ = match request {
+      "first" => ann.post("/packets/{id}/send", "")
+      "next" => helpers.sign(link(at_first, "al"))
+      else => helpers.upload(ann, id, "v2")
+    }
+
+    wait(11m, jumps: 10)
+    move_clock(day * 30)
+    expect becomes_true(30m, () => times_logged(since, id) > 0)
+
+    // A relay that doesn't answer has read the mail, so only what it takes from here on counts.
+    later = if fault is :status(_) { since } else { checkpoint() }
+    set_peer("smtp", :ok)
+    wait(30m, jumps: 20)
+    expect subjects(later, "ann") == ["Couldn't deliver: Lease"] and times_logged(since, id) == 1
+    expect not since.log_lines().any(line => line.replace("/sign/:token", "").contains("/sign/"))
+    expect standings(helpers.log_in("ann").get("/packets/{id}"))
+      == if request == "next" { "signed undelivered" } else { "undelivered waiting" }
+  })
+}
+
+test "any other mail that's refused is logged, and causes no mail" {
+  (ending, refused) = (each("Signed by everyone", "Voided"), each("ann", "bo"))
+  with_server(() => {
+    ann = sign_up("ann")
+    at_first = checkpoint()
+    id = send_packet(ann, "bo")
+    bo = link(at_first, "bo")
+
+    since = checkpoint()
+    helpers.refuse_mail_to(refused)
+    _ = if ending == "Voided" { helpers.decline(bo) } else { helpers.sign(bo) }
+    wait(1m)
+    expect since.outgoing_calls("MAIL").map(mail => mail.header("subject")) == ["{ending}: Lease"]
+    expect story(ann, id).ends_with("undelivered {refused}") and times_logged(since, id) == 1
+    expect standings(ann.get("/packets/{id}"))
+      == if ending == "Voided" { "declined" } else { "signed" }
   })
 }
 
