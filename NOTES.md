@@ -12,6 +12,7 @@
 6. The audit trail has every step, and none that didn't happen. Nothing in it, or any file that it cites, is ever changed or lost.
 7. Only its sender can have a packet's link sent again, only to a signer whose turn it is, and doing so changes no signature.
 8. With `SENDERS` set, nobody who isn't listed can join, or draft, change or send a packet.
+9. If a request to sign is given up on, its sender is mailed about it.
 
 ## Other rules
 - A packet's title and signers are fixed when it's drafted. Once it's sent, its documents can be replaced but not added to. A complete packet takes no replacement.
@@ -28,7 +29,9 @@
 - An address that's listed twice is two signers, each with their own link.
 - Only a complete packet has a certificate, and each document is its own download beside it. The certificate's title and names are in quotes, since they're just what the sender typed. Only an address shows who had a link.
 - A request to sign isn't sent if its signer's turn has ended while it waited. After a crash, a mail may arrive twice.
-- Mail is retried for 30 days. If that runs out, or the relay refuses it, the audit trail gets an `undelivered` entry, even in a packet that's complete or void. A try fails if the relay takes over a minute to be ready for the mail.
+- Mail is retried for 30 days. If that runs out, or the relay refuses it, the audit trail gets an `undelivered` entry, even in a packet that's complete or void, and the log gets the packet's ID and the reason, but never a link. A try fails if the relay takes over a minute to be ready for the mail.
+- For each request to sign that's given up on, the sender gets one "Couldn't deliver" mail with no link, even if the packet has moved on since. No other failed mail causes one.
+- In the sender's JSON, a signer whose turn it is shows as `undelivered` while that's the latest audit entry about them. Signers' pages say "asked".
 - An address that `SENDERS` doesn't list gets 202 from `/codes` but no mail, and 403 from `/join`. Signers needn't be listed.
 - An account that isn't listed can log in and read its packets, and its open ones go on to their end. Drafting, uploading, sending and resending get 403 `not_a_sender`.
 - Nothing is ever deleted, including drafts and accounts, and there's no password reset.

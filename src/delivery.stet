@@ -1,5 +1,6 @@
 // Mails the notices that have been queued, and makes the links in them.
 import codec
+import error
 import sha256
 import server/http
 import server/jobs { Queue }
@@ -7,7 +8,7 @@ import server/rules
 import server/saved_state { Tx }
 import ./letters
 import ./mailer { Mailer }
-import ./notices { Outbox, Queued }
+import ./notices { Notice, Outbox, Queued }
 import ./packet { Packet }
 import ./state as stored { database, Link, State }
 
@@ -23,7 +24,8 @@ pub fn add_worker(edit router: http.Router<Text>, mailer: Mailer) {
   })
 }
 
-type Outcome = sent | outdated | undelivered
+// An Error shows the relay's code but not its words, which might quote the link.
+type Outcome = sent | outdated | undelivered(reason: error.Error)
 
 fn deliver(mailer: Mailer, secret: [u8], job: jobs.Job<Queued>) -> Outcome {
   // A link is made only for the signer whom the letter is written to.
@@ -31,8 +33,9 @@ fn deliver(mailer: Mailer, secret: [u8], job: jobs.Job<Queued>) -> Outcome {
     link.packet_id == job.value.packet_id and job.value.notice.to == :signer(link.signer)
   }
 
-  claim before letters.write(packet, notice, _) {
-    notice == job.value.notice
+  claim before letters.write(packet, id, notice, _) {
+    id == job.value.packet_id
+      and notice == job.value.notice
       and last packet_of(_, wanted) returned found
       and wanted == job.value
       and identical(found, packet)
@@ -52,11 +55,11 @@ fn deliver(mailer: Mailer, secret: [u8], job: jobs.Job<Queued>) -> Outcome {
   if not queued.notice.is_current(packet) { return :outdated }
 
   token = token_for(secret, job)
-  letter = letters.write(packet, queued.notice, "{mailer.site}/sign/{token}")
+  letter = letters.write(packet, queued.packet_id, queued.notice, "{mailer.site}/sign/{token}")
   verdict = mailer.send_if(letter, () => save_link_if_current(queued, token))
-  if verdict is :give_up(_, _) { return :undelivered }
+  if verdict is :give_up(failure, _) { return :undelivered(failure) }
   jobs.require_sent(verdict) catch failure {
-    if job.is_last_try { return :undelivered }
+    if job.is_last_try { return :undelivered(failure) }
     fail failure
   }
 
@@ -85,17 +88,23 @@ fn save_link_if_current(queued: Queued, token: Str) -> Bool {
 }
 
 fn save_outcome(edit state: State, edit tx: Tx, queued: Queued, outcome: Outcome) {
-  // A signer who was to be asked never goes without their link unless their sender is mailed.
-  claim if outcome is not :sent | :outdated
-      and queued.notice.to is :signer(_)
-      and queued.notice.news is not :voided | :completed {
-    any stored.queue_mail(_, _, mail) returned _ {
-      mail.packet_id == queued.packet_id and mail.notice.to is :sender
+  // The sender is mailed, once, about each request to sign that's given up on, and about no other.
+  claim if outcome is :undelivered(_)
+      and queued.notice.to is :signer(index)
+      and queued.notice.news is not :voided | :completed | :undelivered(_) {
+    stored.queue_mail.calls.size == 1 and any stored.queue_mail(_, _, mail) returned _ {
+      mail == Queued {
+        packet_id: queued.packet_id,
+        notice: Notice { to: :sender, news: :undelivered(index) },
+      }
     }
+  } else {
+    stored.queue_mail never called
   }
 
-  if outcome is :undelivered {
-    state.record(tx, queued.packet_id, :undelivered(queued.notice.to))
+  if outcome is :undelivered(reason) {
+    state.give_up(edit tx, queued)
+    tx.log_after_commit("gave up on a mail for packet {queued.packet_id}: {reason}")
   }
 }
 

@@ -96,7 +96,10 @@ test "the audit trail shows a mail that the relay refused" {
     ann = sign_up("ann")
     set_peer("smtp", :status(550))
     id = send_packet(ann, "bo")
-    expect becomes_true(1m, () => story(ann, id).ends_with("asked bo, undelivered bo"))
+    expect becomes_true(
+      1m,
+      () => story(ann, id).ends_with("asked bo, undelivered bo, undelivered ann"),
+    )
   })
 }
 
@@ -166,6 +169,56 @@ test "however any request to sign fails for good, its sender and the log are tol
     expect not since.log_lines().any(line => line.replace("/sign/:token", "").contains("/sign/"))
     expect standings(helpers.log_in("ann").get("/packets/{id}"))
       == if request == "next" { "signed undelivered" } else { "undelivered waiting" }
+  })
+}
+
+test "when the sender's address is refused too, that's the end of it" {
+  with_server(() => {
+    ann = sign_up("ann")
+    at_first = checkpoint()
+    for name in ["ann", "bo"] { helpers.refuse_mail_to(name) }
+    id = send_packet(ann, "al, bo")
+    al = link(at_first, "al")
+
+    since = checkpoint()
+    _ = helpers.sign(al)
+    wait(day * 31, jumps: 20)
+    expect story(helpers.log_in("ann"), id)
+      .ends_with("signed al, asked bo, undelivered bo, undelivered ann")
+    expect since.outgoing_calls("MAIL").is_empty() and scenarios.stored_rows("kit_jobs").is_empty()
+  })
+}
+
+test "a signer shows as undelivered only in their turn, and until they're asked again" {
+  with_server(() => {
+    ann = sign_up("ann")
+    since = checkpoint()
+    helpers.refuse_mail_to("bo")
+    id = send_packet(ann, "al, bo cy")
+    al = link(since, "al")
+    _ = helpers.sign(al)
+    _ = helpers.sign(link(since, "cy"))
+    expect standings(helpers.upload(ann, id, "v1")) == "signed undelivered signed"
+    expect standings(helpers.upload(ann, id, "v2")) == "asked waiting waiting"
+
+    helpers.accept_mail_to("bo")
+    _ = helpers.sign(al, "v2")
+    wait(2s)
+    expect standings(ann.get("/packets/{id}")) == "signed asked asked"
+  })
+}
+
+test "an older link still signs after a newer request is refused" {
+  with_server(() => {
+    ann = sign_up("ann")
+    since = checkpoint()
+    id = send_packet(ann, "bo")
+    bo = link(since, "bo")
+    helpers.refuse_mail_to("bo")
+    _ = helpers.upload(ann, id, "v2")
+    wait(2s)
+    expect standings(ann.get("/packets/{id}")) == "undelivered"
+    expect helpers.sign(bo, "v2").status() == 303 and status(ann, id) == "complete"
   })
 }
 

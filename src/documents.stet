@@ -55,7 +55,10 @@ fn upload(caller: SignedIn<Text>, edit out: http.Stream, request: Request, id: S
       // The reply can be far larger than the room that an upload takes, so it isn't kept for a
       // repeat of its idempotency key.
       tx.mark_response_secret()
-      http.json_of(if outcome is :added { 201 } else { 200 }, views.whole(id, packet))
+      http.json_of(
+        if outcome is :added { 201 } else { 200 },
+        views.whole(id, packet, state.trail(id)),
+      )
     },
   )
 }

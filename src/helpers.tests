@@ -28,6 +28,10 @@ pub fn refuse_mail_to(name: Str) {
   })
 }
 
+pub fn accept_mail_to(name: Str) {
+  scenarios.set_peer_behavior("smtp", Behavior { path: "{name}@example.com" })
+}
+
 pub fn mailed_code(name: Str) -> Text {
   since = checkpoint()
   _ = anonymous().post("/codes", json.object().put("email", "{name}@example.com").finish())

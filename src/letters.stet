@@ -1,10 +1,11 @@
 // The words of each email about a packet.
+import json { quote }
 import smtp
 import ./mailer { Letter }
 import ./notices { Notice }
 import ./packet { Decline, Packet }
 
-pub fn write(packet: Packet, notice: Notice, link: Str) -> Letter {
+pub fn write(packet: Packet, id: Str, notice: Notice, link: Str) -> Letter {
   claim smtp.Address.parse_international(match notice.to {
     :sender => packet.sender.email
     :signer(index) => packet.signers[index].person.email
@@ -27,6 +28,14 @@ pub fn write(packet: Packet, notice: Notice, link: Str) -> Letter {
       "Signed by everyone: {title}",
       "Everyone has signed \"{title}\". You can now download it with its audit trail.",
     )
+    :undelivered(signer) => {
+      person = packet.signers[signer].person
+      (
+        "Couldn't deliver: {title}",
+        "The request to sign \"{title}\" couldn't be delivered to {quote(person.name)} <{person.email}>, "
+          + "who is signer {signer + 1} of packet {id}.",
+      )
+    }
   }
 
   (greeting, to) = match notice.to {

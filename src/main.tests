@@ -268,3 +268,23 @@ test "whatever fails, everyone who was asked hears of a decline" {
     }))
   })
 }
+
+test "whatever fails, a sender hears of a request that was refused" {
+  set_time_limit(5m)
+  with_server(() => {
+    ann = sign_up("ann")
+    since = checkpoint()
+    helpers.refuse_mail_to("cy")
+    id = send_packet(ann, "bo, cy")
+    bo = link(since, "bo")
+    reply = simulate(() => {
+      signed = sign(bo)
+      wait(1s)
+      signed
+    })
+
+    if reply.end is not :status(303) { _ = sign(bo) }
+    expect scenarios.becomes_true(30m, () => not mails_to(since, "ann").is_empty())
+    expect story(ann, id).ends_with("signed bo, asked cy, undelivered cy")
+  })
+}

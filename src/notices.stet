@@ -1,10 +1,11 @@
 // Who is mailed after each step. delivery.stet sends the mail.
 import json { Json }
+import system
 import server/jobs
 import ./packet { Packet }
 
 pub type Recipient = sender | signer(Size)
-pub type News = ask | ask_again | voided | completed
+pub type News = ask | ask_again | voided | completed | undelivered(signer: Size)
 pub data Notice { to: Recipient, news: News }
 
 // Returns the notices for a step that took a packet from `before` to `after`.
@@ -75,6 +76,16 @@ fn tell_everyone(packet: Packet, news: News) -> List<Notice> {
   all
 }
 
+// Returns the notice that follows if this one is given up on. Only a request to sign has one, so
+// that mail about failed mail can't go on for ever.
+pub fn Notice.if_given_up(self) -> Notice? {
+  :signer(index) = @to else return none
+  match @news {
+    :ask | :ask_again => Notice { to: :sender, news: :undelivered(index) }
+    :voided | :completed | :undelivered(_) => none
+  }
+}
+
 // A request to sign can wait in the queue until after its signer's turn has ended.
 pub fn Notice.is_current(self, packet: Packet) -> Bool {
   claim if result and @news is :ask | :ask_again {
@@ -85,6 +96,7 @@ pub fn Notice.is_current(self, packet: Packet) -> Bool {
     :ask | :ask_again => @to is :signer(index) and packet.is_turn_of(index)
     :voided => packet.stage is :voided(_)
     :completed => packet.stage is :complete
+    :undelivered(_) => true
   }
 }
 
@@ -101,4 +113,7 @@ pub data Outbox {}
 pub Outbox is jobs.Queue {
   name = "notices"
   Value = Queued
+
+  // A sender's room limits their backlog, and however long it is, they have to hear of a failure.
+  max_backlog_from_jobs = system.no_limit
 }

@@ -65,6 +65,7 @@ pub fn other_packets_change_no_reply(
 // A letter to the sender never has a signer's link in it.
 pub fn link_changes_no_letter_to_sender(
   packet: Packet,
+  id: Str,
   news: News,
   link: Str,
   other_link: Str,
@@ -72,6 +73,7 @@ pub fn link_changes_no_letter_to_sender(
   claim result
 
   notice = Notice { to: :sender, news }
-  (first, second) = (letters.write(packet, notice, link), letters.write(packet, notice, other_link))
+  first = letters.write(packet, id, notice, link)
+  second = letters.write(packet, id, notice, other_link)
   first.subject == second.subject and first.text == second.text
 }

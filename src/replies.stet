@@ -23,7 +23,7 @@ pub fn list(state: State, member_id: Str, cursor: Str, limit: Size) -> PacketLis
 }
 
 pub fn whole(state: State, member_id: Str, id: Str) -> PacketView {
-  views.whole(id, access.own_packet(state, member_id, id))
+  views.whole(id, access.own_packet(state, member_id, id), state.trail(id))
 }
 
 pub fn audit_trail(state: State, member_id: Str, id: Str) -> TrailView {

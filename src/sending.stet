@@ -28,7 +28,7 @@ fn create(caller: SignedIn<Text>, request: Request, new: NewPacket) -> Response 
     packet = refusals.as_http(() => Packet(sender, new.title, new.groups))
     id = tx.new_id()
     state.add_packet(tx, id, packet)
-    Created(views.whole(id, packet)).respond()
+    Created(views.whole(id, packet, state.trail(id))).respond()
   })
 }
 
@@ -37,7 +37,7 @@ fn send(caller: SignedIn<Text>, request: Request, id: Str) -> Response {
     var packet = access.own_packet(state, tx.user_id, id)
     refusals.as_http(() => packet.send())
     state.save(edit tx, id, packet, :sent)
-    http.json_of(200, views.whole(id, packet))
+    http.json_of(200, views.whole(id, packet, state.trail(id)))
   })
 }
 

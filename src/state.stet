@@ -109,19 +109,29 @@ pub fn State.save(edit self, edit tx: Tx, id: Str, take packet: Packet, take act
   @packets.put(id, packet)
 }
 
+// Records that a mail won't be tried again, and tells the sender if it was a request to sign.
+pub fn State.give_up(edit self, edit tx: Tx, queued: Queued) {
+  packet_id = queued.packet_id
+  packet = @packets.get(packet_id) else panic("no packet is ever removed")
+  @record(tx, packet_id, :undelivered(queued.notice.to))
+  if queued.notice.if_given_up() is some(notice) {
+    queue_mail(edit tx, packet.sender.id, Queued { packet_id, notice })
+  }
+}
+
 fn State.count_usage(edit self, action: Action, packet: Packet) {
   used = @usage.get(packet.sender.id) else 0
   @usage.put(packet.sender.id, used + room.needed_for(action, packet))
 }
 
-// A claim can't read the value that's given to the library's `add`, so `save`'s claims name this.
+// A claim can't read the value that's given to the library's `add`, so the claims name this.
 fn queue_mail(edit tx: Tx, sender_id: Str, queued: Queued) {
   claim Queue.add<Outbox>.calls.size == 1
 
   Outbox {}.add(edit tx, sender_id, queued)
 }
 
-pub fn State.record(edit self, tx: Tx, packet_id: Str, take action: Action) {
+fn State.record(edit self, tx: Tx, packet_id: Str, take action: Action) {
   @entries.insert((packet_id, @trail_size(packet_id)), Entry { at: tx.now, action })
 }
 

@@ -15,6 +15,15 @@ pub type Action =
 
 pub data Entry { at: Moment, action: Action }
 
+// Returns the signer whom the entry is about, if it's about one.
+pub fn Entry.signer(self) -> Size? {
+  match @action {
+    :asked(signer) | :undelivered(:signer(signer)) | :signed(signer, _) => signer
+    :declined(decline) => decline.signer
+    :created | :added(_) | :replaced(_, _) | :sent | :undelivered(:sender) | :completed => none
+  }
+}
+
 pub fn Entry.uploaded(self) -> Document? {
   if @action is :added(document) | :replaced(document, _) { document } else { none }
 }

@@ -17,7 +17,7 @@ pub data PacketView is Json {
   signers: List<SignerView>,
 }
 
-pub data SignerView { name: Text, email: Text, group: Int, status: Standing, signature: Signature? }
+pub data SignerView { name: Text, email: Text, group: Int, status: Text, signature: Signature? }
 
 pub type Standing = waiting | asked | signed | declined
 
@@ -25,14 +25,14 @@ pub fn summary(id: Str, packet: Packet) -> Summary {
   Summary { id, title: packet.title, status: status(packet) }
 }
 
-pub fn whole(id: Str, packet: Packet) -> PacketView {
+pub fn whole(id: Str, packet: Packet, entries: [Entry]) -> PacketView {
   var signers = List<SignerView>()
   for index, signer in packet.signers {
     signers.push(SignerView {
       name: signer.person.name,
       email: signer.person.email,
       group: signer.group,
-      status: standing(packet, index),
+      status: signer_status(packet, entries, index),
       signature: signer.signature,
     })
   }
@@ -44,6 +44,17 @@ pub fn whole(id: Str, packet: Packet) -> PacketView {
     documents: packet.documents,
     signers,
   }
+}
+
+// Only the sender is shown that a request didn't arrive. The signers' pages use `standing`.
+fn signer_status(packet: Packet, entries: [Entry], index: Size) -> Str {
+  if packet.is_turn_of(index)
+      and entries.last_where(entry => entry.signer() == some(index))?.action
+        is some(:undelivered(_)) {
+    return "undelivered"
+  }
+
+  standing(packet, index).name
 }
 
 pub fn standing(packet: Packet, index: Size) -> Standing {
