@@ -40,8 +40,9 @@ Open each signer's link in a browser. Once all have signed, download the documen
 |-|-|
 | `POST /login`, `POST /logout` | Logging in takes `email` and `password`, and returns a new `token` |
 | `GET /packets` | Your packets, newest first. For more, pass a reply's `next` as `?from=` |
-| `GET /packets/ID` | Its status (`draft`, `open`, `complete` or `voided`), documents and signers |
+| `GET /packets/ID` | Its status (`draft`, `open`, `complete` or `voided`), documents and signers. A signer is `waiting`, `asked`, `signed` or `declined`, or `undelivered` if their request was given up on, which you're also mailed about |
 | `PUT /packets/ID/documents/NAME` | Replaces the document of that name, or adds one to a draft |
+| `POST /packets/ID/signers/N/resend` | Mails a new link to a signer whose turn it is. N counts from 1 down the packet's `signers` |
 | `GET /packets/ID/trail` | The audit trail so far, as JSON |
 | `GET /packets/ID/files/DIGEST` | Any version that the trail cites, by its SHA-256 |
 

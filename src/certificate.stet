@@ -43,6 +43,7 @@ fn describe(packet: Packet, action: Action) -> Text {
     :replaced(document, old_digest) => "{sender} replaced {quote(document.name)} ({old_digest}) with {document.digest}, ending any signatures"
     :sent => "{sender} sent the packet"
     :asked(signer) => "{signer_name(packet, signer)} was asked to sign"
+    :resent(signer) => "{sender} resent the request to {signer_name(packet, signer)}"
     :undelivered(:sender) => "An email to {sender} couldn't be sent"
     :undelivered(:signer(signer)) => "An email to {signer_name(packet, signer)} couldn't be sent"
     :signed(signer, digests) => "{signer_name(packet, signer)} signed {digests.join(", ")}"

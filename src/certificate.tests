@@ -101,6 +101,7 @@ fn outside_quotes(title: Title, name: Name, file_name: FileName) -> Text {
     :replaced(document, digest("v1")),
     :sent,
     :asked(0),
+    :resent(0),
     :undelivered(:sender),
     :undelivered(:signer(0)),
     :signed(0, [document.digest]),

@@ -48,6 +48,6 @@ pub fn is_described_by(entry: Entry, before: Packet?, now: Packet) -> Bool {
       and now.stage == :voided(decline)
       and now.documents == was.documents
       and now.signers == was.signers
-    :created | :asked(_) | :undelivered(_) | :completed => false
+    :created | :asked(_) | :resent(_) | :undelivered(_) | :completed => false
   }
 }

@@ -134,7 +134,7 @@ fn times_logged(since: Checkpoint, id: Str) -> Int {
 
 test "however any request to sign fails for good, its sender and the log are told once" {
   set_time_limit(5m)
-  request = each("first", "next", "replaced")
+  request = each("first", "next", "replaced", "reminder")
   fault: PeerResponse = each(:status(550), :status(554), :status(451), :down, :drop, :stall)
   with_server(() => {
     ann = sign_up("ann")
@@ -154,7 +154,8 @@ test "however any request to sign fails for good, its sender and the log are tol
     _ = match request {
       "first" => ann.post("/packets/{id}/send", "")
       "next" => helpers.sign(link(at_first, "al"))
-      else => helpers.upload(ann, id, "v2")
+      "replaced" => helpers.upload(ann, id, "v2")
+      else => helpers.resend(ann, id, 1)
     }
 
     wait(11m, jumps: 10)

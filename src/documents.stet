@@ -9,13 +9,11 @@ import ./fields { FileName }
 import ./packet { Document }
 import ./refusals
 import ./replies
+import ./room
 import ./state { database, State }
 import ./views
 
 const max_file_bytes = 100 << 20
-
-// Only uploads can keep a trail growing, so only they are refused at this size.
-const max_trail_size = 2_000
 
 pub fn add_routes(edit router: http.Router<Text>) {
   router.with(http.Options { max_body: max_file_bytes, stream_body: true }, group => {
@@ -67,9 +65,7 @@ fn upload(caller: SignedIn<Text>, edit out: http.Stream, request: Request, id: S
 fn check_upload(state: State, member_id: Str, id: Str, name: Str) {
   packet = access.own_packet(state, member_id, id)
   refusals.as_http(() => packet.check_may_upload(name))
-  if state.trail_size(id) >= max_trail_size {
-    fail error.conflict("This packet has been changed too often.", code: "too_many_changes")
-  }
+  room.check_trail(state.trail_size(id))
 }
 
 fn download_current(

@@ -90,6 +90,10 @@ pub fn send_packet(sender: TestClient, groups: Str) -> Text {
   id
 }
 
+pub fn resend(sender: TestClient, id: Str, number: Int) -> Reply {
+  sender.post("/packets/{id}/signers/{number}/resend", "")
+}
+
 // Waits for the mail that's on its way, and returns the subjects of those that `name` has had.
 pub fn subjects(since: Checkpoint, name: Str) -> List<Text> {
   wait(2s)

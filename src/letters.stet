@@ -20,6 +20,10 @@ pub fn write(packet: Packet, id: Str, notice: Notice, link: Str) -> Letter {
       "{sender} has replaced a document in \"{title}\", so no earlier signature counts. "
         + "Please read it again, and then sign or decline.",
     )
+    :remind => (
+      "Reminder, please sign: {title}",
+      "{sender} reminds you to read \"{title}\", and to sign or decline.",
+    )
     :voided => {
       :voided(decline) = packet.stage else panic("a void packet stays void")
       ("Voided: {title}", why_void(packet, decline))

@@ -40,6 +40,9 @@ claim before Packet.decline(packet, signer, _, _) {
 // No route can make itself a link.
 claim never uses State.add_link except [delivery.deliver]
 
+// Each of these says what mail it queues, so a reminder never comes without its `resent` entry.
+claim never uses state.queue_mail except [State.save, State.resend, State.give_up]
+
 const max_bytes_per_sender = 10 << 30
 
 fn add_routes(edit router: http.Router<Text>, outbox: Mailer) {

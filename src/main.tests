@@ -22,6 +22,11 @@ fn set_up_customer(name: Str) -> Customer {
     _ = owner.post("/packets/{id}/send", "")
     path = link(since, signer)
     _ = anonymous().get(path)
+    if ending == "open" {
+      expect helpers.resend(owner, id, 1).status() == 200
+      wait(2s)  // for its mail
+    }
+
     if ending == "declined" { _ = decline(path, terms) }
     if ending != "signed" { continue }
 
@@ -184,6 +189,17 @@ test "all that's stored for a packet counts against its sender, before anyone an
   })
 }
 
+test "a resend takes room for all that it stores, whatever becomes of its mail" {
+  with_server(() => {
+    ann = sign_up("ann")
+    id = send_packet(ann, "bo")
+    scenarios.set_peer("smtp", each(:ok, :down, :slow(11m), :status(550)))
+    for _ in 0..100 { expect helpers.resend(ann, id, 1).status() == 200 }
+    wait(10s)
+    expect_rows_are_counted()
+  })
+}
+
 fn bytes_in_every_table() -> Int {
   scenarios.stored_rows().sum(row => row.key.size + row.value.size)
 }
@@ -193,12 +209,13 @@ test "with an idempotency key, a write stores at most twice the room that it tak
     ann = sign_up("ann")
     scenarios.set_peer("smtp", :down)
     var id = ""
-    for key, step in ["draft", "v1", "v1", "v2", "send", "v2", "v3"] {
+    for key, step in ["draft", "v1", "v1", "v2", "send", "v2", "v3", "resend"] {
       (stored, counted) = (bytes_in_every_table(), counted_bytes())
       keyed = ann.with_header("idempotency-key", "{key}")
       match step {
         "draft" => id = draft(keyed, "bo ".repeat(100)).text_at("id")
         "send" => expect keyed.post("/packets/{id}/send", "").status() == 200
+        "resend" => expect helpers.resend(keyed, id, 1).status() == 200
         else => expect upload(keyed, id, step).status() is 200 | 201
       }
 

@@ -5,7 +5,7 @@ import server/jobs
 import ./packet { Packet }
 
 pub type Recipient = sender | signer(Size)
-pub type News = ask | ask_again | voided | completed | undelivered(signer: Size)
+pub type News = ask | ask_again | remind | voided | completed | undelivered(signer: Size)
 pub data Notice { to: Recipient, news: News }
 
 // Returns the notices for a step that took a packet from `before` to `after`.
@@ -18,6 +18,9 @@ pub fn for_step(before: Packet, after: Packet) -> List<Notice> {
       notice.to is :signer(index) and index < after.signers.size and after.is_turn_of(index)
     }
   }
+
+  // Only the sender can ask for a reminder.
+  claim every notice in result { notice.news is not :remind }
 
   // Everyone is asked when their turn comes or comes again, or a document changes during it.
   claim every index in 0..after.signers.size {
@@ -81,19 +84,19 @@ fn tell_everyone(packet: Packet, news: News) -> List<Notice> {
 pub fn Notice.if_given_up(self) -> Notice? {
   :signer(index) = @to else return none
   match @news {
-    :ask | :ask_again => Notice { to: :sender, news: :undelivered(index) }
+    :ask | :ask_again | :remind => Notice { to: :sender, news: :undelivered(index) }
     :voided | :completed | :undelivered(_) => none
   }
 }
 
 // A request to sign can wait in the queue until after its signer's turn has ended.
 pub fn Notice.is_current(self, packet: Packet) -> Bool {
-  claim if result and @news is :ask | :ask_again {
+  claim if result and @news is :ask | :ask_again | :remind {
     @to is :signer(index) and packet.is_turn_of(index)
   }
 
   match @news {
-    :ask | :ask_again => @to is :signer(index) and packet.is_turn_of(index)
+    :ask | :ask_again | :remind => @to is :signer(index) and packet.is_turn_of(index)
     :voided => packet.stage is :voided(_)
     :completed => packet.stage is :complete
     :undelivered(_) => true

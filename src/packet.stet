@@ -85,6 +85,7 @@ pub type Refusal =
   | no_documents
   | too_many_documents
   | already_sent
+  | not_sent
   | finished
   | voided
   | not_your_turn
@@ -276,6 +277,14 @@ pub fn Packet.send(edit self) {
   @stage = :open
 }
 
+pub fn Packet.check_may_resend(self, index: Size) {
+  require index < @signers.size
+  claim succeeds == @is_turn_of(index)
+
+  if @stage is :draft { fail Refusal.not_sent }
+  @check_turn(index)
+}
+
 // ## A signer's steps
 
 // `shown` is the digests of the documents that the signer had in front of them.
@@ -318,10 +327,16 @@ pub fn Packet.decline(edit self, index: Size, shown: [Text], take reason: Text) 
 fn Packet.check_may_answer(self, index: Size, shown: [Text]) {
   require index < @signers.size
 
+  @check_turn(index)
+  if shown != digests_of(@documents) { fail Refusal.documents_changed }
+}
+
+fn Packet.check_turn(self, index: Size) {
+  require index < @signers.size
+
   @check_unfinished()
   if @signers[index].signature is not none { fail Refusal.already_signed }
   if not @is_turn_of(index) { fail Refusal.not_your_turn }
-  if shown != digests_of(@documents) { fail Refusal.documents_changed }
 }
 
 fn Packet.check_unfinished(self) {

@@ -7,6 +7,15 @@ pub fn as_http<T: Owned>(step: fn() -> T fails Refusal) -> T {
   step() catch refusal { fail to_error(refusal) }
 }
 
+// The same for a step that a sender takes about a signer, who then isn't "you".
+pub fn about_signer(refusal: Refusal) -> error.Error {
+  match refusal {
+    :not_your_turn => error.conflict("Others have to sign before them.", code: "not_your_turn")
+    :already_signed => error.conflict("They have already signed.", code: "already_signed")
+    else => to_error(refusal)
+  }
+}
+
 pub fn to_error(refusal: Refusal) -> error.Error {
   match refusal {
     :empty_group =>
@@ -17,6 +26,7 @@ pub fn to_error(refusal: Refusal) -> error.Error {
     :too_many_documents =>
       error.conflict("A packet can have {max_documents} documents.", code: "too_many_documents")
     :already_sent => error.conflict("The packet has already been sent.", code: "already_sent")
+    :not_sent => error.conflict("The packet hasn't been sent yet.", code: "not_sent")
     :finished => error.conflict("Everyone has signed, so the packet is final.", code: "complete")
     :voided => error.conflict("A signer declined, so the packet is void.", code: "voided")
     :not_your_turn => error.conflict("Others have to sign before you.", code: "not_your_turn")

@@ -1,5 +1,6 @@
 // How much of a sender's room each step takes. These are generous estimates of the bytes that it
 // stores, which main.tests compares with the real rows.
+import error
 import ./packet { Packet }
 import ./trail { Action }
 
@@ -14,6 +15,7 @@ pub fn needed_for(action: Action, packet: Packet) -> Int {
     :replaced(document, _) => upload(document.name)
       + if packet.stage is :open { round(packet) } else { 0 }
     :sent => round(packet) + ending
+    :resent(_) => request
     // The sender's steps have set room aside for these, so that no quota can stop a signer.
     :asked(_) | :undelivered(_) | :signed(_, _) | :declined(_) | :completed => 0
   }
@@ -23,7 +25,21 @@ pub fn needed_for(action: Action, packet: Packet) -> Int {
 fn upload(name: Str) -> Int { 800 + 2 * name.size }
 
 // Every signer may be mailed, get links and sign. Their digests are in the packet and in the trail.
-fn round(packet: Packet) -> Int { packet.signers.size * (1_500 + 140 * packet.documents.size) }
+fn round(packet: Packet) -> Int {
+  packet.signers.size * (request + 140 * packet.documents.size)
+}
+
+// A request to sign has its audit entry, its mail and its link, and more of those if it fails.
+const request = 1_500
 
 // The longest reason for declining, which is kept twice, and the mail to the sender.
 const ending = 9_000
+
+// Only uploads and resends can keep a trail growing, so only they are refused at this size.
+const max_trail_size = 2_000
+
+pub fn check_trail(size: Int) {
+  if size >= max_trail_size {
+    fail error.conflict("This packet has been changed too often.", code: "too_many_changes")
+  }
+}

@@ -1,4 +1,5 @@
 // The sender's JSON routes.
+import error
 import json { Json }
 import server/http { Created, Reply, Request, Response, SignedIn }
 import server/verbs { Verbs }
@@ -7,12 +8,14 @@ import ./fields { Title }
 import ./packet { Packet, Person, Sender }
 import ./refusals
 import ./replies
+import ./room
 import ./state { database }
 import ./views { PacketList, PacketView, TrailView }
 
 pub fn add_routes(edit router: http.Router<Text>) {
   router.write("POST /packets", create)
   router.write("POST /packets/:id/send", send)
+  router.write("POST /packets/:id/signers/:number/resend", resend)
   router.read("GET /packets", list)
   router.read("GET /packets/:id", show)
   router.read("GET /packets/:id/trail", show_trail)
@@ -37,6 +40,22 @@ fn send(caller: SignedIn<Text>, request: Request, id: Str) -> Response {
     var packet = access.own_packet(state, tx.user_id, id)
     refusals.as_http(() => packet.send())
     state.save(edit tx, id, packet, :sent)
+    http.json_of(200, views.whole(id, packet, state.trail(id)))
+  })
+}
+
+// `number` counts the packet's signers from 1.
+fn resend(caller: SignedIn<Text>, request: Request, id: Str, number: Int) -> Response {
+  database.write(request, caller, (state, tx) => {
+    packet = access.own_packet(state, tx.user_id, id)
+    if number < 1 or number > packet.signers.size { fail error.not_found() }
+    signer = number - 1
+    packet.check_may_resend(signer) catch refusal { fail refusals.about_signer(refusal) }
+    room.check_trail(state.trail_size(id))
+    state.resend(edit tx, id, signer)
+
+    // As with an upload, the reply is too large to keep for a repeat of its idempotency key.
+    tx.mark_response_secret()
     http.json_of(200, views.whole(id, packet, state.trail(id)))
   })
 }

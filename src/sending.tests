@@ -1,5 +1,8 @@
-import server/scenarios { anonymous, kill, start, stored_rows }
-import ./helpers { draft, sign_up, with_server }
+import tasks
+import server/scenarios { anonymous, checkpoint, kill, set_peer, start, stored_rows, wait }
+import ./helpers {
+  draft, link, send_packet, sign, sign_up, standings, status, story, subjects, with_server,
+}
 
 with scenarios
 
@@ -44,5 +47,120 @@ test "a sender sees their own packets, newest first" {
 
     expect eve.get("/packets/{id}").status() == 404
     expect eve.get("/packets").int_at("packets.size") == 0
+  })
+}
+
+test "a resend reaches a signer whose request was refused, and ends no signature" {
+  with_server(() => {
+    ann = sign_up("ann")
+    at_first = checkpoint()
+    helpers.refuse_mail_to("bo")
+    id = send_packet(ann, "al, bo")
+    _ = sign(link(at_first, "al"))
+    wait(2s)
+
+    since = checkpoint()
+    helpers.accept_mail_to("bo")
+    reply = helpers.resend(ann, id, 2)
+    expect reply.status() == 200 and standings(reply) == "signed asked"
+    expect subjects(since, "bo") == ["Reminder, please sign: Lease"]
+    expect since.outgoing_calls("MAIL").size == 1
+
+    expect sign(link(since, "bo")).status() == 303 and status(ann, id) == "complete"
+    expect story(ann, id).ends_with("undelivered bo, resent bo, signed bo, completed")
+    expect ann.get("/packets/{id}/trail").text_at("entries.7.name") == "bo"
+    expect ann.get("/packets/{id}/certificate").body
+      .contains(`ann@example.com resent the request to "bo" <bo@example.com>`)
+    expect helpers.resend(ann, id, 2).text_at("error") == "complete"
+  })
+}
+
+// Returns a resend's status and error, which mustn't have stored or mailed anything.
+fn refusal(sender: scenarios.TestClient, id: Str, number: Int) -> Text {
+  wait(2s)
+  (since, entries, usage) = (checkpoint(), stored_rows("entries"), stored_rows("usage"))
+  reply = helpers.resend(sender, id, number)
+  wait(2s)
+  expect since.outgoing_calls("MAIL").is_empty()
+  expect stored_rows("entries") == entries and stored_rows("usage") == usage
+  "{reply.status()} {reply.text_at("error")}"
+}
+
+test "only the sender can resend, and only to a signer whose turn it is" {
+  with_server(() => {
+    (ann, eve) = (sign_up("ann"), sign_up("eve"))
+    since = checkpoint()
+    id = send_packet(ann, "al, bo")
+    expect refusal(ann, id, 2) == "409 not_your_turn"
+    for number in [0, 3, -1, Int.min_value(), Int.max_value()] {
+      expect refusal(ann, id, number) == "404 not_found"
+    }
+
+    expect ann.post("/packets/{id}/signers/al/resend", "").status() == 404
+    expect refusal(eve, id, 1) == "404 not_found"
+
+    expect helpers.resend(ann, id, 1).status() == 200
+    [first, second] = helpers.links(since, "al") else panic("Al has two mails")
+    expect first != second and sign(first).status() == 303
+    expect refusal(ann, id, 1) == "409 already_signed"
+
+    _ = helpers.decline(link(since, "bo"))
+    for number in [1, 2] { expect refusal(ann, id, number) == "409 voided" }
+    expect refusal(ann, draft(ann, "al").text_at("id"), 1) == "409 not_sent"
+  })
+}
+
+test "a reminder that's still queued isn't mailed once its signer has signed" {
+  with_server(() => {
+    ann = sign_up("ann")
+    at_first = checkpoint()
+    id = send_packet(ann, "al, bo")
+    al = link(at_first, "al")
+
+    since = checkpoint()
+    set_peer("smtp", :down)
+    expect helpers.resend(ann, id, 1).status() == 200 and sign(al).status() == 303
+    wait(1m)
+    set_peer("smtp", :ok)
+    wait(15m, jumps: 10)
+    expect subjects(since, "bo") == ["Please sign: Lease"] and subjects(since, "al") == []
+  })
+}
+
+test "a resend is done once for each idempotency key" {
+  with_server(() => {
+    ann = sign_up("ann")
+    id = send_packet(ann, "al")
+    keyed = ann.with_header("idempotency-key", "k")
+    expect helpers.resend(keyed, id, 1).status() == 200
+    expect refusal(keyed, id, 1) == "409 already_done"
+  })
+}
+
+test "a resend at the same time as a signature is recorded before it, or refused" {
+  with_server(() => {
+    ann = sign_up("ann")
+    since = checkpoint()
+    id = send_packet(ann, "al, bo")
+    al = link(since, "al")
+    (signed, resent) =
+      simulate(only: [], () => tasks.all(() => sign(al), () => helpers.resend(ann, id, 1)))
+    expect signed.status() == 303 and resent.status() is 200 | 409
+    middle = if resent.status() == 200 { "resent al, " } else { "" }
+    expect story(ann, id).ends_with("asked al, {middle}signed al, asked bo")
+  })
+}
+
+test "a trail of 2,000 entries takes no more resends" {
+  set_time_limit(120s)
+  with_server(() => {
+    ann = sign_up("ann")
+    set_peer("smtp", :down)
+    id = send_packet(ann, "al ".repeat(100))
+    for version in 0..18 { _ = helpers.upload(ann, id, "{version}") }
+    for _ in 0..78 { _ = helpers.resend(ann, id, 1) }
+    expect helpers.resend(ann, id, 1).status() == 200
+    expect ann.get("/packets/{id}/trail").int_at("entries.size") == 2_000
+    expect refusal(ann, id, 1) == "409 too_many_changes"
   })
 }

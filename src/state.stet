@@ -5,7 +5,7 @@ import server/jobs { Queue }
 import server/saved_state { Tx }
 import server/store
 import ./changes
-import ./notices { Outbox, Queued }
+import ./notices { Notice, Outbox, Queued }
 import ./packet { Packet }
 import ./room
 import ./trail { Action, Entry }
@@ -109,6 +109,22 @@ pub fn State.save(edit self, edit tx: Tx, id: Str, take packet: Packet, take act
   @packets.put(id, packet)
 }
 
+// Mails a signer a new link. The packet stays as it is.
+pub fn State.resend(edit self, edit tx: Tx, packet_id: Str, signer: Size) {
+  claim @entries.row((packet_id, (old self).trail_size(packet_id)))
+    == some(Entry { at: old tx.now, action: :resent(signer) })
+
+  claim queue_mail.calls.size == 1 and any queue_mail(_, _, queued) returned _ {
+    queued == Queued { packet_id, notice: Notice { to: :signer(signer), news: :remind } }
+  }
+
+  packet = @packets.get(packet_id) else panic("no packet is ever removed")
+  @count_usage(:resent(signer), packet)
+  @record(tx, packet_id, :resent(signer))
+  notice = Notice { to: :signer(signer), news: :remind }
+  queue_mail(edit tx, packet.sender.id, Queued { packet_id, notice })
+}
+
 // Records that a mail won't be tried again, and tells the sender if it was a request to sign.
 pub fn State.give_up(edit self, edit tx: Tx, queued: Queued) {
   packet_id = queued.packet_id
@@ -193,7 +209,7 @@ pub State is saved_state.Stored {
     is_true = entries.all_changes(before.entries, ((id, number), _, now) => {
       now is some(entry) and entry.at == tx.now and match entry.action {
         :undelivered(_) => true
-        :asked(signer) => packets.get(id) is some(packet)
+        :asked(signer) | :resent(signer) => packets.get(id) is some(packet)
           and signer < packet.signers.size
           and packet.is_turn_of(signer)
         :completed => packets.get(id) is some(packet) and packet.stage is :complete
@@ -230,6 +246,18 @@ pub State is saved_state.Stored {
     kept_by_sender =
       tx.keeps_rule("only its sender makes a packet, changes its documents or sends it", by_sender)
     proved require kept_by_sender
+
+    resent_by_sender = entries.all_changes(before.entries, ((id, _), _, now) => {
+      now?.action is not some(:resent(_))
+        or (packets.get(id)?.sender.id == some(tx.user_id)
+          and packets.get(id) == before.packets.get(id))
+    })
+
+    kept_resent = tx.keeps_rule(
+      "only its sender resends a packet's link, and that changes nothing in it",
+      resent_by_sender,
+    )
+    proved require kept_resent
 
     is_in_turn = links.all_changes(before.links, (_, was, now) => {
       was is none

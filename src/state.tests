@@ -183,6 +183,8 @@ test "nothing is recorded that didn't happen, or at another time" {
     :sent,
     :asked(1),
     :asked(2),
+    :resent(1),
+    :resent(2),
     signing(0),
     declining(0),
     :completed,
@@ -229,6 +231,30 @@ test "only its sender sends a packet" {
   expect broken_by("ann", before, state => state.put_recorded(open, :sent)) == ""
   expect broken_by(each("eve", ""), before, state => state.put_recorded(open, :sent))
     .contains("only its sender")
+}
+
+fn State.resend_to(edit self, signer: Size) {
+  var tx = fake_tx("ann")
+  @resend(edit tx, "p", signer)
+}
+
+test "only its sender resends a link, in its signer's turn, and with no change to the packet" {
+  before = with_open_packet(anns_draft([["bo", "cy"], ["di"]]))
+  expect broken_by("ann", before, state => state.resend_to(0)) == ""
+  expect broken_by(each("eve", ""), before, state => state.resend_to(0))
+    .contains("only its sender resends")
+  expect broken_by("ann", before, state => state.resend_to(2))
+    .contains("says only what has happened")
+  expect broken_by("ann", before, state => {
+    state.upload("v2")
+    state.resend_to(0)
+  }).contains("changes nothing")
+}
+
+test "a resend needs room" {
+  var before = with_open_packet()
+  before.usage.put("ann", max_usage_per_sender)
+  expect broken_by("ann", before, state => state.resend_to(0)).contains("room")
 }
 
 test "a link is never given to another signer, or removed" {

@@ -12,13 +12,14 @@ pub type Action =
   | signed(signer: Size, digests: List<Text>)
   | declined(Decline)
   | completed
+  | resent(signer: Size)
 
 pub data Entry { at: Moment, action: Action }
 
 // Returns the signer whom the entry is about, if it's about one.
 pub fn Entry.signer(self) -> Size? {
   match @action {
-    :asked(signer) | :undelivered(:signer(signer)) | :signed(signer, _) => signer
+    :asked(signer) | :resent(signer) | :undelivered(:signer(signer)) | :signed(signer, _) => signer
     :declined(decline) => decline.signer
     :created | :added(_) | :replaced(_, _) | :sent | :undelivered(:sender) | :completed => none
   }

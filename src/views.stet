@@ -104,6 +104,7 @@ fn entry_view(packet: Packet, entry: Entry) -> EntryView {
     }
     :sent => EntryView { at, action: "sent", who: sender }
     :asked(signer) => about_signer(packet, at, "asked", signer)
+    :resent(signer) => about_signer(packet, at, "resent", signer)
     :undelivered(:sender) => EntryView { at, action: "undelivered", who: sender }
     :undelivered(:signer(signer)) => about_signer(packet, at, "undelivered", signer)
     :signed(signer, digests) => EntryView { ..about_signer(packet, at, "signed", signer), digests }
