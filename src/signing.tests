@@ -1,5 +1,5 @@
 import tasks
-import server/scenarios { anonymous, becomes_true, checkpoint, consistently, set_peer, wait }
+import server/scenarios { Reply, anonymous, becomes_true, checkpoint, consistently, set_peer, wait }
 import ./helpers {
   digest, draft, link, mails_to, send_packet, sign_up, status, story, subjects, upload, with_server,
 }
@@ -319,6 +319,29 @@ test "of two declines at the same time, one is taken, and everyone is told once"
   })
 }
 
+fn says_to_try_later(reply: Reply) -> Bool {
+  reply.header("content-type").starts_with("text/html")
+    and reply.body.contains("Your answer wasn't recorded")
+    and reply.body.contains("try again later")
+}
+
+test "when the store is full, a signer is told that their answer wasn't recorded" {
+  with_server(() => {
+    ann = sign_up("ann")
+    since = checkpoint()
+    id = send_packet(ann, "bo")
+    bo = link(since, "bo")
+    scenarios.set_disk_fault(:full)
+    for refused in [helpers.sign(bo), helpers.decline(bo)] {
+      expect refused.status() == 507 and says_to_try_later(refused)
+    }
+
+    scenarios.set_disk_fault(:ok)
+    wait(1m)
+    expect story(ann, id).ends_with("asked bo") and helpers.sign(bo).status() == 303
+  })
+}
+
 test "one network address can answer 2,000 times in an hour" {
   set_time_limit(120s)
   with_server(() => {
@@ -331,7 +354,13 @@ test "one network address can answer 2,000 times in an hour" {
     for _ in 0..1_000 { expect helpers.decline("/sign/guess").status() == 404 }
     for _ in 0..999 { expect helpers.sign("/sign/guess").status() == 404 }
     expect helpers.sign(bo).status() == 303
-    expect helpers.sign(cy).status() == 429 and helpers.decline(cy).status() == 429
+    trail = story(ann, id)
+    for refused in [helpers.sign(cy), helpers.decline(cy)] {
+      expect refused.status() == 429 and says_to_try_later(refused)
+      expect refused.header("retry-after").to_int() is some(seconds) and seconds > 0
+    }
+
+    expect story(ann, id) == trail
     expect anonymous().get(cy).status() == 200 and status(ann, id) == "open"
 
     wait(55m, jumps: 10)
