@@ -319,8 +319,64 @@ test "of two declines at the same time, one is taken, and everyone is told once"
   })
 }
 
-fn says_to_try_later(reply: Reply) -> Bool {
+fn is_private_page(reply: Reply) -> Bool {
   reply.header("content-type").starts_with("text/html")
+    and reply.header("cache-control").contains("no-store")
+}
+
+test "however a request to any of a signer's routes is refused, the reply is a page" {
+  with_server(() => {
+    ann = sign_up("ann")
+    since = checkpoint()
+    _ = send_packet(ann, "bo")
+    token = link(since, "bo").trim_prefix("/sign/")
+    form = "digests={digest("v1")}"
+    routes = scenarios.served_routes().filter(((_, pattern)) => pattern.contains(":token"))
+    expect routes.size >= 5
+
+    scenarios.set_disk_fault(each(:full, :error))
+    for (method, pattern) in routes {
+      for path in scenarios.fill_in_path(pattern, [token, "guess"]) {
+        from_elsewhere = anonymous().with_header("origin", "https://elsewhere.example")
+        for reply in [
+          anonymous().call(method, path, form, :form),
+          anonymous().call(method, path, "", :form),
+          anonymous().call(method, path, "a".repeat(300_000), :form),
+          anonymous().call(method, "{path}/", form, :form),
+          anonymous().call(if method == "GET" { "POST" } else { "GET" }, path, "", :form),
+          from_elsewhere.call(method, path, form, :form),
+        ] {
+          expect reply.status() < 400 or is_private_page(reply)
+        }
+      }
+    }
+  })
+}
+
+test "whatever fails, a page says that an answer wasn't recorded only if it wasn't" {
+  set_time_limit(5m)
+  with_server(() => {
+    ann = sign_up("ann")
+    since = checkpoint()
+    id = send_packet(ann, "bo")
+    bo = link(since, "bo")
+    reply = simulate(() => helpers.sign(bo))
+
+    scenarios.kill()
+    scenarios.start([])
+    if reply.end is :status(code) and code >= 400 {
+      expect is_private_page(reply)
+      if reply.body.contains("wasn't recorded") {
+        expect status(ann, id) == "open"
+      } else {
+        expect reply.body.contains("may or may not have been recorded")
+      }
+    }
+  })
+}
+
+fn says_to_try_later(reply: Reply) -> Bool {
+  is_private_page(reply)
     and reply.body.contains("Your answer wasn't recorded")
     and reply.body.contains("try again later")
 }
