@@ -39,4 +39,5 @@
 - A sender can have 10,000 packets, and 100,000 files that add up to 10 GiB, counting old versions.
 - A sender's packets and audit trails have 256 MiB of room, which is enough for 10,000 packets of five signers and five documents. Past it, drafting, uploading, sending and resending get 409. Room for the answers is taken when signers are asked, so they can still sign or decline.
 - One network address can try to sign or decline 2,000 times an hour, counting the tries that are refused.
+- A signer's refusals are all pages. At that limit, or when the store is full, the page says that their answer wasn't recorded and to try later. If a failure may have saved it, the page says to check.
 - A title or a file's name can have 200 characters, a signer's name 100, and a reason 1,000. Each is one line.

@@ -46,7 +46,7 @@ Open each signer's link in a browser. Once all have signed, download the documen
 | `GET /packets/ID/trail` | The audit trail so far, as JSON |
 | `GET /packets/ID/files/DIGEST` | Any version that the trail cites, by its SHA-256 |
 
-A refusal is JSON with an `error` code and a `message`. NOTES.md has the limits and the smaller rules.
+A refusal is JSON with an `error` code and a `message`, but a signer gets a page. NOTES.md has the limits and the smaller rules.
 
 ## What's proved, and what's only tested
 

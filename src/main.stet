@@ -1,5 +1,6 @@
 // A server that routes documents through groups of signers. NOTES.md lists what must always hold.
 import cores
+import error
 import settings
 import system
 import server/attachments
@@ -60,6 +61,13 @@ fn sign_in(request: http.SignInRequest) -> auth.SignIn<Text> {
   members.identify_caller(request, database.members())
 }
 
+// A signer is in a browser, so they always get a page. `with_errors` would miss a 5xx, a stream's
+// failure and the library's own refusals.
+fn errors(request: http.Request, failure: error.Error) -> http.Response {
+  if request.path.starts_with("/sign/") { return signing.error_page(request, failure) }
+  http.coded_errors(request, failure)
+}
+
 fn main() { serve(max_bytes_per_sender) }
 
 // The quota is a parameter so that a test can reach it.
@@ -85,7 +93,7 @@ fn serve(max_bytes_per_owner: Size) {
         port,
         http_config,
         sign_in,
-        http.coded_errors,
+        errors,
         router => add_routes(edit router, outbox),
         store: database.upkeep(),
       )

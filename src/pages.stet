@@ -30,6 +30,27 @@ pub fn signing(token: Str, visit: Visit, problem: Str? = none) -> Html {
 
 pub fn message(title: Str, text: Str) -> Html { layout(title, "<p>{text}</p>") }
 
+pub fn not_recorded() -> Html {
+  layout(
+    "Please try again later",
+    """
+      <p class="problem" role="alert">Your answer wasn't recorded, since the server can't take it just now.</p>
+      <p>Nothing has changed. Please try again later, with the link in your email.</p>
+      """,
+  )
+}
+
+// A change can be saved even though saving it failed, as when the disk fails partway.
+pub fn maybe_recorded() -> Html {
+  layout(
+    "Please check your answer",
+    """
+      <p class="problem" role="alert">Something went wrong, and your answer may or may not have been recorded.</p>
+      <p>Please open the link in your email later. If it's still your turn, answer again.</p>
+      """,
+  )
+}
+
 fn layout(title: Str, body: Html) -> Html {
   """
     <!doctype html>

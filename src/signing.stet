@@ -16,14 +16,12 @@ import ./refusals
 import ./state { database }
 
 pub fn add_routes(edit router: http.Router<Text>) {
-  router.with(http.Options { sensitive: true }, private => {
-    private.with_errors(error_page, group => {
-      group.read("GET /sign/:token", show)
-      group.stream("GET /sign/:token/files/:digest", download)
-      group.read("GET /sign/:token/certificate", download_certificate)
-      group.write("POST /sign/:token/sign", sign)
-      group.write("POST /sign/:token/decline", decline)
-    })
+  router.with(http.Options { sensitive: true }, group => {
+    group.read("GET /sign/:token", show)
+    group.stream("GET /sign/:token/files/:digest", download)
+    group.read("GET /sign/:token/certificate", download_certificate)
+    group.write("POST /sign/:token/sign", sign)
+    group.write("POST /sign/:token/decline", decline)
   })
 }
 
@@ -46,14 +44,10 @@ fn download(
   digest: Str,
   wanted: Wanted,
 ) {
-  // `with_errors` doesn't cover a stream.
   (id, document) = database.read(request, state => {
     visit = access.visit(state, token)
     (copy visit.packet_id, access.readable_document(state, visit, digest, wanted.name))
-  }) catch failure {
-    if failure.status != 404 { fail failure }
-    return out.send(error_page(request, failure))
-  }
+  })
 
   documents.send(request, id, document, edit out)
 }
@@ -116,8 +110,17 @@ fn refused(token: Str, visit: Visit, refusal: Refusal) -> Response {
   private_page(failure.status, pages.signing(token, visit, failure.public_message()))
 }
 
-fn error_page(_: Request, failure: error.Error) -> Response {
-  private_page(failure.status, pages.message("That didn't work", failure.public_message()))
+pub fn error_page(request: Request, failure: error.Error) -> Response {
+  is_put_off = request.method == "POST" and (failure.status == 429 or failure.status >= 500)
+  html = if not is_put_off {
+    pages.message("That didn't work", failure.public_message())
+  } else if failure.had_no_effect() {
+    pages.not_recorded()
+  } else {
+    pages.maybe_recorded()
+  }
+
+  private_page(failure.status, html)
 }
 
 // A page's address has the token in it, so no cache or other site may be given it.
