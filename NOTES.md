@@ -33,6 +33,7 @@
 - For each request to sign that's given up on, the sender gets one "Couldn't deliver" mail with no link, even if the packet has moved on since. No other failed mail causes one.
 - In the sender's JSON, a signer whose turn it is shows as `undelivered` while that's the latest audit entry about them. Signers' pages say "asked".
 - An address that `SENDERS` doesn't list gets 202 from `/codes` but no mail, and 403 from `/join`. Signers needn't be listed.
+- `SENDERS` that's set to nothing is an empty item, so the server doesn't start. A domain in another script and its `xn--` form are two domains.
 - An account that isn't listed can log in and read its packets, and its open ones go on to their end. Drafting, uploading, sending and resending get 403 `not_a_sender`.
 - Nothing is ever deleted, including drafts and accounts, and there's no password reset.
 - A packet can have 100 signers and 50 documents of 100 MiB each. Once its audit trail has 2,000 entries it takes no more uploads or resends, but can still be signed.

@@ -5,7 +5,9 @@ An HTTP service that routes documents through ordered groups of signers. A sende
 ## Running it
 
     stet build
-    SMTP=log MAIL_FROM=sign@example.com PUBLIC_URL=http://127.0.0.1:8080 tmp/main
+    SMTP=log MAIL_FROM=sign@example.com SENDERS=@example.com PUBLIC_URL=http://127.0.0.1:8080 tmp/main
+
+**Set `SENDERS`.** Signers have to reach the server from outside, so strangers can too. Without it, anyone can join, mail people from your address, and fill the memory or the disk.
 
 | Setting | Meaning |
 |-|-|
@@ -13,6 +15,7 @@ An HTTP service that routes documents through ordered groups of signers. A sende
 | `SMTP_LOGIN` | user:password@HOST, if the relay needs a login |
 | `MAIL_FROM` | The address that mail comes from |
 | `PUBLIC_URL` | Where signers reach the server, with no path. Behind an https proxy, also set `STET_BEHIND_PROXY=https` |
+| `SENDERS` | Who may join and send: addresses and domains with commas between them, such as `ann@example.com, @office.example`. Letter case doesn't matter, and a domain doesn't cover its subdomains. An empty or malformed item stops the server from starting |
 | `HOST`, `PORT`, `DATA` | Where it listens and keeps its data: 127.0.0.1, 8080 and data/ by default |
 | `STET_MEMORY` | Its memory limit, which is the machine's by default. Everything but the files is kept in memory, up to about 300 MB for each sender, or twice that for a day if they send idempotency keys. Once three quarters is used, nobody can send or sign until it's raised |
 

@@ -12,6 +12,7 @@ import server/saved_state
 import server/verbs { Verbs }
 import ./fields { Email }
 import ./mailer { Letter, Mailer }
+import ./senders
 import ./state { database }
 
 pub fn add_routes(edit router: http.Router<Text>, mailer: Mailer) {
@@ -39,7 +40,11 @@ fn request_code(_: Anyone<NoLimit>, request: Request, form: CodeRequest) -> Resp
   http.empty(202)
 }
 
+// The list is tested here and not in the route, so that no reply shows who's on it, and so that it
+// covers a request that was queued before it was set.
 fn mail_code(mailer: Mailer, to: smtp.Address, code: Str) {
+  if not senders.is_listed(to.as_str()) { return }
+
   text = "To make an account for sending documents, use this code within an hour:\n\n{code}\n"
   jobs.require_sent(mailer.send(Letter { to, subject: "Your sign-up code", text }))
 }
@@ -47,11 +52,15 @@ fn mail_code(mailer: Mailer, to: smtp.Address, code: Str) {
 data Join is Json { email: Email, code: Text, password: account.Password }
 
 fn join(_: Anyone<NoLimit>, request: Request, form: Join) -> Response {
-  // This comes first, so that only an address's owner can learn whether it has an account.
+  claim before members.sign_up_and_log_in(_, _, _, _) { senders.check(form.email) returned _ }
+
+  // This comes first, so that only an address's owner can learn whether it's listed or has an
+  // account.
   if not email_codes.is_valid(form.email, form.code, database) {
     fail error.forbidden("That code is wrong or has expired.", code: "bad_code")
   }
 
+  senders.check(form.email)
   login = members.Login(form.email, form.password)
   members.sign_up_and_log_in(request, login, database, (saved_state.Draft { tx, .. }, member) => {
     email_codes.confirm(edit tx, member.owner(), form.code, database)

@@ -1,4 +1,5 @@
-import server/scenarios
+import json
+import server/scenarios { anonymous, checkpoint, set_peer, start, wait }
 import ./helpers { draft, mailed_code, with_server }
 
 with scenarios
@@ -16,5 +17,64 @@ test "only an address's owner can send as that address" {
     expect draft(ann, "bo").status() == 201
     expect ann.post("/logout", "").status() == 204
     expect draft(ann, "bo").status() == 401
+  })
+}
+
+fn ask_for_code(email: Str) -> Int {
+  anonymous().post("/codes", json.object().put("email", email).finish()).status()
+}
+
+fn join_as(email: Str, code: Str) -> scenarios.Reply {
+  form = json.object().put("email", email).put("password", "a long password").put("code", code)
+  anonymous().post("/join", form.finish())
+}
+
+test "with SENDERS set, only a listed address gets a code and can join" {
+  with_server(() => {
+    start(["SENDERS=Ann@Example.com, @office.example"])
+    for email in ["ann@example.com", "kim@office.example", "Lee@Office.Example"] {
+      since = checkpoint()
+      expect ask_for_code(email) == 202
+      wait(20s)
+      [mail] = since.outgoing_calls("MAIL") else panic("it has one mail")
+      expect join_as(email, mail.body.words().last() else "").status() == 201
+    }
+
+    since = checkpoint()
+    wrong_code = join_as("mo@office.example", "abcd-efgh-jkmn")
+    for email in ["eve@example.com", "kim@mail.office.example", "kim@notoffice.example"] {
+      expect ask_for_code(email) == 202
+      refused = join_as(email, "abcd-efgh-jkmn")
+      expect refused.status() == 403 and refused.body == wrong_code.body
+    }
+
+    wait(5m)
+    expect since.outgoing_calls("MAIL").is_empty()
+  })
+}
+
+test "a code that was asked for before SENDERS was set is no way in" {
+  with_server(() => {
+    code = mailed_code("eve")
+    set_peer("smtp", :down)
+    expect ask_for_code("mal@example.com") == 202
+    wait(2s)
+
+    since = checkpoint()
+    start(["SENDERS=@office.example"])
+    set_peer("smtp", :ok)
+    refused = helpers.join("eve", code)
+    expect refused.status() == 403 and refused.text_at("error") == "not_a_sender"
+    wait(15m, jumps: 10)
+    expect since.outgoing_calls("MAIL").is_empty()
+  })
+}
+
+test "the server doesn't start if SENDERS has an empty or malformed item" {
+  with_server(() => {
+    scenarios.send_sigterm()
+    since = checkpoint()
+    start(["SENDERS={each("office.example", "ann@example.com,,", " ")}"])
+    expect since.exit_codes() == [2] and since.was_logged("SENDERS")
   })
 }

@@ -16,6 +16,7 @@ import ./documents
 import ./mailer { Mailer }
 import ./packet { Decline, Packet }
 import ./privacy
+import ./senders
 import ./sending
 import ./signing
 import ./state { database, State }
@@ -85,7 +86,8 @@ fn serve(max_bytes_per_owner: Size) {
   // Check the settings first, since opening the data may upgrade it, and that can't be undone.
   http_config.validate(host)
   _ = mailer.from_settings(public_url)
-  with saved_state.Store = database.open(store_options) {
+  allowed = senders.from_settings()
+  with settings.Given = settings.give(allowed), saved_state.Store = database.open(store_options) {
     cores.each(config.core_count(port), _ => {
       outbox = mailer.from_settings(public_url)  // Each core needs its own.
       http.serve(
