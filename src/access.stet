@@ -1,6 +1,7 @@
 // Who may reach what. Handlers find packets only through these functions.
 import error
 import ./packet { Document, Packet }
+import ./senders
 import ./state { State }
 
 // Someone else's packet gets 404, as if it didn't exist.
@@ -10,6 +11,13 @@ pub fn own_packet(state: State, member_id: Str, packet_id: Str) -> Packet {
 
   packet = error.found(state.packets.get(packet_id))
   if packet.sender.id != member_id { fail error.not_found() }
+  packet
+}
+
+// A sender who's no longer listed can still read their packets, but can't act on them.
+pub fn packet_to_change(state: State, member_id: Str, packet_id: Str) -> Packet {
+  packet = own_packet(state, member_id, packet_id)
+  senders.check(packet.sender.email)
   packet
 }
 

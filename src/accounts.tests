@@ -78,3 +78,49 @@ test "the server doesn't start if SENDERS has an empty or malformed item" {
     expect since.exit_codes() == [2] and since.was_logged("SENDERS")
   })
 }
+
+test "an account that's no longer listed can only read, and its open packets go on to their end" {
+  with_server(() => {
+    var ann = helpers.sign_up("ann")
+    since = checkpoint()
+    (id, unsent) = (helpers.send_packet(ann, "al, bo"), draft(ann, "al").text_at("id"))
+    _ = helpers.upload(ann, unsent, "v1")
+    al = helpers.link(since, "al")
+
+    start(["SENDERS=@office.example"])
+    ann = helpers.log_in("ann")
+    for refused in [
+      draft(ann, "bo"),
+      helpers.upload(ann, id, "v2"),
+      helpers.upload(ann, id, "v1"),
+      helpers.upload(ann, unsent, "v1", name: "rules.txt"),
+      ann.post("/packets/{unsent}/send", ""),
+      helpers.resend(ann, id, 1),
+      helpers.resend(ann, id, 2),
+    ] {
+      expect refused.status() == 403 and refused.text_at("error") == "not_a_sender"
+    }
+
+    expect ann.get("/packets").int_at("packets.size") == 2 and helpers.status(ann, id) == "open"
+    expect helpers.story(ann, id) == "created ann, added ann, sent ann, asked al"
+
+    expect helpers.sign(al).status() == 303
+    expect helpers.sign(helpers.link(since, "bo")).status() == 303
+    for name in ["ann", "al", "bo"] {
+      expect helpers.subjects(since, name).last() == "Signed by everyone: Lease"
+    }
+
+    expect ann.get("/packets/{id}/certificate").status() == 200
+  })
+}
+
+test "a listed sender can send to signers who aren't listed" {
+  with_server(() => {
+    start(["SENDERS=Ann@Example.com"])
+    ann = helpers.sign_up("ann")
+    since = checkpoint()
+    id = helpers.send_packet(ann, "bo")
+    expect helpers.resend(ann, id, 1).status() == 200
+    expect helpers.sign(helpers.link(since, "bo")).status() == 303
+  })
+}

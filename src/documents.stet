@@ -40,7 +40,7 @@ fn upload(caller: SignedIn<Text>, edit out: http.Stream, request: Request, id: S
     },
     (state, tx, file) => {
       error.check(file.blob.size > 0, "The file is empty.", code: "empty_file")
-      var packet = access.own_packet(state, tx.user_id, id)
+      var packet = access.packet_to_change(state, tx.user_id, id)
       document = Document { name: file_name, digest: file.sha256 }
       outcome = refusals.as_http(() => packet.put_document(document))
       state.keep_file(id, file)
@@ -63,7 +63,7 @@ fn upload(caller: SignedIn<Text>, edit out: http.Stream, request: Request, id: S
 
 // This runs before the body is read, and again in the change that saves it.
 fn check_upload(state: State, member_id: Str, id: Str, name: Str) {
-  packet = access.own_packet(state, member_id, id)
+  packet = access.packet_to_change(state, member_id, id)
   refusals.as_http(() => packet.check_may_upload(name))
   room.check_trail(state.trail_size(id))
 }

@@ -9,6 +9,7 @@ import ./packet { Packet, Person, Sender }
 import ./refusals
 import ./replies
 import ./room
+import ./senders
 import ./state { database }
 import ./views { PacketList, PacketView, TrailView }
 
@@ -27,6 +28,7 @@ data NewPacket is Json { title: Title, groups: List<List<Person>> }
 fn create(caller: SignedIn<Text>, request: Request, new: NewPacket) -> Response {
   database.write(request, caller, (state, tx) => {
     member = tx.members.get(tx.user_id) else panic("the caller is a member")
+    senders.check(member.name)
     sender = Sender { id: tx.user_id, email: member.name }
     packet = refusals.as_http(() => Packet(sender, new.title, new.groups))
     id = tx.new_id()
@@ -37,7 +39,7 @@ fn create(caller: SignedIn<Text>, request: Request, new: NewPacket) -> Response 
 
 fn send(caller: SignedIn<Text>, request: Request, id: Str) -> Response {
   database.write(request, caller, (state, tx) => {
-    var packet = access.own_packet(state, tx.user_id, id)
+    var packet = access.packet_to_change(state, tx.user_id, id)
     refusals.as_http(() => packet.send())
     state.save(edit tx, id, packet, :sent)
     http.json_of(200, views.whole(id, packet, state.trail(id)))
@@ -47,7 +49,7 @@ fn send(caller: SignedIn<Text>, request: Request, id: Str) -> Response {
 // `number` counts the packet's signers from 1.
 fn resend(caller: SignedIn<Text>, request: Request, id: Str, number: Int) -> Response {
   database.write(request, caller, (state, tx) => {
-    packet = access.own_packet(state, tx.user_id, id)
+    packet = access.packet_to_change(state, tx.user_id, id)
     if number < 1 or number > packet.signers.size { fail error.not_found() }
     signer = number - 1
     packet.check_may_resend(signer) catch refusal { fail refusals.about_signer(refusal) }

@@ -8,6 +8,7 @@ import ./changes
 import ./notices { Notice, Outbox, Queued }
 import ./packet { Packet }
 import ./room
+import ./senders
 import ./trail { Action, Entry }
 
 const max_packets_per_sender = 10_000
@@ -258,6 +259,18 @@ pub State is saved_state.Stored {
       resent_by_sender,
     )
     proved require kept_resent
+
+    // Every change to a packet has its entry, so this covers all that a sender can do.
+    by_listed = entries.all_changes(before.entries, ((id, _), _, now) => {
+      now is some(entry) and match entry.action {
+        :created | :added(_) | :replaced(_, _) | :sent | :resent(_) =>
+          packets.get(id) is some(packet) and senders.is_listed(packet.sender.email)
+        :asked(_) | :undelivered(_) | :signed(_, _) | :declined(_) | :completed => true
+      }
+    })
+
+    kept_listed = tx.keeps_rule("only a listed sender drafts, uploads, sends or resends", by_listed)
+    proved require kept_listed
 
     is_in_turn = links.all_changes(before.links, (_, was, now) => {
       was is none

@@ -1,7 +1,9 @@
 // These break each rule in `State.rules` on purpose. The routes never do, so nothing else would
 // notice if a rule were weakened.
+import settings
 import ./fields { Name, Title }
 import ./packet { Decline, Document, Person, Sender }
+import ./senders { Senders }
 
 fn fake_tx(user_id: Str) -> Tx { saved_state.fake_tx(user_id, Moment.epoch()) }
 
@@ -71,9 +73,13 @@ fn declining(signer: Size, reason: Str = "") -> Action { :declined(Decline { sig
 
 // Returns the name or the message of the rule that the edit breaks, or "" if it's allowed.
 fn broken_by(user_id: Str, before: State, make_edit: fn(edit State)) -> Text {
+  broken_under(:anyone, user_id, before, make_edit)
+}
+
+fn broken_under(allowed: Senders, user_id: Str, before: State, make_edit: fn(edit State)) -> Text {
   var after = copy before, tx = fake_tx(user_id)
   make_edit(edit after)
-  saved_state.run_rules(before, after, edit tx)
+  with settings.Given = settings.give(allowed) { saved_state.run_rules(before, after, edit tx) }
   if tx.broken_rule is some(rule) { "{rule}" } else { "" }
 }
 
@@ -249,6 +255,34 @@ test "only its sender resends a link, in its signer's turn, and with no change t
     state.upload("v2")
     state.resend_to(0)
   }).contains("changes nothing")
+}
+
+test "a sender who isn't listed can take no step, but their signers can" {
+  others = Senders.only(Set.of(["@office.example"]))
+  (draft, open) = (with_draft(), with_open_packet())
+  var empty = State {}
+  empty.add_packet(fake_tx("ann"), "p", anns_draft())
+  for broken in [
+    broken_under(
+      others,
+      "ann",
+      State {},
+      state => state.add_packet(fake_tx("ann"), "p", anns_draft()),
+    ),
+    broken_under(others, "ann", empty, state => state.upload("v1")),
+    broken_under(others, "ann", draft, state => state.put_recorded(sent(draft.stored()), :sent)),
+    broken_under(others, "ann", open, state => state.upload("v2")),
+    broken_under(others, "ann", open, state => state.resend_to(0)),
+  ] {
+    expect broken.contains("only a listed sender")
+  }
+
+  expect broken_under(
+    others,
+    "",
+    open,
+    state => state.put_recorded(signed(open.stored()), signing(0)),
+  ) == ""
 }
 
 test "a resend needs room" {
