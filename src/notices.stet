@@ -105,7 +105,7 @@ pub fn Notice.is_current(self, packet: Packet) -> Bool {
 
 // Returns the signer whose link goes in the mail, if it has one.
 pub fn Notice.link_holder(self) -> Size? {
-  if @to is :signer(index) and @news is not :voided { index } else { none }
+  if @to is :signer(index) and @news is not :voided | :undelivered(_) { index } else { none }
 }
 
 pub data Queued { packet_id: Text, notice: Notice }

@@ -48,7 +48,7 @@ fn lower(text: Str) -> Text {
 pub fn is_listed(email: Str) -> Bool { settings.Given<Senders>.get().has(email) }
 
 pub fn check(email: Str) {
-  claim succeeds == is_listed(email)
+  claim if succeeds { is_listed(email) returned true }
 
   if not is_listed(email) {
     fail error.forbidden("Your address isn't one that may send packets.", code: "not_a_sender")
