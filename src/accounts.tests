@@ -31,8 +31,10 @@ fn join_as(email: Str, code: Str) -> scenarios.Reply {
 
 test "with SENDERS set, only a listed address gets a code and can join" {
   with_server(() => {
-    start(["SENDERS=Ann@Example.com, @office.example"])
-    for email in ["ann@example.com", "kim@office.example", "Lee@Office.Example"] {
+    start(["SENDERS=Ann@Example.com, @office.example, @MÜLLER.example"])
+    for email in [
+      "ann@example.com", "kim@office.example", "Lee@Office.Example", "jo@müller.example",
+    ] {
       since = checkpoint()
       expect ask_for_code(email) == 202
       wait(20s)

@@ -89,11 +89,13 @@ def send_and_sign():
             sign(signer)
         if len(json.loads(call("GET", packet + "/trail", 200, None, ann))["entries"]) >= 2000:
             break
+        call("POST", packet + "/signers/100/resend", 200, None, ann)
         version += 1
         call("PUT", documents[1], 200, f"version {version}", ann)
 
-    # A full trail stops uploads, but not signing.
+    # A full trail stops uploads and resends, but not signing.
     assert b"too_many_changes" in call("PUT", documents[1], 409, "one more", ann)
+    assert b"too_many_changes" in call("POST", packet + "/signers/100/resend", 409, None, ann)
     sign(99)
     return ann, packet, large
 
