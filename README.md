@@ -59,17 +59,20 @@ A refusal is JSON with an `error` code and a `message`, but a signer gets a page
 | No route can sign, decline or make a link for someone whose earlier groups lack a counting signature. Everyone whose turn has come is picked to be asked. | That the pages and the JSON show whose turn it is |
 | A packet takes a signature or a decline exactly when it's that signer's turn and their form has the current digests. Any new digest ends every signature, and no route can put an old one back. | That the page shows, and its form sends, those documents' digests, that a digest is its file's SHA-256, and that the routes accept what the packet does |
 | No route can sign or decline for someone without looking up a link of theirs. Only the mail worker makes links. It makes each for the signer whose address is on the letter, and a letter to the sender has none. | That the letter has that link, and that tokens differ and aren't saved or logged |
-| A packet is complete exactly when every signer holds a counting signature. A decline voids it. No route can change a packet that's void or complete. | What the pages, the JSON, the mail and the certificate say |
+| A packet is complete exactly when every signer holds a counting signature. A decline voids it. No route can change a packet that's void or complete. | What the pages, the JSON, the mail and the certificate say, including whether a failed answer was recorded |
 | Saving a step queues one mail for each person who has to hear of it. For a decline that's the sender and exactly those who were ever asked, and at completion it's the sender and every signer. | That queued mail is sent, through crashes and outages, and that a request is dropped once its turn has ended |
+| A mail that the relay still hasn't taken at its last try is given up on. Giving up on a request to sign queues one mail to its sender, and giving up on any other mail queues none. | That a refusal ends the tries at once, what that mail and the log say, and that the sender's JSON shows `undelivered` |
+| No route lets anyone but its sender resend a packet's link, or resend it out of turn. A resend has its audit entry, queues one reminder to that signer, and changes nothing in the packet. | That a resend in turn is accepted, and which refusal the others get |
 | Every change to a packet has an audit entry that says just what changed, such as who signed which digests and when. Each request to sign and each completion has one too. No route can record a change that didn't happen, a request out of turn or an early completion. | The `undelivered` entries, and the order in which the trail is shown |
 | No route can remove a packet, or change or remove an audit entry or a stored version. Every document has a stored file with its digest. | That a download sends that file's bytes, and that files survive a power loss |
 | No route lets anyone but its sender make a packet, change its documents or send it. | Signing in |
+| No route can draft, upload, send or resend for a sender whose address fails the `SENDERS` check, and `/join` makes no account until that check has passed. | The check itself, which reads the setting and matches addresses, and that an address that fails it is mailed no code |
 | A sender's list has only their own packets. Asking for someone else's packet, trail, certificate or file gets the same refusal as if it didn't exist. | That the list leaves none out and its order and cursor give nothing away, that a refused write gives nothing away, and that each handler passes the real caller |
 | A link opens just its own packet. Its signer is allowed exactly the current files, and older ones that they signed. | That the download route applies that, and that their page and their refusals give away nothing else |
 
 Where the proofs stop:
 - They take the server library's word for what it saves and queues, and say nothing of timing or panics.
-- Those about mail, and about the entries for requests and completions, cover `State.save`. New code in src/state.stet could change a packet without it, though no other file can edit the tables. No route can cancel queued mail.
+- Those about mail, and about the entries for requests and completions, cover `State.save`, `State.resend` and the mail worker. New code in src/state.stet could change a packet or queue mail without them, though no other file can edit the tables. No route can cancel queued mail.
 - The one about asking for someone else's packet covers the routes that are listed in src/privacy.stet.
 
 The rules in `State.rules` are also checked on every change. The limits on a sender's packets, room and files, on a file's size, on the trail's length and on answers in an hour are only checked at run time, and tested. The tests use a small quota of files, and `slow/quota.py tmp/main` reaches the real 10 GiB and 100,000 files.

@@ -45,9 +45,10 @@ fn deliver(mailer: Mailer, secret: [u8], job: jobs.Job<Queued>) -> Outcome {
     last letters.write returned written and identical(written, letter)
   }
 
-  // A mail counts as sent only if the relay took it. The queue tells nobody when it gives up, so a
-  // last try always has an outcome to save.
+  // A mail that fails can't pass for one that was sent or dropped. The queue tells nobody when it
+  // gives up, so a last try always has an outcome to save.
   claim if succeeds and result is :sent { last Mailer.send_if returned :done(_) }
+  claim if succeeds and result is :outdated { Mailer.send_if never called }
   claim if job.is_last_try { succeeds }
 
   queued = job.value
