@@ -32,7 +32,7 @@
 - Mail is retried for 30 days. If that runs out, or the relay refuses it, the audit trail gets an `undelivered` entry, even in a packet that's complete or void, and the log gets the packet's ID and the reason, but never a link. A try fails if the relay takes over a minute to be ready for the mail.
 - For each request to sign that's given up on, the sender gets one "Couldn't deliver" mail with no link, even if the packet has moved on since. No other failed mail causes one.
 - In the sender's JSON, a signer whose turn it is shows as `undelivered` while that's the latest audit entry about them. Signers' pages say "asked".
-- An address that `SENDERS` doesn't list gets 202 from `/codes` but no mail, and 403 from `/join`. Signers needn't be listed.
+- An address that `SENDERS` doesn't list gets 202 from `/codes` but no mail, and 403 from `/join`. Short of a valid code, those replies and their rate limits are the same as for a listed one, so nobody can probe the list. Signers needn't be listed.
 - `SENDERS` that's set to nothing is an empty item, so the server doesn't start. A domain in another script and its `xn--` form are two domains.
 - An account that isn't listed can log in and read its packets, and its open ones go on to their end. Drafting, uploading, sending and resending get 403 `not_a_sender`.
 - Nothing is ever deleted, including drafts and accounts, and there's no password reset.
