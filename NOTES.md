@@ -1,44 +1,53 @@
 # Notes
 
 ## Open questions
-- **Should a sender be able to withdraw a packet, or correct an address?** Neither exists. A link that went to a mistyped address can't be taken back, and the sender has to start a new packet.
+None.
 
 ## What must always hold
 1. Nobody is asked to sign before every member of every earlier group has signed.
 2. My signature counts only for the exact files that I was shown. If one is replaced, I'm asked again.
-3. One decline voids the packet for good. It takes no more signatures or replacements, and everyone who was asked is told.
+3. One decline voids the packet for good. It takes no more signatures or replacements, and each of its signers who was asked is told.
 4. A packet is complete exactly when every signer holds a counting signature, and then it never changes.
 5. Only the sender, and signers with their own links, can see a packet. Only my link can sign or decline for me.
 6. The audit trail has every step, and none that didn't happen. Nothing in it, or any file that it cites, is ever changed or lost.
 7. Only its sender can have a packet's link sent again, only to a signer whose turn it is, and doing so changes no signature.
-8. With `SENDERS` set, nobody who isn't listed can join, or draft, change or send a packet.
+8. With `SENDERS` set, nobody who isn't listed can join, or draft, change, send or withdraw a packet.
 9. If a request to sign is given up on, its sender is mailed about it.
+10. Once I change a signer, no link of the former one ever works again, and nothing that they did counts for the new one or is put under the new one's name.
+11. Only its sender can change a packet's signer or withdraw it, and a withdrawn packet never changes again.
 
 ## Other rules
-- A packet's title and signers are fixed when it's drafted. Once it's sent, its documents can be replaced but not added to. A complete packet takes no replacement.
+- A packet's title, its groups and the number of signers in each are fixed when it's drafted. Once it's sent, its documents can be replaced but not added to. A complete packet takes no replacement.
 - Every new digest ends the signatures for good, so putting an old file back revives none.
 - Uploading the same bytes again changes nothing. An empty file is refused, and any other type of file is taken.
-- An upload or a resend that repeats an `idempotency-key` isn't done again, and gets 409 `already_done`. Drafting and sending get their first reply.
+- An upload, a resend or a change of signer that repeats an `idempotency-key` isn't done again, and gets 409 `already_done`. Drafting, sending and withdrawing get their first reply.
 - After a replacement, the whole first group is mailed, whether or not they had signed. Later groups are mailed when their turn comes again.
 - A resend mails a reminder with a new link, whether or not the last one arrived, and adds one `resent` entry. A reminder is a request to sign like any other.
-- Resending to no such signer gets 404. Out of turn it gets 409, with the first that applies of `not_sent`, `complete`, `voided`, `already_signed` and `not_your_turn`.
+- Resending to no such signer gets 404. Out of turn it gets 409, with the first that applies of `not_sent`, `complete`, `voided`, `withdrawn`, `already_signed` and `not_your_turn`.
+- A signer can be changed in a draft or an open packet. The same name and address change nothing. Any difference makes a new signer, and so does putting someone back. The new one has the former one's number and group and nothing else of theirs, and gets "Please sign" in their turn.
+- A change ends the former signer's signature and those of all later groups. Those who had been asked get "Updated, please sign" when their turn comes again. That mail and their page say that a signer was changed, unless a document has been replaced since they were last asked.
+- Whatever is asked through a former signer's link gets 410, with a page that shows nothing of the packet.
+- A former signer who had been asked gets one "No longer needed" mail with no link, unless the new address is the same but for letter case. It's sent even if they have since been put back, or the packet has ended. Their waiting requests are dropped, and they hear no more.
+- A change adds one `signer_changed` entry, even in a draft, with the new `who` and `name`, and `old_who` and `old_name`. Every entry goes on naming the person whom it was about, and so does a "Couldn't deliver" mail.
+- Withdrawing ends an open packet, and adds one `withdrawn` entry with the reason. Each of its signers who was ever asked gets one "Withdrawn" mail with the reason and no link. Their page says why, and an answer gets 409. The sender can still read it all, but it has no certificate.
+- Changing no such signer gets 404. Changing a signer of a finished packet, or withdrawing one, gets 409 `complete`, `voided` or `withdrawn`, and withdrawing a draft gets 409 `not_sent`. Uploading to a withdrawn packet gets 409 `withdrawn`.
 - A signer can sign or decline only in their turn, so not after signing. Both are refused from a page that showed other documents than the current ones.
 - The sender is mailed too when a packet is voided, along with the reason if one was given. The sender and every signer are mailed when it's complete.
-- Whoever has a link acts as its signer. Each request has a new link, which a retry repeats unless the server has restarted. The old ones go on working. None expires, even once the packet is void.
-- A signer can download the current files, and older ones that they signed. They see the other signers' names, and in the certificate their addresses.
+- Whoever has a link acts as its signer. Each request has a new link, which a retry repeats unless the server has restarted. The old ones go on working. None expires, even once the packet is void or withdrawn, unless its signer is changed.
+- A signer can download the current files, and older ones that they signed. Once the packet is withdrawn, they can download only files that they signed, even if that signature has ended, and their page lists no others. They see the other signers' names, and in the certificate their addresses and the former signers.
 - An address that's listed twice is two signers, each with their own link.
 - Only a complete packet has a certificate, and each document is its own download beside it. The certificate's title and names are in quotes, since they're just what the sender typed. Only an address shows who had a link.
 - A request to sign isn't sent if its signer's turn has ended while it waited. After a crash, a mail may arrive twice.
-- Mail is retried for 30 days. If that runs out, or the relay refuses it, the audit trail gets an `undelivered` entry, even in a packet that's complete or void, and the log gets the packet's ID and the reason, but never a link. A try fails if the relay takes over a minute to be ready for the mail.
+- Mail is retried for 30 days. If that runs out, or the relay refuses it, the audit trail gets an `undelivered` entry, even in a packet that's complete, void or withdrawn, and the log gets the packet's ID and the reason, but never a link. A try fails if the relay takes over a minute to be ready for the mail.
 - For each request to sign that's given up on, the sender gets one "Couldn't deliver" mail with no link, even if the packet has moved on since. No other failed mail causes one.
 - In the sender's JSON, a signer whose turn it is shows as `undelivered` while that's the latest audit entry about them. Signers' pages say "asked".
 - An address that `SENDERS` doesn't list gets 202 from `/codes` but no mail, and 403 from `/join`. Short of a valid code, those replies and their rate limits are the same as for a listed one, so nobody can probe the list. Signers needn't be listed.
 - `SENDERS` that's set to nothing is an empty item, so the server doesn't start. A domain in another script and its `xn--` form are two domains.
-- An account that isn't listed can log in and read its packets, and its open ones go on to their end. Drafting, uploading, sending and resending get 403 `not_a_sender`.
+- An account that isn't listed can log in and read its packets, and its open ones go on to their end. Drafting, uploading, sending, resending, changing a signer and withdrawing get 403 `not_a_sender`.
 - Nothing is ever deleted, including drafts and accounts, and there's no password reset.
-- A packet can have 100 signers and 50 documents of 100 MiB each. Once its audit trail has 2,000 entries it takes no more uploads or resends, but can still be signed.
+- A packet can have 100 signers and 50 documents of 100 MiB each. Once its audit trail has 2,000 entries it takes no more uploads, resends or changes of signer, even ones that would change nothing, but can still be signed or withdrawn.
 - A sender can have 10,000 packets, and 100,000 files that add up to 10 GiB, counting old versions.
-- A sender's packets and audit trails have 256 MiB of room, which is enough for 10,000 packets of five signers and five documents. Past it, drafting, uploading, sending and resending get 409. Room for the answers is taken when signers are asked, so they can still sign or decline.
+- A sender's packets and audit trails have 256 MiB of room, which is enough for 10,000 packets of five signers and five documents. Past it, drafting, uploading, sending, resending and changing a signer get 409. Room for the answers is taken when signers are asked, so they can still sign or decline, and the sender can still withdraw.
 - One network address can try to sign or decline 2,000 times an hour, counting the tries that are refused.
 - A signer's refusals are all pages. At that limit, or when the store is full, the page says that their answer wasn't recorded and to try later. If a failure may have saved it, the page says to check.
 - A title or a file's name can have 200 characters, a signer's name 100, and a reason 1,000. Each is one line.
