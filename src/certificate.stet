@@ -48,6 +48,7 @@ fn describe(packet: Packet, action: Action) -> Text {
     :undelivered(:signer(signer)) => "An email to {signer_name(packet, signer)} couldn't be sent"
     :signed(signer, digests) => "{signer_name(packet, signer)} signed {digests.join(", ")}"
     :declined(decline) => "{signer_name(packet, decline.signer)} declined"
+    :withdrawn(_) => "{sender} withdrew the packet"
     :completed => "The packet was complete"
   }
 }

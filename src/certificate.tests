@@ -106,6 +106,7 @@ fn outside_quotes(title: Title, name: Name, file_name: FileName) -> Text {
     :undelivered(:signer(0)),
     :signed(0, [document.digest]),
     :declined(Decline { signer: 0, reason: "" }),
+    :withdrawn(""),
     :completed,
   ]
 

@@ -48,6 +48,10 @@ pub fn is_described_by(entry: Entry, before: Packet?, now: Packet) -> Bool {
       and now.stage == :voided(decline)
       and now.documents == was.documents
       and now.signers == was.signers
+    :withdrawn(reason) => was.stage is :open
+      and now.stage == :withdrawn(reason)
+      and now.documents == was.documents
+      and now.signers == was.signers
     :created | :asked(_) | :resent(_) | :undelivered(_) | :completed => false
   }
 }

@@ -94,6 +94,23 @@ pub fn resend(sender: TestClient, id: Str, number: Int) -> Reply {
   sender.post("/packets/{id}/signers/{number}/resend", "")
 }
 
+pub fn withdraw(sender: TestClient, id: Str, reason: Str? = none) -> Reply {
+  body = if reason is some(text) { json.object().put("reason", text).finish() } else { "" }
+  sender.post("/packets/{id}/withdraw", body)
+}
+
+// Returns the status and the error of a request, which mustn't have stored or mailed anything.
+pub fn refusal_of(request: fn() -> Reply) -> Text {
+  wait(2s)
+  tables = ["packets", "entries", "usage"]
+  (since, rows) = (checkpoint(), tables.map(table => scenarios.stored_rows(table)))
+  reply = request()
+  wait(2s)
+  expect since.outgoing_calls("MAIL").is_empty()
+  expect tables.map(table => scenarios.stored_rows(table)) == rows
+  "{reply.status()} {reply.text_at("error")}"
+}
+
 // Waits for the mail that's on its way, and returns the subjects of those that `name` has had.
 pub fn subjects(since: Checkpoint, name: Str) -> List<Text> {
   wait(2s)

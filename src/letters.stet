@@ -28,6 +28,10 @@ pub fn write(packet: Packet, id: Str, notice: Notice, link: Str) -> Letter {
       :voided(decline) = packet.stage else panic("a void packet stays void")
       ("Voided: {title}", why_void(packet, decline))
     }
+    :withdrawn => {
+      :withdrawn(reason) = packet.stage else panic("a withdrawn packet stays withdrawn")
+      ("Withdrawn: {title}", why_withdrawn(packet, reason))
+    }
     :completed => (
       "Signed by everyone: {title}",
       "Everyone has signed \"{title}\". You can now download it with its audit trail.",
@@ -61,7 +65,16 @@ pub fn write(packet: Packet, id: Str, notice: Notice, link: Str) -> Letter {
 pub fn why_void(packet: Packet, decline: Decline) -> Text {
   name = packet.signers[decline.signer].person.name
   news = "{name} declined to sign \"{packet.title}\", so it's void and nobody can sign it."
-  if decline.reason.is_empty() { news } else { "{news} Their reason: {decline.reason}" }
+  with_reason(news, decline.reason)
+}
+
+pub fn why_withdrawn(packet: Packet, reason: Str) -> Text {
+  news = "The sender, {packet.sender.email}, withdrew \"{packet.title}\", so nobody can sign it."
+  with_reason(news, reason)
+}
+
+fn with_reason(take news: Text, reason: Str) -> Text {
+  if reason.is_empty() { news } else { "{news} Their reason: {reason}" }
 }
 
 fn address(email: Str) -> smtp.Address {

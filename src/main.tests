@@ -15,7 +15,7 @@ with scenarios
 fn set_up_customer(name: Str) -> Customer {
   (owner, spare) = (sign_up(name), log_in(name))
   (signer, terms) = ("{name}-signer", "{name}'s terms")
-  for ending in ["signed", "declined", "open"] {
+  for ending in ["signed", "declined", "withdrawn", "open"] {
     since = checkpoint()
     id = draft(owner, signer, title: "{name}'s lease").text_at("id")
     _ = upload(owner, id, terms)
@@ -28,6 +28,10 @@ fn set_up_customer(name: Str) -> Customer {
     }
 
     if ending == "declined" { _ = decline(path, terms) }
+    if ending == "withdrawn" {
+      expect helpers.withdraw(owner, id, "{name}'s reason").status() == 200
+    }
+
     if ending != "signed" { continue }
 
     _ = sign(path, terms)
@@ -145,7 +149,7 @@ fn expect_rows_are_counted() {
 test "all that's stored for a packet counts against its sender, before anyone answers" {
   set_time_limit(5m)
   (signers, documents) = each((1, 1), (20, 1), (1, 50), (10, 20))
-  (letter, ending) = (each("a", "𝒜"), each("signed", "declined"))
+  (letter, ending) = (each("a", "𝒜"), each("signed", "declined", "withdrawn"))
   with_server(() => {
     ann = sign_up("ann")
     person = json.object().put("name", letter.repeat(100)).put("email", "bo@example.com").finish()
@@ -172,7 +176,9 @@ test "all that's stored for a packet counts against its sender, before anyone an
         expect anonymous().post("{path}/sign", form, :form).status() == 303
       }
 
-      if version == "3" {
+      if version == "3" and ending == "withdrawn" {
+        expect helpers.withdraw(ann, id, "𝒜".repeat(1_000)).status() == 200
+      } else if version == "3" {
         reason = "𝒜".repeat(1_000).percent_encode()
         (path, last_form) = if ending == "signed" {
           ("sign", form)

@@ -5,7 +5,16 @@ import server/jobs
 import ./packet { Packet }
 
 pub type Recipient = sender | signer(Size)
-pub type News = ask | ask_again | remind | voided | completed | undelivered(signer: Size)
+
+pub type News =
+  | ask
+  | ask_again
+  | remind
+  | voided
+  | completed
+  | undelivered(signer: Size)
+  | withdrawn
+
 pub data Notice { to: Recipient, news: News }
 
 // Returns the notices for a step that took a packet from `before` to `after`.
@@ -40,6 +49,16 @@ pub fn for_step(before: Packet, after: Packet) -> List<Notice> {
 
   claim result.has(Notice { to: :sender, news: :voided }) == (after.stage is :voided(_))
 
+  // They're told of a withdrawal too, and that's all the mail that it causes.
+  claim every index in 0..after.signers.size {
+    result.has(Notice { to: :signer(index), news: :withdrawn })
+      == (after.stage is :withdrawn(_) and after.signers[index].was_asked)
+  }
+
+  claim every notice in result {
+    if after.stage is :withdrawn(_) { notice.to is :signer(_) and notice.news is :withdrawn }
+  }
+
   // The sender and every signer are told when it's complete, and not before.
   claim result.has(Notice { to: :sender, news: :completed }) == (after.stage is :complete)
   claim every index in 0..after.signers.size {
@@ -60,6 +79,7 @@ pub fn for_step(before: Packet, after: Packet) -> List<Notice> {
 
   if after.stage is :voided(_) { return tell_everyone(after, :voided) }
   if after.stage is :complete { return tell_everyone(after, :completed) }
+  if after.stage is :withdrawn(_) { return tell_signers(after, :withdrawn) }
 
   after.newly_due(before).map(index => {
     Notice {
@@ -69,9 +89,13 @@ pub fn for_step(before: Packet, after: Packet) -> List<Notice> {
   })
 }
 
-// That's the sender, and every signer who has ever been asked.
 fn tell_everyone(packet: Packet, news: News) -> List<Notice> {
-  var all: List<Notice> = [Notice { to: :sender, news }]
+  [Notice { to: :sender, news }] + tell_signers(packet, news)
+}
+
+// That's every signer who has ever been asked.
+fn tell_signers(packet: Packet, news: News) -> List<Notice> {
+  var all = List<Notice>()
   for index, signer in packet.signers {
     if signer.was_asked { all.push(Notice { to: :signer(index), news }) }
   }
@@ -85,7 +109,7 @@ pub fn Notice.if_given_up(self) -> Notice? {
   :signer(index) = @to else return none
   match @news {
     :ask | :ask_again | :remind => Notice { to: :sender, news: :undelivered(index) }
-    :voided | :completed | :undelivered(_) => none
+    :voided | :completed | :undelivered(_) | :withdrawn => none
   }
 }
 
@@ -99,13 +123,18 @@ pub fn Notice.is_current(self, packet: Packet) -> Bool {
     :ask | :ask_again | :remind => @to is :signer(index) and packet.is_turn_of(index)
     :voided => packet.stage is :voided(_)
     :completed => packet.stage is :complete
+    :withdrawn => packet.stage is :withdrawn(_)
     :undelivered(_) => true
   }
 }
 
 // Returns the signer whose link goes in the mail, if it has one.
 pub fn Notice.link_holder(self) -> Size? {
-  if @to is :signer(index) and @news is not :voided | :undelivered(_) { index } else { none }
+  if @to is :signer(index) and @news is :ask | :ask_again | :remind | :completed {
+    index
+  } else {
+    none
+  }
 }
 
 pub data Queued { packet_id: Text, notice: Notice }

@@ -24,7 +24,7 @@ pub data Signer {
 
 pub data Decline { signer: Size, reason: Text }
 
-pub type Stage = draft | open | complete | voided(Decline)
+pub type Stage = draft | open | complete | voided(Decline) | withdrawn(reason: Text)
 
 pub type Packet {
   pub readonly sender: Sender,
@@ -57,9 +57,9 @@ pub type Packet {
   claim every signer in @signers {
     if @stage is :open and earlier_have_signed(@signers, signer.group) { signer.was_asked }
   }
-  // A packet that's complete or void never changes.
+  // A packet that's complete, void or withdrawn never changes.
   claim every method {
-    if old @stage is :complete | :voided(_) { self == old self }
+    if old @stage is :complete | :voided(_) | :withdrawn(_) { self == old self }
   }
   claim every method { @sender == old @sender and @title == old @title }
   // Documents keep their positions, which is how an old signature's digests are matched to them.
@@ -88,6 +88,7 @@ pub type Refusal =
   | not_sent
   | finished
   | voided
+  | withdrawn
   | not_your_turn
   | already_signed
   | documents_changed
@@ -237,7 +238,7 @@ pub fn Packet.put_document(edit self, take document: Document) -> Upload {
   }
 
   claim @stage == old @stage
-  claim if old @stage is :complete | :voided(_) {
+  claim if old @stage is :complete | :voided(_) | :withdrawn(_) {
     fails
   } else if any other in old @documents { other.name == (old document).name } {
     succeeds
@@ -283,6 +284,16 @@ pub fn Packet.check_may_resend(self, index: Size) {
 
   if @stage is :draft { fail Refusal.not_sent }
   @check_turn(index)
+}
+
+pub fn Packet.withdraw(edit self, take reason: Text) {
+  claim succeeds == (old @stage is :open)
+  claim if succeeds { @stage == :withdrawn(old reason) } else { self == old self }
+  claim @signers == old @signers and @documents == old @documents
+
+  if @stage is :draft { fail Refusal.not_sent }
+  @check_unfinished()
+  @stage = :withdrawn(reason)
 }
 
 // ## A signer's steps
@@ -344,5 +355,6 @@ fn Packet.check_unfinished(self) {
     :draft | :open => {}
     :complete => fail Refusal.finished
     :voided(_) => fail Refusal.voided
+    :withdrawn(_) => fail Refusal.withdrawn
   }
 }

@@ -72,6 +72,7 @@ fn status(visit: Visit) -> Text {
     :draft => panic("nobody has a link to a draft")
     :complete => "Everyone has signed."
     :voided(decline) => letters.why_void(visit.packet, decline)
+    :withdrawn(reason) => letters.why_withdrawn(visit.packet, reason)
     :open => match views.standing(visit.packet, visit.signer) {
       :asked => "It's your turn. Please read the documents, and then sign or decline."
       :signed => "You have signed. The packet is waiting for others."

@@ -29,6 +29,7 @@ pub fn to_error(refusal: Refusal) -> error.Error {
     :not_sent => error.conflict("The packet hasn't been sent yet.", code: "not_sent")
     :finished => error.conflict("Everyone has signed, so the packet is final.", code: "complete")
     :voided => error.conflict("A signer declined, so the packet is void.", code: "voided")
+    :withdrawn => error.conflict("The sender has withdrawn the packet.", code: "withdrawn")
     :not_your_turn => error.conflict("Others have to sign before you.", code: "not_your_turn")
     :already_signed => error.conflict("You have already signed.", code: "already_signed")
     :documents_changed => error.conflict(

@@ -18,6 +18,7 @@ pub fn needed_for(action: Action, packet: Packet) -> Int {
     :resent(_) => request
     // The sender's steps have set room aside for these, so that no quota can stop a signer.
     :asked(_) | :undelivered(_) | :signed(_, _) | :declined(_) | :completed => 0
+    :withdrawn(_) => 0  // It takes the room that was set aside for a decline.
   }
 }
 
@@ -32,7 +33,7 @@ fn round(packet: Packet) -> Int {
 // A request to sign has its audit entry, its mail and its link, and more of those if it fails.
 const request = 1_500
 
-// The longest reason for declining, which is kept twice, and the mail to the sender.
+// The longest reason for declining or withdrawing, which is kept twice, and the mail to the sender.
 const ending = 9_000
 
 // Only uploads and resends can keep a trail growing, so only they are refused at this size.

@@ -4,7 +4,7 @@ import json { Json }
 import server/http { Created, Reply, Request, Response, SignedIn }
 import server/verbs { Verbs }
 import ./access
-import ./fields { Title }
+import ./fields { Reason, Title }
 import ./packet { Packet, Person, Sender }
 import ./refusals
 import ./replies
@@ -17,6 +17,7 @@ pub fn add_routes(edit router: http.Router<Text>) {
   router.write("POST /packets", create)
   router.write("POST /packets/:id/send", send)
   router.write("POST /packets/:id/signers/:number/resend", resend)
+  router.write("POST /packets/:id/withdraw", withdraw)
   router.read("GET /packets", list)
   router.read("GET /packets/:id", show)
   router.read("GET /packets/:id/trail", show_trail)
@@ -58,6 +59,24 @@ fn resend(caller: SignedIn<Text>, request: Request, id: Str, number: Int) -> Res
 
     // As with an upload, the reply is too large to keep for a repeat of its idempotency key.
     tx.mark_response_secret()
+    http.json_of(200, views.whole(id, packet, state.trail(id)))
+  })
+}
+
+data Withdrawal is Json { reason: Reason? = none }
+
+fn withdraw(
+  caller: SignedIn<Text>,
+  request: Request,
+  id: Str,
+  body: http.Body,
+  given: http.Later<Withdrawal>,
+) -> Response {
+  reason = if body.bytes.is_empty() { "" } else { fields.on_one_line(given.read().reason else "") }
+  database.write(request, caller, (state, tx) => {
+    var packet = access.packet_to_change(state, tx.user_id, id)
+    refusals.as_http(() => packet.withdraw(reason))
+    state.save(edit tx, id, packet, :withdrawn(reason))
     http.json_of(200, views.whole(id, packet, state.trail(id)))
   })
 }

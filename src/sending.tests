@@ -1,7 +1,8 @@
 import tasks
 import server/scenarios { anonymous, checkpoint, kill, set_peer, start, stored_rows, wait }
 import ./helpers {
-  draft, link, send_packet, sign, sign_up, standings, status, story, subjects, with_server,
+  draft, link, refusal_of, send_packet, sign, sign_up, standings, status, story, subjects,
+  with_server,
 }
 
 with scenarios
@@ -75,15 +76,8 @@ test "a resend reaches a signer whose request was refused, and ends no signature
   })
 }
 
-// Returns a resend's status and error, which mustn't have stored or mailed anything.
 fn refusal(sender: scenarios.TestClient, id: Str, number: Int) -> Text {
-  wait(2s)
-  (since, entries, usage) = (checkpoint(), stored_rows("entries"), stored_rows("usage"))
-  reply = helpers.resend(sender, id, number)
-  wait(2s)
-  expect since.outgoing_calls("MAIL").is_empty()
-  expect stored_rows("entries") == entries and stored_rows("usage") == usage
-  "{reply.status()} {reply.text_at("error")}"
+  refusal_of(() => helpers.resend(sender, id, number))
 }
 
 test "only the sender can resend, and only to a signer whose turn it is" {
@@ -151,7 +145,7 @@ test "a resend at the same time as a signature is recorded before it, or refused
   })
 }
 
-test "a trail of 2,000 entries takes no more resends" {
+test "a trail of 2,000 entries takes no more resends, but can be withdrawn" {
   set_time_limit(120s)
   with_server(() => {
     ann = sign_up("ann")
@@ -162,5 +156,110 @@ test "a trail of 2,000 entries takes no more resends" {
     expect helpers.resend(ann, id, 1).status() == 200
     expect ann.get("/packets/{id}/trail").int_at("entries.size") == 2_000
     expect refusal(ann, id, 1) == "409 too_many_changes"
+    expect helpers.withdraw(ann, id).status() == 200
+  })
+}
+
+// ## Withdrawing
+
+test "a withdrawal ends the packet, and those who were asked are told why" {
+  with_server(() => {
+    ann = sign_up("ann")
+    at_first = checkpoint()
+    id = send_packet(ann, "al cy, bo, ed")
+    (al, cy) = (link(at_first, "al"), link(at_first, "cy"))
+    _ = sign(al)
+
+    since = checkpoint()
+    reply = helpers.withdraw(ann, id, "Wrong rent")
+    expect reply.status() == 200 and reply.text_at("status") == "withdrawn"
+    expect ann.get("/packets").text_at("packets.0.status") == "withdrawn"
+    for name in ["al", "cy"] {
+      expect subjects(since, name) == ["Withdrawn: Lease"]
+      text = helpers.mails_to(since, name)[0].body
+      expect text.contains("Wrong rent") and not text.contains("/sign")
+    }
+
+    expect since.outgoing_calls("MAIL").size == 2
+    expect story(ann, id).ends_with("asked cy, signed al, withdrawn ann")
+    expect ann.get("/packets/{id}/trail").text_at("entries.6.reason") == "Wrong rent"
+
+    page = anonymous().get(cy).body
+    expect page.contains("withdrew") and page.contains("Wrong rent") and not page.contains("<form")
+    expect sign(cy).status() == 409 and helpers.decline(cy).status() == 409
+    expect ann.get("/packets/{id}/documents/lease.txt").body == "v1"
+
+    expect refusal_of(() => helpers.upload(ann, id, "v2")) == "409 withdrawn"
+    expect refusal(ann, id, 2) == "409 withdrawn"
+    expect refusal_of(() => helpers.withdraw(ann, id)) == "409 withdrawn"
+    expect refusal_of(() => ann.get("/packets/{id}/certificate")) == "409 not_complete"
+  })
+}
+
+test "only the sender can withdraw a packet, and only while it's open" {
+  with_server(() => {
+    (ann, eve) = (sign_up("ann"), sign_up("eve"))
+    since = checkpoint()
+    (id, other, unsent) = (send_packet(ann, "al"), send_packet(ann, "bo"), draft(ann, "cy"))
+    expect refusal_of(() => helpers.withdraw(eve, id)) == "404 not_found"
+    expect refusal_of(() => helpers.withdraw(ann, unsent.text_at("id"))) == "409 not_sent"
+
+    _ = sign(link(since, "al"))
+    _ = helpers.decline(link(since, "bo"))
+    expect refusal_of(() => helpers.withdraw(ann, id)) == "409 complete"
+    expect refusal_of(() => helpers.withdraw(ann, other)) == "409 voided"
+  })
+}
+
+test "a withdrawal's reason is optional, has a limit, and is put on one line" {
+  (body, reason) = each(
+    ("", ""),
+    ("\{}", ""),
+    (`{"reason":null}`, ""),
+    (`{"reason":" Wrong\r\nrent\t"}`, "Wrong rent"),
+  )
+
+  with_server(() => {
+    ann = sign_up("ann")
+    id = send_packet(ann, "al")
+    path = "/packets/{id}/withdraw"
+    expect helpers.withdraw(ann, id, "a".repeat(1_001)).text_at("field") == "reason"
+    for bad in ["Wrong rent", `{"reason":1}`, `{"why":"rent"}`] {
+      expect ann.post(path, bad).status() == 400
+    }
+
+    keyed = ann.with_header("idempotency-key", "k")
+    for _ in 0..2 { expect keyed.post(path, body).status() == 200 }
+    expect ann.get("/packets/{id}/trail").text_at("entries.4.reason") == reason
+  })
+}
+
+test "a withdrawal drops the requests that are waiting, and its own mail may fail" {
+  with_server(() => {
+    ann = sign_up("ann")
+    since = checkpoint()
+    set_peer("smtp", :down)
+    id = send_packet(ann, "al cy, bo")
+    wait(1m)
+    expect helpers.withdraw(ann, id).status() == 200
+    set_peer("smtp", :ok)
+    helpers.refuse_mail_to("cy")
+    wait(15m, jumps: 10)
+    expect subjects(since, "al") == ["Withdrawn: Lease"] and since.outgoing_calls("MAIL").size == 1
+    expect story(ann, id).ends_with("withdrawn ann, undelivered cy")
+    expect stored_rows("links").is_empty()
+  })
+}
+
+test "of a last signature and a withdrawal at the same time, just one is taken" {
+  with_server(() => {
+    ann = sign_up("ann")
+    since = checkpoint()
+    id = send_packet(ann, "al")
+    al = link(since, "al")
+    (signed, withdrawn) =
+      simulate(only: [], () => tasks.all(() => sign(al), () => helpers.withdraw(ann, id)))
+    outcome = "{signed.status()} {withdrawn.status()} {status(ann, id)}"
+    expect outcome == "303 409 complete" or outcome == "409 200 withdrawn"
   })
 }

@@ -176,7 +176,7 @@ pub State is saved_state.Stored {
     proved require kept_history
 
     is_final = packets.all_old_rows(before.packets, packet => packet.stage is :draft | :open)
-    kept_final = tx.keeps_rule("a packet that's complete or void never changes", is_final)
+    kept_final = tx.keeps_rule("a packet that has ended never changes", is_final)
     proved require kept_final
 
     keeps_terms = packets.all_changes(before.packets, (_, was, now) => {
@@ -260,16 +260,23 @@ pub State is saved_state.Stored {
     )
     proved require kept_resent
 
+    withdrawn_by_sender = entries.all_changes(before.entries, ((id, _), _, now) => {
+      now?.action is not some(:withdrawn(_)) or packets.get(id)?.sender.id == some(tx.user_id)
+    })
+
+    kept_withdrawn = tx.keeps_rule("only its sender withdraws a packet", withdrawn_by_sender)
+    proved require kept_withdrawn
+
     // Every change to a packet has its entry, so this covers all that a sender can do.
     by_listed = entries.all_changes(before.entries, ((id, _), _, now) => {
       now is some(entry) and match entry.action {
-        :created | :added(_) | :replaced(_, _) | :sent | :resent(_) =>
+        :created | :added(_) | :replaced(_, _) | :sent | :resent(_) | :withdrawn(_) =>
           packets.get(id) is some(packet) and senders.is_listed(packet.sender.email)
         :asked(_) | :undelivered(_) | :signed(_, _) | :declined(_) | :completed => true
       }
     })
 
-    kept_listed = tx.keeps_rule("only a listed sender drafts, uploads, sends or resends", by_listed)
+    kept_listed = tx.keeps_rule("only a listed sender takes a sender's step", by_listed)
     proved require kept_listed
 
     is_in_turn = links.all_changes(before.links, (_, was, now) => {

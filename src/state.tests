@@ -193,6 +193,7 @@ test "nothing is recorded that didn't happen, or at another time" {
     :resent(2),
     signing(0),
     declining(0),
+    :withdrawn(""),
     :completed,
   )
 
@@ -257,6 +258,37 @@ test "only its sender resends a link, in its signer's turn, and with no change t
   }).contains("changes nothing")
 }
 
+fn State.withdraw(edit self, recorded: Action = :withdrawn("Wrong rent")) {
+  var packet = @stored()
+  packet.withdraw("Wrong rent")
+  @put_recorded(packet, recorded)
+}
+
+test "only its sender withdraws a packet, with the reason in its entry, and for good" {
+  var before = with_open_packet()
+  open = before.stored()
+  expect broken_by("ann", before, state => state.withdraw()) == ""
+  expect broken_by(each("eve", ""), before, state => state.withdraw()).contains("only its sender")
+  action = each(Action.withdrawn(""), declining(0, "Wrong rent"), :sent)
+  expect broken_by("ann", before, state => state.withdraw(action)).contains(misdescribed)
+
+  before.withdraw()
+  expect broken_by("ann", before, state => state.put_recorded(open, :sent))
+    .contains("never changes")
+}
+
+test "a withdrawal needs no room" {
+  var before = with_open_packet(), tx = fake_tx("ann")
+  before.usage.put("ann", max_usage_per_sender)
+  var packet = before.stored()
+  packet.withdraw("Wrong rent")
+  expect broken_by(
+    "ann",
+    before,
+    state => state.save(edit tx, "p", packet, :withdrawn("Wrong rent")),
+  ) == ""
+}
+
 test "a sender who isn't listed can take no step, but their signers can" {
   others = Senders.only(Set.of(["@office.example"]))
   (draft, open) = (with_draft(), with_open_packet())
@@ -273,6 +305,7 @@ test "a sender who isn't listed can take no step, but their signers can" {
     broken_under(others, "ann", draft, state => state.put_recorded(sent(draft.stored()), :sent)),
     broken_under(others, "ann", open, state => state.upload("v2")),
     broken_under(others, "ann", open, state => state.resend_to(0)),
+    broken_under(others, "ann", open, state => state.withdraw()),
   ] {
     expect broken.contains("only a listed sender")
   }

@@ -13,6 +13,7 @@ pub type Action =
   | declined(Decline)
   | completed
   | resent(signer: Size)
+  | withdrawn(reason: Text)
 
 pub data Entry { at: Moment, action: Action }
 
@@ -22,6 +23,7 @@ pub fn Entry.signer(self) -> Size? {
     :asked(signer) | :resent(signer) | :undelivered(:signer(signer)) | :signed(signer, _) => signer
     :declined(decline) => decline.signer
     :created | :added(_) | :replaced(_, _) | :sent | :undelivered(:sender) | :completed => none
+    :withdrawn(_) => none
   }
 }
 

@@ -69,6 +69,7 @@ fn status(packet: Packet) -> Str {
     :open => "open"
     :complete => "complete"
     :voided(_) => "voided"
+    :withdrawn(_) => "withdrawn"
   }
 }
 
@@ -112,6 +113,7 @@ fn entry_view(packet: Packet, entry: Entry) -> EntryView {
       ..about_signer(packet, at, "declined", decline.signer),
       reason: decline.reason,
     }
+    :withdrawn(reason) => EntryView { at, action: "withdrawn", who: sender, reason }
     :completed => EntryView { at, action: "completed" }
   }
 }
