@@ -3,6 +3,7 @@ import error
 import ./packet { Document, Packet }
 import ./senders
 import ./state { State }
+import ./trail { Entry }
 
 // Someone else's packet gets 404, as if it didn't exist.
 pub fn own_packet(state: State, member_id: Str, packet_id: Str) -> Packet {
@@ -26,6 +27,7 @@ pub type Visit {
   pub readonly packet_id: Text,
   pub readonly packet: Packet,
   pub readonly signer: Size,
+  pub readonly documents: List<Document>,  // the current ones that they may read
 }
 
 pub fn visit(state: State, token: Str) -> Visit {
@@ -37,30 +39,60 @@ pub fn visit(state: State, token: Str) -> Visit {
       and state.packets.row(link.packet_id) == some(result.packet)
   }
 
+  // A packet may have been withdrawn because it had the wrong file.
+  claim if succeeds {
+    if result.packet.stage is :withdrawn(_) {
+      every document in result.documents { result.packet.documents.has(document) }
+        and every document in result.packet.documents {
+          result.documents.has(document)
+            == has_signed(state.trail(result.packet_id), result.signer, document.digest)
+        }
+    } else {
+      result.documents == result.packet.documents
+    }
+  }
+
   link = state.link(token)
     else fail error.not_found("This link isn't valid. Please use the whole link from your email.")
   packet = state.packets.get(link.packet_id) else panic("no packet is ever removed")
-  Visit { packet_id: link.packet_id, packet, signer: link.signer }
+  var documents = copy packet.documents
+  if packet.stage is :withdrawn(_) {
+    entries = state.trail(link.packet_id)
+    documents = documents.filter(document => has_signed(entries, link.signer, document.digest))
+  }
+
+  Visit { packet_id: link.packet_id, packet, signer: link.signer, documents }
 }
 
-// A signer may read the current files, and any that they once signed. They can't read other old
+// The signature may have ended since.
+fn has_signed(entries: [Entry], signer: Size, digest: Str) -> Bool {
+  claim result == any entry in entries {
+    entry.action is :signed(by, digests) and by == signer and digests.has(digest)
+  }
+
+  entries.any(
+    entry => entry.action is :signed(by, digests) and by == signer and digests.has(digest)
+  )
+}
+
+// A signer may read their visit's files, and any that they once signed. They can't read other old
 // ones, since the sender may have replaced a file because it was meant for someone else.
 // `name` only chooses among documents that have the same bytes.
 pub fn readable_document(state: State, visit: Visit, digest: Str, name: Str) -> Document {
   claim succeeds
-    == (any document in visit.packet.documents { document.digest == digest }
+    == (any document in visit.documents { document.digest == digest }
       or any entry in state.trail(visit.packet_id) {
         entry.action is :signed(signer, digests) and signer == visit.signer and digests.has(digest)
       })
 
   claim if succeeds { result.digest == digest }
-  claim every document in visit.packet.documents {
+  claim every document in visit.documents {
     if document.digest == digest and document.name == name { succeeds and result == document }
   }
 
   // An old version has the name of the document that it was a version of.
   claim if succeeds {
-    visit.packet.documents.has(result) or any entry in state.trail(visit.packet_id) {
+    visit.documents.has(result) or any entry in state.trail(visit.packet_id) {
       entry.action is :signed(_, digests) and any position in 0..digests.size {
         digests[position] == digest
           and visit.packet.documents.get(position)?.name == some(result.name)
@@ -68,7 +100,7 @@ pub fn readable_document(state: State, visit: Visit, digest: Str, name: Str) -> 
     }
   }
 
-  documents = visit.packet.documents
+  documents = visit.documents
   if documents.first_where(it => it.digest == digest and it.name == name) is some(named) {
     return named
   }
@@ -78,7 +110,7 @@ pub fn readable_document(state: State, visit: Visit, digest: Str, name: Str) -> 
   for entry in state.trail(visit.packet_id) {
     :signed(signer, digests) = entry.action else continue
     if signer == visit.signer and digests.find(digest) is some(position) {
-      return Document { name: documents[position].name, digest }
+      return Document { name: visit.packet.documents[position].name, digest }
     }
   }
 

@@ -2,7 +2,7 @@
 import markup
 import ./access { Visit }
 import ./letters
-import ./packet { Packet }
+import ./packet { Document, Packet }
 import ./views
 
 const style: Html = embed "style.html"
@@ -20,8 +20,7 @@ pub fn signing(token: Str, visit: Visit, problem: Str? = none) -> Html {
     <p>From {packet.sender.email} to {packet.signers[visit.signer].person.name}</p>
     {alert}
     <p class="status">{status(visit)}</p>
-    <h2>Documents</h2>
-    <ol>{document_items(token, packet)}</ol>
+    {document_list(token, visit.documents)}
     <h2>Signers</h2>
     <table><tr><th>Group</th><th>Name</th><th>Status</th></tr>{signer_rows(packet)}</table>
     {next_step(token, visit)}
@@ -81,10 +80,18 @@ fn status(visit: Visit) -> Text {
   }
 }
 
+fn document_list(token: Str, documents: [Document]) -> Html {
+  if documents.is_empty() { return "" }
+  """
+    <h2>Documents</h2>
+    <ol>{document_items(token, documents)}</ol>
+    """
+}
+
 // Each link names a digest, so it can't lead to a newer file than the one that the form signs.
 // It has a word of its own, since a name may be invisible.
-fn document_items(token: Str, packet: Packet) -> List<Html> {
-  packet.documents.map(document => """
+fn document_items(token: Str, documents: [Document]) -> List<Html> {
+  documents.map(document => """
     <li><a href="/sign/{token}/files/{document.digest}?name={document.name}">Download {document.name}</a>
     <small>SHA-256 {document.digest}</small></li>
     """)

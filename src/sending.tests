@@ -187,6 +187,9 @@ test "a withdrawal ends the packet, and those who were asked are told why" {
     page = anonymous().get(cy).body
     expect page.contains("withdrew") and page.contains("Wrong rent") and not page.contains("<form")
     expect sign(cy).status() == 409 and helpers.decline(cy).status() == 409
+    file = "files/{helpers.digest("v1")}"
+    expect not page.contains("href") and anonymous().get("{cy}/{file}").status() == 404
+    expect anonymous().get("{al}/{file}").body == "v1"
     expect ann.get("/packets/{id}/documents/lease.txt").body == "v1"
 
     expect refusal_of(() => helpers.upload(ann, id, "v2")) == "409 withdrawn"

@@ -195,6 +195,35 @@ test "a signer can read the old version of any document that they signed, under 
   })
 }
 
+test "once a packet is withdrawn, a signer is shown and sent only files that they signed" {
+  with_server(() => {
+    ann = sign_up("ann")
+    since = checkpoint()
+    id = draft(ann, "bo cy").text_at("id")
+    _ = upload(ann, id, "rules 1", name: "rules.txt")
+    _ = upload(ann, id, "lease 1")
+    _ = ann.post("/packets/{id}/send", "")
+    (bo, cy) = (link(since, "bo"), link(since, "cy"))
+    form = "digests={digest("rules 1")},{digest("lease 1")}"
+    expect anonymous().post("{bo}/sign", form, :form).status() == 303
+    _ = upload(ann, id, "the wrong file", name: "rules.txt")
+    expect helpers.withdraw(ann, id, "<b>Wrong</b> file").status() == 200
+
+    // A refused answer gets the page too.
+    for page in [anonymous().get(bo).body, helpers.sign(bo).body, helpers.decline(bo).body] {
+      expect attributes(page, `href="`).map(path => anonymous().get(path).body) == ["lease 1"]
+      expect page.contains("&lt;b&gt;Wrong") and not page.contains(digest("the wrong file"))
+    }
+
+    old_rules = anonymous().get("{bo}/files/{digest("rules 1")}")
+    expect old_rules.body == "rules 1"
+    expect old_rules.header("content-disposition").contains("rules.txt")
+    for (path, text) in [(bo, "the wrong file"), (cy, "the wrong file"), (cy, "lease 1")] {
+      expect anonymous().get("{path}/files/{digest(text)}?name=rules.txt").status() == 404
+    }
+  })
+}
+
 test "someone who may have read a document, but hasn't signed, is told that it was replaced" {
   with_server(() => {
     ann = sign_up("ann")
