@@ -1,5 +1,5 @@
 // A packet, and the rules of signing it. Nothing here uses a port. A signer is named by their
-// position in `Packet.signers`.
+// position in `Packet.signers`, and by their generation if they may have been changed since.
 import server/store
 import ./fields { Email, FileName, Name, Title }
 
@@ -20,6 +20,17 @@ pub data Signer {
   group: Int,               // Groups are numbered from 1, in the order that they sign.
   was_asked: Bool = false,  // It has been their turn at some time.
   signature: Signature? = none,
+  former: List<Person> = [],  // those who had this position before, oldest first
+}
+
+// Those who have had one position are numbered from 0.
+pub fn Signer.generation(self) -> Size { @former.size }
+
+pub fn Signer.person_of(self, generation: Size) -> Person {
+  require generation <= @former.size
+  claim result == (@former + [@person])[generation]
+
+  if generation == @former.size { @person } else { @former[generation] }
 }
 
 pub data Decline { signer: Size, reason: Text }
@@ -67,11 +78,17 @@ pub type Packet {
     @documents.size >= (old @documents).size
       and every i in 0..(old @documents).size { @documents[i].name == (old @documents)[i].name }
   }
-  // The signers and their order are fixed, and whoever has been asked stays asked.
+  // The groups are fixed, and whoever has been asked stays asked. A position can only pass to the
+  // next generation, who starts with no signature.
   claim every method {
     @signers.size == (old @signers).size and every i in 0..@signers.size {
       (was, now) = ((old @signers)[i], @signers[i])
-      now.person == was.person and now.group == was.group and (now.was_asked or not was.was_asked)
+      now.group == was.group
+        and if now.former == was.former {
+          now.person == was.person and (now.was_asked or not was.was_asked)
+        } else {
+          now.former == was.former + [was.person] and now.signature is none
+        }
     }
   }
 
@@ -124,8 +141,9 @@ pub fn Packet.is_turn_of(self, index: Size) -> Bool {
   @stage is :open and signer.signature is none and earlier_have_signed(@signers, signer.group)
 }
 
-// Returns the signers to ask. That's those whose turn has come since `before`, and after a
-// replacement everyone whose turn it is, since they may already have read the old file.
+// Returns the signers to ask. That's those whose turn has come since `before`, a new signer who has
+// taken over a turn, and after a replacement everyone whose turn it is, since they may already have
+// read the old file.
 pub fn Packet.newly_due(self, before: Packet) -> List<Size> {
   require before.signers.size == @signers.size
   claim every index in result { index < @signers.size and @is_turn_of(index) }
@@ -135,13 +153,19 @@ pub fn Packet.newly_due(self, before: Packet) -> List<Size> {
 
   claim every index in 0..@signers.size {
     result.has(index)
-      == (@is_turn_of(index) and (not before.is_turn_of(index) or @documents != before.documents))
+      == (@is_turn_of(index)
+        and (not before.is_turn_of(index)
+          or @signers[index].generation() != before.signers[index].generation()
+          or @documents != before.documents))
   }
 
   is_replaced = @documents != before.documents
   var due = List<Size>()
   for index in 0..@signers.size {
-    if @is_turn_of(index) and (is_replaced or not before.is_turn_of(index)) { due.push(index) }
+    is_new = @signers[index].generation() != before.signers[index].generation()
+    if @is_turn_of(index) and (is_replaced or is_new or not before.is_turn_of(index)) {
+      due.push(index)
+    }
   }
 
   due
@@ -285,6 +309,56 @@ pub fn Packet.check_may_resend(self, index: Size) {
   if @stage is :draft { fail Refusal.not_sent }
   @check_turn(index)
 }
+
+// Gives a signer's position to `person`. Returns false if they have it already.
+pub fn Packet.change_signer(edit self, index: Size, take person: Person) -> Bool {
+  require index < @signers.size
+  claim succeeds == (old @stage is :draft | :open)
+  claim if succeeds { result == (old person != (old @signers)[index].person) }
+  claim if fails or not result { self == old self }
+  claim @stage == old @stage and @documents == old @documents
+
+  // The new signer starts afresh, and counts as asked only if it's their turn.
+  claim if succeeds and result {
+    (was, now) = ((old @signers)[index], @signers[index])
+    now.person == old person
+      and now.former == was.former + [was.person]
+      and now.signature is none
+      and now.was_asked == @is_turn_of(index)
+  }
+
+  // Another signature ends only if it's in a later group, and came after the former signer's.
+  claim if succeeds and result {
+    every other in 0..@signers.size {
+      (was, now, changed) = ((old @signers)[other], @signers[other], (old @signers)[index])
+      is_ended = changed.signature is not none and was.group > changed.group
+      if other != index {
+        now.person == was.person
+          and now.former == was.former
+          and now.was_asked == was.was_asked
+          and now.signature == if is_ended { none } else { was.signature }
+      }
+    }
+  }
+
+  @check_unfinished()
+  leaver = copy @signers[index]
+  if person == leaver.person { return false }
+
+  was_asked = @stage is :open and earlier_have_signed(@signers, leaver.group)
+  @signers =
+    @signers.map(signer => if signer.group > leaver.group { put_back(signer) } else { signer })
+  @signers[index] = Signer {
+    person,
+    group: leaver.group,
+    was_asked,
+    former: leaver.former + [leaver.person],
+  }
+
+  true
+}
+
+fn put_back(signer: Signer) -> Signer { Signer { ..signer, signature: none } }
 
 pub fn Packet.withdraw(edit self, take reason: Text) {
   claim succeeds == (old @stage is :open)

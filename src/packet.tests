@@ -100,15 +100,51 @@ test "a packet that's void or complete takes no more steps" {
   expect complete.put_lease("c") fails :finished
 }
 
-type Seat = Int where 0 <= it < 4
-type Step = sign(Seat) | decline(Seat) | replace(is_original: Bool)
+const di: Person = Person { name: "Di", email: "di@example.com" }
 
-// The model knows only the spec's words: who has signed which file, and whether anyone declined.
+test "a new signer takes over a turn, and nobody else is asked again" {
+  var packet = sent([2, 1])
+  before = copy packet
+  expect not packet.change_signer(0, before.signers[0].person) and packet == before
+  expect packet.change_signer(0, di)
+  expect packet.turns() == [0, 1] and packet.newly_due(before) == [0]
+}
+
+test "changing someone who has signed ends their signature and those of later groups" {
+  var packet = sent([1, 2, 1, 1])
+  for signer in 0..4 { packet.sign(signer, ["a", "b"], now) }
+  expect packet.change_signer(1, di)
+  expect packet.signers.map(it => it.signature is not none) == [true, false, true, false, false]
+  expect packet.turns() == [1]
+}
+
+test "someone who's put back is a new signer, and each generation keeps its person" {
+  var packet = sent([2])
+  bo = copy packet.signers[0].person
+  packet.sign(0, ["a", "b"], now)
+  for person in [di, bo] { expect packet.change_signer(0, person) }
+  signer = packet.signers[0]
+  expect signer.signature is none and signer.generation() == 2
+  expect [signer.person_of(0), signer.person_of(1), signer.person_of(2)] == [bo, di, bo]
+}
+
+type Seat = Int where 0 <= it < 4
+
+type Step =
+  | sign(Seat)
+  | decline(Seat)
+  | replace(is_original: Bool)
+  | change(Seat, is_di: Bool)
+  | withdraw
+
+// The model knows only the spec's words: who the signers are, who has signed which file, and
+// whether anyone declined or withdrew.
 test "any steps end as a plain model says" (steps: List<Step>) {
   groups = [1, 1, 2, 3]
   var packet = sent([2, 1, 1]), signed = Set<Int>(), lease: Text = "a", is_void = false
+  var names: List<Text> = List.filled(4, "Bo"), is_withdrawn = false
   for step in steps {
-    is_over = is_void or signed.size == 4
+    is_over = is_void or is_withdrawn or signed.size == 4
     match step {
       :sign(seat) | :decline(seat) => {
         is_allowed = not is_over
@@ -130,10 +166,26 @@ test "any steps end as a plain model says" (steps: List<Step>) {
           signed.clear()
         }
       }
+      :change(seat, is_di) => {
+        name: Name = if is_di { "Di" } else { "Bo" }
+        _ = packet.change_signer(seat, Person { name, email: "bo@example.com" }) catch _ {}
+        if not is_over and name != names[seat] {
+          names[seat] = name
+          if signed.has(seat) {
+            signed.retain(other => other != seat and groups[other] <= groups[seat])
+          }
+        }
+      }
+      :withdraw => {
+        packet.withdraw("") catch _ {}
+        if not is_over { is_withdrawn = true }
+      }
     }
 
     for seat, signer in packet.signers { expect (signer.signature is not none) == signed.has(seat) }
     expect (packet.stage is :voided(_)) == is_void
+    expect (packet.stage is :withdrawn(_)) == is_withdrawn
+    for seat, signer in packet.signers { expect signer.person.name == names[seat] }
     expect (packet.stage is :complete) == (signed.size == 4)
     expect packet.documents[0].digest == lease
   }
