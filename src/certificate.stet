@@ -4,7 +4,7 @@ import error
 import json { quote }
 import server/http
 import ./packet { Packet }
-import ./trail { Action, Entry }
+import ./trail { Entry }
 
 pub fn download(id: Str, packet: Packet, entries: [Entry]) -> http.Response {
   claim succeeds == (packet.stage is :complete)
@@ -27,33 +27,40 @@ fn write(id: Str, packet: Packet, entries: [Entry]) -> Text {
   text.add("\nSIGNATURES\n")
   for index, signer in packet.signers {
     signature = signer.signature else panic("everyone has signed a complete packet")
-    text.add("Group {signer.group}: {signer_name(packet, index)} at {signature.at}\n")
+    name = signer_name(packet, index, signer.generation())
+    text.add("Group {signer.group}: {name} at {signature.at}\n")
   }
 
   text.add("\nAUDIT TRAIL (UTC)\n")
-  for entry in entries { text.add("{entry.at}  {describe(packet, entry.action)}\n") }
+  for entry in entries { text.add("{entry.at}  {describe(packet, entry)}\n") }
   text
 }
 
-fn describe(packet: Packet, action: Action) -> Text {
-  sender = packet.sender.email
-  match action {
+fn describe(packet: Packet, entry: Entry) -> Text {
+  (sender, generation) = (packet.sender.email, entry.generation)
+  match entry.action {
     :created => "{sender} created the packet"
     :added(document) => "{sender} added {quote(document.name)} ({document.digest})"
     :replaced(document, old_digest) => "{sender} replaced {quote(document.name)} ({old_digest}) with {document.digest}, ending any signatures"
     :sent => "{sender} sent the packet"
-    :asked(signer) => "{signer_name(packet, signer)} was asked to sign"
-    :resent(signer) => "{sender} resent the request to {signer_name(packet, signer)}"
+    :asked(signer) => "{signer_name(packet, signer, generation)} was asked to sign"
+    :resent(signer) => "{sender} resent the request to {signer_name(packet, signer, generation)}"
     :undelivered(:sender) => "An email to {sender} couldn't be sent"
-    :undelivered(:signer(signer)) => "An email to {signer_name(packet, signer)} couldn't be sent"
-    :signed(signer, digests) => "{signer_name(packet, signer)} signed {digests.join(", ")}"
-    :declined(decline) => "{signer_name(packet, decline.signer)} declined"
+    :undelivered(:signer(signer)) =>
+      "An email to {signer_name(packet, signer, generation)} couldn't be sent"
+    :signed(signer, digests) =>
+      "{signer_name(packet, signer, generation)} signed {digests.join(", ")}"
+    :declined(decline) => "{signer_name(packet, decline.signer, generation)} declined"
+    :signer_changed(signer) => {
+      former = signer_name(packet, signer, generation - 1)
+      "{sender} changed signer {signer + 1} from {former} to {signer_name(packet, signer, generation)}"
+    }
     :withdrawn(_) => "{sender} withdrew the packet"
     :completed => "The packet was complete"
   }
 }
 
-fn signer_name(packet: Packet, index: Size) -> Text {
-  person = packet.signers[index].person
+fn signer_name(packet: Packet, index: Size, generation: Size) -> Text {
+  person = packet.signers[index].person_of(generation)
   "{quote(person.name)} <{person.email}>"
 }

@@ -3,6 +3,7 @@ import server/scenarios { anonymous, checkpoint, wait }
 import ./fields { FileName, Name, Title }
 import ./helpers { digest, link, send_packet, sign, sign_up, subjects, upload, with_server }
 import ./packet { Decline, Document, Person, Sender }
+import ./trail { Action }
 
 with scenarios
 
@@ -93,6 +94,7 @@ fn outside_quotes(title: Title, name: Name, file_name: FileName) -> Text {
   sender = Sender { id: "1", email: "ann@example.com" }
   var packet = Packet(sender, title, [[Person { name, email: "bo@example.com" }]])
   _ = packet.put_document(document)
+  _ = packet.change_signer(0, Person { name, email: "di@example.com" })
   packet.send()
   packet.sign(0, [document.digest], at)
   actions: List<Action> = [
@@ -106,12 +108,13 @@ fn outside_quotes(title: Title, name: Name, file_name: FileName) -> Text {
     :undelivered(:signer(0)),
     :signed(0, [document.digest]),
     :declined(Decline { signer: 0, reason: "" }),
+    :signer_changed(0),
     :withdrawn(""),
     :completed,
   ]
 
   // sha256sum takes the rest of a document's line as its name, so that one needs no quotes.
-  text = write("p", packet, actions.map(action => Entry { at, action }))
+  text = write("p", packet, actions.map(action => Entry { at, action, generation: 1 }))
     .replace("\n{document.digest}  {file_name}\n", "\n")
   pieces = text.replace(`\\`, "").replace(`\"`, "").split('"').list()
   pieces.chunks(2).map(pair => copy pair[0]).join("")

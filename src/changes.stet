@@ -1,26 +1,40 @@
 // How a stored packet may change. `State.rules` holds every route to this. It calls none of the
 // packet's steps, so that a mistake in one of those isn't repeated here.
-import ./packet { Packet, Signature }
+import ./packet { Packet, Signature, Signer }
 import ./trail { Entry }
 
-// What the sender drafted stays as it was, and whoever has been asked stays asked.
+// What the sender drafted stays as it was, except that a position can pass to the next generation.
 pub fn keeps_terms(was: Packet, now: Packet) -> Bool {
   now.sender == was.sender
     and now.title == was.title
     and now.signers.size == was.signers.size
     and every i in 0..was.signers.size {
-      now.signers[i].person == was.signers[i].person
-        and now.signers[i].group == was.signers[i].group
-        and (now.signers[i].was_asked or not was.signers[i].was_asked)
+      now.signers[i].group == was.signers[i].group
+        and (is_same(was.signers[i], now.signers[i]) or is_next(was.signers[i], now.signers[i]))
     }
 }
 
+// Whoever has been asked stays asked.
+fn is_same(was: Signer, now: Signer) -> Bool {
+  now.person == was.person and now.former == was.former and (now.was_asked or not was.was_asked)
+}
+
+fn is_next(was: Signer, now: Signer) -> Bool {
+  now.person != was.person and now.former == was.former + [was.person] and now.signature is none
+}
+
 // Returns true if `entry` is a step that was allowed, and says all that it did to the packet's
-// stage, documents and signatures. `before` is none for a new packet.
+// stage, documents, signers and signatures. `before` is none for a new packet.
 pub fn is_described_by(entry: Entry, before: Packet?, now: Packet) -> Bool {
   was = before
     else return entry.action is :created and now.stage is :draft and now.documents.is_empty()
   if now.signers.size != was.signers.size { return false }
+
+  keeps_others = every i in 0..was.signers.size {
+    entry.action == :signer_changed(i) or is_same(was.signers[i], now.signers[i])
+  }
+
+  if not keeps_others { return false }
 
   match entry.action {
     :added(document) =>
@@ -48,6 +62,17 @@ pub fn is_described_by(entry: Entry, before: Packet?, now: Packet) -> Bool {
       and now.stage == :voided(decline)
       and now.documents == was.documents
       and now.signers == was.signers
+    :signer_changed(signer) => signer < was.signers.size
+      and is_next(was.signers[signer], now.signers[signer])
+      and now.stage == was.stage
+      and now.documents == was.documents
+      and every i in 0..was.signers.size {
+        if i == signer or was.signers[i].group > was.signers[signer].group {
+          now.signers[i].signature is none
+        } else {
+          now.signers[i].signature == was.signers[i].signature
+        }
+      }
     :withdrawn(reason) => was.stage is :open
       and now.stage == :withdrawn(reason)
       and now.documents == was.documents

@@ -16,6 +16,7 @@ pub fn needed_for(action: Action, packet: Packet) -> Int {
       + if packet.stage is :open { round(packet) } else { 0 }
     :sent => round(packet) + ending
     :resent(_) => request
+    :signer_changed(signer) => change(packet, signer)
     // The sender's steps have set room aside for these, so that no quota can stop a signer.
     :asked(_) | :undelivered(_) | :signed(_, _) | :declined(_) | :completed => 0
     :withdrawn(_) => 0  // It takes the room that was set aside for a decline.
@@ -25,10 +26,20 @@ pub fn needed_for(action: Action, packet: Packet) -> Int {
 // Its name is in the packet and in the audit entry, and its file has a row.
 fn upload(name: Str) -> Int { 800 + 2 * name.size }
 
-// Every signer may be mailed, get links and sign. Their digests are in the packet and in the trail.
-fn round(packet: Packet) -> Int {
-  packet.signers.size * (request + 140 * packet.documents.size)
+// The packet keeps one more person. If it has been sent, the former signer may be mailed, and the
+// new one has a turn. So does everyone in a later group, again, if they have been asked.
+fn change(packet: Packet, index: Size) -> Int {
+  signer = packet.signers[index]
+  kept = 400 + signer.person.name.size + signer.person.email.size
+  if packet.stage is :draft { return kept }
+  turns = 1 + packet.signers.count(other => other.group > signer.group and other.was_asked)
+  kept + request + turns * turn(packet)
 }
+
+fn round(packet: Packet) -> Int { packet.signers.size * turn(packet) }
+
+// A signer may be mailed, get links and sign. Their digests are in the packet and in the trail.
+fn turn(packet: Packet) -> Int { request + 140 * packet.documents.size }
 
 // A request to sign has its audit entry, its mail and its link, and more of those if it fails.
 const request = 1_500
@@ -36,7 +47,8 @@ const request = 1_500
 // The longest reason for declining or withdrawing, which is kept twice, and the mail to the sender.
 const ending = 9_000
 
-// Only uploads and resends can keep a trail growing, so only they are refused at this size.
+// Only uploads, resends and changes of signer can keep a trail growing, so only they are refused at
+// this size.
 const max_trail_size = 2_000
 
 pub fn check_trail(size: Int) {

@@ -73,17 +73,20 @@ pub fn State.add_packet(edit self, tx: Tx, id: Str, take packet: Packet) {
 // that.
 pub fn State.save(edit self, edit tx: Tx, id: Str, take packet: Packet, take action: Action) {
   // The step is recorded, and so are the requests to sign and the completion that follow from it.
-  claim @entries.row((id, (old self).trail_size(id)))
-    == some(Entry { at: old tx.now, action: old action })
+  claim @entries.row((id, (old self).trail_size(id))) == some(Entry {
+    at: old tx.now,
+    action: old action,
+    generation: (old action).generation_in(old packet),
+  })
 
   claim (old self).packets.row(id) is some(was) and every signer in (old packet).newly_due(was) {
-    any State.record(_, _, recorded_id, recorded) returned _ {
+    any State.record(_, _, recorded_id, recorded, _) returned _ {
       recorded_id == id and recorded == :asked(signer)
     }
   }
 
   claim if (old packet).stage is :complete {
-    any State.record(_, _, recorded_id, recorded) returned _ {
+    any State.record(_, _, recorded_id, recorded, _) returned _ {
       recorded_id == id and recorded is :completed
     }
   }
@@ -99,8 +102,11 @@ pub fn State.save(edit self, edit tx: Tx, id: Str, take packet: Packet, take act
 
   before = @packets.get(id) else panic("no packet is ever removed")
   @count_usage(action, packet)
-  @record(tx, id, action)
-  for signer in packet.newly_due(before) { @record(tx, id, :asked(signer)) }
+  @record(tx, id, action, action.generation_in(packet))
+  for signer in packet.newly_due(before) {
+    @record(tx, id, :asked(signer), packet.signers[signer].generation())
+  }
+
   if packet.stage is :complete { @record(tx, id, :completed) }
 
   for notice in notices.for_step(before, packet) {
@@ -112,8 +118,12 @@ pub fn State.save(edit self, edit tx: Tx, id: Str, take packet: Packet, take act
 
 // Mails a signer a new link. The packet stays as it is.
 pub fn State.resend(edit self, edit tx: Tx, packet_id: Str, signer: Size) {
-  claim @entries.row((packet_id, (old self).trail_size(packet_id)))
-    == some(Entry { at: old tx.now, action: :resent(signer) })
+  claim (old self).packets.row(packet_id) is some(was)
+    and @entries.row((packet_id, (old self).trail_size(packet_id))) == some(Entry {
+      at: old tx.now,
+      action: :resent(signer),
+      generation: was.signers[signer].generation(),
+    })
 
   claim queue_mail.calls.size == 1 and any queue_mail(_, _, queued) returned _ {
     queued == Queued { packet_id, notice: Notice { to: :signer(signer), news: :remind } }
@@ -121,7 +131,7 @@ pub fn State.resend(edit self, edit tx: Tx, packet_id: Str, signer: Size) {
 
   packet = @packets.get(packet_id) else panic("no packet is ever removed")
   @count_usage(:resent(signer), packet)
-  @record(tx, packet_id, :resent(signer))
+  @record(tx, packet_id, :resent(signer), packet.signers[signer].generation())
   notice = Notice { to: :signer(signer), news: :remind }
   queue_mail(edit tx, packet.sender.id, Queued { packet_id, notice })
 }
@@ -148,8 +158,8 @@ fn queue_mail(edit tx: Tx, sender_id: Str, queued: Queued) {
   Outbox {}.add(edit tx, sender_id, queued)
 }
 
-fn State.record(edit self, tx: Tx, packet_id: Str, take action: Action) {
-  @entries.insert((packet_id, @trail_size(packet_id)), Entry { at: tx.now, action })
+fn State.record(edit self, tx: Tx, packet_id: Str, take action: Action, generation: Size = 0) {
+  @entries.insert((packet_id, @trail_size(packet_id)), Entry { at: tx.now, action, generation })
 }
 
 // If the packet has had these bytes before, the first copy is kept.
@@ -187,7 +197,10 @@ pub State is saved_state.Stored {
       }
     })
 
-    kept_terms = tx.keeps_rule("a packet keeps its title, its signers and their order", keeps_terms)
+    kept_terms = tx.keeps_rule(
+      "a packet keeps its title, its groups and everyone who has been in them",
+      keeps_terms,
+    )
     proved require kept_terms
 
     is_recorded = packets.all_changes(before.packets, (id, _, _) => {
@@ -222,6 +235,22 @@ pub State is saved_state.Stored {
 
     kept_true = tx.keeps_rule("an audit entry says only what has happened, and when", is_true)
     proved require kept_true
+
+    // Only a mail that fails can be about someone who has since been changed.
+    is_attributed = entries.all_changes(before.entries, ((id, _), _, now) => {
+      if now is some(entry)
+          and entry.action is not :undelivered(_)
+          and entry.action.signer() is some(signer) {
+        packets.get(id) is some(packet)
+          and signer < packet.signers.size
+          and entry.generation == packet.signers[signer].generation()
+      } else {
+        true
+      }
+    })
+
+    kept_attributed = tx.keeps_rule("an audit entry names whoever has that position", is_attributed)
+    proved require kept_attributed
 
     has_files = packets.all_changes(before.packets, (id, was, now) => {
       now is some(packet) and packet.documents.all(document => {
@@ -260,18 +289,26 @@ pub State is saved_state.Stored {
     )
     proved require kept_resent
 
-    withdrawn_by_sender = entries.all_changes(before.entries, ((id, _), _, now) => {
-      now?.action is not some(:withdrawn(_)) or packets.get(id)?.sender.id == some(tx.user_id)
+    ended_by_sender = entries.all_changes(before.entries, ((id, _), _, now) => {
+      now?.action is not some(:signer_changed(_) | :withdrawn(_))
+        or packets.get(id)?.sender.id == some(tx.user_id)
     })
 
-    kept_withdrawn = tx.keeps_rule("only its sender withdraws a packet", withdrawn_by_sender)
-    proved require kept_withdrawn
+    kept_ended =
+      tx.keeps_rule("only its sender changes a packet's signer or withdraws it", ended_by_sender)
+    proved require kept_ended
 
     // Every change to a packet has its entry, so this covers all that a sender can do.
     by_listed = entries.all_changes(before.entries, ((id, _), _, now) => {
       now is some(entry) and match entry.action {
-        :created | :added(_) | :replaced(_, _) | :sent | :resent(_) | :withdrawn(_) =>
-          packets.get(id) is some(packet) and senders.is_listed(packet.sender.email)
+        :created
+          | :added(_)
+          | :replaced(_, _)
+          | :sent
+          | :resent(_)
+          | :signer_changed(_)
+          | :withdrawn(_) =>
+            packets.get(id) is some(packet) and senders.is_listed(packet.sender.email)
         :asked(_) | :undelivered(_) | :signed(_, _) | :declined(_) | :completed => true
       }
     })

@@ -15,9 +15,9 @@ fn anns_draft(groups: [List<Name>] = [["bo"], ["cy"]], title: Title = "Lease") -
 
 fn State.stored(self) -> Packet { @packets.get("p") else panic("the test has added it") }
 
-fn State.put_recorded(edit self, take packet: Packet, take action: Action) {
+fn State.put_recorded(edit self, take packet: Packet, take action: Action, generation: Size = 0) {
   @packets.put("p", packet)
-  @record(fake_tx(""), "p", action)
+  @record(fake_tx(""), "p", action, generation)
 }
 
 fn lease(contents: Str) -> Document {
@@ -193,6 +193,7 @@ test "nothing is recorded that didn't happen, or at another time" {
     :resent(2),
     signing(0),
     declining(0),
+    :signer_changed(0),
     :withdrawn(""),
     :completed,
   )
@@ -258,6 +259,58 @@ test "only its sender resends a link, in its signer's turn, and with no change t
   }).contains("changes nothing")
 }
 
+fn changed(take packet: Packet, signer: Size = 0) -> Packet {
+  _ = packet.change_signer(signer, Person { name: "di", email: "di@example.com" })
+  packet
+}
+
+fn State.change_signer(edit self) {
+  var tx = fake_tx("ann")
+  @save(edit tx, "p", changed(@stored()), :signer_changed(0))
+}
+
+test "only its sender changes a signer, and that needs room" {
+  var before = each(with_draft(), with_open_packet())
+  expect broken_by("ann", before, state => state.change_signer()) == ""
+  expect broken_by(each("eve", ""), before, state => state.change_signer())
+    .contains("only its sender changes")
+
+  before.usage.put("ann", max_usage_per_sender)
+  expect broken_by("ann", before, state => state.change_signer()).contains("room")
+}
+
+test "a signer is changed only under an entry that says so, and no other signature ends" {
+  var before = with_open_packet(anns_draft([["bo", "cy"]]))
+  unsigned = before.stored()
+  before.put_recorded(signed(unsigned, 1), signing(1))
+  open = before.stored()
+  var replaced = changed(open)
+  _ = replaced.put_document(lease("v2"))
+  (packet, action) = each(
+    (changed(open), Action.signer_changed(1)),
+    (changed(changed(open), 1), Action.signer_changed(0)),
+    (changed(unsigned), Action.signer_changed(0)),
+    (replaced, Action.signer_changed(0)),
+    (replaced, Action.replaced(lease("v2"), lease("v1").digest)),
+  )
+
+  expect broken_by("ann", before, state => state.put_recorded(packet, action, 1))
+    .contains(misdescribed)
+}
+
+test "a former signer can't be forgotten, and no new entry is put under their name" {
+  var before = with_open_packet()
+  earlier = before.stored()
+  before.change_signer()
+  expect broken_by("ann", before, state => state.put_recorded(earlier, :signer_changed(0)))
+    .contains("keeps its title")
+
+  by_di = signed(before.stored())
+  expect broken_by("", before, state => state.put_recorded(by_di, signing(0), 1)) == ""
+  expect broken_by("", before, state => state.put_recorded(by_di, signing(0), each(0, 2)))
+    .contains("names whoever")
+}
+
 fn State.withdraw(edit self, recorded: Action = :withdrawn("Wrong rent")) {
   var packet = @stored()
   packet.withdraw("Wrong rent")
@@ -305,6 +358,7 @@ test "a sender who isn't listed can take no step, but their signers can" {
     broken_under(others, "ann", draft, state => state.put_recorded(sent(draft.stored()), :sent)),
     broken_under(others, "ann", open, state => state.upload("v2")),
     broken_under(others, "ann", open, state => state.resend_to(0)),
+    broken_under(others, "ann", open, state => state.change_signer()),
     broken_under(others, "ann", open, state => state.withdraw()),
   ] {
     expect broken.contains("only a listed sender")

@@ -1,6 +1,7 @@
-// The audit trail's entries. A signer is named by their position in the packet.
+// The audit trail's entries. A signer is named by their position in the packet and their
+// generation, which always lead to the same person.
 import ./notices { Recipient }
-import ./packet { Decline, Document }
+import ./packet { Decline, Document, Packet }
 
 pub type Action =
   | created
@@ -14,17 +15,30 @@ pub type Action =
   | completed
   | resent(signer: Size)
   | withdrawn(reason: Text)
+  | signer_changed(signer: Size)
 
-pub data Entry { at: Moment, action: Action }
+// `generation` is that of the signer whom it's about. For a change, that's the new one.
+pub data Entry { at: Moment, action: Action, generation: Size = 0 }
 
-// Returns the signer whom the entry is about, if it's about one.
-pub fn Entry.signer(self) -> Size? {
-  match @action {
+// Returns the position of the signer whom the action is about, if it's about one.
+pub fn Action.signer(self) -> Size? {
+  match self {
     :asked(signer) | :resent(signer) | :undelivered(:signer(signer)) | :signed(signer, _) => signer
+    :signer_changed(signer) => signer
     :declined(decline) => decline.signer
     :created | :added(_) | :replaced(_, _) | :sent | :undelivered(:sender) | :completed => none
     :withdrawn(_) => none
   }
+}
+
+// Returns the generation for the entry of a step that has left the packet like this.
+pub fn Action.generation_in(self, packet: Packet) -> Size {
+  if @signer() is some(index) { packet.signers[index].generation() } else { 0 }
+}
+
+// This is false for an entry about anyone who had that position before or since.
+pub fn Entry.is_about(self, signer: Size, generation: Size) -> Bool {
+  @action.signer() == some(signer) and @generation == generation
 }
 
 pub fn Entry.uploaded(self) -> Document? {

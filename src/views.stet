@@ -48,8 +48,9 @@ pub fn whole(id: Str, packet: Packet, entries: [Entry]) -> PacketView {
 
 // Only the sender is shown that a request didn't arrive. The signers' pages use `standing`.
 fn signer_status(packet: Packet, entries: [Entry], index: Size) -> Str {
+  generation = packet.signers[index].generation()
   if packet.is_turn_of(index)
-      and entries.last_where(entry => entry.signer() == some(index))?.action
+      and entries.last_where(entry => entry.is_about(index, generation))?.action
         is some(:undelivered(_)) {
     return "undelivered"
   }
@@ -75,12 +76,14 @@ fn status(packet: Packet) -> Str {
 
 pub data TrailView is Json { entries: List<EntryView> }
 
-// `who` is the address of the person who acted, or who was mailed.
+// `who` is the address of the person who acted, who was mailed, or who became a signer.
 pub data EntryView {
   at: Moment,
   action: Text,
   who: Text? = none,
   name: Text? = none,
+  old_who: Text? = none,
+  old_name: Text? = none,
   document: Document? = none,
   old_digest: Text? = none,
   digests: List<Text>? = none,
@@ -104,21 +107,32 @@ fn entry_view(packet: Packet, entry: Entry) -> EntryView {
       old_digest,
     }
     :sent => EntryView { at, action: "sent", who: sender }
-    :asked(signer) => about_signer(packet, at, "asked", signer)
-    :resent(signer) => about_signer(packet, at, "resent", signer)
+    :asked(signer) => about_signer(packet, entry, "asked", signer)
+    :resent(signer) => about_signer(packet, entry, "resent", signer)
     :undelivered(:sender) => EntryView { at, action: "undelivered", who: sender }
-    :undelivered(:signer(signer)) => about_signer(packet, at, "undelivered", signer)
-    :signed(signer, digests) => EntryView { ..about_signer(packet, at, "signed", signer), digests }
+    :undelivered(:signer(signer)) => about_signer(packet, entry, "undelivered", signer)
+    :signed(signer, digests) => EntryView {
+      ..about_signer(packet, entry, "signed", signer),
+      digests,
+    }
     :declined(decline) => EntryView {
-      ..about_signer(packet, at, "declined", decline.signer),
+      ..about_signer(packet, entry, "declined", decline.signer),
       reason: decline.reason,
+    }
+    :signer_changed(signer) => {
+      former = packet.signers[signer].person_of(entry.generation - 1)
+      EntryView {
+        ..about_signer(packet, entry, "signer_changed", signer),
+        old_who: former.email,
+        old_name: former.name,
+      }
     }
     :withdrawn(reason) => EntryView { at, action: "withdrawn", who: sender, reason }
     :completed => EntryView { at, action: "completed" }
   }
 }
 
-fn about_signer(packet: Packet, at: Moment, action: Str, signer: Size) -> EntryView {
-  person = packet.signers[signer].person
-  EntryView { at, action, who: person.email, name: person.name }
+fn about_signer(packet: Packet, entry: Entry, action: Str, signer: Size) -> EntryView {
+  person = packet.signers[signer].person_of(entry.generation)
+  EntryView { at: entry.at, action, who: person.email, name: person.name }
 }
