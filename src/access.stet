@@ -27,15 +27,21 @@ pub type Visit {
   pub readonly packet_id: Text,
   pub readonly packet: Packet,
   pub readonly signer: Size,
+  pub readonly generation: Size,
   pub readonly documents: List<Document>,  // the current ones that they may read
 }
 
 pub fn visit(state: State, token: Str) -> Visit {
-  claim succeeds == (state.link(token) is not none)
+  // A link works only while the signer whom it was made for has their position.
+  claim succeeds
+    == (state.link(token) is some(link)
+      and state.packets.row(link.packet_id) is some(packet)
+      and link.generation == packet.signers[link.signer].generation())
   claim if succeeds {
     state.link(token) is some(link)
       and result.packet_id == link.packet_id
       and result.signer == link.signer
+      and result.generation == link.generation
       and state.packets.row(link.packet_id) == some(result.packet)
   }
 
@@ -44,8 +50,12 @@ pub fn visit(state: State, token: Str) -> Visit {
     if result.packet.stage is :withdrawn(_) {
       every document in result.documents { result.packet.documents.has(document) }
         and every document in result.packet.documents {
-          result.documents.has(document)
-            == has_signed(state.trail(result.packet_id), result.signer, document.digest)
+          result.documents.has(document) == has_signed(
+            state.trail(result.packet_id),
+            result.signer,
+            result.generation,
+            document.digest,
+          )
         }
     } else {
       result.documents == result.packet.documents
@@ -55,23 +65,40 @@ pub fn visit(state: State, token: Str) -> Visit {
   link = state.link(token)
     else fail error.not_found("This link isn't valid. Please use the whole link from your email.")
   packet = state.packets.get(link.packet_id) else panic("no packet is ever removed")
+  if link.generation != packet.signers[link.signer].generation() {
+    fail error.new(410, "This link no longer works.", code: "link_stopped")
+  }
+
   var documents = copy packet.documents
   if packet.stage is :withdrawn(_) {
     entries = state.trail(link.packet_id)
-    documents = documents.filter(document => has_signed(entries, link.signer, document.digest))
+    documents = documents.filter(
+      document => has_signed(entries, link.signer, link.generation, document.digest)
+    )
   }
 
-  Visit { packet_id: link.packet_id, packet, signer: link.signer, documents }
+  Visit {
+    packet_id: link.packet_id,
+    packet,
+    signer: link.signer,
+    generation: link.generation,
+    documents,
+  }
 }
 
 // The signature may have ended since.
-fn has_signed(entries: [Entry], signer: Size, digest: Str) -> Bool {
+fn has_signed(entries: [Entry], signer: Size, generation: Size, digest: Str) -> Bool {
   claim result == any entry in entries {
-    entry.action is :signed(by, digests) and by == signer and digests.has(digest)
+    entry.action is :signed(by, digests)
+      and by == signer
+      and entry.generation == generation
+      and digests.has(digest)
   }
 
   entries.any(
-    entry => entry.action is :signed(by, digests) and by == signer and digests.has(digest)
+    entry => entry.action is :signed(_, digests)
+      and entry.is_about(signer, generation)
+      and digests.has(digest)
   )
 }
 
@@ -82,7 +109,10 @@ pub fn readable_document(state: State, visit: Visit, digest: Str, name: Str) -> 
   claim succeeds
     == (any document in visit.documents { document.digest == digest }
       or any entry in state.trail(visit.packet_id) {
-        entry.action is :signed(signer, digests) and signer == visit.signer and digests.has(digest)
+        entry.action is :signed(signer, digests)
+          and signer == visit.signer
+          and entry.generation == visit.generation
+          and digests.has(digest)
       })
 
   claim if succeeds { result.digest == digest }
@@ -108,8 +138,8 @@ pub fn readable_document(state: State, visit: Visit, digest: Str, name: Str) -> 
   if documents.first_where(it => it.digest == digest) is some(current) { return current }
 
   for entry in state.trail(visit.packet_id) {
-    :signed(signer, digests) = entry.action else continue
-    if signer == visit.signer and digests.find(digest) is some(position) {
+    :signed(_, digests) = entry.action else continue
+    if entry.is_about(visit.signer, visit.generation) and digests.find(digest) is some(position) {
       return Document { name: visit.packet.documents[position].name, digest }
     }
   }

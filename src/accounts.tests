@@ -99,6 +99,8 @@ test "an account that's no longer listed can only read, and its open packets go 
       ann.post("/packets/{unsent}/send", ""),
       helpers.resend(ann, id, 1),
       helpers.resend(ann, id, 2),
+      helpers.change_signer(ann, id, 1, "di"),
+      helpers.change_signer(ann, unsent, 1, "di"),
       helpers.withdraw(ann, id),
     ] {
       expect refused.status() == 403 and refused.text_at("error") == "not_a_sender"

@@ -30,7 +30,9 @@ type Outcome = sent | outdated | undelivered(reason: error.Error)
 fn deliver(mailer: Mailer, secret: [u8], job: jobs.Job<Queued>) -> Outcome {
   // A link is made only for the signer whom the letter is written to.
   claim before State.add_link(_, _, link) {
-    link.packet_id == job.value.packet_id and job.value.notice.to == :signer(link.signer)
+    link.packet_id == job.value.packet_id
+      and job.value.notice.to == :signer(link.signer)
+      and link.generation == job.value.notice.generation
   }
 
   claim before letters.write(packet, id, notice, _) {
@@ -81,7 +83,11 @@ fn save_link_if_current(queued: Queued, token: Str) -> Bool {
   database.change(rules.no_caller(), (state, _) => {
     if not queued.notice.is_current(packet_of(state, queued)) { return false }
     if state.link(token) is none {
-      state.add_link(token, Link { packet_id: queued.packet_id, signer })
+      state.add_link(token, Link {
+        packet_id: queued.packet_id,
+        signer,
+        generation: queued.notice.generation,
+      })
     }
 
     true
@@ -96,7 +102,11 @@ fn save_outcome(edit state: State, edit tx: Tx, queued: Queued, outcome: Outcome
     stored.queue_mail.calls.size == 1 and any stored.queue_mail(_, _, mail) returned _ {
       mail == Queued {
         packet_id: queued.packet_id,
-        notice: Notice { to: :sender, news: :undelivered(index) },
+        notice: Notice {
+          to: :sender,
+          news: :undelivered(index),
+          generation: queued.notice.generation,
+        },
       }
     }
   } else {

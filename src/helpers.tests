@@ -94,6 +94,18 @@ pub fn resend(sender: TestClient, id: Str, number: Int) -> Reply {
   sender.post("/packets/{id}/signers/{number}/resend", "")
 }
 
+// The address is the name's at example.com, unless one is given.
+pub fn change_signer(
+  sender: TestClient,
+  id: Str,
+  number: Int,
+  name: Str,
+  email: Str? = none,
+) -> Reply {
+  person = json.object().put("name", name).put("email", email else "{name}@example.com")
+  sender.put("/packets/{id}/signers/{number}", person.finish())
+}
+
 pub fn withdraw(sender: TestClient, id: Str, reason: Str? = none) -> Reply {
   body = if reason is some(text) { json.object().put("reason", text).finish() } else { "" }
   sender.post("/packets/{id}/withdraw", body)

@@ -8,7 +8,7 @@ import ./packet { Decline, Packet }
 pub fn write(packet: Packet, id: Str, notice: Notice, link: Str) -> Letter {
   claim smtp.Address.parse_international(match notice.to {
     :sender => packet.sender.email
-    :signer(index) => packet.signers[index].person.email
+    :signer(index) => packet.signers[index].person_of(notice.generation).email
   }) == some(result.to)
 
   (title, sender) = (packet.title, packet.sender.email)
@@ -37,11 +37,12 @@ pub fn write(packet: Packet, id: Str, notice: Notice, link: Str) -> Letter {
       "Everyone has signed \"{title}\". You can now download it with its audit trail.",
     )
     :undelivered(signer) => {
-      person = packet.signers[signer].person
+      person = packet.signers[signer].person_of(notice.generation)
+      verb = if notice.generation == packet.signers[signer].generation() { "is" } else { "was" }
       (
         "Couldn't deliver: {title}",
         "The request to sign \"{title}\" couldn't be delivered to {quote(person.name)} <{person.email}>, "
-          + "who is signer {signer + 1} of packet {id}.",
+          + "who {verb} signer {signer + 1} of packet {id}.",
       )
     }
   }
@@ -49,7 +50,7 @@ pub fn write(packet: Packet, id: Str, notice: Notice, link: Str) -> Letter {
   (greeting, to) = match notice.to {
     :sender => ("Hello,", copy sender)
     :signer(index) => {
-      person = packet.signers[index].person
+      person = packet.signers[index].person_of(notice.generation)
       ("Hello {person.name},", copy person.email)
     }
   }

@@ -23,9 +23,11 @@ import ./state { database, State }
 
 // Only a signer's link can sign or decline for them. `State.rules` lets neither happen without its
 // audit entry, and that's never written until a link has led to the same packet and signer.
-claim before State.record(_, _, id, action, _) {
+claim before State.record(_, _, id, action, generation) {
   if action is :signed(signer, _) | :declined(Decline { signer, .. }) {
-    any access.visit returned visit { visit.packet_id == id and visit.signer == signer }
+    any access.visit returned visit {
+      visit.packet_id == id and visit.signer == signer and visit.generation == generation
+    }
   }
 }
 

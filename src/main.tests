@@ -17,8 +17,9 @@ fn set_up_customer(name: Str) -> Customer {
   (signer, terms) = ("{name}-signer", "{name}'s terms")
   for ending in ["signed", "declined", "withdrawn", "open"] {
     since = checkpoint()
-    id = draft(owner, signer, title: "{name}'s lease").text_at("id")
+    id = draft(owner, "{name}-typo", title: "{name}'s lease").text_at("id")
     _ = upload(owner, id, terms)
+    expect helpers.change_signer(owner, id, 1, signer).status() == 200
     _ = owner.post("/packets/{id}/send", "")
     path = link(since, signer)
     _ = anonymous().get(path)
@@ -215,13 +216,14 @@ test "with an idempotency key, a write stores at most twice the room that it tak
     ann = sign_up("ann")
     scenarios.set_peer("smtp", :down)
     var id = ""
-    for key, step in ["draft", "v1", "v1", "v2", "send", "v2", "v3", "resend"] {
+    for key, step in ["draft", "v1", "v1", "v2", "send", "v2", "v3", "resend", "change", "change"] {
       (stored, counted) = (bytes_in_every_table(), counted_bytes())
       keyed = ann.with_header("idempotency-key", "{key}")
       match step {
         "draft" => id = draft(keyed, "bo ".repeat(100)).text_at("id")
         "send" => expect keyed.post("/packets/{id}/send", "").status() == 200
         "resend" => expect helpers.resend(keyed, id, 1).status() == 200
+        "change" => expect helpers.change_signer(keyed, id, 1, "di").status() == 200
         else => expect upload(keyed, id, step).status() is 200 | 201
       }
 

@@ -15,7 +15,16 @@ pub type News =
   | undelivered(signer: Size)
   | withdrawn
 
-pub data Notice { to: Recipient, news: News }
+// `generation` is that of the signer whom it's to or about.
+pub data Notice { to: Recipient, news: News, generation: Size = 0 }
+
+// It's for whoever has that position now.
+pub fn to_signer(packet: Packet, index: Size, news: News) -> Notice {
+  require index < packet.signers.size
+  claim result == Notice { to: :signer(index), news, generation: packet.signers[index].former.size }
+
+  Notice { to: :signer(index), news, generation: packet.signers[index].generation() }
+}
 
 // Returns the notices for a step that took a packet from `before` to `after`.
 pub fn for_step(before: Packet, after: Packet) -> List<Notice> {
@@ -24,7 +33,10 @@ pub fn for_step(before: Packet, after: Packet) -> List<Notice> {
   // Only those whose turn it is are asked.
   claim every notice in result {
     if notice.news is :ask | :ask_again {
-      notice.to is :signer(index) and index < after.signers.size and after.is_turn_of(index)
+      notice.to is :signer(index)
+        and index < after.signers.size
+        and after.is_turn_of(index)
+        and notice.generation == after.signers[index].generation()
     }
   }
 
@@ -41,9 +53,16 @@ pub fn for_step(before: Packet, after: Packet) -> List<Notice> {
     }
   }
 
+  // A new signer is asked as soon as it's their turn, and not as if they had been before.
+  claim every index in 0..after.signers.size {
+    if after.is_turn_of(index) and is_changed(before, after, index) {
+      result.has(to_signer(after, index, :ask))
+    }
+  }
+
   // Those who were asked are told of a decline, and no other signer is.
   claim every index in 0..after.signers.size {
-    result.has(Notice { to: :signer(index), news: :voided })
+    result.has(to_signer(after, index, :voided))
       == (after.stage is :voided(_) and after.signers[index].was_asked)
   }
 
@@ -51,7 +70,7 @@ pub fn for_step(before: Packet, after: Packet) -> List<Notice> {
 
   // They're told of a withdrawal too, and that's all the mail that it causes.
   claim every index in 0..after.signers.size {
-    result.has(Notice { to: :signer(index), news: :withdrawn })
+    result.has(to_signer(after, index, :withdrawn))
       == (after.stage is :withdrawn(_) and after.signers[index].was_asked)
   }
 
@@ -62,7 +81,7 @@ pub fn for_step(before: Packet, after: Packet) -> List<Notice> {
   // The sender and every signer are told when it's complete, and not before.
   claim result.has(Notice { to: :sender, news: :completed }) == (after.stage is :complete)
   claim every index in 0..after.signers.size {
-    result.has(Notice { to: :signer(index), news: :completed }) == (after.stage is :complete)
+    result.has(to_signer(after, index, :completed)) == (after.stage is :complete)
   }
 
   // Nobody is mailed twice for one step, and no notice is for someone who isn't in the packet.
@@ -82,11 +101,13 @@ pub fn for_step(before: Packet, after: Packet) -> List<Notice> {
   if after.stage is :withdrawn(_) { return tell_signers(after, :withdrawn) }
 
   after.newly_due(before).map(index => {
-    Notice {
-      to: :signer(index),
-      news: if before.signers[index].was_asked { :ask_again } else { :ask },
-    }
+    was_asked = before.signers[index].was_asked and not is_changed(before, after, index)
+    to_signer(after, index, if was_asked { :ask_again } else { :ask })
   })
+}
+
+fn is_changed(before: Packet, after: Packet, index: Size) -> Bool {
+  after.signers[index].generation() != before.signers[index].generation()
 }
 
 fn tell_everyone(packet: Packet, news: News) -> List<Notice> {
@@ -97,7 +118,7 @@ fn tell_everyone(packet: Packet, news: News) -> List<Notice> {
 fn tell_signers(packet: Packet, news: News) -> List<Notice> {
   var all = List<Notice>()
   for index, signer in packet.signers {
-    if signer.was_asked { all.push(Notice { to: :signer(index), news }) }
+    if signer.was_asked { all.push(to_signer(packet, index, news)) }
   }
 
   all
@@ -108,17 +129,25 @@ fn tell_signers(packet: Packet, news: News) -> List<Notice> {
 pub fn Notice.if_given_up(self) -> Notice? {
   :signer(index) = @to else return none
   match @news {
-    :ask | :ask_again | :remind => Notice { to: :sender, news: :undelivered(index) }
+    :ask | :ask_again | :remind => Notice {
+      to: :sender,
+      news: :undelivered(index),
+      generation: @generation,
+    }
     :voided | :completed | :undelivered(_) | :withdrawn => none
   }
 }
 
-// A request to sign can wait in the queue until after its signer's turn has ended.
+// A request to sign can wait in the queue until after its signer's turn has ended, or they
+// have been changed.
 pub fn Notice.is_current(self, packet: Packet) -> Bool {
   claim if result and @news is :ask | :ask_again | :remind {
     @to is :signer(index) and packet.is_turn_of(index)
   }
 
+  claim if result and @to is :signer(index) { @generation == packet.signers[index].generation() }
+
+  if @to is :signer(index) and @generation != packet.signers[index].generation() { return false }
   match @news {
     :ask | :ask_again | :remind => @to is :signer(index) and packet.is_turn_of(index)
     :voided => packet.stage is :voided(_)

@@ -1,5 +1,6 @@
 // A packet, and the rules of signing it. Nothing here uses a port. A signer is named by their
 // position in `Packet.signers`, and by their generation if they may have been changed since.
+import json { Json }
 import server/store
 import ./fields { Email, FileName, Name, Title }
 
@@ -7,7 +8,7 @@ pub const max_signers = 100
 pub const max_documents = 50
 
 pub data Sender { id: Text, email: Text }
-pub data Person { name: Name, email: Email }
+pub data Person is Json { name: Name, email: Email }
 
 // The digest is the file's SHA-256, in hex.
 pub data Document { name: FileName, digest: Text }

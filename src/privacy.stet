@@ -67,12 +67,13 @@ pub fn link_changes_no_letter_to_sender(
   packet: Packet,
   id: Str,
   news: News,
+  generation: Size,
   link: Str,
   other_link: Str,
 ) -> Bool {
   claim result
 
-  notice = Notice { to: :sender, news }
+  notice = Notice { to: :sender, news, generation }
   first = letters.write(packet, id, notice, link)
   second = letters.write(packet, id, notice, other_link)
   first.subject == second.subject and first.text == second.text

@@ -17,6 +17,7 @@ pub fn add_routes(edit router: http.Router<Text>) {
   router.write("POST /packets", create)
   router.write("POST /packets/:id/send", send)
   router.write("POST /packets/:id/signers/:number/resend", resend)
+  router.write("PUT /packets/:id/signers/:number", put_signer)
   router.write("POST /packets/:id/withdraw", withdraw)
   router.read("GET /packets", list)
   router.read("GET /packets/:id", show)
@@ -48,17 +49,42 @@ fn send(caller: SignedIn<Text>, request: Request, id: Str) -> Response {
 }
 
 // `number` counts the packet's signers from 1.
+fn position_of(packet: Packet, number: Int) -> Size {
+  claim if succeeds { result == number - 1 and result < packet.signers.size }
+
+  if number < 1 or number > packet.signers.size { fail error.not_found() }
+  number - 1
+}
+
 fn resend(caller: SignedIn<Text>, request: Request, id: Str, number: Int) -> Response {
   database.write(request, caller, (state, tx) => {
     packet = access.packet_to_change(state, tx.user_id, id)
-    if number < 1 or number > packet.signers.size { fail error.not_found() }
-    signer = number - 1
+    signer = position_of(packet, number)
     packet.check_may_resend(signer) catch refusal { fail refusals.about_signer(refusal) }
     room.check_trail(state.trail_size(id))
     state.resend(edit tx, id, signer)
 
     // As with an upload, the reply is too large to keep for a repeat of its idempotency key.
     tx.mark_response_secret()
+    http.json_of(200, views.whole(id, packet, state.trail(id)))
+  })
+}
+
+fn put_signer(
+  caller: SignedIn<Text>,
+  request: Request,
+  id: Str,
+  number: Int,
+  person: Person,
+) -> Response {
+  database.write(request, caller, (state, tx) => {
+    var packet = access.packet_to_change(state, tx.user_id, id)
+    signer = position_of(packet, number)
+    is_new = refusals.as_http(() => packet.change_signer(signer, person))
+    room.check_trail(state.trail_size(id))
+    if is_new { state.save(edit tx, id, packet, :signer_changed(signer)) }
+
+    tx.mark_response_secret()  // as for a resend
     http.json_of(200, views.whole(id, packet, state.trail(id)))
   })
 }

@@ -1,8 +1,8 @@
 import tasks
 import server/scenarios { anonymous, checkpoint, kill, set_peer, start, stored_rows, wait }
 import ./helpers {
-  draft, link, refusal_of, send_packet, sign, sign_up, standings, status, story, subjects,
-  with_server,
+  change_signer, draft, link, refusal_of, send_packet, sign, sign_up, standings, status, story,
+  subjects, with_server,
 }
 
 with scenarios
@@ -145,7 +145,7 @@ test "a resend at the same time as a signature is recorded before it, or refused
   })
 }
 
-test "a trail of 2,000 entries takes no more resends, but can be withdrawn" {
+test "a trail of 2,000 entries takes no more resends or changes, but can be withdrawn" {
   set_time_limit(120s)
   with_server(() => {
     ann = sign_up("ann")
@@ -156,7 +156,119 @@ test "a trail of 2,000 entries takes no more resends, but can be withdrawn" {
     expect helpers.resend(ann, id, 1).status() == 200
     expect ann.get("/packets/{id}/trail").int_at("entries.size") == 2_000
     expect refusal(ann, id, 1) == "409 too_many_changes"
+    expect refusal_of(() => change_signer(ann, id, 1, "di")) == "409 too_many_changes"
     expect helpers.withdraw(ann, id).status() == 200
+  })
+}
+
+// ## Changing a signer
+
+test "a new signer is asked at once, and the former one's link stops" {
+  with_server(() => {
+    ann = sign_up("ann")
+    at_first = checkpoint()
+    id = send_packet(ann, "al cy, bo, ed")
+    al = link(at_first, "al")
+
+    since = checkpoint()
+    reply = change_signer(ann, id, 1, "di")
+    expect reply.status() == 200 and standings(reply) == "asked asked waiting waiting"
+    expect reply.json_at("signers.0")
+      == `{"name":"di","email":"di@example.com","group":1,"status":"asked"}`
+    expect subjects(since, "di") == ["Please sign: Lease"]
+
+    for _ in 0..2 {
+      for stopped in [
+        anonymous().get(al),
+        anonymous().get("{al}/files/{helpers.digest("v1")}"),
+        anonymous().get("{al}/certificate"),
+        sign(al),
+        helpers.decline(al),
+      ] {
+        expect stopped.status() == 410 and stopped.body.contains("This link no longer works.")
+        expect not stopped.contains("Lease")
+      }
+
+      kill()
+      start([])
+    }
+
+    trail = story(ann, id)
+    expect trail.ends_with("sent ann, asked al, asked cy, signer_changed di, asked di")
+    expect ann.get("/packets/{id}/trail")
+      .json_at("entries.5")
+      .ends_with(`"who":"di@example.com","name":"di","old_who":"al@example.com","old_name":"al"}`)
+
+    later = checkpoint()
+    expect change_signer(ann, id, 1, "di").status() == 200 and story(ann, id) == trail
+    wait(2s)
+    expect later.outgoing_calls("MAIL").is_empty()
+  })
+}
+
+test "a new signer inherits no file, and neither does someone who's put back or renamed" {
+  with_server(() => {
+    ann = sign_up("ann")
+    at_first = checkpoint()
+    id = send_packet(ann, "al cy, bo, ed")
+    _ = sign(link(at_first, "al"))
+    _ = helpers.upload(ann, id, "v2")
+    var stopped = helpers.links(at_first, "al")
+    (old_file, new_file) = ("files/{helpers.digest("v1")}", "files/{helpers.digest("v2")}")
+
+    for (name, mailbox) in [("di", "di"), ("al", "al"), ("Alan", "al")] {
+      since = checkpoint()
+      expect change_signer(ann, id, 1, name, "{mailbox}@example.com").status() == 200
+      expect subjects(since, mailbox) == ["Please sign: Lease"]
+      path = link(since, mailbox)
+      expect anonymous().get("{path}/{new_file}").body == "v2"
+      expect anonymous().get("{path}/{old_file}").status() == 404
+      for earlier in stopped { expect anonymous().get(earlier).status() == 410 }
+      stopped.push(path)
+    }
+  })
+}
+
+test "only the sender can change a signer, to a valid one, and a draft mails nobody" {
+  with_server(() => {
+    (ann, eve) = (sign_up("ann"), sign_up("eve"))
+    id = send_packet(ann, "al cy, bo, ed")
+    for number in [0, 5, -1, Int.min_value(), Int.max_value()] {
+      expect refusal_of(() => change_signer(ann, id, number, "di")) == "404 not_found"
+    }
+
+    expect refusal_of(() => change_signer(eve, id, 1, "di")) == "404 not_found"
+    expect refusal_of(() => change_signer(ann, id, 1, "al", "al")).starts_with("400 ")
+    expect change_signer(ann, id, 1, "a\nb", "al@example.com").text_at("field") == "name"
+
+    since = checkpoint()
+    unsent = draft(ann, "al").text_at("id")
+    keyed = ann.with_header("idempotency-key", "k")
+    expect standings(change_signer(keyed, unsent, 1, "di")) == "waiting"
+    expect refusal_of(() => change_signer(keyed, unsent, 1, "di")) == "409 already_done"
+    expect since.outgoing_calls("MAIL").is_empty()
+
+    _ = helpers.upload(ann, unsent, "v1")
+    _ = ann.post("/packets/{unsent}/send", "")
+    expect helpers.resend(ann, unsent, 1).status() == 200
+    expect helpers.links(since, "di").size == 2 and since.outgoing_calls("MAIL").size == 2
+    expect story(ann, unsent)
+      == "created ann, signer_changed di, added ann, sent ann, asked di, resent di"
+  })
+}
+
+test "of a last signature and a change of that signer at the same time, just one is taken" {
+  with_server(() => {
+    ann = sign_up("ann")
+    since = checkpoint()
+    id = send_packet(ann, "al")
+    al = link(since, "al")
+    (signed, changed) =
+      simulate(only: [], () => tasks.all(() => sign(al), () => change_signer(ann, id, 1, "di")))
+    outcome =
+      "{signed.status()} {changed.status()} {story(ann, id).cut_text("asked al, ").1 else ""}"
+    expect outcome == "303 409 signed al, completed"
+      or outcome == "410 200 signer_changed di, asked di"
   })
 }
 
@@ -194,6 +306,7 @@ test "a withdrawal ends the packet, and those who were asked are told why" {
 
     expect refusal_of(() => helpers.upload(ann, id, "v2")) == "409 withdrawn"
     expect refusal(ann, id, 2) == "409 withdrawn"
+    expect refusal_of(() => change_signer(ann, id, 2, "di")) == "409 withdrawn"
     expect refusal_of(() => helpers.withdraw(ann, id)) == "409 withdrawn"
     expect refusal_of(() => ann.get("/packets/{id}/certificate")) == "409 not_complete"
   })

@@ -5,7 +5,7 @@ import server/jobs { Queue }
 import server/saved_state { Tx }
 import server/store
 import ./changes
-import ./notices { Notice, Outbox, Queued }
+import ./notices { Outbox, Queued }
 import ./packet { Packet }
 import ./room
 import ./senders
@@ -23,7 +23,7 @@ pub PacketIndexes is store.Indexes<Text, Packet> {
 }
 
 // Whom a mailed link is for.
-pub data Link { packet_id: Text, signer: Size }
+pub data Link { packet_id: Text, signer: Size, generation: Size = 0 }
 
 pub type State {
   pub readonly packets: store.Table<Text, Packet, store.InMemory, PacketIndexes> = store.Table(),
@@ -125,22 +125,31 @@ pub fn State.resend(edit self, edit tx: Tx, packet_id: Str, signer: Size) {
       generation: was.signers[signer].generation(),
     })
 
-  claim queue_mail.calls.size == 1 and any queue_mail(_, _, queued) returned _ {
-    queued == Queued { packet_id, notice: Notice { to: :signer(signer), news: :remind } }
-  }
+  claim queue_mail.calls.size == 1
+    and (old self).packets.row(packet_id) is some(was)
+    and any queue_mail(_, _, queued) returned _ {
+      queued == Queued { packet_id, notice: notices.to_signer(was, signer, :remind) }
+    }
 
   packet = @packets.get(packet_id) else panic("no packet is ever removed")
   @count_usage(:resent(signer), packet)
   @record(tx, packet_id, :resent(signer), packet.signers[signer].generation())
-  notice = Notice { to: :signer(signer), news: :remind }
+  notice = notices.to_signer(packet, signer, :remind)
   queue_mail(edit tx, packet.sender.id, Queued { packet_id, notice })
 }
 
 // Records that a mail won't be tried again, and tells the sender if it was a request to sign.
 pub fn State.give_up(edit self, edit tx: Tx, queued: Queued) {
+  // The entry is about whoever the mail was for, even if they have since been changed.
+  claim @entries.row((queued.packet_id, (old self).trail_size(queued.packet_id))) == some(Entry {
+    at: old tx.now,
+    action: :undelivered(queued.notice.to),
+    generation: queued.notice.generation,
+  })
+
   packet_id = queued.packet_id
   packet = @packets.get(packet_id) else panic("no packet is ever removed")
-  @record(tx, packet_id, :undelivered(queued.notice.to))
+  @record(tx, packet_id, :undelivered(queued.notice.to), queued.notice.generation)
   if queued.notice.if_given_up() is some(notice) {
     queue_mail(edit tx, packet.sender.id, Queued { packet_id, notice })
   }
@@ -321,6 +330,7 @@ pub State is saved_state.Stored {
         and now is some(link)
         and packets.get(link.packet_id) is some(packet)
         and (packet.is_turn_of(link.signer) or packet.stage is :complete)
+        and link.generation == packet.signers[link.signer].generation()
     })
 
     kept_in_turn = tx.keeps_rule(

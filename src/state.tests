@@ -395,6 +395,17 @@ test "a later group gets no link" {
     .contains("signer's turn")
 }
 
+test "a link is made only for whoever has the position" {
+  var before = with_open_packet()
+  before.change_signer()
+  link = Link { packet_id: "p", signer: 0, generation: 1 }
+  expect broken_by("", before, state => state.add_link("t", link)) == ""
+  expect broken_by("", before, state => state.add_link("t", Link {
+    ..link,
+    generation: each(0, 2),
+  })).contains("signer's turn")
+}
+
 test "a sender has at most 10,000 packets" {
   var before = State {}
   (tx, packet) = (fake_tx("ann"), anns_draft())
