@@ -98,7 +98,11 @@ fn save_outcome(edit state: State, edit tx: Tx, queued: Queued, outcome: Outcome
   // The sender is mailed, once, about each request to sign that's given up on, and about no other.
   claim if outcome is :undelivered(_)
       and queued.notice.to is :signer(index)
-      and queued.notice.news is not :voided | :completed | :undelivered(_) | :withdrawn {
+      and queued.notice.news is not :voided
+        | :completed
+        | :undelivered(_)
+        | :withdrawn
+        | :dismissed {
     stored.queue_mail.calls.size == 1 and any stored.queue_mail(_, _, mail) returned _ {
       mail == Queued {
         packet_id: queued.packet_id,

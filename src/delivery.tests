@@ -4,7 +4,8 @@ import server/scenarios {
   move_clock, power_loss, set_peer, start, wait,
 }
 import ./helpers {
-  draft, link, mails_to, send_packet, sign_up, standings, status, story, subjects, with_server,
+  change_signer, draft, link, mails_to, send_packet, sign_up, standings, status, story, subjects,
+  with_server,
 }
 
 with scenarios
@@ -328,5 +329,114 @@ test "mail goes through a relay that needs a login" {
     scenarios.kill()
     start(["SMTP_LOGIN=office:secret@{scenarios.mail_relay_address("smtp").cut_last(':').0}"])
     expect not helpers.mailed_code("ann").is_empty()
+  })
+}
+
+// ## Mail about a signer who is changed
+
+test "a former signer isn't told if the new address differs only in letter case" {
+  (before, after) = each(("al", "AL"), ("Al", "al"))
+  with_server(() => {
+    ann = sign_up("ann")
+    at_first = checkpoint()
+    id = send_packet(ann, before)
+    wait(2s)
+    expect at_first.outgoing_calls("MAIL").size == 1
+
+    since = checkpoint()
+    expect change_signer(ann, id, 1, before, "{after}@Example.com").status() == 200
+    wait(2s)
+    expect since.outgoing_calls("MAIL").map(mail => mail.header("subject"))
+      == ["Please sign: Lease"]
+  })
+}
+
+test "a mail to a former signer that fails is put under their name, and causes no other" {
+  with_server(() => {
+    ann = sign_up("ann")
+    since = checkpoint()
+    helpers.refuse_mail_to("al")
+    id = send_packet(ann, "al cy, bo, ed")
+    expect subjects(since, "ann") == ["Couldn't deliver: Lease"]
+    expect standings(ann.get("/packets/{id}")) == "undelivered asked waiting waiting"
+
+    expect standings(change_signer(ann, id, 1, "al", "al@example.org")).starts_with("asked ")
+    expect subjects(since, "ann").size == 1
+    expect since.outgoing_calls("MAIL al@example.org").map(mail => mail.header("subject"))
+      == ["Please sign: Lease"]
+    expect story(ann, id).ends_with("undelivered al, signer_changed al, asked al, undelivered al")
+    expect ann.get("/packets/{id}/trail").text_at("entries.8.who") == "al@example.com"
+    expect standings(ann.get("/packets/{id}")) == "asked asked waiting waiting"
+  })
+}
+
+test "a request that fails after its signer was changed is still about the former one" {
+  with_server(() => {
+    var ann = sign_up("ann")
+    since = checkpoint()
+    set_peer("smtp", :down)
+    id = send_packet(ann, "al")
+    wait(11m, jumps: 10)
+
+    // The relay reads the last try, and hasn't answered by the time of the change.
+    set_peer("smtp", :slow(11m))
+    move_clock(day * 30)
+    expect becomes_true(15m, () => not mails_to(since, "al").is_empty())
+    set_peer("smtp", :ok)
+    ann = helpers.log_in("ann")
+    expect change_signer(ann, id, 1, "di").status() == 200
+
+    wait(30m, jumps: 20)
+    expect story(ann, id).ends_with("asked al, signer_changed di, asked di, undelivered al")
+    expect standings(ann.get("/packets/{id}")) == "asked"
+    expect subjects(since, "ann") == ["Couldn't deliver: Lease"]
+    expect mails_to(since, "ann")[0].body.contains(`"al" <al@example.com>, who was signer 1`)
+  })
+}
+
+test "a new signer inherits no waiting mail, and a former one hears no more" {
+  with_server(() => {
+    ann = sign_up("ann")
+    at_first = checkpoint()
+    set_peer("smtp", :down)
+    id = send_packet(ann, "al cy, bo, ed")
+    expect helpers.resend(ann, id, 1).status() == 200
+    for (number, name) in [(1, "di"), (3, "flo")] {
+      expect change_signer(ann, id, number, name).status() == 200
+    }
+
+    set_peer("smtp", :ok)
+    wait(15m, jumps: 10)
+    for name in ["di", "cy"] { expect subjects(at_first, name) == ["Please sign: Lease"] }
+    expect subjects(at_first, "al") == ["No longer needed: Lease"]
+    expect at_first.outgoing_calls("MAIL").size == 3
+
+    since = checkpoint()
+    expect helpers.decline(link(at_first, "cy")).status() == 303
+    for name in ["ann", "di", "cy"] { expect subjects(since, name) == ["Voided: Lease"] }
+    expect since.outgoing_calls("MAIL").size == 3
+    expect helpers.refusal_of(() => change_signer(ann, id, 1, "al")) == "409 voided"
+    expect helpers.refusal_of(() => helpers.withdraw(ann, id)) == "409 voided"
+  })
+}
+
+test "a request that's overtaken by a change is dropped, or else has a link that's stopped" {
+  with_server(() => {
+    ann = sign_up("ann")
+    since = checkpoint()
+    id = send_packet(ann, "bo, al")
+    bo = link(since, "bo")
+    _ = simulate(
+      only: [],
+      () => tasks.all(() => helpers.sign(bo), () => change_signer(ann, id, 2, "di")),
+    )
+
+    expect subjects(since, "di") == ["Please sign: Lease"]
+    for mail in mails_to(since, "al") {
+      if mail.header("subject") == "No longer needed: Lease" { continue }
+      expect helpers.sign(helpers.link_in(mail)).status() == 410
+    }
+
+    expect helpers.sign(link(since, "di")).status() == 303 and status(ann, id) == "complete"
   })
 }

@@ -20,6 +20,18 @@ pub fn on_one_line(reason: Str) -> Text {
   unicode.trim(parts.filter(part => not part.is_empty()).join(" "))
 }
 
+// Puts an address in lower case, to compare it.
+// No other letter becomes an ASCII one, or a stranger's offİce.example would be office.example.
+pub fn lower(text: Str) -> Text {
+  var lowered = ""
+  for char in text.chars {
+    small = unicode.lower_char(char)
+    lowered.push_char(if small.utf8_size() == 1 and char.utf8_size() > 1 { char } else { small })
+  }
+
+  lowered
+}
+
 fn is_line(text: Str, max_chars: Int) -> Bool {
   not unicode.trim(text).is_empty()
     and text.char_count() <= max_chars

@@ -141,7 +141,7 @@ pub fn link(since: Checkpoint, name: Str) -> Text {
   link_in(mails_to(since, name).last() else panic("{name} has no mail"))
 }
 
-fn link_in(mail: OutgoingCall) -> Text {
+pub fn link_in(mail: OutgoingCall) -> Text {
   url = mail.body.words().first_where(word => word.contains("/sign/")) else panic("it has no link")
   url.strip_prefix("http://localhost:8090") else panic("the link leads to another site")
 }

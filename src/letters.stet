@@ -32,6 +32,11 @@ pub fn write(packet: Packet, id: Str, notice: Notice, link: Str) -> Letter {
       :withdrawn(reason) = packet.stage else panic("a withdrawn packet stays withdrawn")
       ("Withdrawn: {title}", why_withdrawn(packet, reason))
     }
+    :dismissed => (
+      "No longer needed: {title}",
+      "{sender} has changed who signs \"{title}\". The request that you were sent has ended, and its "
+        + "link no longer works. If you had signed, that signature no longer counts.",
+    )
     :completed => (
       "Signed by everyone: {title}",
       "Everyone has signed \"{title}\". You can now download it with its audit trail.",

@@ -207,6 +207,35 @@ test "a resend takes room for all that it stores, whatever becomes of its mail" 
   })
 }
 
+test "a change of signer takes room for all that it stores, and for signing again" {
+  set_time_limit(120s)
+  with_server(() => {
+    ann = sign_up("ann")
+    since = checkpoint()
+    id = draft(ann, "al, {"bo ".repeat(10)}, ed").text_at("id")
+    for i in 0..20 { _ = upload(ann, id, "v1", name: "{i}.txt") }
+    for i in 0..20 {
+      _ = helpers.change_signer(ann, id, 1, "{i}{"𝒜".repeat(98)}", "al@example.com")
+    }
+
+    expect_rows_are_counted()
+
+    _ = ann.post("/packets/{id}/send", "")
+    form = "digests={List.filled(20, digest("v1")).join(",")}"
+    for i in 0..8 {
+      expect helpers.change_signer(ann, id, 1, "𝒜".repeat(100), "{i}@example.com").status() == 200
+      counted = counted_bytes()
+      expect anonymous().post("{link(since, "{i}")}/sign", form, :form).status() == 303
+      for path in helpers.links(since, "bo").last_items(10) {
+        expect anonymous().post("{path}/sign", form, :form).status() == 303
+      }
+
+      expect counted_bytes() == counted
+      expect_rows_are_counted()
+    }
+  })
+}
+
 fn bytes_in_every_table() -> Int {
   scenarios.stored_rows().sum(row => row.key.size + row.value.size)
 }
@@ -311,5 +340,29 @@ test "whatever fails, a sender hears of a request that was refused" {
     if reply.end is not :status(303) { _ = sign(bo) }
     expect scenarios.becomes_true(30m, () => not mails_to(since, "ann").is_empty())
     expect story(ann, id).ends_with("signed bo, asked cy, undelivered cy")
+  })
+}
+
+test "whatever fails, a change of signer stops the old link, and both people are mailed" {
+  set_time_limit(5m)
+  with_server(() => {
+    ann = sign_up("ann")
+    at_first = checkpoint()
+    id = send_packet(ann, "al")
+    al = link(at_first, "al")
+    since = checkpoint()
+    reply = simulate(() => {
+      changed = helpers.change_signer(ann, id, 1, "di")
+      wait(1s)
+      changed
+    })
+
+    if reply.end is not :status(200) { _ = helpers.change_signer(ann, id, 1, "di") }
+    expect story(ann, id).ends_with("asked al, signer_changed di, asked di")
+    expect scenarios.becomes_true(
+      30m,
+      () => ["al", "di"].all(name => not mails_to(since, name).is_empty()),
+    )
+    expect sign(al).status() == 410 and sign(link(since, "di")).status() == 303
   })
 }

@@ -2,6 +2,7 @@
 import json { Json }
 import system
 import server/jobs
+import ./fields
 import ./packet { Packet }
 
 pub type Recipient = sender | signer(Size)
@@ -14,6 +15,7 @@ pub type News =
   | completed
   | undelivered(signer: Size)
   | withdrawn
+  | dismissed
 
 // `generation` is that of the signer whom it's to or about.
 pub data Notice { to: Recipient, news: News, generation: Size = 0 }
@@ -60,6 +62,24 @@ pub fn for_step(before: Packet, after: Packet) -> List<Notice> {
     }
   }
 
+  // A former signer who had been asked is told, unless the new one has their address. That's all
+  // that a former signer is sent, and nobody else is told so.
+  claim every index in 0..after.signers.size {
+    if after.stage is :open {
+      result.has(to_signer(before, index, :dismissed)) == is_dismissed(before, after, index)
+    }
+  }
+
+  claim every notice in result {
+    if notice.to is :signer(index) {
+      if notice.news is :dismissed {
+        is_dismissed(before, after, index) and notice == to_signer(before, index, :dismissed)
+      } else {
+        notice.generation == after.signers[index].generation()
+      }
+    }
+  }
+
   // Those who were asked are told of a decline, and no other signer is.
   claim every index in 0..after.signers.size {
     result.has(to_signer(after, index, :voided))
@@ -86,7 +106,9 @@ pub fn for_step(before: Packet, after: Packet) -> List<Notice> {
 
   // Nobody is mailed twice for one step, and no notice is for someone who isn't in the packet.
   claim every i in 0..result.size {
-    every j in 0..i { result[j].to != result[i].to }
+    every j in 0..i {
+      result[j].to != result[i].to or result[j].generation != result[i].generation
+    }
   }
 
   claim every notice in result {
@@ -100,10 +122,28 @@ pub fn for_step(before: Packet, after: Packet) -> List<Notice> {
   if after.stage is :complete { return tell_everyone(after, :completed) }
   if after.stage is :withdrawn(_) { return tell_signers(after, :withdrawn) }
 
-  after.newly_due(before).map(index => {
+  requests = after.newly_due(before).map(index => {
     was_asked = before.signers[index].was_asked and not is_changed(before, after, index)
     to_signer(after, index, if was_asked { :ask_again } else { :ask })
   })
+
+  tell_former(before, after) + requests
+}
+
+fn tell_former(before: Packet, after: Packet) -> List<Notice> {
+  var all = List<Notice>()
+  for index in 0..before.signers.size {
+    if is_dismissed(before, after, index) { all.push(to_signer(before, index, :dismissed)) }
+  }
+
+  all
+}
+
+fn is_dismissed(before: Packet, after: Packet, index: Size) -> Bool {
+  (was, now) = (before.signers[index], after.signers[index])
+  is_changed(before, after, index)
+    and was.was_asked
+    and fields.lower(was.person.email) != fields.lower(now.person.email)
 }
 
 fn is_changed(before: Packet, after: Packet, index: Size) -> Bool {
@@ -134,7 +174,7 @@ pub fn Notice.if_given_up(self) -> Notice? {
       news: :undelivered(index),
       generation: @generation,
     }
-    :voided | :completed | :undelivered(_) | :withdrawn => none
+    :voided | :completed | :undelivered(_) | :withdrawn | :dismissed => none
   }
 }
 
@@ -145,15 +185,21 @@ pub fn Notice.is_current(self, packet: Packet) -> Bool {
     @to is :signer(index) and packet.is_turn_of(index)
   }
 
-  claim if result and @to is :signer(index) { @generation == packet.signers[index].generation() }
+  claim if result and @to is :signer(index) and @news is not :dismissed {
+    @generation == packet.signers[index].generation()
+  }
 
-  if @to is :signer(index) and @generation != packet.signers[index].generation() { return false }
+  if @to is :signer(index) and @generation != packet.signers[index].generation() {
+    return @news is :dismissed
+  }
+
   match @news {
     :ask | :ask_again | :remind => @to is :signer(index) and packet.is_turn_of(index)
     :voided => packet.stage is :voided(_)
     :completed => packet.stage is :complete
     :withdrawn => packet.stage is :withdrawn(_)
     :undelivered(_) => true
+    :dismissed => false
   }
 }
 

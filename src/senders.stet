@@ -3,7 +3,7 @@ import error
 import settings
 import system
 import unicode
-import ./fields { Email }
+import ./fields { Email, lower }
 
 // Each item is in lower case, and is an address or "@" and a domain.
 pub type Senders = anyone | only(items: Set<Text>)
@@ -32,17 +32,6 @@ pub fn Senders.has(self, email: Str) -> Bool {
   :only(items) = self else return true
   address = lower(email)
   items.has(address) or (address.cut_last('@').1 is some(domain) and items.has("@{domain}"))
-}
-
-// No other letter becomes an ASCII one, or a stranger's offİce.example would be office.example.
-fn lower(text: Str) -> Text {
-  var lowered = ""
-  for char in text.chars {
-    small = unicode.lower_char(char)
-    lowered.push_char(if small.utf8_size() == 1 and char.utf8_size() > 1 { char } else { small })
-  }
-
-  lowered
 }
 
 pub fn is_listed(email: Str) -> Bool { settings.Given<Senders>.get().has(email) }

@@ -176,6 +176,9 @@ test "a new signer is asked at once, and the former one's link stops" {
     expect reply.json_at("signers.0")
       == `{"name":"di","email":"di@example.com","group":1,"status":"asked"}`
     expect subjects(since, "di") == ["Please sign: Lease"]
+    expect subjects(since, "al") == ["No longer needed: Lease"]
+    expect not helpers.mails_to(since, "al")[0].body.contains("/sign")
+    expect since.outgoing_calls("MAIL").size == 2
 
     for _ in 0..2 {
       for stopped in [
