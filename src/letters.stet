@@ -15,6 +15,11 @@ pub fn write(packet: Packet, id: Str, notice: Notice, link: Str) -> Letter {
   (subject, news) = match notice.news {
     :ask =>
       ("Please sign: {title}", "{sender} asks you to read \"{title}\", and to sign or decline.")
+    :ask_again if notice.to is :signer(index) and packet.signers[index].is_set_back => (
+      "Updated, please sign: {title}",
+      "{sender} has changed a signer who comes before you in \"{title}\", so your turn has come again. "
+        + "If you had signed, that signature no longer counts. Please read it, and then sign or decline.",
+    )
     :ask_again => (
       "Updated, please sign: {title}",
       "{sender} has replaced a document in \"{title}\", so no earlier signature counts. "

@@ -22,6 +22,7 @@ pub data Signer {
   was_asked: Bool = false,  // It has been their turn at some time.
   signature: Signature? = none,
   former: List<Person> = [],  // those who had this position before, oldest first
+  is_set_back: Bool = false,  // A change of signer last ended their turn, and no replacement since.
 }
 
 // Those who have had one position are numbered from 0.
@@ -280,7 +281,7 @@ pub fn Packet.put_document(edit self, take document: Document) -> Upload {
   old_digest = copy @documents[index].digest
   if document.digest == old_digest { return :unchanged }
   @documents[index] = document
-  @signers = @signers.map(signer => Signer { ..signer, signature: none })
+  @signers = @signers.map(signer => Signer { ..signer, signature: none, is_set_back: false })
   :replaced(old_digest)
 }
 
@@ -342,24 +343,45 @@ pub fn Packet.change_signer(edit self, index: Size, take person: Person) -> Bool
     }
   }
 
+  // Whoever loses a turn or a signature is marked, so that they aren't told of a replacement.
+  claim every other in 0..@signers.size {
+    had_turn = (old self).is_turn_of(other) or (old @signers)[other].signature is not none
+    if other != index
+        and had_turn
+        and not @is_turn_of(other)
+        and @signers[other].signature is none {
+      @signers[other].is_set_back
+    }
+  }
+
   @check_unfinished()
   leaver = copy @signers[index]
   if person == leaver.person { return false }
 
   was_asked = @stage is :open and earlier_have_signed(@signers, leaver.group)
-  @signers =
-    @signers.map(signer => if signer.group > leaver.group { put_back(signer) } else { signer })
+  @signers = @signers.map(signer => if signer.group > leaver.group {
+    set_back(signer, @signers)
+  } else {
+    signer
+  })
+
   @signers[index] = Signer {
     person,
     group: leaver.group,
     was_asked,
     former: leaver.former + [leaver.person],
+    is_set_back: false,
   }
 
   true
 }
 
-fn put_back(signer: Signer) -> Signer { Signer { ..signer, signature: none } }
+// Someone who's still waiting after a replacement has yet to be told of that, so they stay as they
+// are.
+fn set_back(signer: Signer, signers: [Signer]) -> Signer {
+  if not earlier_have_signed(signers, signer.group) { return signer }
+  Signer { ..signer, signature: none, is_set_back: true }
+}
 
 pub fn Packet.withdraw(edit self, take reason: Text) {
   claim succeeds == (old @stage is :open)

@@ -1,7 +1,8 @@
 import tasks
 import server/scenarios { Reply, anonymous, becomes_true, checkpoint, consistently, set_peer, wait }
 import ./helpers {
-  digest, draft, link, mails_to, send_packet, sign_up, status, story, subjects, upload, with_server,
+  change_signer, digest, draft, link, mails_to, send_packet, sign_up, status, story, subjects,
+  upload, with_server,
 }
 
 with scenarios
@@ -161,6 +162,87 @@ test "a replacement asks those who had signed again, in their order" {
     // Only those who signed the old file can still read it.
     expect anonymous().get("{bo}/files/{digest("v1")}").body == "v1"
     expect anonymous().get("{di}/files/{digest("v1")}").status() == 404
+  })
+}
+
+test "changing someone who has signed asks later groups again, and keeps the rest" {
+  with_server(() => {
+    ann = sign_up("ann")
+    at_first = checkpoint()
+    id = send_packet(ann, "al cy, bo, ed")
+    for name in ["al", "cy", "bo"] { _ = helpers.sign(link(at_first, name)) }
+    (bo, ed) = (link(at_first, "bo"), link(at_first, "ed"))
+
+    since = checkpoint()
+    expect helpers.standings(change_signer(ann, id, 1, "di")) == "asked signed waiting waiting"
+    expect subjects(since, "di") == ["Please sign: Lease"]
+      and since.outgoing_calls("MAIL").size == 2
+    expect helpers.sign(ed).status() == 409
+    for page in [anonymous().get(bo), anonymous().get(ed), helpers.sign(ed)] {
+      expect page.body.contains("A signer before you was changed") and not page.contains("replaced")
+    }
+
+    for name in ["di", "bo", "ed"] { expect helpers.sign(link(since, name)).status() == 303 }
+    for name in ["bo", "ed"] {
+      expect subjects(since, name) == ["Updated, please sign: Lease", "Signed by everyone: Lease"]
+      expect not mails_to(since, name)[0].body.contains("replaced")
+    }
+
+    for name in ["ann", "di", "cy"] {
+      expect subjects(since, name).last() == "Signed by everyone: Lease"
+    }
+
+    expect subjects(since, "al") == ["No longer needed: Lease"]
+    expect anonymous().get(link(since, "di")).status() == 200
+
+    certificate = ann.get("/packets/{id}/certificate").body
+    signatures = certificate.lines().filter(line => line.starts_with("Group"))
+    expect signatures.map(line => copy line.split('"').list()[1]) == ["di", "cy", "bo", "ed"]
+    (al, di) = (`"al" <al@example.com>`, `"di" <di@example.com>`)
+    (earlier, later) = certificate.cut_text("ann@example.com changed signer 1 from {al} to {di}")
+    expect earlier.contains("{al} was asked to sign") and earlier.contains("{al} signed")
+    expect later is some(rest) and rest.contains("{di} signed") and not rest.contains(al)
+    expect not earlier.contains("{di} signed")
+
+    expect helpers.refusal_of(() => change_signer(ann, id, 1, "al")) == "409 complete"
+    expect helpers.refusal_of(() => helpers.withdraw(ann, id)) == "409 complete"
+  })
+}
+
+test "someone is told of a replacement just if there was one since they were last asked" {
+  (steps, is_told) = each(
+    ("replace change", true),
+    ("change replace", true),
+    ("change sign replace", true),
+    ("replace sign change", false),
+    ("change change", false),
+  )
+
+  with_server(() => {
+    ann = sign_up("ann")
+    since = checkpoint()
+    id = send_packet(ann, "a, bo")
+    _ = helpers.sign(link(since, "a"))
+    bo = link(since, "bo")
+    var first = "a", contents = "v1"
+    for step in steps.words() {
+      if step == "change" { first.add("a") }
+      if step == "replace" { contents = "v2" }
+      reply = match step {
+        "change" => change_signer(ann, id, 1, first)
+        "replace" => upload(ann, id, contents)
+        else => helpers.sign(link(since, first), contents)
+      }
+
+      expect reply.status() < 400
+      wait(2s)
+    }
+
+    expect anonymous().get(bo).contains("replaced") == is_told
+    later = checkpoint()
+    _ = helpers.sign(link(since, first), contents)
+    expect subjects(later, "bo") == ["Updated, please sign: Lease"]
+    expect mails_to(later, "bo")[0].body.contains("replaced") == is_told
   })
 }
 
