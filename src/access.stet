@@ -65,9 +65,7 @@ pub fn visit(state: State, token: Str) -> Visit {
   link = state.link(token)
     else fail error.not_found("This link isn't valid. Please use the whole link from your email.")
   packet = state.packets.get(link.packet_id) else panic("no packet is ever removed")
-  if link.generation != packet.signers[link.signer].generation() {
-    fail error.new(410, "This link no longer works.", code: "link_stopped")
-  }
+  if is_stopped(state, token) { fail error.new(410, "This link no longer works.") }
 
   var documents = copy packet.documents
   if packet.stage is :withdrawn(_) {
@@ -84,6 +82,13 @@ pub fn visit(state: State, token: Str) -> Visit {
     generation: link.generation,
     documents,
   }
+}
+
+// Returns true for a link whose signer has been changed.
+pub fn is_stopped(state: State, token: Str) -> Bool {
+  link = state.link(token) else return false
+  packet = state.packets.get(link.packet_id) else panic("no packet is ever removed")
+  link.generation != packet.signers[link.signer].generation()
 }
 
 // The signature may have ended since.

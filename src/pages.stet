@@ -29,6 +29,13 @@ pub fn signing(token: Str, visit: Visit, problem: Str? = none) -> Html {
 
 pub fn message(title: Str, text: Str) -> Html { layout(title, "<p>{text}</p>") }
 
+pub fn link_stopped() -> Html {
+  message(
+    "Link ended",
+    "This link no longer works. If you've been sent a newer one, please use that.",
+  )
+}
+
 pub fn not_recorded() -> Html {
   layout(
     "Please try again later",

@@ -111,6 +111,10 @@ fn refused(token: Str, visit: Visit, refusal: Refusal) -> Response {
 }
 
 pub fn error_page(request: Request, failure: error.Error) -> Response {
+  // A request can fail before its link is looked at, as when its form is bad or the store is full.
+  token = request.path.trim_prefix("/sign/").cut('/').0
+  if access.is_stopped(database.state(), token) { return private_page(410, pages.link_stopped()) }
+
   is_put_off = request.method == "POST" and (failure.status == 429 or failure.status >= 500)
   html = if not is_put_off {
     pages.message("That didn't work", failure.public_message())

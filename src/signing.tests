@@ -464,6 +464,47 @@ test "however a request to any of a signer's routes is refused, the reply is a p
   })
 }
 
+test "whatever is asked through a former signer's link gets 410, and the same page" {
+  with_server(() => {
+    ann = sign_up("ann")
+    since = checkpoint()
+    id = send_packet(ann, "al bo")
+    al = link(since, "al")
+    form = "digests={digest("v1")}"
+    keyed = anonymous().with_header("idempotency-key", "0123456789abcdef0123456789abcdef")
+    expect keyed.post("{al}/sign", form, :form).status() == 303
+    expect change_signer(ann, id, 1, "di").status() == 200
+    if each(false, true) {
+      expect helpers.withdraw(ann, id, "Wrong rent").status() == 200
+    }
+
+    wait(2s)
+
+    page = anonymous().get(al).body
+    for secret in ["Lease", "lease.txt", "example.com", "Wrong rent", id, digest("v1")] {
+      expect not page.contains(secret)
+    }
+
+    scenarios.set_disk_fault(each(:ok, :full), optional: true)
+    for (method, pattern) in scenarios.served_routes() {
+      if not pattern.contains(":token") { continue }
+      path = pattern.replace("/sign/:token", al).replace(":digest", digest("v1"))
+      from_elsewhere = anonymous().with_header("origin", "https://elsewhere.example")
+      for reply in [
+        keyed.call(method, path, form, :form),
+        anonymous().call(method, path, form, :form),
+        anonymous().call(method, path, "", :form),
+        anonymous().call(method, path, "a".repeat(300_000), :form),
+        anonymous().call(method, "{path}/", form, :form),
+        anonymous().call(if method == "GET" { "POST" } else { "GET" }, path, "", :form),
+        from_elsewhere.call(method, path, form, :form),
+      ] {
+        expect reply.status() == 410 and is_private_page(reply) and reply.body == page
+      }
+    }
+  })
+}
+
 test "whatever fails, a page says that an answer wasn't recorded only if it wasn't" {
   set_time_limit(5m)
   with_server(() => {
