@@ -1,6 +1,7 @@
 #!/usr/bin/env python3
 """Takes the largest packet that the limits allow through the built server, on real sockets and
 files: 100 signers, 50 documents, the longest names, a 100 MiB file and a full audit trail."""
+import functools
 import hashlib
 import http.client
 import json
@@ -53,6 +54,7 @@ def address(signer):
     return f"{signer:064}@" + ".".join(["d" * 61] * 3) + ".com"
 
 
+@functools.cache
 def link(signer):
     return mailed(address(signer), r"/sign/[0-9a-f]{64}")
 
@@ -64,19 +66,29 @@ def sign(signer):
     call("POST", link(signer) + "/sign", 303, form, headers)
 
 
-def send_and_sign():
+def sign_up():
     call("POST", "/codes", 202, {"email": "ann@example.com"})
     code = mailed("ann@example.com", r"\b\w{4}-\w{4}-\w{4}\b")
     login = {"email": "ann@example.com", "password": "a long password", "code": code}
-    ann = {"authorization": "Bearer " + json.loads(call("POST", "/join", 201, login))["token"]}
+    return {"authorization": "Bearer " + json.loads(call("POST", "/join", 201, login))["token"]}
 
-    people = [{"name": "𝒜" * 100, "email": address(signer)} for signer in range(100)]
+
+def longest_person(signer):
+    return {"name": "𝒜" * 100, "email": address(signer)}
+
+
+def draft(ann, signers):
+    people = [longest_person(signer) for signer in signers]
     new = {"title": "𝒜" * 200, "groups": [people[:50]] + [[person] for person in people[50:]]}
     packet = "/packets/" + json.loads(call("POST", "/packets", 201, new, ann))["id"]
     documents = [f"{packet}/documents/" + quote(f"{i:02}" + "𝒜" * 198) for i in range(50)]
     for path in documents:
         call("PUT", path, 201, path, ann)
+    return packet, documents
 
+
+def send_and_sign(ann):
+    packet, documents = draft(ann, range(100))
     large = os.urandom(MAX_FILE)
     call("PUT", documents[0], 413, None, {**ann, "content-length": str(MAX_FILE + 1)})
     call("PUT", documents[0], 200, large, ann)
@@ -93,28 +105,32 @@ def send_and_sign():
         version += 1
         call("PUT", documents[1], 200, f"version {version}", ann)
 
-    # A full trail stops uploads and resends, but not signing.
+    # A full trail stops uploads, resends and changes, but not signing.
+    assert b"too_many_changes" in call("PUT", packet + "/signers/1", 409, longest_person(100), ann)
     assert b"too_many_changes" in call("PUT", documents[1], 409, "one more", ann)
     assert b"too_many_changes" in call("POST", packet + "/signers/100/resend", 409, None, ann)
     sign(99)
-    return ann, packet, large
+    return packet, large
 
 
-server = start()
-try:
-    ann, packet, large = send_and_sign()
-    server.kill()
-    server.wait()
+# slow/changes.py uses the steps above.
+if __name__ == "__main__":
     server = start()
+    try:
+        ann = sign_up()
+        packet, large = send_and_sign(ann)
+        server.kill()
+        server.wait()
+        server = start()
 
-    digest = hashlib.sha256(large).hexdigest()
-    assert json.loads(call("GET", packet, 200, None, ann))["status"] == "complete"
-    assert call("GET", f"{link(99)}/files/{digest}", 200) == large
-    certificate = call("GET", packet + "/certificate", 200, None, ann)
-    assert digest.encode() in certificate
-    assert call("GET", link(0) + "/certificate", 200) == certificate
+        digest = hashlib.sha256(large).hexdigest()
+        assert json.loads(call("GET", packet, 200, None, ann))["status"] == "complete"
+        assert call("GET", f"{link(99)}/files/{digest}", 200) == large
+        certificate = call("GET", packet + "/certificate", 200, None, ann)
+        assert digest.encode() in certificate
+        assert call("GET", link(0) + "/certificate", 200) == certificate
 
-    server.terminate()
-    assert server.wait(30) == 0, "the server didn't stop cleanly"
-finally:
-    server.kill()
+        server.terminate()
+        assert server.wait(30) == 0, "the server didn't stop cleanly"
+    finally:
+        server.kill()
