@@ -14,6 +14,15 @@ pub fn keeps_terms(was: Packet, now: Packet) -> Bool {
     }
 }
 
+// A link or an audit entry has a generation. It can't come to mean someone else, and once it has
+// ended it can't come back.
+pub proof fn generations_are_final(was: Packet, now: Packet, index: Size, generation: Size) {
+  require keeps_terms(was, now)
+  require index < was.signers.size and generation <= was.signers[index].generation()
+  claim now.signers[index].generation() >= was.signers[index].generation()
+  claim now.signers[index].person_of(generation) == was.signers[index].person_of(generation)
+}
+
 // Whoever has been asked stays asked.
 fn is_same(was: Signer, now: Signer) -> Bool {
   now.person == was.person and now.former == was.former and (now.was_asked or not was.was_asked)

@@ -131,6 +131,22 @@ pub fn for_step(before: Packet, after: Packet) -> List<Notice> {
 }
 
 fn tell_former(before: Packet, after: Packet) -> List<Notice> {
+  require before.signers.size == after.signers.size
+  claim every index in 0..before.signers.size {
+    if is_dismissed(before, after, index) { result.has(to_signer(before, index, :dismissed)) }
+  }
+
+  claim every notice in result {
+    notice.to is :signer(index)
+      and index < before.signers.size
+      and is_dismissed(before, after, index)
+      and notice == to_signer(before, index, :dismissed)
+  }
+
+  claim every i in 0..result.size {
+    every j in 0..i { result[j].to != result[i].to }
+  }
+
   var all = List<Notice>()
   for index in 0..before.signers.size {
     if is_dismissed(before, after, index) { all.push(to_signer(before, index, :dismissed)) }
@@ -156,6 +172,10 @@ fn tell_everyone(packet: Packet, news: News) -> List<Notice> {
 
 // That's every signer who has ever been asked.
 fn tell_signers(packet: Packet, news: News) -> List<Notice> {
+  claim every i in 0..result.size {
+    every j in 0..i { result[j].to != result[i].to }
+  }
+
   var all = List<Notice>()
   for index, signer in packet.signers {
     if signer.was_asked { all.push(to_signer(packet, index, news)) }

@@ -6,7 +6,7 @@ import server/saved_state { Tx }
 import server/store
 import ./changes
 import ./notices { Outbox, Queued }
-import ./packet { Packet }
+import ./packet { Decline, Packet }
 import ./room
 import ./senders
 import ./trail { Action, Entry }
@@ -248,8 +248,11 @@ pub State is saved_state.Stored {
     // Only a mail that fails can be about someone who has since been changed.
     is_attributed = entries.all_changes(before.entries, ((id, _), _, now) => {
       if now is some(entry)
-          and entry.action is not :undelivered(_)
-          and entry.action.signer() is some(signer) {
+          and entry.action is :asked(signer)
+            | :resent(signer)
+            | :signed(signer, _)
+            | :declined(Decline { signer, .. })
+            | :signer_changed(signer) {
         packets.get(id) is some(packet)
           and signer < packet.signers.size
           and entry.generation == packet.signers[signer].generation()

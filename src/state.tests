@@ -2,7 +2,7 @@
 // notice if a rule were weakened.
 import settings
 import ./fields { Name, Title }
-import ./packet { Decline, Document, Person, Sender }
+import ./packet { Document, Person, Sender }
 import ./senders { Senders }
 
 fn fake_tx(user_id: Str) -> Tx { saved_state.fake_tx(user_id, Moment.epoch()) }
