@@ -1,6 +1,6 @@
 # Signing packets
 
-An HTTP service that routes documents through ordered groups of signers. A sender uses a JSON API. Each signer is emailed a link to a page where they read the documents, and sign or decline. One decline voids the packet, and replacing a document starts the signing again.
+An HTTP service that routes documents through ordered groups of signers. A sender uses a JSON API. Each signer is emailed a link to a page where they read the documents, and sign or decline. One decline voids the packet, and replacing a document starts the signing again. A sender can also change a signer, or withdraw the packet.
 
 ## Running it
 
@@ -43,9 +43,11 @@ Open each signer's link in a browser. Once all have signed, download the documen
 |-|-|
 | `POST /login`, `POST /logout` | Logging in takes `email` and `password`, and returns a new `token` |
 | `GET /packets` | Your packets, newest first. For more, pass a reply's `next` as `?from=` |
-| `GET /packets/ID` | Its status (`draft`, `open`, `complete` or `voided`), documents and signers. A signer is `waiting`, `asked`, `signed` or `declined`, or `undelivered` if their request was given up on, which you're also mailed about |
+| `GET /packets/ID` | Its status (`draft`, `open`, `complete`, `voided` or `withdrawn`), documents and signers. A signer is `waiting`, `asked`, `signed` or `declined`, or `undelivered` if their request was given up on, which you're also mailed about |
 | `PUT /packets/ID/documents/NAME` | Replaces the document of that name, or adds one to a draft |
 | `POST /packets/ID/signers/N/resend` | Mails a new link to a signer whose turn it is. N counts from 1 down the packet's `signers` |
+| `PUT /packets/ID/signers/N` | Takes `name` and `email`, and puts them in that signer's place. The former signer's links stop. If they had signed, that signature ends, and so do those of later groups |
+| `POST /packets/ID/withdraw` | Ends an open packet for good, with a `reason` if you give one. Signers can then download only files that they signed |
 | `GET /packets/ID/trail` | The audit trail so far, as JSON |
 | `GET /packets/ID/files/DIGEST` | Any version that the trail cites, by its SHA-256 |
 
@@ -55,26 +57,28 @@ A refusal is JSON with an `error` code and a `message`, but a signer gets a page
 
 | Proved | Only tested |
 |-|-|
-| A new packet has every signer who was listed, in their group, and no more. No route can change its title, its signers or their order. | Reading those from the request, and the limits on text |
+| A new packet has every signer who was listed, in their group, and no more. No route can change its title, or the size or order of its groups. | Reading those from the request, and the limits on text |
 | No route can sign, decline or make a link for someone whose earlier groups lack a counting signature. Everyone whose turn has come is picked to be asked. | That the pages and the JSON show whose turn it is |
 | A packet takes a signature or a decline exactly when it's that signer's turn and their form has the current digests. Any new digest ends every signature, and no route can put an old one back. | That the page shows, and its form sends, those documents' digests, that a digest is its file's SHA-256, and that the routes accept what the packet does |
 | No route can sign or decline for someone without looking up a link of theirs. Only the mail worker makes links. It makes each for the signer whose address is on the letter, and a letter to the sender has none. | That the letter has that link, and that tokens differ and aren't saved or logged |
-| A packet is complete exactly when every signer holds a counting signature. A decline voids it. No route can change a packet that's void or complete. | What the pages, the JSON, the mail and the certificate say, including whether a failed answer was recorded |
-| Saving a step queues one mail for each person who has to hear of it. For a decline that's the sender and exactly those who were ever asked, and at completion it's the sender and every signer. | That queued mail is sent, through crashes and outages, and that a request is dropped once its turn has ended |
+| A packet is complete exactly when every signer holds a counting signature. A decline voids it. No route can change a packet that's void, complete or withdrawn. | What the pages, the JSON, the mail and the certificate say, including whether a failed answer was recorded |
+| Saving a step queues one mail for each person who has to hear of it. For a decline that's the sender and exactly those signers who were ever asked, at completion it's the sender and every signer, and for a withdrawal it's just those who were ever asked. None of that includes a former signer, who is mailed only at the change, and only if they had been asked and the address differs. | That queued mail is sent, through crashes and outages, that a request is dropped once its turn has ended or its signer is changed, and that letter case alone doesn't make an address differ |
 | A mail that the relay still hasn't taken at its last try is given up on. Giving up on a request to sign queues one mail to its sender, and giving up on any other mail queues none. | That a refusal ends the tries at once, what that mail and the log say, and that the sender's JSON shows `undelivered` |
 | No route lets anyone but its sender resend a packet's link, or resend it out of turn. A resend has its audit entry, queues one reminder to that signer, and changes nothing in the packet. | That a resend in turn is accepted, and which refusal the others get |
-| Every change to a packet has an audit entry that says just what changed, such as who signed which digests and when. Each request to sign and each completion has one too. No route can record a change that didn't happen, a request out of turn or an early completion. | The `undelivered` entries, and the order in which the trail is shown |
+| No route lets anyone but its sender change a packet's signer or withdraw it, and neither happens without its audit entry. A packet can be withdrawn exactly when it's open. A change ends the former signer's signature and those of later groups, and no others. The new signer starts with none, and is sent "Please sign" if it's their turn. | That the routes accept what the packet does, which refusal they give, and that a full room or trail stops a change but not a withdrawal |
+| Once a signer is changed, no link that was made for them opens the packet, signs or declines again, even if they're put back. Each audit entry is saved against the person whom it's about, and no route can make that mean someone else. | That every reply through such a link is the 410 page, that the trail and the certificate print that person, and that the new signer doesn't show as `undelivered` |
+| Every change to a packet has an audit entry that says just what changed, such as who signed which digests and when. Each request to sign and each completion has one too. No route can record a change that didn't happen, a request out of turn or an early completion. | That an `undelivered` entry is true, and the order in which the trail is shown |
 | No route can remove a packet, or change or remove an audit entry or a stored version. Every document has a stored file with its digest. | That a download sends that file's bytes, and that files survive a power loss |
 | No route lets anyone but its sender make a packet, change its documents or send it. | Signing in |
-| No route can draft, upload, send or resend for a sender whose address fails the `SENDERS` check, and `/join` makes no account until that check has passed. | The check itself, which reads the setting and matches addresses, and that an address that fails it is mailed no code |
+| No route can draft, upload, send, resend, change a signer or withdraw for a sender whose address fails the `SENDERS` check, and `/join` makes no account until that check has passed. | The check itself, which reads the setting and matches addresses, and that an address that fails it is mailed no code |
 | A sender's list has only their own packets. Asking for someone else's packet, trail, certificate or file gets the same refusal as if it didn't exist. | That the list leaves none out and its order and cursor give nothing away, that a refused write gives nothing away, and that each handler passes the real caller |
-| A link opens just its own packet. Its signer is allowed exactly the current files, and older ones that they signed. | That the download route applies that, and that their page and their refusals give away nothing else |
+| A link opens just its own packet. Its signer is allowed exactly the current files and older ones that they themselves signed, or once it's withdrawn, just files that they signed. | That the download route and the page's links apply that, and that their page and their refusals give away nothing else |
 
 Where the proofs stop:
 - They take the server library's word for what it saves and queues, and say nothing of timing or panics.
 - Those about mail, and about the entries for requests and completions, cover `State.save`, `State.resend` and the mail worker. New code in src/state.stet could change a packet or queue mail without them, though no other file can edit the tables. No route can cancel queued mail.
 - The one about asking for someone else's packet covers the routes that are listed in src/privacy.stet.
 
-The rules in `State.rules` are also checked on every change. The limits on a sender's packets, room and files, on a file's size, on the trail's length and on answers in an hour are only checked at run time, and tested. The tests use a small quota of files, and `slow/quota.py tmp/main` reaches the real 10 GiB and 100,000 files.
+The rules in `State.rules` are also checked on every change. The limits on a sender's packets, room and files, on a file's size, on the trail's length and on answers in an hour are only checked at run time, and tested. The tests use a small quota of files, and `slow/quota.py tmp/main` reaches the real 10 GiB and 100,000 files. `slow/changes.py tmp/main` fills the largest packet's trail with changes of signer.
 
 Start reading at src/packet.stet, which has the rules of signing, and src/state.stet, which saves each step with its audit entries and its mail.
