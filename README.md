@@ -62,7 +62,7 @@ A refusal is JSON with an `error` code and a `message`, but a signer gets a page
 | A packet takes a signature or a decline exactly when it's that signer's turn and their form has the current digests. Any new digest ends every signature, and no route can put an old one back. | That the page shows, and its form sends, those documents' digests, that a digest is its file's SHA-256, and that the routes accept what the packet does |
 | No route can sign or decline for someone without looking up a link of theirs. Only the mail worker makes links. It makes each for the signer whose address is on the letter, and a letter to the sender has none. | That the letter has that link, and that tokens differ and aren't saved or logged |
 | A packet is complete exactly when every signer holds a counting signature. A decline voids it. No route can change a packet that's void, complete or withdrawn. | What the pages, the JSON, the mail and the certificate say, including whether a failed answer was recorded |
-| Saving a step queues one mail for each person who has to hear of it. For a decline that's the sender and exactly those signers who were ever asked, at completion it's the sender and every signer, and for a withdrawal it's just those who were ever asked. None of that includes a former signer, who is mailed only at the change, and only if they had been asked and the address differs. | That queued mail is sent, through crashes and outages, that a request is dropped once its turn has ended or its signer is changed, and that letter case alone doesn't make an address differ |
+| Saving a step queues one mail for each person who has to hear of it. For a decline that's the sender and exactly those signers who were ever asked, at completion it's the sender and every signer, and for a withdrawal it's just those who were ever asked. None of that includes a former signer, who is mailed only at the change, and only if they had been asked and the address differs. | That queued mail is sent, through crashes and outages, that a request is dropped once its turn has ended or its signer is changed, and that a former signer does get that mail, unless just the address's letter case differs |
 | A mail that the relay still hasn't taken at its last try is given up on. Giving up on a request to sign queues one mail to its sender, and giving up on any other mail queues none. | That a refusal ends the tries at once, what that mail and the log say, and that the sender's JSON shows `undelivered` |
 | No route lets anyone but its sender resend a packet's link, or resend it out of turn. A resend has its audit entry, queues one reminder to that signer, and changes nothing in the packet. | That a resend in turn is accepted, and which refusal the others get |
 | No route lets anyone but its sender change a packet's signer or withdraw it, and neither happens without its audit entry. A packet can be withdrawn exactly when it's open. A change ends the former signer's signature and those of later groups, and no others. The new signer starts with none, and is sent "Please sign" if it's their turn. | That the routes accept what the packet does, which refusal they give, and that a full room or trail stops a change but not a withdrawal |

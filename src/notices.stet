@@ -155,7 +155,13 @@ fn tell_former(before: Packet, after: Packet) -> List<Notice> {
   all
 }
 
+// The code and the claims both call these two, so only their own claims would notice a mistake.
 fn is_dismissed(before: Packet, after: Packet, index: Size) -> Bool {
+  claim if result {
+    before.signers[index].was_asked
+      and before.signers[index].person.email != after.signers[index].person.email
+  }
+
   (was, now) = (before.signers[index], after.signers[index])
   is_changed(before, after, index)
     and was.was_asked
@@ -163,6 +169,8 @@ fn is_dismissed(before: Packet, after: Packet, index: Size) -> Bool {
 }
 
 fn is_changed(before: Packet, after: Packet, index: Size) -> Bool {
+  claim result == (after.signers[index].former.size != before.signers[index].former.size)
+
   after.signers[index].generation() != before.signers[index].generation()
 }
 
