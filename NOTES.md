@@ -1,11 +1,11 @@
 # Notes
 
 ## Open questions
-None.
+- **Should taking a document out be refused once someone has signed?** The ticket says that nobody is mailed and signing goes on from where it was. But SPEC.md and rule 2 let a signature count only while its digests match the current files, and someone who signed a lease with its schedule hasn't signed the lease alone. So where the packet holds a signature, the document is taken out, every signature ends, and those signers are asked again. Where it holds none, it's just as the ticket says. Refusing would keep rule 2 too, but would leave the wrong file in.
 
 ## What must always hold
 1. Nobody is asked to sign before every member of every earlier group has signed.
-2. My signature counts only for the exact files that I was shown. If one is replaced, I'm asked again.
+2. My signature counts only for the exact files that I was shown. If one is replaced or taken out after I've signed, I'm asked again.
 3. One decline voids the packet for good. It takes no more signatures or replacements, and each of its signers who was asked is told.
 4. A packet is complete exactly when every signer holds a counting signature, and then it never changes.
 5. Only the sender, and signers with their own links, can see a packet. Only my link can sign or decline for me.
@@ -15,13 +15,18 @@ None.
 9. If a request to sign is given up on, its sender is mailed about it.
 10. Once I change a signer, no link of the former one ever works again, and nothing that they did counts for the new one or is put under the new one's name.
 11. Only its sender can change a packet's signer or withdraw it, and a withdrawn packet never changes again.
+12. Only its sender can take a document out of a packet, and a sent packet always has at least one.
+13. Taking one out leaves the other documents, their names and their order as they were.
 
 ## Other rules
-- A packet's title, its groups and the number of signers in each are fixed when it's drafted. Once it's sent, its documents can be replaced but not added to. A complete packet takes no replacement.
+- A packet's title, its groups and the number of signers in each are fixed when it's drafted. Once it's sent, its documents can be replaced or taken out, but not added to or put back. A complete packet takes no replacement.
 - Every new digest ends the signatures for good, so putting an old file back revives none.
 - Uploading the same bytes again changes nothing. An empty file is refused, and any other type of file is taken.
-- An upload, a resend or a change of signer that repeats an `idempotency-key` isn't done again, and gets 409 `already_done`. Drafting, sending and withdrawing get their first reply.
+- An upload, a removal, a resend or a change of signer that repeats an `idempotency-key` isn't done again, and gets 409 `already_done`. Drafting, sending and withdrawing get their first reply.
 - After a replacement, the whole first group is mailed, whether or not they had signed. Later groups are mailed when their turn comes again.
+- Taking a document out adds one `removed` entry. A draft can lose them all. One that's gone doesn't count towards the 50, and its name can be uploaded to a draft again, at the end. Its file is kept like a replaced one, and the certificate's trail names it.
+- A removal mails nobody, unless it ends signatures. Then those who lose a signature or a turn get "Updated, please sign" when their turn comes again, and anyone in the first group who hadn't signed keeps their turn and gets no mail. That mail and their page say that a document was taken out, unless one has been replaced since they were last asked.
+- A removal gets the first that applies of 409 `complete`, `voided` or `withdrawn`, 404 for a name that the packet doesn't have, 409 `last_document` for an open packet's last, and 409 for a full trail or room.
 - A resend mails a reminder with a new link, whether or not the last one arrived, and adds one `resent` entry. A reminder is a request to sign like any other.
 - Resending to no such signer gets 404. Out of turn it gets 409, with the first that applies of `not_sent`, `complete`, `voided`, `withdrawn`, `already_signed` and `not_your_turn`.
 - A signer can be changed in a draft or an open packet. The same name and address change nothing. Any difference makes a new signer, and so does putting someone back. The new one has the former one's number and group and nothing else of theirs, and gets "Please sign" in their turn.
@@ -34,7 +39,7 @@ None.
 - A signer can sign or decline only in their turn, so not after signing. Both are refused from a page that showed other documents than the current ones.
 - The sender is mailed too when a packet is voided, along with the reason if one was given. The sender and every signer are mailed when it's complete.
 - Whoever has a link acts as its signer. Each request has a new link, which a retry repeats unless the server has restarted. The old ones go on working. None expires, even once the packet is void or withdrawn, unless its signer is changed.
-- A signer can download the current files, and older ones that they signed. Once the packet is withdrawn, they can download only files that they signed, even if that signature has ended, and their page lists no others. They see the other signers' names, and in the certificate their addresses and the former signers.
+- A signer can download the current files, and replaced or removed ones that they signed, under the names that those had. Once the packet is withdrawn, they can download only files that they signed, even if that signature has ended, and their page lists no others. They see the other signers' names, and in the certificate their addresses and the former signers.
 - An address that's listed twice is two signers, each with their own link.
 - Only a complete packet has a certificate, and each document is its own download beside it. The certificate's title and names are in quotes, since they're just what the sender typed. Only an address shows who had a link.
 - A request to sign isn't sent if its signer's turn has ended while it waited. After a crash, a mail may arrive twice.
@@ -43,11 +48,11 @@ None.
 - In the sender's JSON, a signer whose turn it is shows as `undelivered` while that's the latest audit entry about them. Signers' pages say "asked".
 - An address that `SENDERS` doesn't list gets 202 from `/codes` but no mail, and 403 from `/join`. Short of a valid code, those replies and their rate limits are the same as for a listed one, so nobody can probe the list. Signers needn't be listed.
 - `SENDERS` that's set to nothing is an empty item, so the server doesn't start. A domain in another script and its `xn--` form are two domains.
-- An account that isn't listed can log in and read its packets, and its open ones go on to their end. Drafting, uploading, sending, resending, changing a signer and withdrawing get 403 `not_a_sender`.
+- An account that isn't listed can log in and read its packets, and its open ones go on to their end. Drafting, uploading, taking a document out, sending, resending, changing a signer and withdrawing get 403 `not_a_sender`.
 - Nothing is ever deleted, including drafts and accounts, and there's no password reset.
-- A packet can have 100 signers and 50 documents of 100 MiB each. Once its audit trail has 2,000 entries it takes no more uploads, resends or changes of signer, even ones that would change nothing, but can still be signed or withdrawn.
-- A sender can have 10,000 packets, and 100,000 files that add up to 10 GiB, counting old versions.
-- A sender's packets and audit trails have 256 MiB of room, which is enough for 10,000 packets of five signers and five documents. Past it, drafting, uploading, sending, resending and changing a signer get 409. Room for the answers is taken when signers are asked, so they can still sign or decline, and the sender can still withdraw.
+- A packet can have 100 signers and 50 documents of 100 MiB each. Once its audit trail has 2,000 entries it takes no more uploads, removals, resends or changes of signer, even ones that would change nothing, but can still be signed or withdrawn.
+- A sender can have 10,000 packets, and 100,000 files that add up to 10 GiB, counting old versions and removed documents.
+- A sender's packets and audit trails have 256 MiB of room, which is enough for 10,000 packets of five signers and five documents. Past it, drafting, uploading, taking a document out, sending, resending and changing a signer get 409. Room for the answers is taken when signers are asked, so they can still sign or decline, and the sender can still withdraw.
 - One network address can try to sign or decline 2,000 times an hour, counting the tries that are refused.
 - A signer's refusals are all pages. At that limit, or when the store is full, the page says that their answer wasn't recorded and to try later. If a failure may have saved it, the page says to check.
 - A title or a file's name can have 200 characters, a signer's name 100, and a reason 1,000. Each is one line.
