@@ -125,13 +125,16 @@ pub fn readable_document(state: State, visit: Visit, digest: Str, name: Str) -> 
     if document.digest == digest and document.name == name { succeeds and result == document }
   }
 
-  // An old version has the name of the document that it was a version of.
+  // An old file has the name that it had when they signed it.
   claim if succeeds {
-    visit.documents.has(result) or any entry in state.trail(visit.packet_id) {
-      entry.action is :signed(_, digests) and any position in 0..digests.size {
-        digests[position] == digest
-          and visit.packet.documents.get(position)?.name == some(result.name)
-      }
+    entries = state.trail(visit.packet_id)
+    visit.documents.has(result) or any number in 0..entries.size {
+      entries[number].action is :signed(_, digests)
+        and entries[number].is_about(visit.signer, visit.generation)
+        and any position in 0..digests.size {
+          digests[position] == digest
+            and trail.document_names(entries[..number]).get(position) == some(result.name)
+        }
     }
   }
 
@@ -142,10 +145,11 @@ pub fn readable_document(state: State, visit: Visit, digest: Str, name: Str) -> 
 
   if documents.first_where(it => it.digest == digest) is some(current) { return current }
 
-  for entry in state.trail(visit.packet_id) {
+  entries = state.trail(visit.packet_id)
+  for number, entry in entries {
     :signed(_, digests) = entry.action else continue
     if entry.is_about(visit.signer, visit.generation) and digests.find(digest) is some(position) {
-      return Document { name: visit.packet.documents[position].name, digest }
+      return Document { name: trail.document_names(entries[..number])[position], digest }
     }
   }
 

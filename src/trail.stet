@@ -1,5 +1,6 @@
 // The audit trail's entries. A signer is named by their position in the packet and their
 // generation, which always lead to the same person.
+import ./fields { FileName }
 import ./notices { Recipient }
 import ./packet { Decline, Document, Packet }
 
@@ -43,4 +44,15 @@ pub fn Entry.is_about(self, signer: Size, generation: Size) -> Bool {
 
 pub fn Entry.uploaded(self) -> Document? {
   if @action is :added(document) | :replaced(document, _) { document } else { none }
+}
+
+// Returns the names of the documents that a packet had when this was its whole trail. A signature
+// that comes next has its digests in the same order.
+pub fn document_names(entries: [Entry]) -> List<FileName> {
+  var names = List<FileName>()
+  for entry in entries {
+    if entry.action is :added(document) { names.push(document.name) }
+  }
+
+  names
 }
