@@ -45,14 +45,23 @@ pub fn for_step(before: Packet, after: Packet) -> List<Notice> {
   // Only the sender can ask for a reminder.
   claim every notice in result { notice.news is not :remind }
 
-  // Everyone is asked when their turn comes or comes again, or a document changes during it.
+  // Everyone is asked when their turn comes or comes again, or a document is replaced during it.
   claim every index in 0..after.signers.size {
-    if after.is_turn_of(index)
-        and (not before.is_turn_of(index) or after.documents != before.documents) {
+    is_replaced =
+      after.documents != before.documents and after.documents.size >= before.documents.size
+    if after.is_turn_of(index) and (not before.is_turn_of(index) or is_replaced) {
       any notice in result {
         notice.to == :signer(index) and notice.news is :ask | :ask_again
       }
     }
+  }
+
+  // A removal that leaves the signers as they were mails nobody.
+  claim if after.documents.size < before.documents.size
+      and after.signers == before.signers
+      and after.stage == before.stage
+      and after.stage is :draft | :open {
+    result.is_empty()
   }
 
   // A new signer is asked as soon as it's their turn, and not as if they had been before.

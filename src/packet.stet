@@ -23,6 +23,7 @@ pub data Signer {
   signature: Signature? = none,
   former: List<Person> = [],  // those who had this position before, oldest first
   is_set_back: Bool = false,  // A change of signer last ended their turn, and no replacement since.
+  is_reset_by_removal: Bool = false,  // The same, for a document that was taken out.
 }
 
 // Those who have had one position are numbered from 0.
@@ -75,10 +76,14 @@ pub type Packet {
     if old @stage is :complete | :voided(_) | :withdrawn(_) { self == old self }
   }
   claim every method { @sender == old @sender and @title == old @title }
-  // Documents keep their positions, which is how an old signature's digests are matched to them.
+  // Documents keep their names and positions, unless just one is taken out and the rest close up.
   claim every method {
-    @documents.size >= (old @documents).size
-      and every i in 0..(old @documents).size { @documents[i].name == (old @documents)[i].name }
+    was = old @documents
+    if @documents.size >= was.size {
+      every i in 0..was.size { @documents[i].name == was[i].name }
+    } else {
+      any at in 0..was.size { @documents == was[..at] + was[at + 1..] }
+    }
   }
   // The groups are fixed, and whoever has been asked stays asked. A position can only pass to the
   // next generation, who starts with no signature.
@@ -103,6 +108,8 @@ pub type Refusal =
   | too_many_signers
   | no_documents
   | too_many_documents
+  | no_such_document
+  | last_document
   | already_sent
   | not_sent
   | finished
@@ -145,7 +152,7 @@ pub fn Packet.is_turn_of(self, index: Size) -> Bool {
 
 // Returns the signers to ask. That's those whose turn has come since `before`, a new signer who has
 // taken over a turn, and after a replacement everyone whose turn it is, since they may already have
-// read the old file.
+// read the old file. A removal leaves them nothing new to read.
 pub fn Packet.newly_due(self, before: Packet) -> List<Size> {
   require before.signers.size == @signers.size
   claim every index in result { index < @signers.size and @is_turn_of(index) }
@@ -158,10 +165,10 @@ pub fn Packet.newly_due(self, before: Packet) -> List<Size> {
       == (@is_turn_of(index)
         and (not before.is_turn_of(index)
           or @signers[index].generation() != before.signers[index].generation()
-          or @documents != before.documents))
+          or (@documents != before.documents and @documents.size >= before.documents.size)))
   }
 
-  is_replaced = @documents != before.documents
+  is_replaced = @documents != before.documents and @documents.size >= before.documents.size
   var due = List<Size>()
   for index in 0..@signers.size {
     is_new = @signers[index].generation() != before.signers[index].generation()
@@ -281,7 +288,13 @@ pub fn Packet.put_document(edit self, take document: Document) -> Upload {
   old_digest = copy @documents[index].digest
   if document.digest == old_digest { return :unchanged }
   @documents[index] = document
-  @signers = @signers.map(signer => Signer { ..signer, signature: none, is_set_back: false })
+  @signers = @signers.map(signer => Signer {
+    ..signer,
+    signature: none,
+    is_set_back: false,
+    is_reset_by_removal: false,
+  })
+
   :replaced(old_digest)
 }
 
@@ -291,6 +304,56 @@ pub fn Packet.check_may_upload(self, name: Str) {
   if @documents.any(document => document.name == name) { return }
   if @stage is not :draft { fail Refusal.already_sent }
   if @documents.size >= max_documents { fail Refusal.too_many_documents }
+}
+
+// Takes out the document that has this name, and returns it.
+pub fn Packet.remove_document(edit self, name: Str) -> Document {
+  claim succeeds
+    == (any document in old @documents { document.name == name }
+      and (old @stage is :draft or (old @stage is :open and (old @documents).size > 1)))
+  claim if fails { self == old self }
+  claim @stage == old @stage
+
+  // The others keep their names, their digests and their order.
+  claim if succeeds {
+    (old @documents).find_where(other => other.name == name) is some(at)
+      and result == (old @documents)[at]
+      and @documents == (old @documents)[..at] + (old @documents)[at + 1..]
+  }
+
+  // Nobody is held to a part of what they signed.
+  claim if succeeds {
+    every signer in @signers { signer.signature is none }
+  }
+
+  // If nobody has signed, signing goes on from where it was.
+  claim if every signer in old @signers { signer.signature is none } { @signers == old @signers }
+
+  // Just those who lose a turn or a signature are marked, so that they're told why.
+  claim every index in 0..@signers.size {
+    (was, now) = ((old @signers)[index], @signers[index])
+    if succeeds
+        and (was.signature is not none
+          or ((old self).is_turn_of(index) and not @is_turn_of(index))) {
+      now.is_reset_by_removal and not now.is_set_back
+    } else {
+      now == was
+    }
+  }
+
+  @check_unfinished()
+  index = @documents.find_where(other => other.name == name) else fail Refusal.no_such_document
+  if @stage is :open and @documents.size == 1 { fail Refusal.last_document }
+  @signers = @signers.map(signer => after_removal(signer, @signers))
+  @documents.remove(index)
+}
+
+// Every signature covered the document, so they all end, and the turn goes back to the first group.
+fn after_removal(signer: Signer, signers: [Signer]) -> Signer {
+  loses_turn =
+    signers.any(other => other.group < signer.group) and earlier_have_signed(signers, signer.group)
+  if signer.signature is none and not loses_turn { return signer }
+  Signer { ..signer, signature: none, is_set_back: false, is_reset_by_removal: true }
 }
 
 pub fn Packet.send(edit self) {
@@ -371,6 +434,7 @@ pub fn Packet.change_signer(edit self, index: Size, take person: Person) -> Bool
     was_asked,
     former: leaver.former + [leaver.person],
     is_set_back: false,
+    is_reset_by_removal: false,
   }
 
   true
@@ -380,7 +444,7 @@ pub fn Packet.change_signer(edit self, index: Size, take person: Person) -> Bool
 // are.
 fn set_back(signer: Signer, signers: [Signer]) -> Signer {
   if not earlier_have_signed(signers, signer.group) { return signer }
-  Signer { ..signer, signature: none, is_set_back: true }
+  Signer { ..signer, signature: none, is_set_back: true, is_reset_by_removal: false }
 }
 
 pub fn Packet.withdraw(edit self, take reason: Text) {

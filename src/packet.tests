@@ -94,10 +94,48 @@ test "a packet that's void or complete takes no more steps" {
   expect voided.sign(1, ["a", "b"], now) fails :voided
   expect voided.decline(1, ["a", "b"], "") fails :voided
   expect voided.put_lease(each("a", "c")) fails :voided
+  expect voided.remove_document("lease.pdf") fails :voided
 
   complete.sign(0, ["a", "b"], now)
   expect complete.decline(0, ["a", "b"], "") fails :finished
   expect complete.put_lease("c") fails :finished
+  expect complete.remove_document("lease.pdf") fails :finished
+}
+
+test "a draft can lose every document, but a sent packet keeps one" {
+  var unsent = drafted([1]), open = sent([1])
+  expect unsent.remove_document("lease.pdf").digest == "a"
+  expect unsent.remove_document("rules.pdf").digest == "b" and unsent.documents.is_empty()
+
+  _ = open.remove_document("lease.pdf")
+  expect open.remove_document("lease.pdf") fails :no_such_document
+  expect open.remove_document("rules.pdf") fails :last_document
+  expect open.put_lease("a") fails :already_sent
+}
+
+test "if nobody has signed, a removal asks nobody, and signing goes on" {
+  var packet = sent([2, 1])
+  before = copy packet
+  _ = packet.remove_document("lease.pdf")
+  expect packet.signers == before.signers and packet.newly_due(before) == []
+  expect packet.sign(0, ["a", "b"], now) fails :documents_changed
+  packet.sign(0, ["b"], now)
+}
+
+test "a removal ends every signature, and asks only those whose turn has come again" {
+  var packet = sent([2, 1])
+  packet.sign(0, ["a", "b"], now)
+  before = copy packet
+  _ = packet.remove_document(each("lease.pdf", "rules.pdf"))
+  expect packet.turns() == [0, 1] and packet.newly_due(before) == [0]
+}
+
+test "a signature ends even if the document that's left has the same bytes" {
+  var packet = sent([2])
+  _ = packet.put_lease("b")
+  packet.sign(0, ["b", "b"], now)
+  _ = packet.remove_document("lease.pdf")
+  expect packet.turns() == [0, 1]
 }
 
 const di: Person = Person { name: "Di", email: "di@example.com" }
@@ -134,16 +172,19 @@ type Step =
   | sign(Seat)
   | decline(Seat)
   | replace(is_original: Bool)
+  | remove_rules
   | change(Seat, is_di: Bool)
   | withdraw
 
-// The model knows only the spec's words: who the signers are, who has signed which file, and
+// The model knows only the spec's words: who the signers are, who has signed which files, and
 // whether anyone declined or withdrew.
 test "any steps end as a plain model says" (steps: List<Step>) {
   groups = [1, 1, 2, 3]
   var packet = sent([2, 1, 1]), signed = Set<Int>(), lease: Text = "a", is_void = false
   var names: List<Text> = List.filled(4, "Bo"), is_withdrawn = false
+  var has_rules = true
   for step in steps {
+    shown: List<Text> = if has_rules { [lease, "b"] } else { [lease] }
     is_over = is_void or is_withdrawn or signed.size == 4
     match step {
       :sign(seat) | :decline(seat) => {
@@ -151,10 +192,10 @@ test "any steps end as a plain model says" (steps: List<Step>) {
           and not signed.has(seat)
           and [0, 1, 2, 3].all(other => groups[other] >= groups[seat] or signed.has(other))
         if step is :sign(_) {
-          packet.sign(seat, [lease, "b"], now) catch _ {}
+          packet.sign(seat, shown, now) catch _ {}
           if is_allowed { signed.add(seat) }
         } else {
-          packet.decline(seat, [lease, "b"], "") catch _ {}
+          packet.decline(seat, shown, "") catch _ {}
           if is_allowed { is_void = true }
         }
       }
@@ -163,6 +204,13 @@ test "any steps end as a plain model says" (steps: List<Step>) {
         _ = packet.put_lease(digest) catch _ {}
         if not is_over and digest != lease {
           lease = digest
+          signed.clear()
+        }
+      }
+      :remove_rules => {
+        _ = packet.remove_document("rules.pdf") catch _ {}
+        if not is_over and has_rules {
+          has_rules = false
           signed.clear()
         }
       }
@@ -188,5 +236,6 @@ test "any steps end as a plain model says" (steps: List<Step>) {
     for seat, signer in packet.signers { expect signer.person.name == names[seat] }
     expect (packet.stage is :complete) == (signed.size == 4)
     expect packet.documents[0].digest == lease
+    expect packet.documents.size == if has_rules { 2 } else { 1 }
   }
 }

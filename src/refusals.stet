@@ -25,6 +25,9 @@ pub fn to_error(refusal: Refusal) -> error.Error {
     :no_documents => error.conflict("Upload a document first.", code: "no_documents")
     :too_many_documents =>
       error.conflict("A packet can have {max_documents} documents.", code: "too_many_documents")
+    :no_such_document => error.not_found()
+    :last_document =>
+      error.conflict("A packet that has been sent needs a document.", code: "last_document")
     :already_sent => error.conflict("The packet has already been sent.", code: "already_sent")
     :not_sent => error.conflict("The packet hasn't been sent yet.", code: "not_sent")
     :finished => error.conflict("Everyone has signed, so the packet is final.", code: "complete")

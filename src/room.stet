@@ -10,7 +10,7 @@ pub fn needed_for(action: Action, packet: Packet) -> Int {
     :created => 800
       + packet.title.size
       + packet.sender.email.size
-      + packet.signers.sum(signer => 100 + signer.person.name.size + signer.person.email.size)
+      + packet.signers.sum(signer => 130 + signer.person.name.size + signer.person.email.size)
     :added(document) => upload(document.name)
     :replaced(document, _) => upload(document.name)
       + if packet.stage is :open { round(packet) } else { 0 }
