@@ -108,7 +108,7 @@ fn has_signed(entries: [Entry], signer: Size, generation: Size, digest: Str) -> 
 }
 
 // A signer may read their visit's files, and any that they once signed. They can't read other old
-// ones, since the sender may have replaced a file because it was meant for someone else.
+// ones, since the sender may have replaced or removed a file that was meant for someone else.
 // `name` only chooses among documents that have the same bytes.
 pub fn readable_document(state: State, visit: Visit, digest: Str, name: Str) -> Document {
   claim succeeds

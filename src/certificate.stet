@@ -42,6 +42,8 @@ fn describe(packet: Packet, entry: Entry) -> Text {
     :created => "{sender} created the packet"
     :added(document) => "{sender} added {quote(document.name)} ({document.digest})"
     :replaced(document, old_digest) => "{sender} replaced {quote(document.name)} ({old_digest}) with {document.digest}, ending any signatures"
+    :removed(document) =>
+      "{sender} removed {quote(document.name)} ({document.digest}), ending any signatures"
     :sent => "{sender} sent the packet"
     :asked(signer) => "{signer_name(packet, signer, generation)} was asked to sign"
     :resent(signer) => "{sender} resent the request to {signer_name(packet, signer, generation)}"

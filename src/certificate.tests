@@ -101,6 +101,7 @@ fn outside_quotes(title: Title, name: Name, file_name: FileName) -> Text {
     :created,
     :added(document),
     :replaced(document, digest("v1")),
+    :removed(document),
     :sent,
     :asked(0),
     :resent(0),

@@ -54,6 +54,11 @@ pub fn is_described_by(entry: Entry, before: Packet?, now: Packet) -> Bool {
       and was.documents.find_where(it => it.name == document.name) is some(at)
       and was.documents[at].digest == old_digest
       and now.documents == was.documents[..at] + [document] + was.documents[at + 1..]
+    :removed(document) => now.stage == was.stage
+      and now.signers.all(signer => signer.signature is none)
+      and was.documents.find_where(it => it.name == document.name) is some(at)
+      and was.documents[at] == document
+      and now.documents == was.documents[..at] + was.documents[at + 1..]
     :sent => was.stage is :draft
       and now.stage is :open
       and now.documents == was.documents

@@ -1,7 +1,7 @@
-// A sender's uploads and downloads.
+// A sender's uploads, removals and downloads.
 import error
 import server/attachments
-import server/http { Request, SignedIn }
+import server/http { Request, Response, SignedIn }
 import server/rules
 import server/verbs { Verbs }
 import ./access
@@ -20,6 +20,7 @@ pub fn add_routes(edit router: http.Router<Text>) {
     group.write_stream("PUT /packets/:id/documents/:name", upload)
   })
 
+  router.write("DELETE /packets/:id/documents/:name", remove)
   router.stream("GET /packets/:id/documents/:name", download_current)
   router.stream("GET /packets/:id/files/:digest", download_version)
 }
@@ -66,6 +67,19 @@ fn check_upload(state: State, member_id: Str, id: Str, name: Str) {
   packet = access.packet_to_change(state, member_id, id)
   refusals.as_http(() => packet.check_may_upload(name))
   room.check_trail(state.trail_size(id))
+}
+
+// The file is kept, since the audit trail cites it.
+fn remove(caller: SignedIn<Text>, request: Request, id: Str, name: Str) -> Response {
+  database.write(request, caller, (state, tx) => {
+    var packet = access.packet_to_change(state, tx.user_id, id)
+    document = refusals.as_http(() => packet.remove_document(name))
+    room.check_trail(state.trail_size(id))
+    state.save(edit tx, id, packet, :removed(document))
+
+    tx.mark_response_secret()  // as for an upload
+    http.json_of(200, views.whole(id, packet, state.trail(id)))
+  })
 }
 
 fn download_current(

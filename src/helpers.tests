@@ -68,6 +68,28 @@ pub fn upload(sender: TestClient, id: Str, contents: Str, name: Str = "lease.txt
   sender.call_with_bytes("PUT", "/packets/{id}/documents/{name}", contents)
 }
 
+pub fn take_out(sender: TestClient, id: Str, name: Str) -> Reply {
+  sender.delete("/packets/{id}/documents/{name}")
+}
+
+// Drafts a packet with these documents, each of which says its own name, and returns its id.
+pub fn draft_with(
+  sender: TestClient,
+  groups: Str = "al, bo",
+  names: Str = "lease.pdf payroll.pdf rules.pdf",
+) -> Text {
+  id = draft(sender, groups).text_at("id")
+  for name in names.words() { expect upload(sender, id, name, name: name).status() == 201 }
+  id
+}
+
+// Returns the names of the documents in a reply that has a packet, as in "lease.pdf rules.pdf".
+pub fn names_in(packet: Reply) -> Text {
+  List<Text>
+    .filled_by(packet.int_at("documents.size"), i => packet.text_at("documents.{i}.name"))
+    .join(" ")
+}
+
 pub fn digest(contents: Str) -> Text { codec.hex(sha256.sha256(contents)) }
 
 // Returns the audit trail in short, as in "created ann, added ann".
@@ -149,6 +171,12 @@ pub fn link_in(mail: OutgoingCall) -> Text {
 // Posts the form that signs, as it is on a page whose one document said `contents`.
 pub fn sign(path: Str, contents: Str = "v1") -> Reply {
   anonymous().post("{path}/sign", "digests={digest(contents)}", :form)
+}
+
+// Posts the form that signs, as it is on a page whose documents said these words.
+pub fn sign_all(path: Str, contents: Str) -> Reply {
+  digests = contents.words().map(word => digest(word)).join(",")
+  anonymous().post("{path}/sign", "digests={digests}", :form)
 }
 
 pub fn status(sender: TestClient, id: Str) -> Text { sender.get("/packets/{id}").text_at("status") }

@@ -19,6 +19,8 @@ fn set_up_customer(name: Str) -> Customer {
     since = checkpoint()
     id = draft(owner, "{name}-typo", title: "{name}'s lease").text_at("id")
     _ = upload(owner, id, terms)
+    _ = upload(owner, id, "{name}'s payroll", name: "payroll.txt")
+    expect helpers.take_out(owner, id, "payroll.txt").status() == 200
     expect helpers.change_signer(owner, id, 1, signer).status() == 200
     _ = owner.post("/packets/{id}/send", "")
     path = link(since, signer)
@@ -77,6 +79,8 @@ test "Eve and her signer Bo can't tell that Ann has sent Bo the same file" {
     (ann, eve) = (sign_up("ann"), sign_up("eve"))
     at_first = checkpoint()
     _ = send_packet(eve, "bo")
+    expect helpers.take_out(eve, helpers.draft_with(eve, "bo", "lease.txt"), "lease.txt").status()
+      == 200
     _ = anonymous().get(link(at_first, "bo"))
     _ = worlds.secretly(owner: ann, outsiders: [eve, anonymous()], () => {
       id = send_packet(ann, "bo")

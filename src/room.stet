@@ -14,6 +14,7 @@ pub fn needed_for(action: Action, packet: Packet) -> Int {
     :added(document) => upload(document.name)
     :replaced(document, _) => upload(document.name)
       + if packet.stage is :open { round(packet) } else { 0 }
+    :removed(document) => removal(packet, document.name)
     :sent => round(packet) + ending
     :resent(_) => request
     :signer_changed(signer) => change(packet, signer)
@@ -25,6 +26,11 @@ pub fn needed_for(action: Action, packet: Packet) -> Int {
 
 // Its name is in the packet and in the audit entry, and its file has a row.
 fn upload(name: Str) -> Int { 800 + 2 * name.size }
+
+// Its name is in the audit entry. Whoever has lost a turn or a signature has another turn.
+fn removal(packet: Packet, name: Str) -> Int {
+  400 + name.size + packet.signers.count(signer => signer.is_reset_by_removal) * turn(packet)
+}
 
 // The packet keeps one more person. If it has been sent, the former signer may be mailed, and the
 // new one has a turn. So does everyone in a later group, again, if they have been asked.
@@ -47,8 +53,8 @@ const request = 1_500
 // The longest reason for declining or withdrawing, which is kept twice, and the mail to the sender.
 const ending = 9_000
 
-// Only uploads, resends and changes of signer can keep a trail growing, so only they are refused at
-// this size.
+// Only uploads, removals, resends and changes of signer can keep a trail growing, so only they are
+// refused at this size.
 const max_trail_size = 2_000
 
 pub fn check_trail(size: Int) {

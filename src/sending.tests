@@ -145,18 +145,20 @@ test "a resend at the same time as a signature is recorded before it, or refused
   })
 }
 
-test "a trail of 2,000 entries takes no more resends or changes, but can be withdrawn" {
+test "a trail of 2,000 entries takes no more resends, changes or removals, but can be withdrawn" {
   set_time_limit(120s)
   with_server(() => {
     ann = sign_up("ann")
     set_peer("smtp", :down)
-    id = send_packet(ann, "al ".repeat(100))
+    id = helpers.draft_with(ann, "al ".repeat(100), "lease.txt payroll.pdf rules.pdf")
+    _ = ann.post("/packets/{id}/send", "")
     for version in 0..18 { _ = helpers.upload(ann, id, "{version}") }
-    for _ in 0..78 { _ = helpers.resend(ann, id, 1) }
+    for _ in 0..76 { _ = helpers.resend(ann, id, 1) }
     expect helpers.resend(ann, id, 1).status() == 200
     expect ann.get("/packets/{id}/trail").int_at("entries.size") == 2_000
     expect refusal(ann, id, 1) == "409 too_many_changes"
     expect refusal_of(() => change_signer(ann, id, 1, "di")) == "409 too_many_changes"
+    expect refusal_of(() => helpers.take_out(ann, id, "payroll.pdf")) == "409 too_many_changes"
     expect helpers.withdraw(ann, id).status() == 200
   })
 }

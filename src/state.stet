@@ -316,6 +316,7 @@ pub State is saved_state.Stored {
         :created
           | :added(_)
           | :replaced(_, _)
+          | :removed(_)
           | :sent
           | :resent(_)
           | :signer_changed(_)

@@ -17,6 +17,7 @@ pub type Action =
   | resent(signer: Size)
   | withdrawn(reason: Text)
   | signer_changed(signer: Size)
+  | removed(Document)
 
 // `generation` is that of the signer whom it's about. For a change, that's the new one.
 pub data Entry { at: Moment, action: Action, generation: Size = 0 }
@@ -28,7 +29,7 @@ pub fn Action.signer(self) -> Size? {
     :signer_changed(signer) => signer
     :declined(decline) => decline.signer
     :created | :added(_) | :replaced(_, _) | :sent | :undelivered(:sender) | :completed => none
-    :withdrawn(_) => none
+    :withdrawn(_) | :removed(_) => none
   }
 }
 
@@ -52,6 +53,9 @@ pub fn document_names(entries: [Entry]) -> List<FileName> {
   var names = List<FileName>()
   for entry in entries {
     if entry.action is :added(document) { names.push(document.name) }
+    if entry.action is :removed(document) and names.find(document.name) is some(at) {
+      _ = names.remove(at)
+    }
   }
 
   names

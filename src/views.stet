@@ -106,6 +106,7 @@ fn entry_view(packet: Packet, entry: Entry) -> EntryView {
       document,
       old_digest,
     }
+    :removed(document) => EntryView { at, action: "removed", who: sender, document }
     :sent => EntryView { at, action: "sent", who: sender }
     :asked(signer) => about_signer(packet, entry, "asked", signer)
     :resent(signer) => about_signer(packet, entry, "resent", signer)
