@@ -20,6 +20,11 @@ pub fn write(packet: Packet, id: Str, notice: Notice, link: Str) -> Letter {
       "{sender} has changed a signer who comes before you in \"{title}\", so your turn has come again. "
         + "If you had signed, that signature no longer counts. Please read it, and then sign or decline.",
     )
+    :ask_again if notice.to is :signer(index) and packet.signers[index].is_reset_by_removal => (
+      "Updated, please sign: {title}",
+      "{sender} has taken a document out of \"{title}\", so no earlier signature counts. "
+        + "Please read what's left, and then sign or decline.",
+    )
     :ask_again => (
       "Updated, please sign: {title}",
       "{sender} has replaced a document in \"{title}\", so no earlier signature counts. "

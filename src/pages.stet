@@ -83,6 +83,7 @@ fn status(visit: Visit) -> Text {
       :asked => "It's your turn. Please read the documents, and then sign or decline."
       :signed => "You have signed. The packet is waiting for others."
       :waiting if visit.packet.signers[visit.signer].is_set_back => "A signer before you was changed, so signing has started again from there. You'll get an email when it's your turn."
+      :waiting if visit.packet.signers[visit.signer].is_reset_by_removal => "A document was taken out, so signing has started again. You'll get an email when it's your turn."
       :waiting | :declined => "A document was replaced, so signing has started again. You'll get an email when it's your turn."
     }
   }

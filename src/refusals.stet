@@ -36,7 +36,7 @@ pub fn to_error(refusal: Refusal) -> error.Error {
     :not_your_turn => error.conflict("Others have to sign before you.", code: "not_your_turn")
     :already_signed => error.conflict("You have already signed.", code: "already_signed")
     :documents_changed => error.conflict(
-      "A document was replaced after you opened this page. Please read it before you answer.",
+      "A document was replaced after you opened this page, or one was taken out. Please read the documents before you answer.",
       code: "documents_changed",
     )
   }

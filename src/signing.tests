@@ -209,6 +209,103 @@ test "changing someone who has signed asks later groups again, and keeps the res
   })
 }
 
+test "taking a document out ends the signatures that covered it, and those signers are told why" {
+  with_server(() => {
+    ann = sign_up("ann")
+    at_first = checkpoint()
+    id = helpers.draft_with(ann, "al, bo, cy, di")
+    _ = ann.post("/packets/{id}/send", "")
+    (all, left) = ("lease.pdf payroll.pdf rules.pdf", "lease.pdf rules.pdf")
+    for name in ["al", "bo"] { _ = helpers.sign_all(link(at_first, name), all) }
+    (al, bo, cy) = (link(at_first, "al"), link(at_first, "bo"), link(at_first, "cy"))
+
+    since = checkpoint()
+    reply = helpers.take_out(ann, id, "payroll.pdf")
+    expect helpers.standings(reply) == "asked waiting waiting waiting"
+    expect story(ann, id).ends_with("signed bo, asked cy, removed ann, asked al")
+    expect subjects(since, "al").size == 1 and since.outgoing_calls("MAIL").size == 1
+    for page in [anonymous().get(bo), anonymous().get(cy), helpers.sign_all(cy, left)] {
+      expect page.body.contains("A document was taken out") and not page.contains("replaced")
+    }
+
+    for (name, path) in [("al", al), ("bo", bo), ("cy", cy)] {
+      expect subjects(since, name) == ["Updated, please sign: Lease"]
+      expect mails_to(since, name)[0].body.contains("has taken a document out")
+      expect helpers.sign_all(path, left).status() == 303
+    }
+
+    expect subjects(since, "di") == ["Please sign: Lease"]
+    expect helpers.sign_all(link(since, "di"), left).status() == 303
+    expect status(ann, id) == "complete"
+
+    // Only those who signed it can still read it.
+    expect anonymous().get("{bo}/files/{digest("payroll.pdf")}").body == "payroll.pdf"
+    expect anonymous().get("{cy}/files/{digest("payroll.pdf")}").status() == 404
+  })
+}
+
+test "someone who keeps their turn through a removal isn't mailed, and can't sign the old page" {
+  with_server(() => {
+    ann = sign_up("ann")
+    at_first = checkpoint()
+    id = helpers.draft_with(ann, "al cy", "lease.pdf payroll.pdf")
+    _ = ann.post("/packets/{id}/send", "")
+    _ = helpers.sign_all(link(at_first, "al"), "lease.pdf payroll.pdf")
+    cy = link(at_first, "cy")
+
+    since = checkpoint()
+    expect helpers.standings(helpers.take_out(ann, id, "payroll.pdf")) == "asked asked"
+    expect subjects(since, "al") == ["Updated, please sign: Lease"] and subjects(since, "cy") == []
+    stale = helpers.sign_all(cy, "lease.pdf payroll.pdf")
+    expect stale.status() == 409 and stale.contains("taken out")
+    expect helpers.sign_all(cy, "lease.pdf").status() == 303 and status(ann, id) == "open"
+  })
+}
+
+test "someone is told of a replacement, or else of the removal or change that ended their turn" {
+  (steps, cause) = each(
+    ("remove replace", "replaced"),
+    ("replace remove", "replaced"),
+    ("replace sign remove", "take"),
+    ("remove change", "take"),
+    ("change sign remove", "take"),
+    ("change remove", "changed"),
+    ("remove sign change", "changed"),
+  )
+
+  with_server(() => {
+    ann = sign_up("ann")
+    since = checkpoint()
+    id = helpers.draft_with(ann, "al, bo", "v1 payroll")
+    _ = ann.post("/packets/{id}/send", "")
+    var first = "al", contents = "v1 payroll"
+    _ = helpers.sign_all(link(since, first), contents)
+    bo = link(since, "bo")
+    for step in steps.words() {
+      if step == "change" { first = "di" }
+      if step == "replace" { contents = contents.replace("v1", "v2") }
+      if step == "remove" { contents = contents.replace("payroll", "") }
+      reply = match step {
+        "change" => change_signer(ann, id, 1, first)
+        "replace" => upload(ann, id, "v2", name: "v1")
+        "remove" => helpers.take_out(ann, id, "payroll")
+        else => helpers.sign_all(link(since, first), contents)
+      }
+
+      expect reply.status() < 400
+      wait(2s)
+    }
+
+    (page, later) = (anonymous().get(bo), checkpoint())
+    _ = helpers.sign_all(link(since, first), contents)
+    expect subjects(later, "bo") == ["Updated, please sign: Lease"]
+    for word in ["replaced", "take", "changed"] {
+      expect page.body.contains(word) == (word == cause)
+      expect mails_to(later, "bo")[0].body.contains(word) == (word == cause)
+    }
+  })
+}
+
 test "someone is told of a replacement just if there was one since they were last asked" {
   (steps, is_told) = each(
     ("replace change", true),
