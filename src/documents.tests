@@ -1,3 +1,4 @@
+import tasks
 import server/scenarios { anonymous, checkpoint, kill, power_loss, start, wait }
 import ./helpers {
   digest, draft, draft_with, link, names_in, refusal_of, sign_all, sign_up, standings, story,
@@ -217,5 +218,18 @@ test "a late repeat of a removal's idempotency key doesn't take a new upload out
     expect take_out(keyed, id, "payroll.pdf").status() == 200
     _ = helpers.upload(ann, id, "v2", name: "payroll.pdf")
     expect refusal_of(() => take_out(keyed, id, "payroll.pdf")) == "409 already_done"
+  })
+}
+
+test "when every document is taken out of a sent packet at the same time, one is left" {
+  with_server(() => {
+    ann = sign_up("ann")
+    id = draft_with(ann)
+    _ = ann.post("/packets/{id}/send", "")
+    wait(2s)
+    names: List<Text> = ["lease.pdf", "payroll.pdf", "rules.pdf"]
+    statuses = simulate(only: [], () => tasks.map(names, name => take_out(ann, id, name).status()))
+    expect statuses.sorted() == [200, 200, 409]
+    expect statuses.find(409) == names.find(names_in(ann.get("/packets/{id}")))
   })
 }

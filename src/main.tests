@@ -145,11 +145,13 @@ fn counted_bytes() -> Int {
 }
 
 // This measures rows as JSON. test/memory.py shows what they really take.
-fn expect_rows_are_counted() {
+fn stored_bytes() -> Int {
   tables = ["packets", "entries", "files", "links", "kit_jobs"]
   stored = scenarios.stored_rows().filter(row => tables.has(row.table))
-  expect stored.sum(row => row.key.size + row.value.size) <= counted_bytes()
+  stored.sum(row => row.key.size + row.value.size)
 }
+
+fn expect_rows_are_counted() { expect stored_bytes() <= counted_bytes() }
 
 test "all that's stored for a packet counts against its sender, before anyone answers" {
   set_time_limit(5m)
@@ -240,6 +242,32 @@ test "a change of signer takes room for all that it stores, and for signing agai
   })
 }
 
+test "a removal takes room for all that it stores, and for signing again" {
+  set_time_limit(120s)
+  is_signed = each(false, true)
+  with_server(() => {
+    ann = sign_up("ann")
+    since = checkpoint()
+    names = List.filled_by(20, i => "{i}{"𝒜".repeat(198)}".percent_encode())
+    id = helpers.draft_with(ann, "{"bo ".repeat(10)}, ed", names.join(" "))
+    _ = ann.post("/packets/{id}/send", "")
+    paths = helpers.links(since, "bo")
+    for gone in 1..20 {
+      (stored, counted) = (stored_bytes(), counted_bytes())
+      expect helpers.take_out(ann, id, names[gone - 1]).status() == 200
+      expect stored_bytes() - stored <= counted_bytes() - counted
+      if not is_signed { continue }
+
+      for path in paths {
+        expect helpers.sign_all(path, names[gone..].join(" ")).status() == 303
+      }
+
+      wait(2s)
+      expect_rows_are_counted()
+    }
+  })
+}
+
 fn bytes_in_every_table() -> Int {
   scenarios.stored_rows().sum(row => row.key.size + row.value.size)
 }
@@ -302,6 +330,25 @@ test "whatever fails, a replacement changes the file and the signatures together
     outcome = "{contents} {ann.get("/packets/{id}").text_at("signers.0.status")}"
     expect outcome == "v2 asked" or (outcome == "v1 signed" and reply.end is not :status(200))
     expect ann.get("/packets/{id}/files/{digest("v1")}").body == "v1"
+  })
+}
+
+test "whatever fails, a removal changes the documents and the signatures together" {
+  set_time_limit(5m)
+  with_server(() => {
+    ann = sign_up("ann")
+    since = checkpoint()
+    id = helpers.draft_with(ann, "bo, cy", "a b")
+    _ = ann.post("/packets/{id}/send", "")
+    _ = helpers.sign_all(link(since, "bo"), "a b")
+    wait(2s)
+    reply = simulate(() => helpers.take_out(ann, id, "a"))
+
+    packet = ann.get("/packets/{id}")
+    outcome = "{helpers.names_in(packet)}: {helpers.standings(packet)}"
+    expect outcome == "b: asked waiting"
+      or (outcome == "a b: signed asked" and reply.end is not :status(200))
+    expect ann.get("/packets/{id}/files/{digest("a")}").body == "a"
   })
 }
 

@@ -374,6 +374,36 @@ test "a signer can read the old version of any document that they signed, under 
   })
 }
 
+test "a file that someone signed keeps its name, whichever documents are taken out" {
+  (first, second) = each(("a", "b"), ("a", "c"), ("c", "a"), ("b", "c"), ("c", "b"))
+  with_server(() => {
+    ann = sign_up("ann")
+    since = checkpoint()
+    id = helpers.draft_with(ann, "al, bo", "c x a b")
+
+    // The draft's order isn't the one that they were first added in.
+    for name in ["c", "x"] { _ = helpers.take_out(ann, id, name) }
+    _ = upload(ann, id, "c", name: "c")
+    _ = ann.post("/packets/{id}/send", "")
+    al = link(since, "al")
+    expect helpers.sign_all(al, "a b c").status() == 303
+
+    _ = helpers.take_out(ann, id, first)
+    _ = upload(ann, id, "new", name: second)
+    expect helpers.sign_all(al, "a b c".replace(first, "").replace(second, "new")).status() == 303
+    _ = helpers.take_out(ann, id, second)
+    for _ in 0..2 {
+      for (text, name) in [("a", "a"), ("b", "b"), ("c", "c"), ("new", second)] {
+        file = anonymous().get("{al}/files/{digest(text)}")
+        expect file.body == text and file.header("content-disposition").contains("\"{name}\"")
+      }
+
+      expect anonymous().get("{al}/files/{digest("x")}").status() == 404
+      _ = helpers.withdraw(ann, id)
+    }
+  })
+}
+
 test "once a packet is withdrawn, a signer is shown and sent only files that they signed" {
   with_server(() => {
     ann = sign_up("ann")
@@ -468,6 +498,22 @@ test "of a last signature and a replacement at the same time, just one is taken"
     (signed, replaced) =
       simulate(only: [], () => tasks.all(() => helpers.sign(bo), () => upload(ann, id, "v2")))
     outcome = "{signed.status()} {replaced.status()} {status(ann, id)}"
+    expect outcome == "303 409 complete" or outcome == "409 200 open"
+  })
+}
+
+test "of a last signature and a removal at the same time, just one is taken" {
+  with_server(() => {
+    ann = sign_up("ann")
+    since = checkpoint()
+    id = helpers.draft_with(ann, "bo", "a b")
+    _ = ann.post("/packets/{id}/send", "")
+    bo = link(since, "bo")
+    (signed, removed) = simulate(
+      only: [],
+      () => tasks.all(() => helpers.sign_all(bo, "a b"), () => helpers.take_out(ann, id, "b")),
+    )
+    outcome = "{signed.status()} {removed.status()} {status(ann, id)}"
     expect outcome == "303 409 complete" or outcome == "409 200 open"
   })
 }

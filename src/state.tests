@@ -1,7 +1,7 @@
 // These break each rule in `State.rules` on purpose. The routes never do, so nothing else would
 // notice if a rule were weakened.
 import settings
-import ./fields { Name, Title }
+import ./fields { FileName, Name, Title }
 import ./packet { Document, Person, Sender }
 import ./senders { Senders }
 
@@ -186,6 +186,7 @@ test "nothing is recorded that didn't happen, or at another time" {
     :created,
     :added(lease("v1")),
     :replaced(lease("v1"), lease("v2").digest),
+    :removed(lease("v1")),
     :sent,
     :asked(1),
     :asked(2),
@@ -222,6 +223,50 @@ test "only its sender makes a packet or replaces a document, and the file has to
     .contains("only its sender")
   expect broken_by("ann", before, state => state.upload("v2", keeps_file: false))
     .contains("has its file")
+}
+
+fn State.take_out_lease(edit self) {
+  var packet = @stored(), tx = fake_tx("ann")
+  document = packet.remove_document("lease.txt")
+  @save(edit tx, "p", packet, :removed(document))
+}
+
+test "only its sender takes a document out, and that needs room" {
+  var before = with_draft()
+  expect broken_by("ann", before, state => state.take_out_lease()) == ""
+  expect broken_by(each("eve", ""), before, state => state.take_out_lease())
+    .contains("only its sender")
+
+  before.usage.put("ann", max_usage_per_sender)
+  expect broken_by("ann", before, state => state.take_out_lease()).contains("room")
+}
+
+fn named(name: FileName) -> Document { Document { ..lease("v1"), name } }
+
+fn draft_of(names: [FileName]) -> Packet {
+  var packet = anns_draft()
+  for name in names { _ = packet.put_document(named(name)) }
+  packet
+}
+
+test "the entry for a removal has its document, and the others stay as they were" {
+  var before = with_draft()
+  before.packets.put("p", draft_of(["a", "b", "c"]))
+  (rest, removed) = (draft_of(["a", "c"]), Action.removed(named("b")))
+  expect broken_by("ann", before, state => state.put_recorded(rest, removed)) == ""
+
+  (packet, action) = each(
+    (rest, Action.removed(named("a"))),
+    (rest, Action.removed(Document { ..lease("v2"), name: "b" })),
+    (rest, Action.added(named("b"))),
+    (sent(rest), removed),
+    (draft_of(["c", "a"]), removed),
+    (draft_of(["a", "b"]), removed),
+    (draft_of(["a"]), removed),
+  )
+
+  expect broken_by("ann", before, state => state.put_recorded(packet, action))
+    .contains(misdescribed)
 }
 
 test "a digest can't lead to another file" {
@@ -356,6 +401,7 @@ test "a sender who isn't listed can take no step, but their signers can" {
     ),
     broken_under(others, "ann", empty, state => state.upload("v1")),
     broken_under(others, "ann", draft, state => state.put_recorded(sent(draft.stored()), :sent)),
+    broken_under(others, "ann", draft, state => state.take_out_lease()),
     broken_under(others, "ann", open, state => state.upload("v2")),
     broken_under(others, "ann", open, state => state.resend_to(0)),
     broken_under(others, "ann", open, state => state.change_signer()),
