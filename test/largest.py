@@ -105,12 +105,32 @@ def send_and_sign(ann):
         version += 1
         call("PUT", documents[1], 200, f"version {version}", ann)
 
-    # A full trail stops uploads, resends and changes, but not signing.
+    # A full trail stops uploads, removals, resends and changes, but not signing.
     assert b"too_many_changes" in call("PUT", packet + "/signers/1", 409, longest_person(100), ann)
     assert b"too_many_changes" in call("PUT", documents[1], 409, "one more", ann)
+    assert b"too_many_changes" in call("DELETE", documents[1], 409, None, ann)
     assert b"too_many_changes" in call("POST", packet + "/signers/100/resend", 409, None, ann)
     sign(99)
     return packet, large
+
+
+def take_out(ann):
+    # An old file's name is found by going through the trail, so make that long first.
+    packet, documents = draft(ann, range(100, 200))
+    for path in documents * 15:
+        call("DELETE", path, 200, None, ann)
+        call("PUT", path, 201, path, ann)
+    call("POST", packet + "/send", 200, None, ann)
+    for signer in range(100, 199):
+        sign(signer)
+
+    # The first of these ends 99 signatures.
+    for path in documents[:49]:
+        reply = json.loads(call("DELETE", path, 200, None, ann))
+    assert [signer["status"] for signer in reply["signers"]] == ["asked"] * 50 + ["waiting"] * 50
+    assert b"last_document" in call("DELETE", documents[49], 409, None, ann)
+    signed = documents[48].encode()
+    assert call("GET", f"{link(198)}/files/{hashlib.sha256(signed).hexdigest()}", 200) == signed
 
 
 # slow/changes.py uses the steps above.
@@ -130,6 +150,7 @@ if __name__ == "__main__":
         assert digest.encode() in certificate
         assert call("GET", link(0) + "/certificate", 200) == certificate
 
+        take_out(ann)
         server.terminate()
         assert server.wait(30) == 0, "the server didn't stop cleanly"
     finally:
