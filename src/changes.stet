@@ -94,3 +94,10 @@ pub fn is_described_by(entry: Entry, before: Packet?, now: Packet) -> Bool {
     :created | :asked(_) | :resent(_) | :undelivered(_) | :completed => false
   }
 }
+
+// If a packet's trail gives its documents' names, it still does after any step.
+pub proof fn trail_gives_the_names(entries: [Entry], entry: Entry, was: Packet, now: Packet) {
+  require trail.names_after(entries) == was.documents.map(it => it.name)
+  require is_described_by(entry, was, now)
+  claim trail.names_after(entries + [entry]) == now.documents.map(it => it.name)
+}

@@ -5,12 +5,14 @@ import server/http { Request, Response, SignedIn }
 import server/rules
 import server/verbs { Verbs }
 import ./access
+import ./changes
 import ./fields { FileName }
 import ./packet { Document }
 import ./refusals
 import ./replies
 import ./room
 import ./state { database, State }
+import ./trail { Entry }
 import ./views
 
 const max_file_bytes = 100 << 20
@@ -73,7 +75,12 @@ fn check_upload(state: State, member_id: Str, id: Str, name: Str) {
 fn remove(caller: SignedIn<Text>, request: Request, id: Str, name: Str) -> Response {
   database.write(request, caller, (state, tx) => {
     var packet = access.packet_to_change(state, tx.user_id, id)
+    spec was = packet
     document = refusals.as_http(() => packet.remove_document(name))
+
+    // The proof of `State.rules` doesn't find this by itself.
+    prove changes.is_described_by(Entry { at: tx.now, action: :removed(document) }, was, packet)
+
     room.check_trail(state.trail_size(id))
     state.save(edit tx, id, packet, :removed(document))
 

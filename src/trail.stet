@@ -50,8 +50,12 @@ pub fn Entry.uploaded(self) -> Document? {
 // Returns the names of the documents that a packet had when this was its whole trail. A signature
 // that comes next has its digests in the same order.
 pub fn document_names(entries: [Entry]) -> List<FileName> {
+  claim result == names_after(entries)
+
   var names = List<FileName>()
-  for entry in entries {
+  for done, entry in entries {
+    invariant names == names_after(entries[..done])
+
     if entry.action is :added(document) { names.push(document.name) }
     if entry.action is :removed(document) and names.find(document.name) is some(at) {
       _ = names.remove(at)
@@ -59,4 +63,15 @@ pub fn document_names(entries: [Entry]) -> List<FileName> {
   }
 
   names
+}
+
+// `changes.trail_gives_the_names` shows that these are the packet's own.
+pub spec fn names_after(entries: [Entry]) -> [FileName] {
+  last = entries.last() else return []
+  names = names_after(entries[..entries.size - 1])
+  match last.action {
+    :added(document) => names + [document.name]
+    :removed(document) if names.find(document.name) is some(at) => names[..at] + names[at + 1..]
+    else => names
+  }
 }
