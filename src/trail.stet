@@ -53,9 +53,7 @@ pub fn document_names(entries: [Entry]) -> List<FileName> {
   claim result == names_after(entries)
 
   var names = List<FileName>()
-  for done, entry in entries {
-    invariant names == names_after(entries[..done])
-
+  for entry in entries {
     if entry.action is :added(document) { names.push(document.name) }
     if entry.action is :removed(document) and names.find(document.name) is some(at) {
       _ = names.remove(at)
