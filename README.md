@@ -1,6 +1,6 @@
 # Signing packets
 
-An HTTP service that routes documents through ordered groups of signers. A sender uses a JSON API. Each signer is emailed a link to a page where they read the documents, and sign or decline. One decline voids the packet, and replacing a document starts the signing again. A sender can also change a signer, or withdraw the packet.
+An HTTP service that routes documents through ordered groups of signers. A sender uses a JSON API. Each signer is emailed a link to a page where they read the documents, and sign or decline. One decline voids the packet, and replacing a document starts the signing again. A sender can also take a document out, change a signer, or withdraw the packet.
 
 ## Running it
 
@@ -45,11 +45,12 @@ Open each signer's link in a browser. Once all have signed, download the documen
 | `GET /packets` | Your packets, newest first. For more, pass a reply's `next` as `?from=` |
 | `GET /packets/ID` | Its status (`draft`, `open`, `complete`, `voided` or `withdrawn`), documents and signers. A signer is `waiting`, `asked`, `signed` or `declined`, or `undelivered` if their request was given up on, which you're also mailed about |
 | `PUT /packets/ID/documents/NAME` | Replaces the document of that name, or adds one to a draft |
+| `DELETE /packets/ID/documents/NAME` | Takes that document out of a draft, or out of an open packet that has another. If nobody has signed, nobody is mailed. Otherwise every signature ends, since each covered that document, and those signers are asked again. The trail and the certificate still give its name and digest |
 | `POST /packets/ID/signers/N/resend` | Mails a new link to a signer whose turn it is. N counts from 1 down the packet's `signers` |
 | `PUT /packets/ID/signers/N` | Takes `name` and `email`, and puts them in that signer's place. The former signer's links stop. If they had signed, that signature ends, and so do those of later groups |
 | `POST /packets/ID/withdraw` | Ends an open packet for good, with a `reason` if you give one. Signers can then download only files that they signed |
 | `GET /packets/ID/trail` | The audit trail so far, as JSON |
-| `GET /packets/ID/files/DIGEST` | Any version that the trail cites, by its SHA-256 |
+| `GET /packets/ID/files/DIGEST` | Any version that the trail cites, even of a document that was taken out, by its SHA-256 |
 
 A refusal is JSON with an `error` code and a `message`, but a signer gets a page. NOTES.md has the limits and the smaller rules.
 
@@ -66,13 +67,14 @@ A refusal is JSON with an `error` code and a `message`, but a signer gets a page
 | A mail that the relay still hasn't taken at its last try is given up on. Giving up on a request to sign queues one mail to its sender, and giving up on any other mail queues none. | That a refusal ends the tries at once, what that mail and the log say, and that the sender's JSON shows `undelivered` |
 | No route lets anyone but its sender resend a packet's link, or resend it out of turn. A resend has its audit entry, queues one reminder to that signer, and changes nothing in the packet. | That a resend in turn is accepted, and which refusal the others get |
 | No route lets anyone but its sender change a packet's signer or withdraw it, and neither happens without its audit entry. A packet can be withdrawn exactly when it's open. A change ends the former signer's signature and those of later groups, and no others. The new signer starts with none, and is sent "Please sign" if it's their turn. | That the routes accept what the packet does, which refusal they give, and that a full room or trail stops a change but not a withdrawal |
+| A document can be taken out exactly when the packet has it, and is a draft or is open with another. The rest keep their names, digests and order, and no signature outlasts it. If nobody had signed, every signer stays as they were, and nobody is mailed. A sent packet always has a document. | That the route accepts what the packet does, which refusal it gives, that a full room or trail stops it, and what the mail and the page say to those who are asked again |
 | Once a signer is changed, no link that was made for them opens the packet, signs or declines again, even if they're put back. Each audit entry is saved against the person whom it's about, and no route can make that mean someone else. | That every reply through such a link is the 410 page, that the trail and the certificate print that person, and that the new signer doesn't show as `undelivered` |
 | Every change to a packet has an audit entry that says just what changed, such as who signed which digests and when. Each request to sign and each completion has one too. No route can record a change that didn't happen, a request out of turn or an early completion. | That an `undelivered` entry is true, and the order in which the trail is shown |
 | No route can remove a packet, or change or remove an audit entry or a stored version. Every document has a stored file with its digest. | That a download sends that file's bytes, and that files survive a power loss |
 | No route lets anyone but its sender make a packet, change its documents or send it. | Signing in |
-| No route can draft, upload, send, resend, change a signer or withdraw for a sender whose address fails the `SENDERS` check, and `/join` makes no account until that check has passed. | The check itself, which reads the setting and matches addresses, and that an address that fails it is mailed no code |
+| No route can draft, upload, take a document out, send, resend, change a signer or withdraw for a sender whose address fails the `SENDERS` check, and `/join` makes no account until that check has passed. | The check itself, which reads the setting and matches addresses, and that an address that fails it is mailed no code |
 | A sender's list has only their own packets. Asking for someone else's packet, trail, certificate or file gets the same refusal as if it didn't exist. | That the list leaves none out and its order and cursor give nothing away, that a refused write gives nothing away, and that each handler passes the real caller |
-| A link opens just its own packet. Its signer is allowed exactly the current files and older ones that they themselves signed, or once it's withdrawn, just files that they signed. | That the download route and the page's links apply that, and that their page and their refusals give away nothing else |
+| A link opens just its own packet. Its signer is allowed exactly the current files and older ones that they themselves signed, or once it's withdrawn, just files that they signed. | That the download route and the page's links apply that, that an old file is sent under the name that it had, and that their page and their refusals give away nothing else |
 
 Where the proofs stop:
 - They take the server library's word for what it saves and queues, and say nothing of timing or panics.
