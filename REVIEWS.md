@@ -6,7 +6,7 @@ One bug, in mail that the relay refuses. None in the rules of signing, in access
 ### Bug: some refusals from the relay still stall a packet in silence
 **Input.** Send a packet to one signer, through a relay that answers their `RCPT TO` with `550 5.4.1 Recipient address rejected: Access denied`. That's how Microsoft 365 refuses an unknown address. `554 5.7.1 Recipient address rejected: Access denied` and `550 5.7.1 unable to relay` do the same, and so does `554 5.7.1 Message rejected as spam` after the mail's last line.
 
-**Right answer.** The trail gets `undelivered`, the signer shows as `undelivered`, and the sender gets "Couldn't deliver". NOTES.md says that the entry is made if "the relay refuses it", without waiting for the 30 days, and README.md says that "a refusal ends the tries at once". Trying such a mail again may be wanted, but the sender's not knowing is the fault that the ticket "Don't let a refused mail stall a packet" was about.
+**Right answer.** The trail gets `undelivered`, the signer shows as `undelivered`, and the sender gets "Couldn't deliver". NOTES.md says that the entry is made if "the relay refuses it", without waiting for the 30 days, and README.md said that "a refusal ends the tries at once". Trying such a mail again may be wanted, but the sender's not knowing is the fault that the ticket "Don't let a refused mail stall a packet" was about.
 
 **What it did.** After eight minutes and two refusals, the signer had no link and still showed as `asked`. The trail ended at `asked`, and the sender had no mail. The log said "it will be retried: the mail was refused", without the packet's ID. I didn't wait out the 30 days. In the same run, `550 5.1.1`, `550 5.1.2`, `550 5.2.1` and `552 5.2.2` each gave the right answer after one try.
 
