@@ -58,26 +58,31 @@ A refusal is JSON with an `error` code and a `message`, but a signer gets a page
 
 | Proved | Only tested |
 |-|-|
-| A new packet has every signer who was listed, in their group, and no more. No route can change its title, or the size or order of its groups. | Reading those from the request, and the limits on text |
-| No route can sign, decline or make a link for someone whose earlier groups lack a counting signature. Everyone whose turn has come is picked to be asked. | That the pages and the JSON show whose turn it is |
-| A packet takes a signature or a decline exactly when it's that signer's turn and their form has the current digests. Any new digest ends every signature, and no route can put an old one back. | That the page shows, and its form sends, those documents' digests, that a digest is its file's SHA-256, and that the routes accept what the packet does |
-| No route can sign or decline for someone without looking up a link of theirs. Only the mail worker makes links. It makes each for the signer whose address is on the letter, and a letter to the sender has none. | That the letter has that link, and that tokens differ and aren't saved or logged |
-| A packet is complete exactly when every signer holds a counting signature. A decline voids it. No route can change a packet that's void, complete or withdrawn. | What the pages, the JSON, the mail and the certificate say, including whether a failed answer was recorded |
-| Saving a step queues one mail for each person who has to hear of it. For a decline that's the sender and exactly those signers who were ever asked, at completion it's the sender and every signer, and for a withdrawal it's just those who were ever asked. None of that includes a former signer, who is mailed only at the change, and only if they had been asked and the address differs. | That queued mail is sent, through crashes and outages, that a request is dropped once its turn has ended or its signer is changed, and that a former signer does get that mail, unless just the address's letter case differs |
-| A mail that the relay still hasn't taken at its last try is given up on. Giving up on a request to sign queues one mail to its sender, and giving up on any other mail queues none. | That a refusal ends the tries at once, what that mail and the log say, and that the sender's JSON shows `undelivered` |
-| No route lets anyone but its sender resend a packet's link, or resend it out of turn. A resend has its audit entry, queues one reminder to that signer, and changes nothing in the packet. | That a resend in turn is accepted, and which refusal the others get |
-| No route lets anyone but its sender change a packet's signer or withdraw it, and neither happens without its audit entry. A packet can be withdrawn exactly when it's open. A change ends the former signer's signature and those of later groups, and no others. The new signer starts with none, and is sent "Please sign" if it's their turn. | That the routes accept what the packet does, which refusal they give, and that a full room or trail stops a change but not a withdrawal |
-| A document can be taken out exactly when the packet has it, and is a draft or is open with another. The rest keep their names, digests and order, and no signature outlasts it. If nobody had signed, every signer stays as they were, and nobody is mailed. A sent packet always has a document. | That the route accepts what the packet does, which refusal it gives, that a full room or trail stops it, and what the mail and the page say to those who are asked again |
-| Once a signer is changed, no link that was made for them opens the packet, signs or declines again, even if they're put back. Each audit entry is saved against the person whom it's about, and no route can make that mean someone else. | That every reply through such a link is the 410 page, that the trail and the certificate print that person, and that the new signer doesn't show as `undelivered` |
-| Every change to a packet has an audit entry that says just what changed, such as who signed which digests and when. Each request to sign and each completion has one too. No route can record a change that didn't happen, a request out of turn or an early completion. | That an `undelivered` entry is true, and the order in which the trail is shown |
-| No route can remove a packet, or change or remove an audit entry or a stored version. Every document has a stored file with its digest. | That a download sends that file's bytes, and that files survive a power loss |
-| No route lets anyone but its sender make a packet, change its documents or send it. | Signing in |
-| No route can draft, upload, take a document out, send, resend, change a signer or withdraw for a sender whose address fails the `SENDERS` check, and `/join` makes no account until that check has passed. | The check itself, which reads the setting and matches addresses, and that an address that fails it is mailed no code |
-| A sender's list has only their own packets. Asking for someone else's packet, trail, certificate or file gets the same refusal as if it didn't exist. | That the list leaves none out and its order and cursor give nothing away, that a refused write gives nothing away, and that each handler passes the real caller |
-| A link opens just its own packet. Its signer is allowed exactly the current files and older ones that they themselves signed, or once it's withdrawn, just files that they signed. | That the download route and the page's links apply that, that an old file is sent under the name that it had, and that their page and their refusals give away nothing else |
+| A new packet has every signer who was listed, in their group, and no more. Its title, and the size and order of its groups, never change. | Reading those from the request, and the limits on text |
+| Nobody can sign, decline or be given a link until everyone in the earlier groups has signed the current files. When someone's turn comes, a request to sign is queued for them. | |
+| A packet takes a signature or a decline exactly when it's that signer's turn and their form has the current digests. Replacing a file with different bytes ends every signature, and an ended signature never comes back. | That the page and its form have those documents' digests, and that a digest is its file's SHA-256 |
+| Signing or declining for someone takes a link of theirs. A link is made only for a letter that's addressed to its signer, and a letter to the sender has none. | That the letter has that link, that the relay is given that address, and that links differ and aren't saved or logged |
+| A packet is complete exactly when every signer has signed the current files. A decline voids it. A packet that's void, complete or withdrawn never changes. | That a signer whose answer fails is told truly whether it was recorded |
+| A decline queues one mail each for the sender and every current signer who has been asked. A withdrawal queues one for each of those signers, and completion for the sender and every signer. A former signer can be mailed only about the change, and only if the new address differs. | That none of this goes to someone who was never asked, and that a former signer who was asked does get their mail, unless just the address's letter case differs |
+| A mail that the relay still hasn't taken at its last try is given up on. Giving up on a request to sign queues one mail to its sender, and giving up on any other mail queues none. | That a refusal such as "no such user" ends the tries at once. Some other refusals are retried, and the sender isn't told meanwhile (see REVIEWS.md) |
+| Only its sender can resend a packet's link, and only in that signer's turn. A resend queues one reminder to that signer, has its audit entry, and changes nothing in the packet. | |
+| Only its sender can change a packet's signer or withdraw it. A packet can be withdrawn exactly when it's open. A change ends the former signer's signature and those of later groups, and no others. The new signer starts with none, and a request is queued for them if it's their turn. | That a full room or trail stops a change but not a withdrawal |
+| A document can be taken out exactly when the packet is a draft, or is open and has another. The rest keep their names, digests and order, and every signature ends. If nobody had signed, every signer stays as they were, and nobody is mailed. A sent packet always has a document. | That a full room or trail stops it |
+| Once a signer is changed, no link that was made for them opens the packet, signs or declines again, even if they're put back. An audit entry always stays with the person whom it was about. | That every reply through such a link is the 410 page |
+| Every change to a packet has an audit entry that says just what changed, such as who signed which digests and when. Each request to sign and each completion has one too. The trail can't record a change that didn't happen, a request out of turn or an early completion. | That an `undelivered` entry is true, and the order in which the trail is shown |
+| No packet is ever removed, and no audit entry or stored version of a file is changed or removed. Every document has a stored file with its digest. | That a download sends that file's bytes, and that files survive a power loss |
+| Only its sender can make a packet, change its documents or send it. | Signing in, and that the sender's address on a packet is that of their account |
+| A sender whose address fails the `SENDERS` check can't join, draft, upload, take a document out, send, resend, change a signer or withdraw. | The check itself, which reads the setting and matches addresses, and that an address that fails it is mailed no code |
+| A sender's list has only their own packets. Asking for someone else's packet, trail, certificate or file gets the same refusal as if it didn't exist. | That the list leaves none out, that its order and cursor give nothing away, that a refused write gives nothing away, and that each route checks against the real caller |
+| A link opens just its own packet. Its signer is allowed exactly the current files and older ones that they themselves signed, or once it's withdrawn, just files that they signed. | That downloads and the page's links apply that, that an old file is sent under a name that it had, and that their page and their refusals give away nothing else |
+
+For all of these rules, three more things are only tested:
+- That a route accepts every step that the rule allows, and which refusal it gives otherwise.
+- What the pages, the JSON, the mail, the log and the certificate say, such as whose turn it is, whom an entry names and why someone is asked again.
+- That queued mail is sent, through crashes and outages, and that a request is dropped once its turn has ended or its signer is changed.
 
 Where the proofs stop:
-- They take the server library's word for what it saves and queues, and say nothing of timing or panics.
+- They're about what the server's routes and its mail worker can do. They take the server library's word for what it saves and queues, and say nothing of timing or panics.
 - Those about mail, and about the entries for requests and completions, cover `State.save`, `State.resend` and the mail worker. New code in src/state.stet could change a packet or queue mail without them, though no other file can edit the tables. No route can cancel queued mail.
 - The one about asking for someone else's packet covers the routes that are listed in src/privacy.stet.
 
