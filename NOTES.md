@@ -1,7 +1,7 @@
 # Notes
 
 ## Open questions
-- **Should taking a document out be refused once someone has signed?** The ticket says that nobody is mailed and signing goes on from where it was. But SPEC.md and rule 2 let a signature count only while its digests match the current files, and someone who signed a lease with its schedule hasn't signed the lease alone. So where the packet holds a signature, the document is taken out, every signature ends, and those signers are asked again. Where it holds none, it's just as the ticket says. Refusing would keep rule 2 too, but would leave the wrong file in.
+None.
 
 ## What must always hold
 1. Nobody is asked to sign before every member of every earlier group has signed.
