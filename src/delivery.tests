@@ -129,6 +129,38 @@ test "when the relay refuses a request, the sender sees that and is mailed, and 
   })
 }
 
+test "a request that's refused is given up on, and the sender is told once the relay takes mail" {
+  with_server(() => {
+    ann = sign_up("ann")
+    since = checkpoint()
+    set_peer("smtp", :status(554))
+    id = send_packet(ann, "al, bo, ed")
+    wait(2s)
+    expect standings(ann.get("/packets/{id}")) == "undelivered waiting waiting"
+
+    set_peer("smtp", :ok)
+    wait(15m, jumps: 10)
+    expect subjects(since, "ann") == ["Couldn't deliver: Lease"] and subjects(since, "al") == []
+    expect story(ann, id).ends_with("asked al, undelivered al")
+  })
+}
+
+test "a request that's deferred, or needs a login, arrives once the relay takes mail" {
+  with_server(() => {
+    ann = sign_up("ann")
+    since = checkpoint()
+    set_peer("smtp", :status(each(451, 530)))
+    id = send_packet(ann, "al, bo, ed")
+    wait(15m, jumps: 10)
+    expect standings(ann.get("/packets/{id}")) == "asked waiting waiting"
+
+    set_peer("smtp", :ok)
+    wait(15m, jumps: 10)
+    expect subjects(since, "al") == ["Please sign: Lease"] and subjects(since, "ann") == []
+    expect story(ann, id).ends_with("sent ann, asked al")
+  })
+}
+
 fn times_logged(since: Checkpoint, id: Str) -> Int {
   since.log_lines().count(line => line.contains("gave up") and line.contains(id))
 }

@@ -1,0 +1,222 @@
+#!/usr/bin/env python3
+"""Mails through a stand-in relay over TLS. A scene's relay can only refuse a recipient, with a bare
+code. This one can give any reply at any step."""
+import contextlib
+import email
+import email.policy
+import http.client
+import json
+import os
+import re
+import socketserver
+import ssl
+import subprocess
+import tempfile
+import threading
+import time
+
+USUAL_REPLIES = {
+    "greeting": "220 localhost",
+    "EHLO": "250-localhost\r\n250-STARTTLS\r\n250-PIPELINING\r\n250 AUTH PLAIN",
+    "STARTTLS": "220 Go ahead",
+    "AUTH": "235 Welcome",
+    "MAIL": "250 OK",
+    "RCPT": "250 OK",
+    "DATA": "354 Go ahead",
+    "end": "250 OK",  # of the mail
+    "RSET": "250 OK",
+    "QUIT": "221 Bye",
+}
+
+
+class Relay(socketserver.ThreadingTCPServer):
+    """`replies` has its unusual replies by step, or by step and recipient."""
+
+    daemon_threads = True
+
+    def __init__(self):
+        super().__init__(("127.0.0.1", 0), Conversation)
+        self.tls = ssl.SSLContext(ssl.PROTOCOL_TLS_SERVER)
+        self.tls.load_cert_chain("cert.pem", "key.pem")
+        self.replies, self.mails = {}, []
+
+    def mails_to(self, name):
+        return [mail for mail in self.mails if mail["to"] == f"{name}@example.com"]
+
+
+class Conversation(socketserver.BaseRequestHandler):
+    to = None
+
+    def answer(self, step, usual=None):
+        replies = self.server.replies
+        reply = replies.get((step, self.to)) or replies.get(step) or usual or USUAL_REPLIES[step]
+        self.request.sendall(reply.encode() + b"\r\n")
+        return reply < "4"
+
+    def handle(self):
+        with contextlib.suppress(OSError):
+            self.answer("greeting")
+            lines = self.request.makefile("rb")
+            while line := lines.readline().decode():
+                step = line.split()[0]
+                if step == "RCPT":
+                    self.to = re.search(r"<(\w+)@", line)[1]
+
+                # A client can send these three together, before it hears that one was refused.
+                if step in ("RCPT", "DATA") and not is_accepted:
+                    self.answer("out of order", "503 5.5.1 Bad sequence of commands")
+                    continue
+
+                is_accepted = self.answer(step)
+                if step == "STARTTLS" and is_accepted:
+                    self.request = self.server.tls.wrap_socket(self.request, server_side=True)
+                    lines = self.request.makefile("rb")
+                if step == "DATA" and is_accepted:
+                    self.take_mail(lines)
+
+    def take_mail(self, lines):
+        text = b""
+        while (line := lines.readline()) != b".\r\n":
+            if not line:
+                return
+            text += line.removeprefix(b".")
+        if self.answer("end"):
+            self.server.mails.append(email.message_from_bytes(text, policy=email.policy.default))
+
+
+def wait_for(find, seconds=20):
+    deadline = time.monotonic() + seconds
+    while not (found := find()):
+        assert time.monotonic() < deadline, "it didn't happen in time"
+        time.sleep(0.02)
+    return found
+
+
+class Office(contextlib.ExitStack):
+    """A server and its relay, where Ann has an account."""
+
+    def __init__(self, port=int(os.environ["PORT"])):
+        super().__init__()
+        self.port, self.headers = port, {}
+
+    def __enter__(self):
+        with contextlib.ExitStack() as stack:
+            self.relay = stack.enter_context(Relay())
+            threading.Thread(target=self.relay.serve_forever, args=[0.02], daemon=True).start()
+            stack.callback(self.relay.shutdown)
+            folder = stack.enter_context(tempfile.TemporaryDirectory(dir="."))
+            self.log_file = folder + "/server.log"
+            settings = {
+                "PORT": str(self.port),
+                "DATA": folder + "/data",
+                "SMTP": f"localhost:{self.relay.server_address[1]}",
+                "SMTP_LOGIN": "office:secret@localhost",
+                "SSL_CERT_FILE": os.path.abspath("cert.pem"),
+                "MAIL_FROM": "sign@example.com",
+                "PUBLIC_URL": f"http://127.0.0.1:{self.port}",
+            }
+            with open(self.log_file, "wb") as log:
+                server = subprocess.Popen(
+                    [os.environ["PROGRAM"]], env={**os.environ, **settings}, stdout=subprocess.PIPE, stderr=log
+                )
+            stack.enter_context(server)
+            stack.callback(server.kill)
+            assert server.stdout.readline(), "the server didn't start"
+            self.sign_up()
+            self.push(stack.pop_all())
+        return self
+
+    def call(self, method, path, status, body=None, headers=None):
+        headers = dict(headers or self.headers)
+        if isinstance(body, dict):
+            body, headers["content-type"] = json.dumps(body), "application/json"
+        connection = http.client.HTTPConnection("127.0.0.1", self.port, timeout=60)
+        connection.request(method, path, body, headers)
+        reply = connection.getresponse()
+        contents = reply.read()
+        connection.close()
+        assert reply.status == status, (method, path, reply.status, contents[:300])
+        return contents
+
+    def sign_up(self):
+        self.call("POST", "/codes", 202, {"email": "ann@example.com"})
+        code = wait_for(lambda: self.relay.mails_to("ann"))[0].get_content().split()[-1]
+        login = {"email": "ann@example.com", "password": "a long password", "code": code}
+        self.headers = {"authorization": "Bearer " + json.loads(self.call("POST", "/join", 201, login))["token"]}
+        self.relay.mails.clear()
+
+    def send_to_al(self):
+        new = {"title": "Lease", "groups": [[{"name": "Al", "email": "al@example.com"}]]}
+        packet = "/packets/" + json.loads(self.call("POST", "/packets", 201, new))["id"]
+        self.call("PUT", packet + "/documents/lease.pdf", 201, "v1")
+        self.call("POST", packet + "/send", 200)
+        return packet
+
+    def sign(self, mail):
+        link = re.search(r"/sign/[0-9a-f]{64}", mail.get_content())[0]
+        digests = re.search(r'name="digests" value="([^"]+)"', self.call("GET", link, 200).decode())[1]
+        form = {"content-type": "application/x-www-form-urlencoded"}
+        self.call("POST", link + "/sign", 303, "digests=" + digests, form)
+
+    def standing(self, packet):
+        return json.loads(self.call("GET", packet, 200))["signers"][0]["status"]
+
+    def story(self, packet):
+        entries = json.loads(self.call("GET", packet + "/trail", 200))["entries"]
+        return ", ".join(f"{entry['action']} {entry['who'].partition('@')[0]}" for entry in entries)
+
+    def failures(self):
+        with open(self.log_file, errors="replace") as log:
+            return [line for line in log if "gave up" in line or "will be retried" in line]
+
+
+def is_given_up(step, reply):
+    with Office() as office:
+        office.relay.replies = {(step, "al"): reply}
+        packet = office.send_to_al()
+        first = wait_for(office.failures)[0]
+        assert "gave up" in first and packet.split("/")[2] in first and f"({reply[:3]} " in first, first
+        wait_for(lambda: office.relay.mails_to("ann"))
+        assert office.standing(packet) == "undelivered"
+        assert office.story(packet).endswith("asked al, undelivered al")
+
+        office.relay.replies = {}
+        office.call("POST", packet + "/signers/1/resend", 200)
+        [reminder] = wait_for(lambda: office.relay.mails_to("al"))
+        assert [mail["subject"] for mail in office.relay.mails_to("ann")] == ["Couldn't deliver: Lease"]
+        office.sign(reminder)
+
+
+def is_retried(step, reply):
+    with Office() as office:
+        office.relay.replies = {step: reply}
+        packet = office.send_to_al()
+        first = wait_for(office.failures)[0]
+        assert "will be retried" in first, (step, first)
+        assert office.standing(packet) == "asked" and office.story(packet).endswith("asked al")
+
+
+def refusals():
+    is_given_up("RCPT", "550 5.4.1 Recipient address rejected: Access denied")
+    is_given_up("RCPT", "550 5.7.1 unable to relay")
+    is_given_up("end", "554 5.7.1 Message rejected as spam")
+    is_retried("RCPT", "451 4.7.1 Try later")
+    is_retried("RCPT", "530 5.7.0 Authentication required")
+    is_retried("AUTH", "535 5.7.8 Wrong password")
+
+    # The mail that tells Ann is refused too, and that's retried.
+    with Office() as office:
+        office.relay.replies = {"RCPT": "550 5.4.5 Daily sending quota exceeded"}
+        packet = office.send_to_al()
+        wait_for(lambda: len(office.failures()) == 2)
+        assert office.story(packet).endswith("asked al, undelivered al")
+
+
+if __name__ == "__main__":
+    subprocess.run(
+        "openssl req -x509 -newkey ec -pkeyopt ec_paramgen_curve:P-256 -nodes -keyout key.pem -out cert.pem"
+        " -subj /CN=localhost -addext subjectAltName=DNS:localhost -addext basicConstraints=CA:FALSE".split(),
+        check=True,
+        capture_output=True,
+    )
+    refusals()
