@@ -191,6 +191,9 @@ test "however any request to sign fails for good, its sender and the log are tol
       else => helpers.resend(ann, id, 1)
     }
 
+    // A refusal ends the tries at once, and anything else only after 30 days.
+    wait(2s)
+    expect (times_logged(since, id) > 0) == (fault is :status(550 | 554))
     wait(11m, jumps: 10)
     move_clock(day * 30)
     expect becomes_true(30m, () => times_logged(since, id) > 0)
@@ -272,6 +275,30 @@ test "any other mail that's refused is logged, and causes no mail" {
     expect story(ann, id).ends_with("undelivered {refused}") and times_logged(since, id) == 1
     expect standings(ann.get("/packets/{id}"))
       == if ending == "Voided" { "declined" } else { "signed" }
+  })
+}
+
+test "any other mail is tried again after a refusal that may not be about its address" {
+  subject = each("Signed by everyone", "Voided", "Withdrawn", "No longer needed")
+  with_server(() => {
+    ann = sign_up("ann")
+    at_first = checkpoint()
+    id = send_packet(ann, "bo")
+    bo = link(at_first, "bo")
+
+    since = checkpoint()
+    scenarios.set_peer_behavior("smtp", Behavior { path: "bo@example.com", response: :status(554) })
+    _ = match subject {
+      "Signed by everyone" => helpers.sign(bo)
+      "Voided" => helpers.decline(bo)
+      "Withdrawn" => helpers.withdraw(ann, id)
+      else => change_signer(ann, id, 1, "di")
+    }
+
+    wait(2s)
+    helpers.accept_mail_to("bo")
+    wait(15m, jumps: 10)
+    expect subjects(since, "bo") == ["{subject}: Lease"] and times_logged(since, id) == 0
   })
 }
 

@@ -5,6 +5,7 @@ import contextlib
 import email
 import email.policy
 import http.client
+import itertools
 import json
 import os
 import re
@@ -145,8 +146,8 @@ class Office(contextlib.ExitStack):
         self.headers = {"authorization": "Bearer " + json.loads(self.call("POST", "/join", 201, login))["token"]}
         self.relay.mails.clear()
 
-    def send_to_al(self):
-        new = {"title": "Lease", "groups": [[{"name": "Al", "email": "al@example.com"}]]}
+    def send_to(self, *names):
+        new = {"title": "Lease", "groups": [[{"name": name, "email": f"{name}@example.com"} for name in names]]}
         packet = "/packets/" + json.loads(self.call("POST", "/packets", 201, new))["id"]
         self.call("PUT", packet + "/documents/lease.pdf", 201, "v1")
         self.call("POST", packet + "/send", 200)
@@ -165,15 +166,18 @@ class Office(contextlib.ExitStack):
         entries = json.loads(self.call("GET", packet + "/trail", 200))["entries"]
         return ", ".join(f"{entry['action']} {entry['who'].partition('@')[0]}" for entry in entries)
 
-    def failures(self):
+    def logged(self, pattern):
         with open(self.log_file, errors="replace") as log:
-            return [line for line in log if "gave up" in line or "will be retried" in line]
+            return [line for line in log if re.search(pattern, line)]
+
+    def failures(self):
+        return self.logged("gave up|will be retried")
 
 
 def is_given_up(step, reply):
     with Office() as office:
         office.relay.replies = {(step, "al"): reply}
-        packet = office.send_to_al()
+        packet = office.send_to("al")
         first = wait_for(office.failures)[0]
         assert "gave up" in first and packet.split("/")[2] in first and f"({reply[:3]} " in first, first
         wait_for(lambda: office.relay.mails_to("ann"))
@@ -190,7 +194,7 @@ def is_given_up(step, reply):
 def is_retried(step, reply):
     with Office() as office:
         office.relay.replies = {step: reply}
-        packet = office.send_to_al()
+        packet = office.send_to("al")
         first = wait_for(office.failures)[0]
         assert "will be retried" in first, (step, first)
         assert office.standing(packet) == "asked" and office.story(packet).endswith("asked al")
@@ -207,9 +211,32 @@ def refusals():
     # The mail that tells Ann is refused too, and that's retried.
     with Office() as office:
         office.relay.replies = {"RCPT": "550 5.4.5 Daily sending quota exceeded"}
-        packet = office.send_to_al()
+        packet = office.send_to("al")
         wait_for(lambda: len(office.failures()) == 2)
         assert office.story(packet).endswith("asked al, undelivered al")
+
+
+def every_reply():
+    """Whether a request is given up on depends on the step and the code, and not on the words."""
+    codes = [code for code in range(500, 600) if code != 530]
+    for step, words in itertools.product(
+        ["RCPT", "DATA", "end"], ["No", "5.1.1 No such user", "5.7.1 No (451 at greeting)", "4.2.2 Full"]
+    ):
+        with Office() as office:
+            office.relay.replies = {(step, f"s{code}"): f"{code} {words}" for code in codes}
+            office.send_to(*[f"s{code}" for code in codes])
+            wait_for(lambda: len(office.relay.mails_to("ann")) == len(codes) or office.logged("will be retried"))
+            assert not office.logged("will be retried"), office.logged("will be retried")[0]
+            assert len(office.logged("gave up")) == len(codes)
+
+    for step in ["RCPT", "DATA", "end"]:
+        for reply in ["421 Closing", "450 5.1.1 Later (550 at recipients)", "452 Full", "530 5.1.1 Log in"]:
+            is_retried(step, reply)
+
+    # These are about the server or its settings, and not about one mail.
+    for step in ["greeting", "EHLO", "STARTTLS", "AUTH", "MAIL"]:
+        for reply in ["451 Later", "550 5.1.1 No (550 at recipients)", "554 No"]:
+            is_retried(step, reply)
 
 
 if __name__ == "__main__":
@@ -220,3 +247,4 @@ if __name__ == "__main__":
         capture_output=True,
     )
     refusals()
+    every_reply()
