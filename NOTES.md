@@ -12,7 +12,7 @@ None.
 6. The audit trail has every step, and none that didn't happen. Nothing in it, or any file that it cites, is ever changed or lost.
 7. Only its sender can have a packet's link sent again, only to a signer whose turn it is, and doing so changes no signature.
 8. With `SENDERS` set, nobody who isn't listed can join, or draft, change, send or withdraw a packet.
-9. If a request to sign is given up on, its sender is mailed about it.
+9. If a request to sign is refused or given up on, its sender is mailed about it.
 10. Once I change a signer, no link of the former one ever works again, and nothing that they did counts for the new one or is put under the new one's name.
 11. Only its sender can change a packet's signer or withdraw it, and a withdrawn packet never changes again.
 12. Only its sender can take a document out of a packet, and a sent packet always has at least one.
@@ -43,7 +43,8 @@ None.
 - An address that's listed twice is two signers, each with their own link.
 - Only a complete packet has a certificate, and each document is its own download beside it. The certificate's title and names are in quotes, since they're just what the sender typed. Only an address shows who had a link.
 - A request to sign isn't sent if its signer's turn has ended while it waited. After a crash, a mail may arrive twice.
-- Mail is retried for 30 days. If that runs out, or the relay refuses it, the audit trail gets an `undelivered` entry, even in a packet that's complete, void or withdrawn, and the log gets the packet's ID and the reason, but never a link. A try fails if the relay takes over a minute to be ready for the mail.
+- README.md says which refusals end the tries. A refusal of the connection, or of `MAIL_FROM`, is retried whatever its code.
+- Mail is retried for 30 days. If that runs out, or a refusal ends the tries, the audit trail gets an `undelivered` entry, even in a packet that's complete, void or withdrawn, and the log gets the packet's ID and the reason, but never a link. A try fails if the relay takes over a minute to be ready for the mail.
 - For each request to sign that's given up on, the sender gets one "Couldn't deliver" mail with no link, even if the packet has moved on since. No other failed mail causes one.
 - In the sender's JSON, a signer whose turn it is shows as `undelivered` while that's the latest audit entry about them. Signers' pages say "asked".
 - An address that `SENDERS` doesn't list gets 202 from `/codes` but no mail, and 403 from `/join`. Short of a valid code, those replies and their rate limits are the same as for a listed one, so nobody can probe the list. Signers needn't be listed.

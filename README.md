@@ -52,7 +52,9 @@ Open each signer's link in a browser. Once all have signed, download the documen
 | `GET /packets/ID/trail` | The audit trail so far, as JSON |
 | `GET /packets/ID/files/DIGEST` | Any version that the trail cites, even of a document that was taken out, by its SHA-256 |
 
-A refusal is JSON with an `error` code and a `message`, but a signer gets a page. NOTES.md has the limits and the smaller rules.
+**If the relay refuses a request to sign,** by answering its recipient or the mail itself with any code from 500 to 599 but 530, it's given up on at once. The signer shows as `undelivered`, you get "Couldn't deliver", and you can resend it. A 530, a wrong login, a deferral and an outage are retried for 30 days. Other mail can't be resent, so it's given up on sooner only if the relay's codes say that the address or the message is bad, as for "no such user".
+
+A route's refusal is JSON with an `error` code and a `message`, but a signer gets a page. NOTES.md has the limits and the smaller rules.
 
 ## What's proved, and what's only tested
 
@@ -64,7 +66,7 @@ A refusal is JSON with an `error` code and a `message`, but a signer gets a page
 | Signing or declining for someone takes a link of theirs. A link is made only for a letter that's addressed to its signer, and a letter to the sender has none. | That the letter has that link, that the relay is given that address, and that links differ and aren't saved or logged |
 | A packet is complete exactly when every signer has signed the current files. A decline voids it. A packet that's void, complete or withdrawn never changes. | That a signer whose answer fails is told truly whether it was recorded |
 | A decline queues one mail each for the sender and every current signer who has been asked. A withdrawal queues one for each of those signers, and completion for the sender and every signer. A former signer can be mailed only about the change, and only if the new address differs. | That none of this goes to someone who was never asked, and that a former signer who was asked does get their mail, unless just the address's letter case differs |
-| A mail that the relay still hasn't taken at its last try is given up on. Giving up on a request to sign queues one mail to its sender, and giving up on any other mail queues none. | That a refusal such as "no such user" ends the tries at once. Some other refusals are retried, and the sender isn't told meanwhile (see REVIEWS.md) |
+| A mail that the relay still hasn't taken at its last try is given up on. Giving up on a request to sign queues one mail to its sender, and giving up on any other mail queues none. | Which of the relay's replies end the tries at once |
 | Only its sender can resend a packet's link, and only in that signer's turn. A resend queues one reminder to that signer, has its audit entry, and changes nothing in the packet. | |
 | Only its sender can change a packet's signer or withdraw it. A packet can be withdrawn exactly when it's open. A change ends the former signer's signature and those of later groups, and no others. The new signer starts with none, and a request is queued for them if it's their turn. | That a full room or trail stops a change but not a withdrawal |
 | A document can be taken out exactly when the packet is a draft, or is open and has another. The rest keep their names, digests and order, and every signature ends. If nobody had signed, every signer stays as they were, and nobody is mailed. A sent packet always has a document. | That a full room or trail stops it |

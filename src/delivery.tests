@@ -332,7 +332,7 @@ test "however the relay fails, retries store nothing more, and each link that ar
     since = checkpoint()
     set_peer(
       "smtp",
-      each(:slow(11m), :down, :drop, :stall, :status(421), :status(451), :status(554)),
+      each(:slow(11m), :down, :drop, :stall, :status(421), :status(451), :status(530)),
     )
     _ = send_packet(ann, "bo cy")
     wait(1h, jumps: 20)

@@ -36,6 +36,21 @@ pub fn Mailer.send_if(
   mail.try_send_smtp_if(@relay, "", @message(letter), confirm: confirm)
 }
 
+// Returns true if the relay answered the recipient or the mail itself with a code from 500 to 599,
+// other than 530, which asks for a login.
+//
+// `send_if` has the code and the step only in its failure's words, as in "… (550 5.4.1 at
+// recipients)". None of those are the relay's. test/relay.py would notice if they changed.
+pub fn is_refusal(failure: error.Error) -> Bool {
+  words = failure.operator_message()
+  reply = words.cut('(').1 else return false
+  code = reply.cut(' ').0.to_int() else return false
+  step = reply.cut_text(" at ").1 else return false
+  500 <= code <= 599
+    and code != 530
+    and ["recipients", "data", "body", "end_of_data"].any(name => step.starts_with(name))
+}
+
 fn Mailer.message(self, letter: Letter) -> smtp.Mail {
   smtp.Mail {
     sender: smtp.Mailbox { name: "", address: @from },

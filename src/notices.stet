@@ -17,6 +17,8 @@ pub type News =
   | withdrawn
   | dismissed
 
+pub fn News.is_request(self) -> Bool { self is :ask | :ask_again | :remind }
+
 // `generation` is that of the signer whom it's to or about.
 pub data Notice { to: Recipient, news: News, generation: Size = 0 }
 
