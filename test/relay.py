@@ -9,6 +9,7 @@ import itertools
 import json
 import os
 import re
+import socket
 import socketserver
 import ssl
 import subprocess
@@ -39,7 +40,7 @@ class Relay(socketserver.ThreadingTCPServer):
         super().__init__(("127.0.0.1", 0), Conversation)
         self.tls = ssl.SSLContext(ssl.PROTOCOL_TLS_SERVER)
         self.tls.load_cert_chain("cert.pem", "key.pem")
-        self.replies, self.mails = {}, []
+        self.replies, self.mails, self.hangs_up_after = {}, [], None
 
     def mails_to(self, name):
         return [mail for mail in self.mails if mail["to"] == f"{name}@example.com"]
@@ -52,6 +53,8 @@ class Conversation(socketserver.BaseRequestHandler):
         replies = self.server.replies
         reply = replies.get((step, self.to)) or replies.get(step) or usual or USUAL_REPLIES[step]
         self.request.sendall(reply.encode() + b"\r\n")
+        if (step, self.to) == self.server.hangs_up_after:
+            self.request.shutdown(socket.SHUT_RDWR)
         return reply < "4"
 
     def handle(self):
@@ -174,9 +177,10 @@ class Office(contextlib.ExitStack):
         return self.logged("gave up|will be retried")
 
 
-def is_given_up(step, reply):
+def is_given_up(step, reply, hangs_up=False):
     with Office() as office:
         office.relay.replies = {(step, "al"): reply}
+        office.relay.hangs_up_after = (step, "al") if hangs_up else None
         packet = office.send_to("al")
         first = wait_for(office.failures)[0]
         assert "gave up" in first and packet.split("/")[2] in first and f"({reply[:3]} " in first, first
@@ -184,20 +188,22 @@ def is_given_up(step, reply):
         assert office.standing(packet) == "undelivered"
         assert office.story(packet).endswith("asked al, undelivered al")
 
-        office.relay.replies = {}
+        office.relay.replies, office.relay.hangs_up_after = {}, None
         office.call("POST", packet + "/signers/1/resend", 200)
         [reminder] = wait_for(lambda: office.relay.mails_to("al"))
         assert [mail["subject"] for mail in office.relay.mails_to("ann")] == ["Couldn't deliver: Lease"]
         office.sign(reminder)
 
 
-def is_retried(step, reply):
+def is_retried(step, reply, hangs_up=False):
     with Office() as office:
         office.relay.replies = {step: reply}
+        office.relay.hangs_up_after = (step, "al") if hangs_up else None
         packet = office.send_to("al")
         first = wait_for(office.failures)[0]
         assert "will be retried" in first, (step, first)
         assert office.standing(packet) == "asked" and office.story(packet).endswith("asked al")
+        assert not office.relay.mails
 
 
 def refusals():
@@ -232,6 +238,10 @@ def every_reply():
     for step in ["RCPT", "DATA", "end"]:
         for reply in ["421 Closing", "450 5.1.1 Later (550 at recipients)", "452 Full", "530 5.1.1 Log in"]:
             is_retried(step, reply)
+            is_retried(step, reply, hangs_up=True)
+        for reply in ["521 5.7.1 Goodbye", "550 5.4.1 No", "552 5.5.3 Too many"]:
+            is_given_up(step, reply, hangs_up=True)
+    is_retried("RCPT", "250 OK", hangs_up=True)
 
     # These are about the server or its settings, and not about one mail.
     for step in ["greeting", "EHLO", "STARTTLS", "AUTH", "MAIL"]:
