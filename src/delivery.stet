@@ -7,7 +7,7 @@ import server/jobs { Queue }
 import server/rules
 import server/saved_state { Tx }
 import ./letters
-import ./mailer { Mailer, is_refusal }
+import ./mailer { Mailer }
 import ./notices { Notice, Outbox, Queued }
 import ./packet { Packet }
 import ./state as stored { database, Link, State }
@@ -64,8 +64,11 @@ fn deliver(mailer: Mailer, secret: [u8], job: jobs.Job<Queued>) -> Outcome {
   jobs.require_sent(verdict) catch failure {
     // The library retries a refusal that may only be a sending limit. That suits mail that can't be
     // resent, but a packet would stall meanwhile, and its sender can resend a request.
-    is_refused = queued.notice.news.is_request() and is_refusal(failure)
-    if is_refused or job.is_last_try { return :undelivered(failure) }
+    if queued.notice.news.is_request() and mailer.refusal_in(letter, failure) is some(refusal) {
+      return :undelivered(refusal)
+    }
+
+    if job.is_last_try { return :undelivered(failure) }
     fail failure
   }
 

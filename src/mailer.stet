@@ -36,19 +36,43 @@ pub fn Mailer.send_if(
   mail.try_send_smtp_if(@relay, "", @message(letter), confirm: confirm)
 }
 
-// Returns true if the relay answered the recipient or the mail itself with a code from 500 to 599,
-// other than 530, which asks for a login.
+// Returns the reason to log if a try failed because the relay refused the recipient or the mail
+// itself.
 //
 // `send_if` has the code and the step only in its failure's words, as in "… (550 5.4.1 at
 // recipients)". None of those are the relay's. test/relay.py would notice if they changed.
-pub fn is_refusal(failure: error.Error) -> Bool {
+pub fn Mailer.refusal_in(self, letter: Letter, failure: error.Error) -> error.Error? {
   words = failure.operator_message()
-  reply = words.cut('(').1 else return false
-  code = reply.cut(' ').0.to_int() else return false
-  step = reply.cut_text(" at ").1 else return false
-  500 <= code <= 599
-    and code != 530
-    and ["recipients", "data", "body", "end_of_data"].any(name => step.starts_with(name))
+  (codes, rest) = (try words.cut('(').1).cut_text("at ")
+  step = try rest
+
+  // DATA is sent along with the recipient, so the code is lost if the relay hangs up as it refuses.
+  if codes.is_empty() and step.starts_with("data") {
+    code = try @code_for_recipient(letter)
+    if not is_refusal(code) { return none }
+    return error.other("the mail was refused ({code} at recipients)")
+  }
+
+  is_about_mail = ["recipients", "data", "body", "end_of_data"].any(name => step.starts_with(name))
+  if is_about_mail and is_refusal(try codes.cut(' ').0.to_int()) { failure } else { none }
+}
+
+// A 530 asks for a login.
+fn is_refusal(code: Int) -> Bool { 500 <= code <= 599 and code != 530 }
+
+// Begins the mail again to hear the relay's answer, but never completes it.
+fn Mailer.code_for_recipient(self, letter: Letter) -> Int? {
+  sent = mail.send_with(
+    @relay,
+    @message(letter),
+    mail.Options {},
+    _ => fail error.other("unsent"),
+  ) catch _ {
+    return none
+  }
+
+  :rejected(receipt) | :retry(receipt) = sent else return none
+  if receipt.stage is :recipients | :data { receipt.recipients[0].code } else { none }
 }
 
 fn Mailer.message(self, letter: Letter) -> smtp.Mail {

@@ -55,6 +55,7 @@ class Conversation(socketserver.BaseRequestHandler):
         self.request.sendall(reply.encode() + b"\r\n")
         if (step, self.to) == self.server.hangs_up_after:
             self.request.shutdown(socket.SHUT_RDWR)
+            raise ConnectionAbortedError
         return reply < "4"
 
     def handle(self):
