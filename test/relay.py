@@ -1,6 +1,7 @@
 #!/usr/bin/env python3
 """Mails through a stand-in relay over TLS. A scene's relay can only refuse a recipient, with a bare
-code. This one can give any reply at any step."""
+code. This one can give any reply at any step, and wait before it."""
+import concurrent.futures
 import contextlib
 import email
 import email.policy
@@ -32,7 +33,7 @@ USUAL_REPLIES = {
 
 
 class Relay(socketserver.ThreadingTCPServer):
-    """`replies` has its unusual replies by step, or by step and recipient."""
+    """`replies` has its unusual replies by step, or by step and recipient. `waits` has seconds by step."""
 
     daemon_threads = True
 
@@ -40,7 +41,7 @@ class Relay(socketserver.ThreadingTCPServer):
         super().__init__(("127.0.0.1", 0), Conversation)
         self.tls = ssl.SSLContext(ssl.PROTOCOL_TLS_SERVER)
         self.tls.load_cert_chain("cert.pem", "key.pem")
-        self.replies, self.mails, self.hangs_up_after = {}, [], None
+        self.replies, self.waits, self.mails, self.hangs_up_after = {}, {}, [], None
 
     def mails_to(self, name):
         return [mail for mail in self.mails if mail["to"] == f"{name}@example.com"]
@@ -50,6 +51,7 @@ class Conversation(socketserver.BaseRequestHandler):
     to = None
 
     def answer(self, step, usual=None):
+        time.sleep(self.server.waits.get(step, 0))
         replies = self.server.replies
         reply = replies.get((step, self.to)) or replies.get(step) or usual or USUAL_REPLIES[step]
         self.request.sendall(reply.encode() + b"\r\n")
@@ -250,6 +252,32 @@ def every_reply():
             is_retried(step, reply)
 
 
+def is_waited_for(office, waits):
+    office.relay.waits = waits
+    office.send_to("al")
+    office.call("POST", "/codes", 202, {"email": "bo@example.com"})
+    wait_for(lambda: len(office.relay.mails) >= 2 or office.failures(), seconds=90)
+    assert not office.failures(), (waits, office.failures())
+    assert sorted(mail["subject"] for mail in office.relay.mails) == ["Please sign: Lease", "Your sign-up code"]
+
+
+def free_port():
+    with socket.create_server(("127.0.0.1", 0)) as probe:
+        return probe.getsockname()[1]
+
+
+@contextlib.contextmanager
+def slow_relays():
+    """These take real time, so they run side by side while the rest is tested."""
+    cases = [{"greeting": 30}, {"RCPT": 25}]
+    with contextlib.ExitStack() as stack:
+        offices = [stack.enter_context(Office(free_port())) for _ in cases]
+        pool = stack.enter_context(concurrent.futures.ThreadPoolExecutor(len(cases)))
+        results = pool.map(is_waited_for, offices, cases)
+        yield
+        list(results)
+
+
 if __name__ == "__main__":
     subprocess.run(
         "openssl req -x509 -newkey ec -pkeyopt ec_paramgen_curve:P-256 -nodes -keyout key.pem -out cert.pem"
@@ -257,5 +285,6 @@ if __name__ == "__main__":
         check=True,
         capture_output=True,
     )
-    refusals()
-    every_reply()
+    with slow_relays():
+        refusals()
+        every_reply()
