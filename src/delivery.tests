@@ -391,6 +391,54 @@ test "mail goes through a relay that needs a login" {
   })
 }
 
+// Restarts the server, and the scene then plays its relay. It can go as far as STARTTLS.
+fn play_relay(after: Duration = 0s) {
+  scenarios.kill()
+  move_clock(after)
+  scenarios.listen_at("relay", 2525)
+  start(["SMTP=127.0.0.1:2525"])
+}
+
+fn expect_answer_to_greeting() {
+  expect scenarios.write("relay", "220 Hello\r\n", 200ms)[0].body.starts_with("EHLO")
+}
+
+test "the relay has a whole minute to answer, for any mail, and no longer" {
+  (mail, pause) = (each("request", "notice", "code"), each(1s, 21s, 59s, 61s))
+  with_server(() => {
+    ann = sign_up("ann")
+    id = send_packet(ann, "bo")
+    wait(2s)
+    play_relay()
+    _ = match mail {
+      "request" => helpers.resend(ann, id, 1)
+      "notice" => helpers.withdraw(ann, id)
+      else => scenarios.anonymous().post("/codes", `{"email":"cy@example.com"}`)
+    }
+
+    expect scenarios.write("relay", "", pause)[0].is_closed() == (pause > 1m)
+    if pause < 1m { expect_answer_to_greeting() }
+  })
+}
+
+test "a request is given up on even if the relay falls silent during its last try" {
+  greets = each(false, true)
+  with_server(() => {
+    ann = sign_up("ann")
+    set_peer("smtp", :down)
+    id = send_packet(ann, "bo")
+    wait(11m, jumps: 10)
+    since = checkpoint()
+    play_relay(after: day * 30)
+    _ = scenarios.write("relay", "", 30s)
+    if greets { expect_answer_to_greeting() }
+
+    wait(1m)
+    expect times_logged(since, id) == 1
+    expect story(helpers.log_in("ann"), id).ends_with("asked bo, undelivered bo")
+  })
+}
+
 // ## Mail about a signer who is changed
 
 test "a former signer isn't told if the new address differs only in letter case" {

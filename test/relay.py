@@ -76,6 +76,7 @@ class Conversation(socketserver.BaseRequestHandler):
 
                 is_accepted = self.answer(step)
                 if step == "STARTTLS" and is_accepted:
+                    time.sleep(self.server.waits.get("handshake", 0))
                     self.request = self.server.tls.wrap_socket(self.request, server_side=True)
                     lines = self.request.makefile("rb")
                 if step == "DATA" and is_accepted:
@@ -269,7 +270,11 @@ def free_port():
 @contextlib.contextmanager
 def slow_relays():
     """These take real time, so they run side by side while the rest is tested."""
-    cases = [{"greeting": 30}, {"RCPT": 25}]
+    steps = ["greeting", "EHLO", "STARTTLS", "handshake", "AUTH", "MAIL", "RCPT", "DATA"]
+    cases = [{"greeting": 30}, {"RCPT": 25}, {step: 5 for step in steps}]
+
+    # EHLO comes twice, and the library gives a TLS handshake 25 seconds at most.
+    cases += [{step: 22 if step in ("EHLO", "handshake") else 45} for step in steps]
     with contextlib.ExitStack() as stack:
         offices = [stack.enter_context(Office(free_port())) for _ in cases]
         pool = stack.enter_context(concurrent.futures.ThreadPoolExecutor(len(cases)))
