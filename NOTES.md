@@ -44,7 +44,8 @@ None.
 - Only a complete packet has a certificate, and each document is its own download beside it. The certificate's title and names are in quotes, since they're just what the sender typed. Only an address shows who had a link.
 - A request to sign isn't sent if its signer's turn has ended while it waited. After a crash, a mail may arrive twice.
 - README.md says which refusals end the tries. A refusal of the connection, or of `MAIL_FROM`, is retried whatever its code.
-- Mail is retried for 30 days. If that runs out, or a refusal ends the tries, the audit trail gets an `undelivered` entry, even in a packet that's complete, void or withdrawn, and the log gets the packet's ID and the reason, but never a link. A try fails if the relay takes over a minute to be ready for the mail.
+- Mail is retried for 30 days. If that runs out, or a refusal ends the tries, the audit trail gets an `undelivered` entry, even in a packet that's complete, void or withdrawn, and the log gets the packet's ID and the reason, but never a link.
+- A try fails if the relay takes over a minute to be ready for the mail, or for a sign-up code, over a minute for one reply. Any reply may take most of that minute, but the mail library gives a TLS handshake only 25 seconds.
 - For each request to sign that's given up on, the sender gets one "Couldn't deliver" mail with no link, even if the packet has moved on since. No other failed mail causes one.
 - In the sender's JSON, a signer whose turn it is shows as `undelivered` while that's the latest audit entry about them. Signers' pages say "asked".
 - An address that `SENDERS` doesn't list gets 202 from `/codes` but no mail, and 403 from `/join`. Short of a valid code, those replies and their rate limits are the same as for a listed one, so nobody can probe the list. Signers needn't be listed.

@@ -22,9 +22,12 @@ pub fn from_settings(public_url: Url) -> Mailer {
 
 pub data Letter { to: smtp.Address, reply_to: smtp.Address? = none, subject: Text, text: Text }
 
+// The relay has a minute to be ready for a mail, and any one step may take most of that.
+const options: mail.Options = mail.Options { connect_timeout: 1m, command_timeout: 1m }
+
 // Makes one attempt. There's no idempotency key, since another attempt may have a new code or link.
 pub fn Mailer.send(self, letter: Letter) -> error.Verdict<Text> {
-  mail.try_send_smtp(@relay, "", @message(letter))
+  mail.try_send_smtp(@relay, "", @message(letter), options)
 }
 
 // The same, but the relay discards the mail unless `confirm` returns true at the last moment.
@@ -33,7 +36,7 @@ pub fn Mailer.send_if(
   letter: Letter,
   confirm: fn() -> Bool fails error.Error,
 ) -> error.Verdict<Text> {
-  mail.try_send_smtp_if(@relay, "", @message(letter), confirm: confirm)
+  mail.try_send_smtp_if(@relay, "", @message(letter), options, confirm: confirm)
 }
 
 // Returns the reason to log if a try failed because the relay refused the recipient or the mail
@@ -65,7 +68,7 @@ fn Mailer.code_for_recipient(self, letter: Letter) -> Int? {
   sent = mail.send_with(
     @relay,
     @message(letter),
-    mail.Options {},
+    options,
     _ => fail error.other("unsent"),
   ) catch _ {
     return none
