@@ -83,6 +83,19 @@ pub fn draft_with(
   id
 }
 
+// The documents of `send_lease`, each of which says its own name.
+pub const lease_files = "lease.pdf schedule.pdf"
+
+// Sends a packet to Al, then Bo, then Ed, and returns its id once these people have signed it.
+pub fn send_lease(sender: TestClient, signed_by: Str) -> Text {
+  since = checkpoint()
+  id = draft_with(sender, "al, bo, ed", lease_files)
+  expect sender.post("/packets/{id}/send", "").status() == 200
+  for name in signed_by.words() { expect sign_all(link(since, name), lease_files).status() == 303 }
+  wait(2s)
+  id
+}
+
 // Returns the names of the documents in a reply that has a packet, as in "lease.pdf rules.pdf".
 pub fn names_in(packet: Reply) -> Text {
   List<Text>
@@ -177,6 +190,12 @@ pub fn sign(path: Str, contents: Str = "v1") -> Reply {
 pub fn sign_all(path: Str, contents: Str) -> Reply {
   digests = contents.words().map(word => digest(word)).join(",")
   anonymous().post("{path}/sign", "digests={digests}", :form)
+}
+
+// The same for the form that declines.
+pub fn decline_all(path: Str, contents: Str, reason: Str = "") -> Reply {
+  digests = contents.words().map(word => digest(word)).join(",")
+  anonymous().post("{path}/decline", "digests={digests}&reason={reason.percent_encode()}", :form)
 }
 
 pub fn status(sender: TestClient, id: Str) -> Text { sender.get("/packets/{id}").text_at("status") }

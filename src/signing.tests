@@ -433,6 +433,55 @@ test "once a packet is withdrawn, a signer is shown and sent only files that the
   })
 }
 
+// Returns those of these files that the link can download. Each is named by what it says.
+fn downloads(path: Str, contents: Str) -> Text {
+  contents.words()
+    .filter(text => {
+      file = anonymous().get("{path}/files/{digest(text)}")
+      expect file.status() == 404 or file.body == text
+      file.status() == 200
+    })
+    .join(" ")
+}
+
+test "someone who declines can no longer download the documents" {
+  with_server(() => {
+    ann = sign_up("ann")
+    since = checkpoint()
+    id = helpers.send_lease(ann, signed_by: "al")
+    (al, bo, files) = (link(since, "al"), link(since, "bo"), helpers.lease_files)
+    expect helpers.decline_all(bo, files, "Not me").status() == 303
+
+    expect downloads(bo, files) == "" and downloads(al, files) == files
+    for page in [anonymous().get(bo).body, helpers.sign_all(bo, files).body] {
+      expect page.contains("Not me") and attributes(page, `href="`).is_empty()
+      for name in files.words() {
+        expect not page.contains(name) and not page.contains(digest(name))
+      }
+    }
+
+    for name in files.words() {
+      expect ann.get("/packets/{id}/documents/{name}").body == name
+    }
+  })
+}
+
+test "once a packet is void, a signer keeps the files of a signature that has ended" {
+  with_server(() => {
+    ann = sign_up("ann")
+    since = checkpoint()
+    id = helpers.send_lease(ann, signed_by: "al")
+    (al, bo) = (link(since, "al"), link(since, "bo"))
+    _ = upload(ann, id, "new", name: "lease.pdf")
+    expect helpers.decline_all(al, "new schedule.pdf").status() == 303
+
+    expect downloads(al, "lease.pdf schedule.pdf new") == "lease.pdf schedule.pdf"
+    expect downloads(bo, "lease.pdf schedule.pdf new") == ""
+    listed = attributes(anonymous().get(al).body, `href="`)
+    expect listed.map(path => anonymous().get(path).body) == ["schedule.pdf"]
+  })
+}
+
 test "someone who may have read a document, but hasn't signed, is told that it was replaced" {
   with_server(() => {
     ann = sign_up("ann")
