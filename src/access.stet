@@ -45,9 +45,9 @@ pub fn visit(state: State, token: Str) -> Visit {
       and state.packets.row(link.packet_id) == some(result.packet)
   }
 
-  // A packet may have been withdrawn because it had the wrong file.
+  // However a packet ends short of completion, it may have had the wrong file or the wrong signer.
   claim if succeeds {
-    if result.packet.stage is :withdrawn(_) {
+    if result.packet.stage is not :open | :complete {
       every document in result.documents { result.packet.documents.has(document) }
         and every document in result.packet.documents {
           result.documents.has(document) == has_signed(
