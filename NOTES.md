@@ -17,6 +17,7 @@ None.
 11. Only its sender can change a packet's signer or withdraw it, and a withdrawn packet never changes again.
 12. Only its sender can take a document out of a packet, and a sent packet always has at least one.
 13. Taking one out leaves the other documents, their names and their order as they were.
+14. Once a packet is void or withdrawn, a signer can download only files that they signed.
 
 ## Other rules
 - A packet's title, its groups and the number of signers in each are fixed when it's drafted. Once it's sent, its documents can be replaced or taken out, but not added to or put back. A complete packet takes no replacement.
@@ -39,7 +40,7 @@ None.
 - A signer can sign or decline only in their turn, so not after signing. Both are refused from a page that showed other documents than the current ones.
 - The sender is mailed too when a packet is voided, along with the reason if one was given. The sender and every signer are mailed when it's complete.
 - Whoever has a link acts as its signer. Each request has a new link, which a retry repeats unless the server has restarted. The old ones go on working. None expires, even once the packet is void or withdrawn, unless its signer is changed.
-- A signer can download the current files, and replaced or removed ones that they signed, under the names that those had. Once the packet is withdrawn, they can download only files that they signed, even if that signature has ended, and their page lists no others. They see the other signers' names, and in the certificate their addresses and the former signers.
+- A signer can download the current files, and replaced or removed ones that they signed, under the names that those had. Once the packet is void or withdrawn, they can download only files that they signed, even if that signature has ended, and their page lists no others. That goes for whoever declined too. They see the other signers' names, and in the certificate their addresses and the former signers.
 - An address that's listed twice is two signers, each with their own link.
 - Only a complete packet has a certificate, and each document is its own download beside it. The certificate's title and names are in quotes, since they're just what the sender typed. Only an address shows who had a link.
 - A request to sign isn't sent if its signer's turn has ended while it waited. After a crash, a mail may arrive twice.

@@ -48,7 +48,7 @@ Open each signer's link in a browser. Once all have signed, download the documen
 | `DELETE /packets/ID/documents/NAME` | Takes that document out of a draft, or out of an open packet that has another. If nobody has signed, nobody is mailed. Otherwise every signature ends, since each covered that document, and those signers are asked again. The trail and the certificate still give its name and digest |
 | `POST /packets/ID/signers/N/resend` | Mails a new link to a signer whose turn it is. N counts from 1 down the packet's `signers` |
 | `PUT /packets/ID/signers/N` | Takes `name` and `email`, and puts them in that signer's place. The former signer's links stop. If they had signed, that signature ends, and so do those of later groups |
-| `POST /packets/ID/withdraw` | Ends an open packet for good, with a `reason` if you give one. Signers can then download only files that they signed |
+| `POST /packets/ID/withdraw` | Ends an open packet for good, with a `reason` if you give one. Signers can then download only files that they signed, as after a decline |
 | `GET /packets/ID/trail` | The audit trail so far, as JSON |
 | `GET /packets/ID/files/DIGEST` | Any version that the trail cites, even of a document that was taken out, by its SHA-256 |
 
@@ -76,7 +76,7 @@ A route's refusal is JSON with an `error` code and a `message`, but a signer get
 | Only its sender can make a packet, change its documents or send it. | Signing in, and that the sender's address on a packet is that of their account |
 | A sender whose address fails the `SENDERS` check can't join, draft, upload, take a document out, send, resend, change a signer or withdraw. | The check itself, which reads the setting and matches addresses, and that an address that fails it is mailed no code |
 | A sender's list has only their own packets. Asking for someone else's packet, trail, certificate or file gets the same refusal as if it didn't exist. | That the list leaves none out, that its order and cursor give nothing away, that a refused write gives nothing away, and that each route checks against the real caller |
-| A link opens just its own packet. Its signer is allowed exactly the current files and older ones that they themselves signed, or once it's withdrawn, just files that they signed. | That downloads and the page's links apply that, that an old file is sent under a name that it had, and that their page and their refusals give away nothing else |
+| A link opens just its own packet. Its signer is allowed exactly the current files and older ones that they themselves signed, or once it's void or withdrawn, just files that they signed. | That downloads and the page's links apply that, that an old file is sent under a name that it had, and that their page and their refusals give away nothing else |
 
 For all of these rules, three more things are only tested:
 - That a route accepts every step that the rule allows, and which refusal it gives otherwise.

@@ -68,7 +68,7 @@ pub fn visit(state: State, token: Str) -> Visit {
   if is_stopped(state, token) { fail error.new(410, "This link no longer works.") }
 
   var documents = copy packet.documents
-  if packet.stage is :withdrawn(_) {
+  if packet.stage is not :open | :complete {
     entries = state.trail(link.packet_id)
     documents = documents.filter(
       document => has_signed(entries, link.signer, link.generation, document.digest)

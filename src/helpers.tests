@@ -91,7 +91,10 @@ pub fn send_lease(sender: TestClient, signed_by: Str) -> Text {
   since = checkpoint()
   id = draft_with(sender, "al, bo, ed", lease_files)
   expect sender.post("/packets/{id}/send", "").status() == 200
-  for name in signed_by.words() { expect sign_all(link(since, name), lease_files).status() == 303 }
+  for name in signed_by.words() {
+    expect sign_all(link(since, name), lease_files).status() == 303
+  }
+
   wait(2s)
   id
 }
