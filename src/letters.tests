@@ -83,3 +83,86 @@ test "a signer is told of both a replacement and a removal, until they sign agai
     expect mail.contains("has changed a signer") and told(mail) == ""
   })
 }
+
+test "a first request that was deferred until after a signature says what has happened since" {
+  has_signed = each(false, true)
+  with_server(() => {
+    ann = sign_up("ann")
+    since = checkpoint()
+    defer_mail_to("al")
+    id = send_lease(ann, signed_by: "")
+    helpers.accept_mail_to("al")
+    _ = resend(ann, id, 1)
+    if has_signed {
+      expect sign_all(link(since, "al"), helpers.lease_files).status() == 303
+    }
+
+    _ = take_out(ann, id, "schedule.pdf")
+
+    wait(10m, jumps: 10)
+    expect subjects(since, "al").last() == "Please sign: Lease"
+    expect told(last_mail(since, "al")) == if has_signed { "removed" } else { "" }
+  })
+}
+
+// Al and Cy sign, then Bo, and then Ed, who never does, so that the packet stays open.
+type Seat = Int where 0 <= it < 4
+type Step = sign(Seat) | sign_in_turn | replace | remove | change(Seat) | resend(Seat)
+type Steps = List<Step> where it.size <= 14
+
+// The model knows only the ticket's words: what has happened since someone last signed, or since
+// they were first mailed.
+data Reader { name: Text, path: Text? = none, is_replaced: Bool = false, is_removed: Bool = false }
+
+test "after any steps, each request and each page tells of just what its reader has missed" (
+  steps: Steps,
+) {
+  set_time_limit(5m)
+  with_server(() => {
+    ann = sign_up("ann")
+    var since = checkpoint(), files = "a b c d".words().map(word => copy word)
+    var readers = "al cy bo ed".words().map(name => Reader { name })
+    id = helpers.draft_with(ann, "al cy, bo, ed", files.join(" "))
+    _ = ann.post("/packets/{id}/send", "")
+    readers[0].path = link(since, "al")
+    readers[1].path = link(since, "cy")
+
+    for number, step in steps {
+      since = checkpoint()
+      match step {
+        :sign(_) | :sign_in_turn => for seat in 0..3 {
+          if step is :sign(chosen) and chosen != seat { continue }
+          path = readers[seat].path else continue
+          if sign_all(path, files.join(" ")).status() == 303 {
+            readers[seat] = Reader { name: readers[seat].name, path }
+          }
+        }
+        :replace => {
+          files[0] = "v{number}"
+          expect upload(ann, id, files[0], name: "a").status() == 200
+          for edit reader in readers { reader.is_replaced = reader.path is not none }
+        }
+        :remove => if files.size > 1 {
+          expect take_out(ann, id, files.pop() else panic("it isn't empty")).status() == 200
+          for edit reader in readers { reader.is_removed = reader.path is not none }
+        }
+        :change(seat) => {
+          readers[seat] = Reader { name: "new{number}" }
+          expect change_signer(ann, id, seat + 1, readers[seat].name).status() == 200
+        }
+        :resend(seat) => _ = resend(ann, id, seat + 1)
+      }
+
+      wait(2s)
+      for edit reader in readers {
+        missed = in_short(reader.is_replaced, reader.is_removed)
+        for mail in mails_to(since, reader.name) {
+          expect told(mail.body) == missed
+          reader.path = helpers.link_in(mail)
+        }
+
+        if reader.path is some(path) { expect told(page(path)) == missed }
+      }
+    }
+  })
+}

@@ -153,10 +153,11 @@ class Office(contextlib.ExitStack):
         self.headers = {"authorization": "Bearer " + json.loads(self.call("POST", "/join", 201, login))["token"]}
         self.relay.mails.clear()
 
-    def send_to(self, *names):
+    def send_to(self, *names, documents=("lease.pdf",)):
         new = {"title": "Lease", "groups": [[{"name": name, "email": f"{name}@example.com"} for name in names]]}
         packet = "/packets/" + json.loads(self.call("POST", "/packets", 201, new))["id"]
-        self.call("PUT", packet + "/documents/lease.pdf", 201, "v1")
+        for name in documents:
+            self.call("PUT", f"{packet}/documents/{name}", 201, name)
         self.call("POST", packet + "/send", 200)
         return packet
 
@@ -262,6 +263,19 @@ def is_waited_for(office, waits):
     assert sorted(mail["subject"] for mail in office.relay.mails) == ["Please sign: Lease", "Your sign-up code"]
 
 
+def removal_during_a_try():
+    """The removal mails nobody, so the mail that's on its way has to tell of it."""
+    with Office() as office:
+        packet = office.send_to("al", "cy", documents=["lease.pdf", "schedule.pdf"])
+        office.sign(wait_for(lambda: office.relay.mails_to("al"))[0])
+        office.relay.waits = {"greeting": 3}
+        office.call("PUT", packet + "/documents/lease.pdf", 200, "new")
+        time.sleep(0.2)
+        office.call("DELETE", packet + "/documents/schedule.pdf", 200)
+        [mail] = wait_for(lambda: office.relay.mails_to("al")[1:])
+        assert "replaced" in mail.get_content() and "taken a document out" in mail.get_content(), mail.get_content()
+
+
 def free_port():
     with socket.create_server(("127.0.0.1", 0)) as probe:
         return probe.getsockname()[1]
@@ -293,3 +307,4 @@ if __name__ == "__main__":
     with slow_relays():
         refusals()
         every_reply()
+        removal_during_a_try()
