@@ -18,6 +18,7 @@ None.
 12. Only its sender can take a document out of a packet, and a sent packet always has at least one.
 13. Taking one out leaves the other documents, their names and their order as they were.
 14. Once a packet is void or withdrawn, a signer can download only files that they signed.
+15. Nobody is asked to sign again without being told of a replacement or a removal since they last signed.
 
 ## Other rules
 - A packet's title, its groups and the number of signers in each are fixed when it's drafted. Once it's sent, its documents can be replaced or taken out, but not added to or put back. A complete packet takes no replacement.
@@ -26,12 +27,14 @@ None.
 - An upload, a removal, a resend or a change of signer that repeats an `idempotency-key` isn't done again, and gets 409 `already_done`. Drafting, sending and withdrawing get their first reply.
 - After a replacement, the whole first group is mailed, whether or not they had signed. Later groups are mailed when their turn comes again.
 - Taking a document out adds one `removed` entry. A draft can lose them all. One that's gone doesn't count towards the 50, and its name can be uploaded to a draft again, at the end. Its file is kept like a replaced one, and the certificate's trail names it.
-- A removal mails nobody, unless it ends signatures. Then those who lose a signature or a turn get "Updated, please sign" when their turn comes again, and anyone in the first group who hadn't signed keeps their turn and gets no mail. That mail and their page say that a document was taken out, unless one has been replaced since they were last asked.
+- A removal mails nobody, unless it ends signatures. Then those who lose a signature or a turn get "Updated, please sign" when their turn comes again, and anyone in the first group who hadn't signed keeps their turn and gets no mail.
+- A signer is told that a document was replaced, that one was taken out, or both, if that has happened since they last signed. For someone who has never signed, it's since they were first asked, and a new signer starts afresh. It's said, without the document's name, in "Updated, please sign", in a reminder, and on their page while the packet is open, in their turn or not.
+- "Please sign" says it too, but only if that mail was held up until after they had signed. A request is written again if there's more to tell by the time that the relay is ready for it.
 - A removal gets the first that applies of 409 `complete`, `voided` or `withdrawn`, 404 for a name that the packet doesn't have, 409 `last_document` for an open packet's last, and 409 for a full trail or room.
 - A resend mails a reminder with a new link, whether or not the last one arrived, and adds one `resent` entry. A reminder is a request to sign like any other.
 - Resending to no such signer gets 404. Out of turn it gets 409, with the first that applies of `not_sent`, `complete`, `voided`, `withdrawn`, `already_signed` and `not_your_turn`.
 - A signer can be changed in a draft or an open packet. The same name and address change nothing. Any difference makes a new signer, and so does putting someone back. The new one has the former one's number and group and nothing else of theirs, and gets "Please sign" in their turn.
-- A change ends the former signer's signature and those of all later groups. Those who had been asked get "Updated, please sign" when their turn comes again. That mail and their page say that a signer was changed, unless a document has been replaced since they were last asked.
+- A change ends the former signer's signature and those of all later groups. Those who had been asked get "Updated, please sign" when their turn comes again. That mail and their page say that a signer was changed, unless a document has been replaced since, or a removal has ended a later turn of theirs.
 - Whatever is asked through a former signer's link gets 410, with a page that shows nothing of the packet.
 - A former signer who had been asked gets one "No longer needed" mail with no link, unless the new address is the same but for letter case. It's sent even if they have since been put back, or the packet has ended. Their waiting requests are dropped, and they hear no more.
 - A change adds one `signer_changed` entry, even in a draft, with the new `who` and `name`, and `old_who` and `old_name`. Every entry goes on naming the person whom it was about, and so does a "Couldn't deliver" mail.

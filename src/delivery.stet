@@ -11,6 +11,7 @@ import ./mailer { Mailer }
 import ./notices { Notice, Outbox, Queued }
 import ./packet { Packet }
 import ./state as stored { database, Link, State }
+import ./trail { Revisions }
 
 // A signer can do nothing without their mail, so this outlasts a long outage of the relay.
 const options: jobs.Options = jobs.Options { give_up: :after(720h) }
@@ -35,7 +36,7 @@ fn deliver(mailer: Mailer, secret: [u8], job: jobs.Job<Queued>) -> Outcome {
       and link.generation == job.value.notice.generation
   }
 
-  claim before letters.write(packet, id, notice, _) {
+  claim before letters.write(packet, id, notice, _, _) {
     id == job.value.packet_id
       and notice == job.value.notice
       and last packet_of(_, wanted) returned found
@@ -57,9 +58,10 @@ fn deliver(mailer: Mailer, secret: [u8], job: jobs.Job<Queued>) -> Outcome {
   packet = packet_of(database.state(), queued)
   if not queued.notice.is_current(packet) { return :outdated }
 
-  token = token_for(secret, job)
-  letter = letters.write(packet, queued.packet_id, queued.notice, "{mailer.site}/sign/{token}")
-  verdict = mailer.send_if(letter, () => save_link_if_current(queued, token))
+  (token, revisions) = (token_for(secret, job), revisions_to_tell(database.state(), queued))
+  link = "{mailer.site}/sign/{token}"
+  letter = letters.write(packet, queued.packet_id, queued.notice, revisions, link)
+  verdict = mailer.send_if(letter, () => save_link_if_current(queued, revisions, token))
   if verdict is :give_up(failure, _) { return :undelivered(failure) }
   jobs.require_sent(verdict) catch failure {
     // The library retries a refusal that may only be a sending limit. That suits mail that can't be
@@ -75,6 +77,18 @@ fn deliver(mailer: Mailer, secret: [u8], job: jobs.Job<Queued>) -> Outcome {
   :sent
 }
 
+// A first request has nothing to tell, unless it was held up until after they had signed by a
+// later one.
+fn revisions_to_tell(state: State, queued: Queued) -> Revisions {
+  notice = queued.notice
+  if notice.news.is_request() and notice.to is :signer(index) {
+    revisions = trail.revisions_for(state.trail(queued.packet_id), index, notice.generation)
+    if notice.news is not :ask or revisions.has_signed { return revisions }
+  }
+
+  Revisions {}
+}
+
 // Each try at a mail has the same token, since a link is kept for good and there can be thousands
 // of tries. Neither the secret nor the token is saved, so that the store's files can't sign.
 fn token_for(secret: [u8], job: jobs.Job<Queued>) -> Text {
@@ -83,11 +97,13 @@ fn token_for(secret: [u8], job: jobs.Job<Queued>) -> Text {
 }
 
 // This runs just before the relay takes the mail, so a link works by the time that it's read, and
-// an attempt that ends earlier saves nothing.
-fn save_link_if_current(queued: Queued, token: Str) -> Bool {
+// an attempt that ends earlier saves nothing. If there's more to tell by now than the letter has
+// `told`, the next try writes it again.
+fn save_link_if_current(queued: Queued, told: Revisions, token: Str) -> Bool {
   signer = queued.notice.link_holder() else return true
   database.change(rules.no_caller(), (state, _) => {
     if not queued.notice.is_current(packet_of(state, queued)) { return false }
+    if revisions_to_tell(state, queued) != told { return false }
     if state.link(token) is none {
       state.add_link(token, Link {
         packet_id: queued.packet_id,

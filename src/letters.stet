@@ -4,35 +4,35 @@ import smtp
 import ./mailer { Letter }
 import ./notices { Notice }
 import ./packet { Decline, Packet }
+import ./trail { Revisions }
 
-pub fn write(packet: Packet, id: Str, notice: Notice, link: Str) -> Letter {
+pub fn write(packet: Packet, id: Str, notice: Notice, revisions: Revisions, link: Str) -> Letter {
   claim smtp.Address.parse_international(match notice.to {
     :sender => packet.sender.email
     :signer(index) => packet.signers[index].person_of(notice.generation).email
   }) == some(result.to)
 
   (title, sender) = (packet.title, packet.sender.email)
+  revised = what_was_revised(packet, revisions)
   (subject, news) = match notice.news {
-    :ask =>
-      ("Please sign: {title}", "{sender} asks you to read \"{title}\", and to sign or decline.")
+    :ask => (
+      "Please sign: {title}",
+      "{revised}{sender} asks you to read \"{title}\", and to sign or decline.",
+    )
     :ask_again if notice.to is :signer(index) and packet.signers[index].is_set_back => (
       "Updated, please sign: {title}",
-      "{sender} has changed a signer who comes before you in \"{title}\", so your turn has come again. "
+      "{revised}{sender} has changed a signer who comes before you in \"{title}\", so your turn has come again. "
         + "If you had signed, that signature no longer counts. Please read it, and then sign or decline.",
     )
-    :ask_again if notice.to is :signer(index) and packet.signers[index].is_reset_by_removal => (
+    :ask_again if not revisions.is_replaced => (
       "Updated, please sign: {title}",
-      "{sender} has taken a document out of \"{title}\", so no earlier signature counts. "
-        + "Please read what's left, and then sign or decline.",
+      "{revised}Please read what's left, and then sign or decline.",
     )
-    :ask_again => (
-      "Updated, please sign: {title}",
-      "{sender} has replaced a document in \"{title}\", so no earlier signature counts. "
-        + "Please read it again, and then sign or decline.",
-    )
+    :ask_again =>
+      ("Updated, please sign: {title}", "{revised}Please read it again, and then sign or decline.")
     :remind => (
       "Reminder, please sign: {title}",
-      "{sender} reminds you to read \"{title}\", and to sign or decline.",
+      "{revised}{sender} reminds you to read \"{title}\", and to sign or decline.",
     )
     :voided => {
       :voided(decline) = packet.stage else panic("a void packet stays void")
@@ -76,6 +76,20 @@ pub fn write(packet: Packet, id: Str, notice: Notice, link: Str) -> Letter {
   }
 
   Letter { to: address(to), reply_to: address(sender), subject, text }
+}
+
+// Returns a sentence to go before another, or nothing. It names no document, since one may have
+// been meant for someone else.
+fn what_was_revised(packet: Packet, revisions: Revisions) -> Text {
+  title = packet.title
+  step = match (revisions.is_replaced, revisions.is_removed) {
+    (true, true) => "replaced a document in \"{title}\", and has taken a document out of it"
+    (true, false) => "replaced a document in \"{title}\""
+    (false, true) => "taken a document out of \"{title}\""
+    (false, false) => return ""
+  }
+
+  "{packet.sender.email} has {step}, so no earlier signature counts. "
 }
 
 pub fn why_void(packet: Packet, decline: Decline) -> Text {

@@ -158,10 +158,18 @@ test "after any steps, each request and each page tells of just what its reader 
         missed = in_short(reader.is_replaced, reader.is_removed)
         for mail in mails_to(since, reader.name) {
           expect told(mail.body) == missed
+          if missed == "" and mail.header("subject").starts_with("Updated") {
+            expect mail.body.contains("has changed a signer")
+          }
+
           reader.path = helpers.link_in(mail)
         }
 
-        if reader.path is some(path) { expect told(page(path)) == missed }
+        shown = page(reader.path else continue)
+        expect told(shown) == missed
+        if missed == "" and shown.contains("started again") {
+          expect shown.contains("A signer before you was changed")
+        }
       }
     }
   })

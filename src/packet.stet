@@ -329,7 +329,7 @@ pub fn Packet.remove_document(edit self, name: Str) -> Document {
   // If nobody has signed, signing goes on from where it was.
   claim if every signer in old @signers { signer.signature is none } { @signers == old @signers }
 
-  // Just those who lose a turn or a signature are marked, so that they're told why.
+  // Just those who lose a turn or a signature are marked, so that there's room for their next turn.
   claim every index in 0..@signers.size {
     (was, now) = ((old @signers)[index], @signers[index])
     if succeeds
@@ -406,7 +406,7 @@ pub fn Packet.change_signer(edit self, index: Size, take person: Person) -> Bool
     }
   }
 
-  // Whoever loses a turn or a signature is marked, so that they aren't told of a replacement.
+  // Whoever loses a turn or a signature is marked, so that they're told of the change.
   claim every other in 0..@signers.size {
     had_turn = (old self).is_turn_of(other) or (old @signers)[other].signature is not none
     if other != index
@@ -440,8 +440,7 @@ pub fn Packet.change_signer(edit self, index: Size, take person: Person) -> Bool
   true
 }
 
-// Someone who's still waiting after a replacement has yet to be told of that, so they stay as they
-// are.
+// Someone who was already waiting loses nothing by the change, so they stay as they are.
 fn set_back(signer: Signer, signers: [Signer]) -> Signer {
   if not earlier_have_signed(signers, signer.group) { return signer }
   Signer { ..signer, signature: none, is_set_back: true, is_reset_by_removal: false }

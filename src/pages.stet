@@ -3,12 +3,13 @@ import markup
 import ./access { Visit }
 import ./letters
 import ./packet { Document, Packet }
+import ./trail { Entry, Revisions }
 import ./views
 
 const style: Html = embed "style.html"
 
 // `problem` is why the signer's answer was just refused, if it was.
-pub fn signing(token: Str, visit: Visit, problem: Str? = none) -> Html {
+pub fn signing(token: Str, visit: Visit, entries: [Entry], problem: Str? = none) -> Html {
   packet = visit.packet
   alert: Html = if problem is some(text) {
     "<p class='problem' role='alert'>{text}</p>"
@@ -19,7 +20,7 @@ pub fn signing(token: Str, visit: Visit, problem: Str? = none) -> Html {
   layout(packet.title, """
     <p>From {packet.sender.email} to {packet.signers[visit.signer].person.name}</p>
     {alert}
-    <p class="status">{status(visit)}</p>
+    <p class="status">{status(visit, entries)}</p>
     {document_list(token, visit.documents)}
     <h2>Signers</h2>
     <table><tr><th>Group</th><th>Name</th><th>Status</th></tr>{signer_rows(packet)}</table>
@@ -73,19 +74,32 @@ fn layout(title: Str, body: Html) -> Html {
     """
 }
 
-fn status(visit: Visit) -> Text {
+fn status(visit: Visit, entries: [Entry]) -> Text {
   match visit.packet.stage {
     :draft => panic("nobody has a link to a draft")
     :complete => "Everyone has signed."
     :voided(decline) => letters.why_void(visit.packet, decline)
     :withdrawn(reason) => letters.why_withdrawn(visit.packet, reason)
-    :open => match views.standing(visit.packet, visit.signer) {
-      :asked => "It's your turn. Please read the documents, and then sign or decline."
-      :signed => "You have signed. The packet is waiting for others."
-      :waiting if visit.packet.signers[visit.signer].is_set_back => "A signer before you was changed, so signing has started again from there. You'll get an email when it's your turn."
-      :waiting if visit.packet.signers[visit.signer].is_reset_by_removal => "A document was taken out, so signing has started again. You'll get an email when it's your turn."
-      :waiting | :declined => "A document was replaced, so signing has started again. You'll get an email when it's your turn."
-    }
+    :open => open_status(visit, trail.revisions_for(entries, visit.signer, visit.generation))
+  }
+}
+
+fn open_status(visit: Visit, revisions: Revisions) -> Text {
+  revised = match (revisions.is_replaced, revisions.is_removed) {
+    (true, true) => "A document was replaced and a document was taken out"
+    (true, false) => "A document was replaced"
+    (false, true) => "A document was taken out"
+    (false, false) => ""
+  }
+
+  since = if revisions.has_signed { "you last signed" } else { "you were first asked" }
+  warning = if revised.is_empty() { "" } else { "{revised} after {since}. " }
+  match views.standing(visit.packet, visit.signer) {
+    :asked => "{warning}It's your turn. Please read the documents, and then sign or decline."
+    :signed => "You have signed. The packet is waiting for others."
+    :waiting if visit.packet.signers[visit.signer].is_set_back => "{warning}A signer before you was changed, so signing has started again from there. You'll get an email when it's your turn."
+    :waiting | :declined =>
+      "{revised}, so signing has started again. You'll get an email when it's your turn."
   }
 }
 

@@ -7,6 +7,7 @@ import ./notices { News, Notice }
 import ./packet { Document, Packet }
 import ./replies
 import ./state { State }
+import ./trail { Revisions }
 import ./views { PacketView, TrailView }
 
 // Each of a sender's GET routes that names a packet. Add a case for each new one.
@@ -68,13 +69,14 @@ pub fn link_changes_no_letter_to_sender(
   id: Str,
   news: News,
   generation: Size,
+  revisions: Revisions,
   link: Str,
   other_link: Str,
 ) -> Bool {
   claim result
 
   notice = Notice { to: :sender, news, generation }
-  first = letters.write(packet, id, notice, link)
-  second = letters.write(packet, id, notice, other_link)
+  first = letters.write(packet, id, notice, revisions, link)
+  second = letters.write(packet, id, notice, revisions, other_link)
   first.subject == second.subject and first.text == second.text
 }

@@ -13,7 +13,7 @@ import ./fields { Reason }
 import ./packet { Decline, Packet, Refusal }
 import ./pages
 import ./refusals
-import ./state { database }
+import ./state { database, State }
 
 pub fn add_routes(edit router: http.Router<Text>) {
   router.with(http.Options { sensitive: true }, group => {
@@ -30,8 +30,10 @@ type Answers {}
 Answers is http.Limit { rate = rate.Rate { name: "answers", n: 2_000, per: 1h } }
 
 fn show(_: Anyone, request: Request, token: Str) -> Response {
-  visit = database.read(request, state => access.visit(state, token))
-  private_page(200, pages.signing(token, visit))
+  database.read(request, state => {
+    visit = access.visit(state, token)
+    private_page(200, pages.signing(token, visit, state.trail(visit.packet_id)))
+  })
 }
 
 data Wanted is http.Query { name: Text = "" }
@@ -72,7 +74,10 @@ fn sign(_: Anyone<Answers>, request: Request, token: Str, form: SignForm) -> Res
   database.write(request, rules.no_caller(), (state, tx) => {
     visit = access.visit(state, token)
     var packet = copy visit.packet
-    packet.sign(visit.signer, shown, tx.now) catch refusal { return refused(token, visit, refusal) }
+    packet.sign(visit.signer, shown, tx.now) catch refusal {
+      return refused(state, token, visit, refusal)
+    }
+
     state.save(edit tx, visit.packet_id, packet, :signed(visit.signer, shown))
     http.redirect("/sign/{token}")
   })
@@ -89,7 +94,7 @@ fn decline(_: Anyone<Answers>, request: Request, token: Str, form: DeclineForm) 
     visit = access.visit(state, token)
     var packet = copy visit.packet
     packet.decline(visit.signer, shown, reason) catch refusal {
-      return refused(token, visit, refusal)
+      return refused(state, token, visit, refusal)
     }
 
     state.save(edit tx, visit.packet_id, packet, :declined(Decline {
@@ -105,9 +110,10 @@ fn decline(_: Anyone<Answers>, request: Request, token: Str, form: DeclineForm) 
 fn split_digests(field: Str) -> List<Text> { field.split(',').map(digest => copy digest) }
 
 // Shows the packet as it is now, under the reason.
-fn refused(token: Str, visit: Visit, refusal: Refusal) -> Response {
+fn refused(state: State, token: Str, visit: Visit, refusal: Refusal) -> Response {
   failure = refusals.to_error(refusal)
-  private_page(failure.status, pages.signing(token, visit, failure.public_message()))
+  entries = state.trail(visit.packet_id)
+  private_page(failure.status, pages.signing(token, visit, entries, failure.public_message()))
 }
 
 pub fn error_page(request: Request, failure: error.Error) -> Response {

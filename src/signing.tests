@@ -262,15 +262,15 @@ test "someone who keeps their turn through a removal isn't mailed, and can't sig
   })
 }
 
-test "someone is told of a replacement, or else of the removal or change that ended their turn" {
-  (steps, cause) = each(
-    ("remove replace", "replaced"),
-    ("replace remove", "replaced"),
-    ("replace sign remove", "take"),
+test "someone is told of every replacement and removal, and of a change that last ended their turn" {
+  (steps, causes) = each(
+    ("remove replace", "replaced take"),
+    ("replace remove", "replaced take"),
+    ("replace sign remove", "replaced take"),
     ("remove change", "take"),
     ("change sign remove", "take"),
-    ("change remove", "changed"),
-    ("remove sign change", "changed"),
+    ("change remove", "take changed"),
+    ("remove sign change", "take changed"),
   )
 
   with_server(() => {
@@ -300,18 +300,18 @@ test "someone is told of a replacement, or else of the removal or change that en
     _ = helpers.sign_all(link(since, first), contents)
     expect subjects(later, "bo") == ["Updated, please sign: Lease"]
     for word in ["replaced", "take", "changed"] {
-      expect page.body.contains(word) == (word == cause)
-      expect mails_to(later, "bo")[0].body.contains(word) == (word == cause)
+      expect page.body.contains(word) == causes.contains(word)
+      expect mails_to(later, "bo")[0].body.contains(word) == causes.contains(word)
     }
   })
 }
 
-test "someone is told of a replacement just if there was one since they were last asked" {
+test "someone is told of a replacement just if there was one since they were first asked" {
   (steps, is_told) = each(
     ("replace change", true),
     ("change replace", true),
     ("change sign replace", true),
-    ("replace sign change", false),
+    ("replace sign change", true),
     ("change change", false),
   )
 

@@ -47,6 +47,47 @@ pub fn Entry.uploaded(self) -> Document? {
   if @action is :added(document) | :replaced(document, _) { document } else { none }
 }
 
+// What has happened to the documents since a signer last signed, or if they never have, since they
+// were first asked.
+pub data Revisions { is_replaced: Bool = false, is_removed: Bool = false, has_signed: Bool = false }
+
+pub fn revisions_for(entries: [Entry], signer: Size, generation: Size) -> Revisions {
+  claim result.is_replaced == any at in 0..entries.size {
+    entries[at].action is :replaced(_, _) and is_missed(entries, at, signer, generation)
+  }
+
+  claim result.is_removed == any at in 0..entries.size {
+    entries[at].action is :removed(_) and is_missed(entries, at, signer, generation)
+  }
+
+  last_signed =
+    entries.find_last_where(it => it.action is :signed(_, _) and it.is_about(signer, generation))
+  start = last_signed
+    else entries.find_where(it => it.action is :asked(_) and it.is_about(signer, generation))
+    else return Revisions {}
+  Revisions {
+    is_replaced: entries[start..].any(it => it.action is :replaced(_, _)),
+    is_removed: entries[start..].any(it => it.action is :removed(_)),
+    has_signed: last_signed is not none,
+  }
+}
+
+// They had been asked or had signed before the entry at `at`, and they haven't signed since.
+spec fn is_missed(entries: [Entry], at: Int, signer: Size, generation: Size) -> Bool {
+  any i in 0..entries.size {
+    i < at
+      and entries[i].action is :asked(who) | :signed(who, _)
+      and who == signer
+      and entries[i].generation == generation
+  }
+    and not any i in 0..entries.size {
+      i > at
+        and entries[i].action is :signed(who, _)
+        and who == signer
+        and entries[i].generation == generation
+    }
+}
+
 // Returns the names of the documents that a packet had when this was its whole trail. A signature
 // that comes next has its digests in the same order.
 pub fn document_names(entries: [Entry]) -> List<FileName> {
