@@ -4,6 +4,7 @@ import system
 import server/jobs
 import ./fields
 import ./packet { Packet }
+import ./trail { Entry }
 
 pub type Recipient = sender | signer(Size)
 
@@ -30,8 +31,9 @@ pub fn to_signer(packet: Packet, index: Size, news: News) -> Notice {
   Notice { to: :signer(index), news, generation: packet.signers[index].generation() }
 }
 
-// Returns the notices for a step that took a packet from `before` to `after`.
-pub fn for_step(before: Packet, after: Packet) -> List<Notice> {
+// Returns the notices for a step that took a packet from `before` to `after`. If that's void or
+// withdrawn, `entries` has to be its trail.
+pub fn for_step(before: Packet, after: Packet, _entries: [Entry]) -> List<Notice> {
   require before.signers.size == after.signers.size
 
   // Only those whose turn it is are asked.
@@ -94,7 +96,7 @@ pub fn for_step(before: Packet, after: Packet) -> List<Notice> {
   // Those who were asked are told of a decline, and no other signer is.
   claim every index in 0..after.signers.size {
     result.has(to_signer(after, index, :voided))
-      == (after.stage is :voided(_) and after.signers[index].was_asked)
+      == (after.stage is :voided(_) and is_owed_news(after, _entries, index))
   }
 
   claim result.has(Notice { to: :sender, news: :voided }) == (after.stage is :voided(_))
@@ -102,7 +104,7 @@ pub fn for_step(before: Packet, after: Packet) -> List<Notice> {
   // They're told of a withdrawal too, and that's all the mail that it causes.
   claim every index in 0..after.signers.size {
     result.has(to_signer(after, index, :withdrawn))
-      == (after.stage is :withdrawn(_) and after.signers[index].was_asked)
+      == (after.stage is :withdrawn(_) and is_owed_news(after, _entries, index))
   }
 
   claim every notice in result {
@@ -139,6 +141,18 @@ pub fn for_step(before: Packet, after: Packet) -> List<Notice> {
   })
 
   tell_former(before, after) + requests
+}
+
+// They have been asked, or else their place was, and it has had no address but theirs since.
+spec fn is_owed_news(packet: Packet, entries: [Entry], index: Size) -> Bool {
+  signer = packet.signers[index]
+  signer.was_asked or any entry in entries {
+    entry.action == :asked(index) and every generation, person in signer.former {
+      if generation >= entry.generation {
+        fields.lower(person.email) == fields.lower(signer.person.email)
+      }
+    }
+  }
 }
 
 fn tell_former(before: Packet, after: Packet) -> List<Notice> {

@@ -93,14 +93,20 @@ pub fn State.save(edit self, edit tx: Tx, id: Str, take packet: Packet, take act
 
   // Each of the step's notices is queued, and nothing else is.
   claim (old self).packets.row(id) is some(was)
-    and every notice in notices.for_step(was, old packet) {
+    and every notice in notices.for_step(
+      was,
+      old packet,
+      (old self).trail_if_ended(id, old packet),
+    ) {
       any queue_mail(_, _, queued) returned _ { queued == Queued { packet_id: id, notice } }
     }
 
   claim (old self).packets.row(id) is some(was)
-    and queue_mail.calls.size == notices.for_step(was, old packet).size
+    and queue_mail.calls.size
+      == notices.for_step(was, old packet, (old self).trail_if_ended(id, old packet)).size
 
   before = @packets.get(id) else panic("no packet is ever removed")
+  mail = notices.for_step(before, packet, @trail_if_ended(id, packet))
   @count_usage(action, packet)
   @record(tx, id, action, action.generation_in(packet))
   for signer in packet.newly_due(before) {
@@ -109,11 +115,18 @@ pub fn State.save(edit self, edit tx: Tx, id: Str, take packet: Packet, take act
 
   if packet.stage is :complete { @record(tx, id, :completed) }
 
-  for notice in notices.for_step(before, packet) {
+  for notice in mail {
     queue_mail(edit tx, packet.sender.id, Queued { packet_id: id, notice })
   }
 
   @packets.put(id, packet)
+}
+
+// Only the mail about a decline or a withdrawal needs the trail, so a signature doesn't copy it.
+fn State.trail_if_ended(self, id: Str, packet: Packet) -> List<Entry> {
+  claim if packet.stage is :voided(_) | :withdrawn(_) { result == @trail(id) }
+
+  if packet.stage is :voided(_) | :withdrawn(_) { @trail(id) } else { [] }
 }
 
 // Mails a signer a new link. The packet stays as it is.
