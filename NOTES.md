@@ -6,7 +6,7 @@ None.
 ## What must always hold
 1. Nobody is asked to sign before every member of every earlier group has signed.
 2. My signature counts only for the exact files that I was shown. If one is replaced or taken out after I've signed, I'm asked again.
-3. One decline voids the packet for good. It takes no more signatures or replacements, and each of its signers who was asked is told.
+3. One decline voids the packet for good. It takes no more signatures or replacements, and each of its signers who was asked is told, even if their name has been corrected since.
 4. A packet is complete exactly when every signer holds a counting signature, and then it never changes.
 5. Only the sender, and signers with their own links, can see a packet. Only my link can sign or decline for me.
 6. The audit trail has every step, and none that didn't happen. Nothing in it, or any file that it cites, is ever changed or lost.
@@ -38,6 +38,7 @@ None.
 - Whatever is asked through a former signer's link gets 410, with a page that shows nothing of the packet.
 - A former signer who had been asked gets one "No longer needed" mail with no link, unless the new address is the same but for letter case. It's sent even if they have since been put back, or the packet has ended. Their waiting requests are dropped, and they hear no more.
 - A change adds one `signer_changed` entry, even in a draft, with the new `who` and `name`, and `old_who` and `old_name`. Every entry goes on naming the person whom it was about, and so does a "Couldn't deliver" mail.
+- "Voided" and "Withdrawn" also go, once, to a new signer who hasn't been asked, if their place had been asked at their address, ignoring letter case, and has had no other address since.
 - Withdrawing ends an open packet, and adds one `withdrawn` entry with the reason. Each of its signers who was ever asked gets one "Withdrawn" mail with the reason and no link. Their page says why, and an answer gets 409. The sender can still read it all, but it has no certificate.
 - Changing no such signer gets 404. Changing a signer of a finished packet, or withdrawing one, gets 409 `complete`, `voided` or `withdrawn`, and withdrawing a draft gets 409 `not_sent`. Uploading to a withdrawn packet gets 409 `withdrawn`.
 - A signer can sign or decline only in their turn, so not after signing. Both are refused from a page that showed other documents than the current ones.

@@ -33,7 +33,7 @@ pub fn to_signer(packet: Packet, index: Size, news: News) -> Notice {
 
 // Returns the notices for a step that took a packet from `before` to `after`. If that's void or
 // withdrawn, `entries` has to be its trail.
-pub fn for_step(before: Packet, after: Packet, _entries: [Entry]) -> List<Notice> {
+pub fn for_step(before: Packet, after: Packet, entries: [Entry]) -> List<Notice> {
   require before.signers.size == after.signers.size
 
   // Only those whose turn it is are asked.
@@ -96,7 +96,7 @@ pub fn for_step(before: Packet, after: Packet, _entries: [Entry]) -> List<Notice
   // Those who were asked are told of a decline, and no other signer is.
   claim every index in 0..after.signers.size {
     result.has(to_signer(after, index, :voided))
-      == (after.stage is :voided(_) and is_owed_news(after, _entries, index))
+      == (after.stage is :voided(_) and is_owed_news(after, entries, index))
   }
 
   claim result.has(Notice { to: :sender, news: :voided }) == (after.stage is :voided(_))
@@ -104,7 +104,7 @@ pub fn for_step(before: Packet, after: Packet, _entries: [Entry]) -> List<Notice
   // They're told of a withdrawal too, and that's all the mail that it causes.
   claim every index in 0..after.signers.size {
     result.has(to_signer(after, index, :withdrawn))
-      == (after.stage is :withdrawn(_) and is_owed_news(after, _entries, index))
+      == (after.stage is :withdrawn(_) and is_owed_news(after, entries, index))
   }
 
   claim every notice in result {
@@ -131,9 +131,9 @@ pub fn for_step(before: Packet, after: Packet, _entries: [Entry]) -> List<Notice
   // None of them is dropped as out of date, unless the packet changes again.
   claim every notice in result { notice.is_current(after) }
 
-  if after.stage is :voided(_) { return tell_everyone(after, :voided) }
-  if after.stage is :complete { return tell_everyone(after, :completed) }
-  if after.stage is :withdrawn(_) { return tell_signers(after, :withdrawn) }
+  if after.stage is :voided(_) { return tell_everyone(after, entries, :voided) }
+  if after.stage is :complete { return tell_everyone(after, entries, :completed) }
+  if after.stage is :withdrawn(_) { return tell_signers(after, entries, :withdrawn) }
 
   requests = after.newly_due(before).map(index => {
     was_asked = before.signers[index].was_asked and not is_changed(before, after, index)
@@ -199,22 +199,42 @@ fn is_changed(before: Packet, after: Packet, index: Size) -> Bool {
   after.signers[index].generation() != before.signers[index].generation()
 }
 
-fn tell_everyone(packet: Packet, news: News) -> List<Notice> {
-  [Notice { to: :sender, news }] + tell_signers(packet, news)
+fn tell_everyone(packet: Packet, entries: [Entry], news: News) -> List<Notice> {
+  [Notice { to: :sender, news }] + tell_signers(packet, entries, news)
 }
 
-// That's every signer who has ever been asked.
-fn tell_signers(packet: Packet, news: News) -> List<Notice> {
+// That's every signer who has ever been asked, even under another name.
+fn tell_signers(packet: Packet, entries: [Entry], news: News) -> List<Notice> {
+  claim every index in 0..packet.signers.size {
+    result.has(to_signer(packet, index, news)) == is_owed_news(packet, entries, index)
+  }
+
+  claim every notice in result {
+    notice.to is :signer(index)
+      and index < packet.signers.size
+      and notice == to_signer(packet, index, news)
+  }
+
   claim every i in 0..result.size {
     every j in 0..i { result[j].to != result[i].to }
   }
 
   var all = List<Notice>()
-  for index, signer in packet.signers {
-    if signer.was_asked { all.push(to_signer(packet, index, news)) }
+  for index in 0..packet.signers.size {
+    if was_ever_asked(packet, entries, index) { all.push(to_signer(packet, index, news)) }
   }
 
   all
+}
+
+fn was_ever_asked(packet: Packet, entries: [Entry], index: Size) -> Bool {
+  claim result == is_owed_news(packet, entries, index)
+
+  signer = packet.signers[index]
+  if signer.was_asked { return true }
+  address = fields.lower(signer.person.email)
+  last_other = signer.former.find_last_where(person => fields.lower(person.email) != address)
+  entries.any(entry => entry.action == :asked(index) and entry.generation > (last_other else -1))
 }
 
 // Returns the notice that follows if this one is given up on. Only a request to sign has one, so
