@@ -1,14 +1,16 @@
 #!/usr/bin/env python3
-"""Starts the server on data from the last release that couldn't change a signer. There Ann sent
-"Lease" to Al and Cy, then Bo, then Ed. Al signed, and a reminder to Cy was still waiting."""
+"""Starts the server on data that earlier releases saved."""
+import contextlib
 import hashlib
 import http.client
 import json
 import os
 import re
+import shutil
 import subprocess
 import time
 
+# These are in before_changes.tar.gz.
 V1 = hashlib.sha256(b"v1").hexdigest()
 PACKET = "/packets/06647c66efaa688ad76fe853c2886da7"
 AL = "/sign/e20cb4f505549e13c9a23e0e00a77e353e6f9daa6747a9bf93a1b59c48b8b460"
@@ -24,6 +26,12 @@ OLD_TRAIL = [
     {"at": "2027-01-07T15:22:06.000Z", "action": "signed", "who": "al@example.com", "name": "al", "digests": [V1]},
     {"at": "2027-01-07T15:22:06.040Z", "action": "resent", "who": "cy@example.com", "name": "cy"},
 ]
+
+# These are in void_and_open.tar.gz.
+VOID_AL = "/sign/125743376ee8adfb79a1f9399dd407756d50c7bdcedeb53f84519d141661df57"
+VOID_BO = "/sign/98f0d145d29da2a108ff95c27db9f79eb45af31fb8af2f9978e61f84e4b3d227"
+OPEN = "/packets/06648138279970617ba9d5612e517230"
+OPEN_ED = "/sign/096b1bd2ecb0a60a720a04b208b7bf5396b27070ae7cc8c63ddf35d55d4283e3"
 
 
 def call(method, path, status, body=None, headers=None):
@@ -53,21 +61,33 @@ def sign(link, status):
     call("POST", link + "/sign", status, "digests=" + V1, form)
 
 
-subprocess.run(["tar", "xzmf", os.path.dirname(__file__) + "/before_changes.tar.gz"], check=True)
-settings = {"SMTP": "log", "MAIL_FROM": "sign@example.com", "PUBLIC_URL": os.environ["URL"]}
-with open("server.log", "wb") as log:
-    server = subprocess.Popen(
-        [os.environ["PROGRAM"]], env={**os.environ, **settings}, stdout=subprocess.PIPE, stderr=log
-    )
+@contextlib.contextmanager
+def server_on(archive):
+    """Yields Ann's headers."""
+    subprocess.run(["tar", "xzmf", f"{os.path.dirname(__file__)}/{archive}"], check=True)
+    settings = {"SMTP": "log", "MAIL_FROM": "sign@example.com", "PUBLIC_URL": os.environ["URL"]}
+    with open("server.log", "wb") as log:
+        server = subprocess.Popen(
+            [os.environ["PROGRAM"]], env={**os.environ, **settings}, stdout=subprocess.PIPE, stderr=log
+        )
 
-try:
-    assert server.stdout.readline(), "the server didn't start"
+    try:
+        assert server.stdout.readline(), "the server didn't start"
+        login = call("POST", "/login", 200, {"email": "ann@example.com", "password": "ann password"})
+        yield {"authorization": "Bearer " + json.loads(login)["token"]}
+    finally:
+        server.kill()
+        server.wait()
+        shutil.rmtree("data")
+
+
+# This is from the last release that couldn't change a signer. There Ann sent "Lease" to Al and Cy,
+# then Bo, then Ed. Al signed, and a reminder to Cy was still waiting.
+with server_on("before_changes.tar.gz") as ann:
     assert b"You have signed" in call("GET", AL, 200)
     for link in [CY, mailed("cy@example.com", r"/sign/[0-9a-f]{64}")]:
         assert b"I am cy." in call("GET", link, 200)
 
-    login = call("POST", "/login", 200, {"email": "ann@example.com", "password": "ann password"})
-    ann = {"authorization": "Bearer " + json.loads(login)["token"]}
     call("PUT", PACKET + "/signers/1", 200, {"name": "di", "email": "di@example.com"}, ann)
     call("GET", AL, 410)
     sign(AL, 410)
@@ -78,5 +98,21 @@ try:
     assert entries[: len(OLD_TRAIL)] == OLD_TRAIL
     added = [f"{entry['action']} {entry['name']}" for entry in entries[len(OLD_TRAIL) :]]
     assert added == ["signer_changed di", "asked di", "signed cy", "signed di", "asked bo"], added
-finally:
-    server.kill()
+
+# This is from the last release in which a void packet showed its files. Ann sent two packets to Al,
+# then Bo, then Ed. In one, Al signed and Bo declined. In the other, both signed, and she replaced
+# lease.pdf, took schedule.pdf out, and corrected Bo's name.
+with server_on("void_and_open.tar.gz") as ann:
+    page = call("GET", VOID_BO, 200)
+    assert b"Not me" in page and b"/files/" not in page
+    for contents in [b"lease.pdf", b"schedule.pdf"]:
+        file = "/files/" + hashlib.sha256(contents).hexdigest()
+        call("GET", VOID_BO + file, 404)
+        assert call("GET", VOID_AL + file, 200) == contents
+
+    page = call("GET", OPEN_ED, 200)
+    assert b"was replaced" in page and b"was taken out" in page
+    call("POST", OPEN + "/signers/1/resend", 200, None, ann)
+    mailed("al@example.com", r"has replaced a document .* has taken a document out")
+    call("POST", OPEN + "/withdraw", 200, None, ann)
+    mailed("bo@example.com", r'^: "Withdrawn: Lease"')
