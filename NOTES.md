@@ -1,7 +1,7 @@
 # Notes
 
 ## Open questions
-None.
+- **Should "No longer needed" go by address too?** Bo has signed, and is waiting again after a replacement. Ann corrects his name, and then changes that place to Di. The corrected Bo was never asked, so he gets no mail, though his link has stopped. The ticket says that in all but "Voided" and "Withdrawn" he's a new signer, so it's left that way.
 
 ## What must always hold
 1. Nobody is asked to sign before every member of every earlier group has signed.
@@ -38,7 +38,7 @@ None.
 - Whatever is asked through a former signer's link gets 410, with a page that shows nothing of the packet.
 - A former signer who had been asked gets one "No longer needed" mail with no link, unless the new address is the same but for letter case. It's sent even if they have since been put back, or the packet has ended. Their waiting requests are dropped, and they hear no more.
 - A change adds one `signer_changed` entry, even in a draft, with the new `who` and `name`, and `old_who` and `old_name`. Every entry goes on naming the person whom it was about, and so does a "Couldn't deliver" mail.
-- "Voided" and "Withdrawn" also go, once, to a new signer who hasn't been asked, if their place had been asked at their address, ignoring letter case, and has had no other address since.
+- "Voided" and "Withdrawn" also go, once, to a new signer who hasn't been asked, if their place had been asked at their address, ignoring letter case, and has had no other address since. They're queued when the packet ends, so an upgrade sends none for one that had ended already.
 - Withdrawing ends an open packet, and adds one `withdrawn` entry with the reason. Each of its signers who was ever asked gets one "Withdrawn" mail with the reason and no link. Their page says why, and an answer gets 409. The sender can still read it all, but it has no certificate.
 - Changing no such signer gets 404. Changing a signer of a finished packet, or withdrawing one, gets 409 `complete`, `voided` or `withdrawn`, and withdrawing a draft gets 409 `not_sent`. Uploading to a withdrawn packet gets 409 `withdrawn`.
 - A signer can sign or decline only in their turn, so not after signing. Both are refused from a page that showed other documents than the current ones.

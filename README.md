@@ -1,6 +1,6 @@
 # Signing packets
 
-An HTTP service that routes documents through ordered groups of signers. A sender uses a JSON API. Each signer is emailed a link to a page where they read the documents, and sign or decline. One decline voids the packet, and replacing a document starts the signing again. A sender can also take a document out, change a signer, or withdraw the packet.
+An HTTP service that routes documents through ordered groups of signers. A sender uses a JSON API. Each signer is emailed a link to a page where they read the documents, and sign or decline. One decline voids the packet, and replacing a document starts the signing again. Whoever is asked again is told if a document was replaced or taken out since they last signed. A sender can also take a document out, change a signer, or withdraw the packet.
 
 ## Running it
 
@@ -17,7 +17,7 @@ An HTTP service that routes documents through ordered groups of signers. A sende
 | `PUBLIC_URL` | Where signers reach the server, with no path. Behind an https proxy, also set `STET_BEHIND_PROXY=https` |
 | `SENDERS` | Who may join and send: addresses and domains with commas between them, such as `ann@example.com, @office.example`. Letter case doesn't matter, and a domain doesn't cover its subdomains. An empty or malformed item stops the server from starting |
 | `HOST`, `PORT`, `DATA` | Where it listens and keeps its data: 127.0.0.1, 8080 and data/ by default |
-| `STET_MEMORY` | Its memory limit, which is the machine's by default. Everything but the files is kept in memory, up to about 300 MB for each sender, or twice that for a day if they send idempotency keys. Once three quarters is used, nobody can send or sign until it's raised |
+| `STET_MEMORY` | Its memory limit, which is the machine's by default. Everything but the files is kept in memory, up to about 300 MB for each sender, or twice that for a day if they send idempotency keys. Once three quarters is used, nobody can send, sign or withdraw until it's raised |
 
 ## Sending a packet
 
@@ -65,7 +65,8 @@ A route's refusal is JSON with an `error` code and a `message`, but a signer get
 | A packet takes a signature or a decline exactly when it's that signer's turn and their form has the current digests. Replacing a file with different bytes ends every signature, and an ended signature never comes back. | That the page and its form have those documents' digests, and that a digest is its file's SHA-256 |
 | Signing or declining for someone takes a link of theirs. A link is made only for a letter that's addressed to its signer, and a letter to the sender has none. | That the letter has that link, that the relay is given that address, and that links differ and aren't saved or logged |
 | A packet is complete exactly when every signer has signed the current files. A decline voids it. A packet that's void, complete or withdrawn never changes. | That a signer whose answer fails is told truly whether it was recorded |
-| A decline queues one mail each for the sender and every current signer who has been asked. A withdrawal queues one for each of those signers, and completion for the sender and every signer. A former signer can be mailed only about the change, and only if the new address differs. | That none of this goes to someone who was never asked, and that a former signer who was asked does get their mail, unless just the address's letter case differs |
+| A decline queues one mail each for the sender and every current signer who has been asked, or whose place was asked at their address and has had no other since. A withdrawal queues one for each of those signers, and completion for the sender and every signer. A former signer can be mailed only about the change, and only if the new address differs. | That none of this goes to anyone else, that a former signer who was asked does get their mail, and which addresses are the same but for letter case |
+| Going by the audit trail, a signer counts as having missed a replacement exactly when there's been one since they last signed, or if they never have, since they were first asked. The same goes for a removal. | That their mail and their page tell them of it, and that the trail is read in order |
 | A mail that the relay still hasn't taken at its last try is given up on. Giving up on a request to sign queues one mail to its sender, and giving up on any other mail queues none. | Which of the relay's replies end the tries at once |
 | Only its sender can resend a packet's link, and only in that signer's turn. A resend queues one reminder to that signer, has its audit entry, and changes nothing in the packet. | |
 | Only its sender can change a packet's signer or withdraw it. A packet can be withdrawn exactly when it's open. A change ends the former signer's signature and those of later groups, and no others. The new signer starts with none, and a request is queued for them if it's their turn. | That a full room or trail stops a change but not a withdrawal |
@@ -81,7 +82,7 @@ A route's refusal is JSON with an `error` code and a `message`, but a signer get
 For all of these rules, three more things are only tested:
 - That a route accepts every step that the rule allows, and which refusal it gives otherwise.
 - What the pages, the JSON, the mail, the log and the certificate say, such as whose turn it is, whom an entry names and why someone is asked again.
-- That queued mail is sent, through crashes and outages, and that a request is dropped once its turn has ended or its signer is changed.
+- That queued mail is sent, through crashes, outages and a slow relay, and that a request is dropped once its turn has ended or its signer is changed.
 
 Where the proofs stop:
 - They're about what the server's routes and its mail worker can do. They take the server library's word for what it saves and queues, and say nothing of timing or panics.

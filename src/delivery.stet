@@ -77,8 +77,8 @@ fn deliver(mailer: Mailer, secret: [u8], job: jobs.Job<Queued>) -> Outcome {
   :sent
 }
 
-// A first request has nothing to tell, unless it was held up until after they had signed by a
-// later one.
+// A first request has nothing to tell, unless it was held up until after they had signed with
+// another mail's link.
 fn revisions_to_tell(state: State, queued: Queued) -> Revisions {
   notice = queued.notice
   if notice.news.is_request() and notice.to is :signer(index) {

@@ -23,7 +23,7 @@ pub data Signer {
   signature: Signature? = none,
   former: List<Person> = [],  // those who had this position before, oldest first
   is_set_back: Bool = false,  // A change of signer last ended their turn, and no replacement since.
-  is_reset_by_removal: Bool = false,  // The same, for a document that was taken out.
+  is_reset_by_removal: Bool = false,  // The same, for a removal. Only `room` reads it.
 }
 
 // Those who have had one position are numbered from 0.
