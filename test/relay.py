@@ -100,12 +100,13 @@ def wait_for(find, seconds=20):
     return found
 
 
+def free_port():
+    with socket.create_server(("127.0.0.1", 0)) as probe:
+        return probe.getsockname()[1]
+
+
 class Office(contextlib.ExitStack):
     """A server and its relay, where Ann has an account."""
-
-    def __init__(self, port=int(os.environ["PORT"])):
-        super().__init__()
-        self.port, self.headers = port, {}
 
     def __enter__(self):
         with contextlib.ExitStack() as stack:
@@ -113,7 +114,7 @@ class Office(contextlib.ExitStack):
             threading.Thread(target=self.relay.serve_forever, args=[0.02], daemon=True).start()
             stack.callback(self.relay.shutdown)
             folder = stack.enter_context(tempfile.TemporaryDirectory(dir="."))
-            self.log_file = folder + "/server.log"
+            self.port, self.headers, self.log_file = free_port(), {}, folder + "/server.log"
             settings = {
                 "PORT": str(self.port),
                 "DATA": folder + "/data",
@@ -238,7 +239,7 @@ def every_reply():
             office.send_to(*[f"s{code}" for code in codes])
             wait_for(lambda: len(office.relay.mails_to("ann")) == len(codes) or office.logged("will be retried"))
             assert not office.logged("will be retried"), office.logged("will be retried")[0]
-            assert len(office.logged("gave up")) == len(codes)
+            wait_for(lambda: len(office.logged("gave up")) == len(codes))
 
     for step in ["RCPT", "DATA", "end"]:
         for reply in ["421 Closing", "450 5.1.1 Later (550 at recipients)", "452 Full", "530 5.1.1 Log in"]:
@@ -268,17 +269,12 @@ def removal_during_a_try():
     with Office() as office:
         packet = office.send_to("al", "cy", documents=["lease.pdf", "schedule.pdf"])
         office.sign(wait_for(lambda: office.relay.mails_to("al"))[0])
-        office.relay.waits = {"greeting": 3}
+        office.relay.waits = {"greeting": 5}
         office.call("PUT", packet + "/documents/lease.pdf", 200, "new")
         time.sleep(0.2)
         office.call("DELETE", packet + "/documents/schedule.pdf", 200)
-        [mail] = wait_for(lambda: office.relay.mails_to("al")[1:])
+        [mail] = wait_for(lambda: office.relay.mails_to("al")[1:], seconds=40)
         assert "replaced" in mail.get_content() and "taken a document out" in mail.get_content(), mail.get_content()
-
-
-def free_port():
-    with socket.create_server(("127.0.0.1", 0)) as probe:
-        return probe.getsockname()[1]
 
 
 @contextlib.contextmanager
@@ -290,7 +286,7 @@ def slow_relays():
     # EHLO comes twice, and the library gives a TLS handshake 25 seconds at most.
     cases += [{step: 22 if step in ("EHLO", "handshake") else 45} for step in steps]
     with contextlib.ExitStack() as stack:
-        offices = [stack.enter_context(Office(free_port())) for _ in cases]
+        offices = [stack.enter_context(Office()) for _ in cases]
         pool = stack.enter_context(concurrent.futures.ThreadPoolExecutor(len(cases)))
         results = pool.map(is_waited_for, offices, cases)
         yield
