@@ -1,8 +1,5 @@
 # Notes
 
-## Open questions
-- **Should "No longer needed" go by address too?** Bo has signed, and is waiting again after a replacement. Ann corrects his name, and then changes that place to Di. The corrected Bo was never asked, so he gets no mail, though his link has stopped. The ticket says that in all but "Voided" and "Withdrawn" he's a new signer, so it's left that way.
-
 ## What must always hold
 1. Nobody is asked to sign before every member of every earlier group has signed.
 2. My signature counts only for the exact files that I was shown. If one is replaced or taken out after I've signed, I'm asked again.
@@ -21,45 +18,58 @@
 15. Nobody is asked to sign again without being told of a replacement or a removal since they last signed.
 
 ## Other rules
-- A packet's title, its groups and the number of signers in each are fixed when it's drafted. Once it's sent, its documents can be replaced or taken out, but not added to or put back. A complete packet takes no replacement.
-- Every new digest ends the signatures for good, so putting an old file back revives none.
-- Uploading the same bytes again changes nothing. An empty file is refused, and any other type of file is taken.
+These are the ones that neither SPEC.md nor README.md gives.
+
+### Documents
+- A document can be any file but an empty one. Uploading its current bytes again changes nothing, and putting an older version back revives no signature.
+- A packet that has been sent takes no document under a new name, or under one that was taken out. A draft takes either, at the end of its list.
+- A signer can download the current files, and older ones that they signed, under the names that those had. A file still counts as signed after that signature has ended.
+
+### Signers and their links
+- A packet's title, its groups and the number of signers in each are fixed when it's drafted. An address that's listed twice is two signers, each with their own link.
+- A signer can sign or decline only in their turn, so not after signing, and only from a page that showed the current documents.
+- Whoever has a link acts as its signer. Each request to sign has a new link, which a retry repeats unless the server has restarted. Every link goes on working, even after the packet ends, until its signer is changed. Then whatever is asked through it gets 410, with a page that shows nothing of the packet.
+- Changing a signer to the same name and address changes nothing. Any difference makes a new signer, and so does putting someone back. The new one has the former one's number and group, and nothing else of theirs.
+- A signer's page has the other signers' names, but not their addresses, and says why a packet was voided or withdrawn. Only the sender sees `undelivered`, which lasts while it's that signer's turn and that's the latest audit entry about them.
+
+### Who is mailed
+- **A request to sign** goes to a signer whenever their turn comes. It's "Please sign" the first time, "Updated, please sign" after that, and "Reminder, please sign" for a resend, whether or not the last one arrived. A replacement asks the whole first group again, signed or not, but someone who keeps their turn through a removal gets no mail.
+- **"Signed by everyone"** goes to the sender and every signer.
+- **"Voided" and "Withdrawn"** go once to each signer who was ever asked, and to a new signer whose place was asked at their address, ignoring letter case, and has had no other address since. "Voided" goes to the sender too. Both give the reason, if there was one.
+- **"No longer needed"** goes once to a former signer, only if they were themselves asked, and the new address differs by more than letter case. It's sent even if they have since been put back or the packet has ended, and they hear no more.
+- **"Couldn't deliver"** goes to the sender once for each request to sign that's given up on, even if the packet has moved on. No other failed mail causes one.
+- Only a request to sign, and a signer's "Signed by everyone", has a link.
+
+### Why someone is asked again
+- A signer is told that a document was replaced, that one was taken out, or both, if that has happened since they last signed, or if they never have, since they were first asked. It's said, without the document's name, on their page while the packet is open, and in each request to sign. "Please sign" says it only if that mail was held up until after they had signed.
+- If a change of signer is what last ended their turn or their signature, and no document has been replaced since, "Updated, please sign" says that too, and so does their page while they wait.
+
+### Sending mail
+- A request to sign is dropped if its signer's turn ends, or they're changed, while it waits. It's written again if there's more to tell by the time that the relay is ready. After a crash, any mail may arrive twice.
+- A try fails if the relay takes over a minute to be ready for the mail, or for a sign-up code, over a minute for one reply. The mail library gives a TLS handshake only 25 seconds. A refusal of the connection, or of `MAIL_FROM`, is retried whatever its code.
+- When any mail about a packet is given up on, the audit trail gets an `undelivered` entry, even if the packet has ended. The log gets the packet's ID and the reason, but never a link.
+
+### The audit trail and the certificate
+- A removal adds one `removed` entry, a resend one `resent`, and a withdrawal one `withdrawn`, with the reason. A change of signer adds one `signer_changed`, even in a draft, with the new `who` and `name`, and `old_who` and `old_name`.
+- Every entry goes on naming the person whom it was about, and so does "Couldn't deliver".
+- Only a complete packet has a certificate, but the sender can read the rest of any packet. The certificate shows signers each other's addresses, and the former signers. Its title and names are in quotes, since they're just what the sender typed, and only an address shows who had a link.
+
+### Refusals
+- A packet that has ended answers any step with 409, and a sender's with the code `complete`, `voided` or `withdrawn`, except that sending it again gets `already_sent`. A resend or a withdrawal of a draft gets 409 `not_sent`.
+- A resend or a change gets 404 first if there's no such signer. In an open packet, a resend out of turn gets 409 `already_signed`, or else `not_your_turn`.
+- A removal from a packet that hasn't ended gets the first that applies of 404 for a name that it doesn't have, 409 `last_document` for an open packet's last, and 409 for a full trail or room.
 - An upload, a removal, a resend or a change of signer that repeats an `idempotency-key` isn't done again, and gets 409 `already_done`. Drafting, sending and withdrawing get their first reply.
-- After a replacement, the whole first group is mailed, whether or not they had signed. Later groups are mailed when their turn comes again.
-- Taking a document out adds one `removed` entry. A draft can lose them all. One that's gone doesn't count towards the 50, and its name can be uploaded to a draft again, at the end. Its file is kept like a replaced one, and the certificate's trail names it.
-- A removal mails nobody, unless it ends signatures. Then those who lose a signature or a turn get "Updated, please sign" when their turn comes again, and anyone in the first group who hadn't signed keeps their turn and gets no mail.
-- A signer is told that a document was replaced, that one was taken out, or both, if that has happened since they last signed. For someone who has never signed, it's since they were first asked, and a new signer starts afresh. It's said, without the document's name, in "Updated, please sign", in a reminder, and on their page while the packet is open, in their turn or not.
-- "Please sign" says it too, but only if that mail was held up until after they had signed. A request is written again if there's more to tell by the time that the relay is ready for it.
-- A removal gets the first that applies of 409 `complete`, `voided` or `withdrawn`, 404 for a name that the packet doesn't have, 409 `last_document` for an open packet's last, and 409 for a full trail or room.
-- A resend mails a reminder with a new link, whether or not the last one arrived, and adds one `resent` entry. A reminder is a request to sign like any other.
-- Resending to no such signer gets 404. Out of turn it gets 409, with the first that applies of `not_sent`, `complete`, `voided`, `withdrawn`, `already_signed` and `not_your_turn`.
-- A signer can be changed in a draft or an open packet. The same name and address change nothing. Any difference makes a new signer, and so does putting someone back. The new one has the former one's number and group and nothing else of theirs, and gets "Please sign" in their turn.
-- A change ends the former signer's signature and those of all later groups. Those who had been asked get "Updated, please sign" when their turn comes again. That mail and their page say that a signer was changed, unless a document has been replaced since, or a removal has ended a later turn of theirs.
-- Whatever is asked through a former signer's link gets 410, with a page that shows nothing of the packet.
-- A former signer who had been asked gets one "No longer needed" mail with no link, unless the new address is the same but for letter case. It's sent even if they have since been put back, or the packet has ended. Their waiting requests are dropped, and they hear no more.
-- A change adds one `signer_changed` entry, even in a draft, with the new `who` and `name`, and `old_who` and `old_name`. Every entry goes on naming the person whom it was about, and so does a "Couldn't deliver" mail.
-- "Voided" and "Withdrawn" also go, once, to a new signer who hasn't been asked, if their place had been asked at their address, ignoring letter case, and has had no other address since. They're queued when the packet ends, so an upgrade sends none for one that had ended already.
-- Withdrawing ends an open packet, and adds one `withdrawn` entry with the reason. Each of its signers who was ever asked gets one "Withdrawn" mail with the reason and no link. Their page says why, and an answer gets 409. The sender can still read it all, but it has no certificate.
-- Changing no such signer gets 404. Changing a signer of a finished packet, or withdrawing one, gets 409 `complete`, `voided` or `withdrawn`, and withdrawing a draft gets 409 `not_sent`. Uploading to a withdrawn packet gets 409 `withdrawn`.
-- A signer can sign or decline only in their turn, so not after signing. Both are refused from a page that showed other documents than the current ones.
-- The sender is mailed too when a packet is voided, along with the reason if one was given. The sender and every signer are mailed when it's complete.
-- Whoever has a link acts as its signer. Each request has a new link, which a retry repeats unless the server has restarted. The old ones go on working. None expires, even once the packet is void or withdrawn, unless its signer is changed.
-- A signer can download the current files, and replaced or removed ones that they signed, under the names that those had. Once the packet is void or withdrawn, they can download only files that they signed, even if that signature has ended, and their page lists no others. That goes for whoever declined too. They see the other signers' names, and in the certificate their addresses and the former signers.
-- An address that's listed twice is two signers, each with their own link.
-- Only a complete packet has a certificate, and each document is its own download beside it. The certificate's title and names are in quotes, since they're just what the sender typed. Only an address shows who had a link.
-- A request to sign isn't sent if its signer's turn has ended while it waited. After a crash, a mail may arrive twice.
-- README.md says which refusals end the tries. A refusal of the connection, or of `MAIL_FROM`, is retried whatever its code.
-- Mail is retried for 30 days. If that runs out, or a refusal ends the tries, the audit trail gets an `undelivered` entry, even in a packet that's complete, void or withdrawn, and the log gets the packet's ID and the reason, but never a link.
-- A try fails if the relay takes over a minute to be ready for the mail, or for a sign-up code, over a minute for one reply. Any reply may take most of that minute, but the mail library gives a TLS handshake only 25 seconds.
-- For each request to sign that's given up on, the sender gets one "Couldn't deliver" mail with no link, even if the packet has moved on since. No other failed mail causes one.
-- In the sender's JSON, a signer whose turn it is shows as `undelivered` while that's the latest audit entry about them. Signers' pages say "asked".
+- If a signer's answer meets the hourly limit or a full store, their page says that it wasn't recorded, and to try later. If a failure may have saved it, the page says to check.
+
+### Accounts
 - An address that `SENDERS` doesn't list gets 202 from `/codes` but no mail, and 403 from `/join`. Short of a valid code, those replies and their rate limits are the same as for a listed one, so nobody can probe the list. Signers needn't be listed.
-- `SENDERS` that's set to nothing is an empty item, so the server doesn't start. A domain in another script and its `xn--` form are two domains.
-- An account that isn't listed can log in and read its packets, and its open ones go on to their end. Drafting, uploading, taking a document out, sending, resending, changing a signer and withdrawing get 403 `not_a_sender`.
+- An account that's no longer listed can log in and read its packets, and its open ones go on to their end. Any step of its own gets 403 `not_a_sender`.
+- `SENDERS` that's set to nothing counts as an empty item. A domain in another script and its `xn--` form are two domains.
 - Nothing is ever deleted, including drafts and accounts, and there's no password reset.
-- A packet can have 100 signers and 50 documents of 100 MiB each. Once its audit trail has 2,000 entries it takes no more uploads, removals, resends or changes of signer, even ones that would change nothing, but can still be signed or withdrawn.
-- A sender can have 10,000 packets, and 100,000 files that add up to 10 GiB, counting old versions and removed documents.
-- A sender's packets and audit trails have 256 MiB of room, which is enough for 10,000 packets of five signers and five documents. Past it, drafting, uploading, taking a document out, sending, resending and changing a signer get 409. Room for the answers is taken when signers are asked, so they can still sign or decline, and the sender can still withdraw.
-- One network address can try to sign or decline 2,000 times an hour, counting the tries that are refused.
-- A signer's refusals are all pages. At that limit, or when the store is full, the page says that their answer wasn't recorded and to try later. If a failure may have saved it, the page says to check.
+
+### Limits
 - A title or a file's name can have 200 characters, a signer's name 100, and a reason 1,000. Each is one line.
+- A packet can have 100 signers and 50 documents of 100 MiB each, not counting those that were taken out. Once its audit trail has 2,000 entries it takes no more uploads, removals, resends or changes of signer, even ones that would change nothing, but can still be signed or withdrawn.
+- A sender can have 10,000 packets, and 100,000 files that add up to 10 GiB, counting old versions and removed documents.
+- A sender's packets and audit trails have 256 MiB of room, which is enough for 10,000 packets of five signers and five documents. Past it, each of the sender's steps but a withdrawal gets 409. Room for the answers is taken when signers are asked, so they can still sign or decline.
+- One network address can try to sign or decline 2,000 times an hour, counting the tries that are refused.
