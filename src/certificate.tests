@@ -62,6 +62,28 @@ test "a complete packet comes with a record of who did what and when" {
   })
 }
 
+test "a file and a person that a draft had by mistake are only in the certificate's trail" {
+  with_server(() => {
+    ann = sign_up("ann")
+    since = checkpoint()
+    id = helpers.draft_with(ann, "jo", "lease.pdf wrong.pdf")
+    _ = helpers.take_out(ann, id, "wrong.pdf")
+    _ = helpers.change_signer(ann, id, 1, "al")
+    _ = ann.post("/packets/{id}/send", "")
+    al = link(since, "al")
+    expect sign(al, "lease.pdf").status() == 303
+
+    (signed, rest) = anonymous().get("{al}/certificate").body.cut_text("AUDIT TRAIL")
+    expect signed.contains("lease.pdf") and signed.contains("al@example.com")
+    for mistake in ["wrong.pdf", "jo@example.com"] {
+      expect rest is some(story) and story.contains(mistake) and not signed.contains(mistake)
+    }
+
+    expect anonymous().get("{al}/files/{digest("wrong.pdf")}").status() == 404
+    expect subjects(since, "jo") == []
+  })
+}
+
 test "a title can't list a file in the certificate, and a name can't add an address" {
   with_server(() => {
     ann = sign_up("ann")

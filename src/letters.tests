@@ -31,6 +31,74 @@ fn defer_mail_to(name: Str) {
   })
 }
 
+// Returns what a signer's page says of how things stand.
+fn status_on(path: Str) -> Text {
+  rest = page(path).cut_text(`<p class="status">`).1 else panic("every page has a status")
+  rest.cut('<').0.replace("&#39;", "'")
+}
+
+test "a page says whether a replacement came after a signature, or after the first request" {
+  with_server(() => {
+    ann = sign_up("ann")
+    since = checkpoint()
+    id = helpers.draft_with(ann, "al cy, ed", helpers.lease_files)
+    _ = ann.post("/packets/{id}/send", "")
+    (al, cy) = (link(since, "al"), link(since, "cy"))
+    expect sign_all(al, helpers.lease_files).status() == 303
+    _ = upload(ann, id, "new", name: "lease.pdf")
+
+    turn = "It's your turn. Please read the documents, and then sign or decline."
+    expect status_on(al) == "A document was replaced after you last signed. {turn}"
+    expect status_on(cy) == "A document was replaced after you were first asked. {turn}"
+  })
+}
+
+test "a request says to read what's left after a removal, and to read again after a replacement" {
+  with_server(() => {
+    ann = sign_up("ann")
+    since = checkpoint()
+    id = send_lease(ann, signed_by: "al")
+    _ = take_out(ann, id, "schedule.pdf")
+    expect last_mail(since, "al").lines()[2]
+      == `ann@example.com has taken a document out of "Lease", so no earlier signature counts. `
+        + "Please read what's left, and then sign or decline."
+
+    _ = upload(ann, id, "new", name: "lease.pdf")
+    expect last_mail(since, "al").lines()[2]
+      == `ann@example.com has replaced a document in "Lease", and has taken a document out of it, `
+        + "so no earlier signature counts. Please read it again, and then sign or decline."
+  })
+}
+
+test "a page blames a change of signer only if that ended its reader's turn after any replacement" {
+  replaced = "A document was replaced, so signing has started again."
+  changed = "A document was replaced after you last signed. "
+    + "A signer before you was changed, so signing has started again from there."
+  (steps, why) = each(
+    ("change replace", replaced),
+    ("replace change", replaced),
+    ("replace sign change", changed),
+  )
+
+  with_server(() => {
+    ann = sign_up("ann")
+    since = checkpoint()
+    id = send_lease(ann, signed_by: "al bo")
+    (al, bo) = (link(since, "al"), link(since, "bo"))
+    for step in steps.words() {
+      reply = match step {
+        "change" => change_signer(ann, id, 1, "di")
+        "replace" => upload(ann, id, "new", name: "lease.pdf")
+        else => sign_all(al, "new schedule.pdf")
+      }
+
+      expect reply.status() < 400
+    }
+
+    expect status_on(bo) == "{why} You'll get an email when it's your turn."
+  })
+}
+
 test "a removal after a change of signer is told to everyone who had been asked" {
   with_server(() => {
     ann = sign_up("ann")

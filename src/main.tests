@@ -111,6 +111,10 @@ test "a signer can't tell which file was replaced before they signed" {
   })
 }
 
+test "the health check needs no token" {
+  with_server(() => { expect anonymous().get("/healthz").status() == 200 })
+}
+
 // slow/quota.py fills the real quota.
 expect max_bytes_per_sender == 10 * 1024 * 1024 * 1024
 

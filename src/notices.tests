@@ -57,3 +57,22 @@ test "nor if their place has had another address since it was asked" {
     expect subjects(since, "di") == []
   })
 }
+
+test "a former signer who was never themselves asked gets no mail, whoever had their address" {
+  with_server(() => {
+    ann = sign_up("ann")
+    at_first = checkpoint()
+    id = send_lease(ann, signed_by: "al bo")
+    _ = upload(ann, id, "new", name: "lease.pdf")
+    wait(2s)
+
+    since = checkpoint()
+    expect change_signer(ann, id, 2, "Bo Smith", "bo@example.com").status() == 200
+    expect change_signer(ann, id, 2, "di").status() == 200
+    expect helpers.withdraw(ann, id).status() == 200
+
+    expect subjects(at_first, "bo") == ["Please sign: Lease"] and subjects(at_first, "di") == []
+    expect anonymous().get(link(at_first, "bo")).status() == 410
+    for name in ["al", "ed"] { expect subjects(since, name) == ["Withdrawn: Lease"] }
+  })
+}

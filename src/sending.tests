@@ -51,6 +51,20 @@ test "a sender sees their own packets, newest first" {
   })
 }
 
+test "a list has 50 packets to a page, unless its limit says 1 to 200" {
+  with_server(() => {
+    ann = sign_up("ann")
+    for _ in 0..51 { expect draft(ann, "bo").status() == 201 }
+
+    first = ann.get("/packets")
+    last = ann.get("/packets?from={first.text_at("next")}")
+    expect first.int_at("packets.size") == 50 and last.int_at("packets.size") == 1
+    expect last.json_at("next") == "null"
+    expect ann.get("/packets?limit=200").int_at("packets.size") == 51
+    for limit in [0, 201] { expect ann.get("/packets?limit={limit}").status() == 400 }
+  })
+}
+
 test "a resend reaches a signer whose request was refused, and ends no signature" {
   with_server(() => {
     ann = sign_up("ann")
