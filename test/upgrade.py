@@ -2,6 +2,7 @@
 """Starts the server on data that earlier releases saved."""
 import contextlib
 import hashlib
+import html
 import http.client
 import json
 import os
@@ -32,6 +33,17 @@ VOID_AL = "/sign/125743376ee8adfb79a1f9399dd407756d50c7bdcedeb53f84519d141661df5
 VOID_BO = "/sign/98f0d145d29da2a108ff95c27db9f79eb45af31fb8af2f9978e61f84e4b3d227"
 OPEN = "/packets/06648138279970617ba9d5612e517230"
 OPEN_ED = "/sign/096b1bd2ecb0a60a720a04b208b7bf5396b27070ae7cc8c63ddf35d55d4283e3"
+
+# These are in two_flags.tar.gz. Each is a link of Bo's, with what that release's page said.
+BO_WAS_TOLD = {
+    # Ann changed Al to Di and replaced lease.pdf, in each order.
+    "/sign/c08fe2bfef68126d5620b74764a0ce3089412e8f3de4d158276c4fd098fd089b": "A document was replaced, so signing has started again.",
+    "/sign/068d138ffcc5f18b0ccc1a21bb19584a1955142742b25ed8e8aabe35d8d315b6": "A document was replaced, so signing has started again.",
+    # She replaced it, Al signed again, and she changed him.
+    "/sign/c6f3f4c703f355939b14acad0f110749691abc58a8674483a1631105838b7c5e": "A document was replaced after you last signed. A signer before you was changed, so signing has started again from there.",
+    # She took schedule.pdf out.
+    "/sign/d5c1bd7ecfe7f29ce0788567a5b07199a5e501657d61547146bc39b0dafb49a2": "A document was taken out, so signing has started again.",
+}
 
 
 def call(method, path, status, body=None, headers=None):
@@ -116,3 +128,10 @@ with server_on("void_and_open.tar.gz") as ann:
     mailed("al@example.com", r"has replaced a document .* has taken a document out")
     call("POST", OPEN + "/withdraw", 200, None, ann)
     mailed("bo@example.com", r'^: "Withdrawn: Lease"')
+
+# This is from the last release that kept a signer's setback in two flags. Ann sent four packets to
+# Al, then Bo, then Ed, and both Al and Bo signed each one.
+with server_on("two_flags.tar.gz"):
+    for link, why in BO_WAS_TOLD.items():
+        page = html.unescape(call("GET", link, 200).decode())
+        assert f">{why} You'll get an email when it's your turn.<" in page, page
