@@ -19,11 +19,13 @@ pub fn write(packet: Packet, id: Str, notice: Notice, revisions: Revisions, link
       "Please sign: {title}",
       "{revised}{sender} asks you to read \"{title}\", and to sign or decline.",
     )
-    :ask_again if notice.to is :signer(index) and packet.signers[index].is_set_back => (
-      "Updated, please sign: {title}",
-      "{revised}{sender} has changed a signer who comes before you in \"{title}\", so your turn has come again. "
-        + "If you had signed, that signature no longer counts. Please read it, and then sign or decline.",
-    )
+    :ask_again
+      if notice.to is :signer(index) and packet.signers[index].setback is some(:change_of_signer) =>
+        (
+          "Updated, please sign: {title}",
+          "{revised}{sender} has changed a signer who comes before you in \"{title}\", so your turn has come again. "
+            + "If you had signed, that signature no longer counts. Please read it, and then sign or decline.",
+        )
     :ask_again if not revisions.is_replaced => (
       "Updated, please sign: {title}",
       "{revised}Please read what's left, and then sign or decline.",

@@ -16,14 +16,17 @@ pub data Document { name: FileName, digest: Text }
 // It has a digest for each document, in the packet's order.
 pub data Signature { digests: List<Text>, at: Moment }
 
+// A step that makes some signers wait for their turn again, or sign again.
+pub type Setback = change_of_signer | removal
+
 pub data Signer {
   person: Person,
   group: Int,               // Groups are numbered from 1, in the order that they sign.
   was_asked: Bool = false,  // It has been their turn at some time.
   signature: Signature? = none,
   former: List<Person> = [],  // those who had this position before, oldest first
-  is_set_back: Bool = false,  // A change of signer last ended their turn, and no replacement since.
-  is_reset_by_removal: Bool = false,  // The same, for a removal. Only `room` reads it.
+  // What last ended their turn or their signature. A replacement starts everyone afresh, with none.
+  setback: Setback? = none,
 }
 
 // Those who have had one position are numbered from 0.
@@ -187,6 +190,16 @@ fn mark_asked(signers: [Signer]) -> List<Signer> {
   })
 }
 
+// Ends the turn or the signature of each signer whom a step reaches. Someone who was already
+// waiting has neither to lose, so they stay as they are.
+fn set_back(signers: [Signer], setback: Setback, reaches: fn(Signer) -> Bool) -> List<Signer> {
+  signers.map(signer => if reaches(signer) and earlier_have_signed(signers, signer.group) {
+    Signer { ..signer, signature: none, setback }
+  } else {
+    signer
+  })
+}
+
 // ## The sender's steps
 
 pub fn Packet.new(take sender: Sender, take title: Title, groups: [List<Person>]) -> Packet {
@@ -288,13 +301,7 @@ pub fn Packet.put_document(edit self, take document: Document) -> Upload {
   old_digest = copy @documents[index].digest
   if document.digest == old_digest { return :unchanged }
   @documents[index] = document
-  @signers = @signers.map(signer => Signer {
-    ..signer,
-    signature: none,
-    is_set_back: false,
-    is_reset_by_removal: false,
-  })
-
+  @signers = @signers.map(signer => Signer { ..signer, signature: none, setback: none })
   :replaced(old_digest)
 }
 
@@ -335,7 +342,7 @@ pub fn Packet.remove_document(edit self, name: Str) -> Document {
     if succeeds
         and (was.signature is not none
           or ((old self).is_turn_of(index) and not @is_turn_of(index))) {
-      now.is_reset_by_removal and not now.is_set_back
+      now.setback is some(:removal)
     } else {
       now == was
     }
@@ -344,16 +351,13 @@ pub fn Packet.remove_document(edit self, name: Str) -> Document {
   @check_unfinished()
   index = @documents.find_where(other => other.name == name) else fail Refusal.no_such_document
   if @stage is :open and @documents.size == 1 { fail Refusal.last_document }
-  @signers = @signers.map(signer => after_removal(signer, @signers))
-  @documents.remove(index)
-}
 
-// Every signature covered the document, so they all end, and the turn goes back to the first group.
-fn after_removal(signer: Signer, signers: [Signer]) -> Signer {
-  loses_turn =
-    signers.any(other => other.group < signer.group) and earlier_have_signed(signers, signer.group)
-  if signer.signature is none and not loses_turn { return signer }
-  Signer { ..signer, signature: none, is_set_back: false, is_reset_by_removal: true }
+  // Every signature covered the document, so they all end, and only the first group keeps its turn.
+  @signers = set_back(@signers, :removal, signer => {
+    signer.signature is not none or @signers.any(other => other.group < signer.group)
+  })
+
+  @documents.remove(index)
 }
 
 pub fn Packet.send(edit self) {
@@ -413,7 +417,7 @@ pub fn Packet.change_signer(edit self, index: Size, take person: Person) -> Bool
         and had_turn
         and not @is_turn_of(other)
         and @signers[other].signature is none {
-      @signers[other].is_set_back
+      @signers[other].setback is some(:change_of_signer)
     }
   }
 
@@ -422,28 +426,15 @@ pub fn Packet.change_signer(edit self, index: Size, take person: Person) -> Bool
   if person == leaver.person { return false }
 
   was_asked = @stage is :open and earlier_have_signed(@signers, leaver.group)
-  @signers = @signers.map(signer => if signer.group > leaver.group {
-    set_back(signer, @signers)
-  } else {
-    signer
-  })
-
+  @signers = set_back(@signers, :change_of_signer, signer => signer.group > leaver.group)
   @signers[index] = Signer {
     person,
     group: leaver.group,
     was_asked,
     former: leaver.former + [leaver.person],
-    is_set_back: false,
-    is_reset_by_removal: false,
   }
 
   true
-}
-
-// Someone who was already waiting loses nothing by the change, so they stay as they are.
-fn set_back(signer: Signer, signers: [Signer]) -> Signer {
-  if not earlier_have_signed(signers, signer.group) { return signer }
-  Signer { ..signer, signature: none, is_set_back: true, is_reset_by_removal: false }
 }
 
 pub fn Packet.withdraw(edit self, take reason: Text) {
@@ -518,3 +509,36 @@ fn Packet.check_unfinished(self) {
     :withdrawn(_) => fail Refusal.withdrawn
   }
 }
+
+// ## What earlier releases saved
+
+pub Signer is store.Row {
+  version = 2
+
+  fn upgrade(take saved: SignerV1) -> Signer {
+    SignerV1 { person, group, was_asked, signature, former, is_set_back, is_reset_by_removal } =
+      take saved
+    setback: Setback? = if is_set_back {
+      :change_of_signer
+    } else if is_reset_by_removal {
+      :removal
+    } else {
+      none
+    }
+
+    Signer { person, group, was_asked, signature, former, setback }
+  }
+}
+
+// No release set both of the last two.
+data SignerV1 {
+  person: Person,
+  group: Int,
+  was_asked: Bool = false,
+  signature: Signature? = none,
+  former: List<Person> = [],
+  is_set_back: Bool = false,
+  is_reset_by_removal: Bool = false,
+}
+
+pub SignerV1 is store.Row

@@ -166,6 +166,28 @@ test "someone who's put back is a new signer, and each generation keeps its pers
   expect [signer.person_of(0), signer.person_of(1), signer.person_of(2)] == [bo, di, bo]
 }
 
+test "a signer whom an earlier release saved keeps all that they had, and their setback" {
+  (is_set_back, is_reset_by_removal, setback) = each<(Bool, Bool, Setback?)>(
+    (false, false, none),
+    (true, false, :change_of_signer),
+    (false, true, :removal),
+  )
+
+  (signature, former): (Signature, List<Person>) = (Signature { digests: ["a"], at: now }, [di, di])
+  saved = SignerV1 {
+    person: di,
+    group: 2,
+    was_asked: true,
+    signature,
+    former,
+    is_set_back,
+    is_reset_by_removal,
+  }
+
+  expect Signer.upgrade(saved)
+    == Signer { person: di, group: 2, was_asked: true, signature, former, setback }
+}
+
 type Seat = Int where 0 <= it < 4
 
 type Step =

@@ -97,7 +97,7 @@ fn open_status(visit: Visit, revisions: Revisions) -> Text {
   match views.standing(visit.packet, visit.signer) {
     :asked => "{warning}It's your turn. Please read the documents, and then sign or decline."
     :signed => "You have signed. The packet is waiting for others."
-    :waiting if visit.packet.signers[visit.signer].is_set_back => "{warning}A signer before you was changed, so signing has started again from there. You'll get an email when it's your turn."
+    :waiting if visit.packet.signers[visit.signer].setback is some(:change_of_signer) => "{warning}A signer before you was changed, so signing has started again from there. You'll get an email when it's your turn."
     :waiting | :declined =>
       "{revised}, so signing has started again. You'll get an email when it's your turn."
   }

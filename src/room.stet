@@ -29,7 +29,8 @@ fn upload(name: Str) -> Int { 800 + 2 * name.size }
 
 // Its name is in the audit entry. Whoever has lost a turn or a signature has another turn.
 fn removal(packet: Packet, name: Str) -> Int {
-  400 + name.size + packet.signers.count(signer => signer.is_reset_by_removal) * turn(packet)
+  turns = packet.signers.count(signer => signer.setback is some(:removal))
+  400 + name.size + turns * turn(packet)
 }
 
 // The packet keeps one more person. If it has been sent, the former signer may be mailed, and the
