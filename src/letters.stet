@@ -1,6 +1,7 @@
 // The words of each email about a packet.
 import json { quote }
 import smtp
+import ./causes { Cause }
 import ./mailer { Letter }
 import ./notices { Notice }
 import ./packet { Decline, Packet }
@@ -19,19 +20,15 @@ pub fn write(packet: Packet, id: Str, notice: Notice, revisions: Revisions, link
       "Please sign: {title}",
       "{revised}{sender} asks you to read \"{title}\", and to sign or decline.",
     )
-    :ask_again
-      if notice.to is :signer(index) and packet.signers[index].setback is some(:change_of_signer) =>
-        (
-          "Updated, please sign: {title}",
-          "{revised}{sender} has changed a signer who comes before you in \"{title}\", so your turn has come again. "
-            + "If you had signed, that signature no longer counts. Please read it, and then sign or decline.",
-        )
-    :ask_again if not revisions.is_replaced => (
-      "Updated, please sign: {title}",
-      "{revised}Please read what's left, and then sign or decline.",
-    )
-    :ask_again =>
-      ("Updated, please sign: {title}", "{revised}Please read it again, and then sign or decline.")
+    :ask_again => {
+      cause = if notice.to is :signer(index) {
+        causes.cause_for(packet.signers[index], revisions)
+      } else {
+        none
+      }
+
+      ("Updated, please sign: {title}", "{revised}{request_again(packet, cause)}")
+    }
     :remind => (
       "Reminder, please sign: {title}",
       "{revised}{sender} reminds you to read \"{title}\", and to sign or decline.",
@@ -84,14 +81,26 @@ pub fn write(packet: Packet, id: Str, notice: Notice, revisions: Revisions, link
 // been meant for someone else.
 fn what_was_revised(packet: Packet, revisions: Revisions) -> Text {
   title = packet.title
-  step = match (revisions.is_replaced, revisions.is_removed) {
-    (true, true) => "replaced a document in \"{title}\", and has taken a document out of it"
-    (true, false) => "replaced a document in \"{title}\""
-    (false, true) => "taken a document out of \"{title}\""
-    (false, false) => return ""
+  missed = causes.missed_in(revisions) else return ""
+  step = match missed {
+    :replacement_and_removal =>
+      "replaced a document in \"{title}\", and has taken a document out of it"
+    :replacement => "replaced a document in \"{title}\""
+    :removal => "taken a document out of \"{title}\""
   }
 
   "{packet.sender.email} has {step}, so no earlier signature counts. "
+}
+
+fn request_again(packet: Packet, cause: Cause?) -> Text {
+  match cause {
+    some(:change_of_signer) => "{packet.sender.email} has changed a signer who comes before you in \"{packet.title}\", so your turn has come again. "
+      + "If you had signed, that signature no longer counts. Please read it, and then sign or decline."
+    some(:documents(:removal)) => "Please read what's left, and then sign or decline."
+    // There's no cause only if they signed as this was being written, which puts it out of date.
+    some(:documents(:replacement | :replacement_and_removal)) | none =>
+      "Please read it again, and then sign or decline."
+  }
 }
 
 pub fn why_void(packet: Packet, decline: Decline) -> Text {

@@ -1,6 +1,7 @@
 // The pages that a signer sees.
 import markup
 import ./access { Visit }
+import ./causes { Missed }
 import ./letters
 import ./packet { Document, Packet }
 import ./trail { Entry, Revisions }
@@ -85,22 +86,32 @@ fn status(visit: Visit, entries: [Entry]) -> Text {
 }
 
 fn open_status(visit: Visit, revisions: Revisions) -> Text {
-  revised = match (revisions.is_replaced, revisions.is_removed) {
-    (true, true) => "A document was replaced and a document was taken out"
-    (true, false) => "A document was replaced"
-    (false, true) => "A document was taken out"
-    (false, false) => ""
+  signer = visit.packet.signers[visit.signer]
+  if signer.signature is not none { return "You have signed. The packet is waiting for others." }
+  if visit.packet.is_turn_of(visit.signer) {
+    return "{warning(revisions)}It's your turn. Please read the documents, and then sign or decline."
   }
 
-  since = if revisions.has_signed { "you last signed" } else { "you were first asked" }
-  warning = if revised.is_empty() { "" } else { "{revised} after {since}. " }
-  match views.standing(visit.packet, visit.signer) {
-    :asked => "{warning}It's your turn. Please read the documents, and then sign or decline."
-    :signed => "You have signed. The packet is waiting for others."
-    :waiting if visit.packet.signers[visit.signer].setback is some(:change_of_signer) => "{warning}A signer before you was changed, so signing has started again from there. You'll get an email when it's your turn."
-    :waiting | :declined =>
-      "{revised}, so signing has started again. You'll get an email when it's your turn."
+  why_waiting: Text = match causes.cause_for(signer, revisions) {
+    some(:change_of_signer) => "{warning(revisions)}A signer before you was changed, so signing has started again from there. "
+    some(:documents(missed)) => "{describe(missed)}, so signing has started again. "
+    none => ""
   }
+
+  "{why_waiting}You'll get an email when it's your turn."
+}
+
+// Returns a sentence to go before another, or nothing.
+fn warning(revisions: Revisions) -> Text {
+  missed = causes.missed_in(revisions) else return ""
+  since = if revisions.has_signed { "you last signed" } else { "you were first asked" }
+  "{describe(missed)} after {since}. "
+}
+
+table describe(missed: Missed) -> Str {
+  :replacement             => "A document was replaced"
+  :removal                 => "A document was taken out"
+  :replacement_and_removal => "A document was replaced and a document was taken out"
 }
 
 fn document_list(token: Str, documents: [Document]) -> Html {
