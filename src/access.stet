@@ -64,7 +64,7 @@ pub fn visit(state: State, token: Str) -> Visit {
 
   link = state.link(token)
     else fail error.not_found("This link isn't valid. Please use the whole link from your email.")
-  packet = state.packets.get(link.packet_id) else panic("no packet is ever removed")
+  packet = state.packet(link.packet_id)
   if is_stopped(state, token) { fail error.new(410, "This link no longer works.") }
 
   var documents = copy packet.documents
@@ -87,7 +87,7 @@ pub fn visit(state: State, token: Str) -> Visit {
 // Returns true for a link whose signer has been changed.
 pub fn is_stopped(state: State, token: Str) -> Bool {
   link = state.link(token) else return false
-  packet = state.packets.get(link.packet_id) else panic("no packet is ever removed")
+  packet = state.packet(link.packet_id)
   link.generation != packet.signers[link.signer].generation()
 }
 

@@ -9,7 +9,6 @@ import server/saved_state { Tx }
 import ./letters
 import ./mailer { Mailer }
 import ./notices { Notice, Outbox, Queued }
-import ./packet { Packet }
 import ./state as stored { database, Link, State }
 import ./trail { Revisions }
 
@@ -39,8 +38,8 @@ fn deliver(mailer: Mailer, secret: [u8], job: jobs.Job<Queued>) -> Outcome {
   claim before letters.write(packet, id, notice, _, _) {
     id == job.value.packet_id
       and notice == job.value.notice
-      and last packet_of(_, wanted) returned found
-      and wanted == job.value
+      and last State.packet(_, wanted) returned found
+      and wanted == job.value.packet_id
       and identical(found, packet)
   }
 
@@ -55,7 +54,7 @@ fn deliver(mailer: Mailer, secret: [u8], job: jobs.Job<Queued>) -> Outcome {
   claim if job.is_last_try { succeeds }
 
   queued = job.value
-  packet = packet_of(database.state(), queued)
+  packet = database.state().packet(queued.packet_id)
   if not queued.notice.is_current(packet) { return :outdated }
 
   (token, revisions) = (token_for(secret, job), revisions_to_tell(database.state(), queued))
@@ -102,7 +101,7 @@ fn token_for(secret: [u8], job: jobs.Job<Queued>) -> Text {
 fn save_link_if_current(queued: Queued, told: Revisions, token: Str) -> Bool {
   signer = queued.notice.link_holder() else return true
   database.change(rules.no_caller(), (state, _) => {
-    if not queued.notice.is_current(packet_of(state, queued)) { return false }
+    if not queued.notice.is_current(state.packet(queued.packet_id)) { return false }
     if revisions_to_tell(state, queued) != told { return false }
     if state.link(token) is none {
       state.add_link(token, Link {
@@ -143,10 +142,4 @@ fn save_outcome(edit state: State, edit tx: Tx, queued: Queued, outcome: Outcome
     state.give_up(edit tx, queued)
     tx.log_after_commit("gave up on a mail for packet {queued.packet_id}: {reason}")
   }
-}
-
-fn packet_of(state: State, queued: Queued) -> Packet {
-  claim state.packets.row(queued.packet_id) == some(result)
-
-  state.packets.get(queued.packet_id) else panic("no packet is ever removed")
 }

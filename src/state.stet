@@ -37,6 +37,13 @@ pub State is store.Tables
 
 pub const database = saved_state.Database<State>.new()
 
+// This is for an id that was stored, as in a link or a queued mail. access.stet finds a caller's.
+pub fn State.packet(self, id: Str) -> Packet {
+  claim @packets.row(id) is some(stored) and identical(stored, result)
+
+  @packets.get(id) else panic("no packet is ever removed")
+}
+
 pub fn State.trail(self, packet_id: Str) -> List<Entry> {
   // It has all of this packet's entries, and no others.
   claim every entry in result {
@@ -105,7 +112,7 @@ pub fn State.save(edit self, edit tx: Tx, id: Str, take packet: Packet, take act
     and queue_mail.calls.size
       == notices.for_step(was, old packet, (old self).trail_if_ended(id, old packet)).size
 
-  before = @packets.get(id) else panic("no packet is ever removed")
+  before = @packet(id)
   mail = notices.for_step(before, packet, @trail_if_ended(id, packet))
   @count_usage(action, packet)
   @record(tx, id, action, action.generation_in(packet))
@@ -144,7 +151,7 @@ pub fn State.resend(edit self, edit tx: Tx, packet_id: Str, signer: Size) {
       queued == Queued { packet_id, notice: notices.to_signer(was, signer, :remind) }
     }
 
-  packet = @packets.get(packet_id) else panic("no packet is ever removed")
+  packet = @packet(packet_id)
   @count_usage(:resent(signer), packet)
   @record(tx, packet_id, :resent(signer), packet.signers[signer].generation())
   notice = notices.to_signer(packet, signer, :remind)
@@ -161,7 +168,7 @@ pub fn State.give_up(edit self, edit tx: Tx, queued: Queued) {
   })
 
   packet_id = queued.packet_id
-  packet = @packets.get(packet_id) else panic("no packet is ever removed")
+  packet = @packet(packet_id)
   @record(tx, packet_id, :undelivered(queued.notice.to), queued.notice.generation)
   if queued.notice.if_given_up() is some(notice) {
     queue_mail(edit tx, packet.sender.id, Queued { packet_id, notice })
