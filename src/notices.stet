@@ -4,6 +4,7 @@ import system
 import server/jobs
 import ./fields
 import ./packet { Packet }
+import ./state { State }
 import ./trail { Entry }
 
 pub type Recipient = sender | signer(Size)
@@ -31,9 +32,8 @@ pub fn to_signer(packet: Packet, index: Size, news: News) -> Notice {
   Notice { to: :signer(index), news, generation: packet.signers[index].generation() }
 }
 
-// Returns the notices for a step that took a packet from `before` to `after`. If that's void or
-// withdrawn, `entries` has to be its trail.
-pub fn for_step(before: Packet, after: Packet, entries: [Entry]) -> List<Notice> {
+// Returns the notices for a step that takes the packet `id` from `before` to `after`.
+pub fn for_step(state: State, id: Str, before: Packet, after: Packet) -> List<Notice> {
   require before.signers.size == after.signers.size
 
   // Only those whose turn it is are asked.
@@ -96,7 +96,7 @@ pub fn for_step(before: Packet, after: Packet, entries: [Entry]) -> List<Notice>
   // Those who were asked are told of a decline, and no other signer is.
   claim every index in 0..after.signers.size {
     result.has(to_signer(after, index, :voided))
-      == (after.stage is :voided(_) and is_owed_news(after, entries, index))
+      == (after.stage is :voided(_) and is_owed_news(after, state.trail(id), index))
   }
 
   claim result.has(Notice { to: :sender, news: :voided }) == (after.stage is :voided(_))
@@ -104,7 +104,7 @@ pub fn for_step(before: Packet, after: Packet, entries: [Entry]) -> List<Notice>
   // They're told of a withdrawal too, and that's all the mail that it causes.
   claim every index in 0..after.signers.size {
     result.has(to_signer(after, index, :withdrawn))
-      == (after.stage is :withdrawn(_) and is_owed_news(after, entries, index))
+      == (after.stage is :withdrawn(_) and is_owed_news(after, state.trail(id), index))
   }
 
   claim every notice in result {
@@ -131,16 +131,23 @@ pub fn for_step(before: Packet, after: Packet, entries: [Entry]) -> List<Notice>
   // None of them is dropped as out of date, unless the packet changes again.
   claim every notice in result { notice.is_current(after) }
 
-  if after.stage is :voided(_) { return tell_everyone(after, entries, :voided) }
-  if after.stage is :complete { return tell_everyone(after, entries, :completed) }
-  if after.stage is :withdrawn(_) { return tell_signers(after, entries, :withdrawn) }
+  // Reading the trail copies it, so only the steps that need it do.
+  match after.stage {
+    :draft | :open => tell_former(before, after) + requests(before, after)
+    :complete => tell_everyone(after, :completed)
+    :voided(_) =>
+      [Notice { to: :sender, news: :voided }] + tell_asked(after, state.trail(id), :voided)
+    :withdrawn(_) => tell_asked(after, state.trail(id), :withdrawn)
+  }
+}
 
-  requests = after.newly_due(before).map(index => {
+fn requests(before: Packet, after: Packet) -> List<Notice> {
+  require before.signers.size == after.signers.size
+
+  after.newly_due(before).map(index => {
     was_asked = before.signers[index].was_asked and not is_changed(before, after, index)
     to_signer(after, index, if was_asked { :ask_again } else { :ask })
   })
-
-  tell_former(before, after) + requests
 }
 
 // They have been asked, or else their place was, and it has had no address but theirs since.
@@ -199,12 +206,13 @@ fn is_changed(before: Packet, after: Packet, index: Size) -> Bool {
   after.signers[index].generation() != before.signers[index].generation()
 }
 
-fn tell_everyone(packet: Packet, entries: [Entry], news: News) -> List<Notice> {
-  [Notice { to: :sender, news }] + tell_signers(packet, entries, news)
+fn tell_everyone(packet: Packet, news: News) -> List<Notice> {
+  signers = List<Notice>.filled_by(packet.signers.size, index => to_signer(packet, index, news))
+  [Notice { to: :sender, news }] + signers
 }
 
 // That's every signer who has ever been asked, even under another name.
-fn tell_signers(packet: Packet, entries: [Entry], news: News) -> List<Notice> {
+fn tell_asked(packet: Packet, entries: [Entry], news: News) -> List<Notice> {
   claim every index in 0..packet.signers.size {
     result.has(to_signer(packet, index, news)) == is_owed_news(packet, entries, index)
   }

@@ -100,20 +100,15 @@ pub fn State.save(edit self, edit tx: Tx, id: Str, take packet: Packet, take act
 
   // Each of the step's notices is queued, and nothing else is.
   claim (old self).packets.row(id) is some(was)
-    and every notice in notices.for_step(
-      was,
-      old packet,
-      (old self).trail_if_ended(id, old packet),
-    ) {
+    and every notice in notices.for_step(old self, id, was, old packet) {
       any queue_mail(_, _, queued) returned _ { queued == Queued { packet_id: id, notice } }
     }
 
   claim (old self).packets.row(id) is some(was)
-    and queue_mail.calls.size
-      == notices.for_step(was, old packet, (old self).trail_if_ended(id, old packet)).size
+    and queue_mail.calls.size == notices.for_step(old self, id, was, old packet).size
 
   before = @packet(id)
-  mail = notices.for_step(before, packet, @trail_if_ended(id, packet))
+  mail = notices.for_step(self, id, before, packet)
   @count_usage(action, packet)
   @record(tx, id, action, action.generation_in(packet))
   for signer in packet.newly_due(before) {
@@ -127,13 +122,6 @@ pub fn State.save(edit self, edit tx: Tx, id: Str, take packet: Packet, take act
   }
 
   @packets.put(id, packet)
-}
-
-// Only the mail about a decline or a withdrawal needs the trail, so a signature doesn't copy it.
-fn State.trail_if_ended(self, id: Str, packet: Packet) -> List<Entry> {
-  claim if packet.stage is :voided(_) | :withdrawn(_) { result == @trail(id) }
-
-  if packet.stage is :voided(_) | :withdrawn(_) { @trail(id) } else { [] }
 }
 
 // Mails a signer a new link. The packet stays as it is.
