@@ -1,4 +1,4 @@
-// The stored data, and the rules that every change to it follows.
+// The stored data, and the steps that change it. state_rules.stet has the rules that they follow.
 import sha256
 import server/attachments { File }
 import server/jobs { Queue }
@@ -11,10 +11,7 @@ import ./room
 import ./senders
 import ./trail { Action, Entry }
 
-const max_packets_per_sender = 10_000
-
-// Every row is kept in memory for good, and nobody can sign once that's full.
-const max_usage_per_sender = 256 << 20
+part state_rules
 
 pub data PacketIndexes { sender: store.Index<Text> }
 
@@ -182,185 +179,4 @@ fn State.record(edit self, tx: Tx, packet_id: Str, take action: Action, generati
 // If the packet has had these bytes before, the first copy is kept.
 pub fn State.keep_file(edit self, packet_id: Str, file: File) {
   if not @files.has((packet_id, file.sha256)) { @files.insert((packet_id, file.sha256), file) }
-}
-
-fn is_draft(packet: Packet?) -> Bool { packet?.stage is some(:draft) }
-
-pub State is saved_state.Stored {
-  keeps_members = true
-  keeps_jobs = true
-  keeps_files = true
-
-  fn rules(before: State, after: State, edit tx: Tx) {
-    // A new table won't compile until it's listed here.
-    State { packets, entries, files, links, usage } = after
-
-    keeps_history = entries.all_old_rows(before.entries, _ => false)
-      and files.all_old_rows(before.files, _ => false)
-      and packets.all_changes(before.packets, (_, _, now) => now is not none)
-    kept_history =
-      tx.keeps_rule("no packet is removed, and no audit entry or file is changed", keeps_history)
-    proved require kept_history
-
-    is_final = packets.all_old_rows(before.packets, packet => packet.stage is :draft | :open)
-    kept_final = tx.keeps_rule("a packet that has ended never changes", is_final)
-    proved require kept_final
-
-    keeps_terms = packets.all_changes(before.packets, (_, was, now) => {
-      if was is some(earlier) and now is some(packet) {
-        changes.keeps_terms(earlier, packet)
-      } else {
-        true
-      }
-    })
-
-    kept_terms = tx.keeps_rule(
-      "a packet keeps its title, its groups and everyone who has been in them",
-      keeps_terms,
-    )
-    proved require kept_terms
-
-    is_recorded = packets.all_changes(before.packets, (id, _, _) => {
-      next = (id, before.trail_size(id))
-      entries.has(next) and not before.entries.has(next)
-    })
-
-    kept_recorded = tx.keeps_rule("every change to a packet is in its audit trail", is_recorded)
-    proved require kept_recorded
-
-    is_described = packets.all_changes(before.packets, (id, was, now) => {
-      now is some(packet)
-        and entries.get((id, before.trail_size(id))) is some(entry)
-        and changes.is_described_by(entry, was, packet)
-    })
-
-    kept_described = tx.keeps_rule("a packet changes just as its audit entry says", is_described)
-    proved require kept_described
-
-    is_true = entries.all_changes(before.entries, ((id, number), _, now) => {
-      now is some(entry) and entry.at == tx.now and match entry.action {
-        :undelivered(_) => true
-        :asked(signer) | :resent(signer) => packets.get(id) is some(packet)
-          and signer < packet.signers.size
-          and packet.is_turn_of(signer)
-        :completed => packets.get(id) is some(packet) and packet.stage is :complete
-        else => number == before.trail_size(id)
-          and packets.get(id) is some(packet)
-          and changes.is_described_by(entry, before.packets.get(id), packet)
-      }
-    })
-
-    kept_true = tx.keeps_rule("an audit entry says only what has happened, and when", is_true)
-    proved require kept_true
-
-    // Only a mail that fails can be about someone who has since been changed.
-    is_attributed = entries.all_changes(before.entries, ((id, _), _, now) => {
-      if now is some(entry)
-          and entry.action is :asked(signer)
-            | :resent(signer)
-            | :signed(signer, _)
-            | :declined(Decline { signer, .. })
-            | :signer_changed(signer) {
-        packets.get(id) is some(packet)
-          and signer < packet.signers.size
-          and entry.generation == packet.signers[signer].generation()
-      } else {
-        true
-      }
-    })
-
-    kept_attributed = tx.keeps_rule("an audit entry names whoever has that position", is_attributed)
-    proved require kept_attributed
-
-    has_files = packets.all_changes(before.packets, (id, was, now) => {
-      now is some(packet) and packet.documents.all(document => {
-        files.has((id, document.digest))
-          or (was is some(earlier) and earlier.documents.has(document))
-      })
-    })
-
-    kept_files = tx.keeps_rule("every new document has its file", has_files)
-    proved require kept_files
-
-    is_named = files.all_changes(before.files, ((_, digest), _, now) => now?.sha256 == some(digest))
-    kept_named = tx.keeps_rule("a file is kept under its own digest", is_named)
-    proved require kept_named
-
-    by_sender = packets.all_changes(before.packets, (_, was, now) => {
-      (was?.documents == now?.documents
-          and was?.sender == now?.sender
-          and is_draft(was) == is_draft(now))
-        or ((was else now)?.sender.id == tx.user_id and now?.sender.id == tx.user_id)
-    })
-
-    kept_by_sender =
-      tx.keeps_rule("only its sender makes a packet, changes its documents or sends it", by_sender)
-    proved require kept_by_sender
-
-    resent_by_sender = entries.all_changes(before.entries, ((id, _), _, now) => {
-      now?.action is not some(:resent(_))
-        or (packets.get(id)?.sender.id == some(tx.user_id)
-          and packets.get(id) == before.packets.get(id))
-    })
-
-    kept_resent = tx.keeps_rule(
-      "only its sender resends a packet's link, and that changes nothing in it",
-      resent_by_sender,
-    )
-    proved require kept_resent
-
-    ended_by_sender = entries.all_changes(before.entries, ((id, _), _, now) => {
-      now?.action is not some(:signer_changed(_) | :withdrawn(_))
-        or packets.get(id)?.sender.id == some(tx.user_id)
-    })
-
-    kept_ended =
-      tx.keeps_rule("only its sender changes a packet's signer or withdraws it", ended_by_sender)
-    proved require kept_ended
-
-    // Every change to a packet has its entry, so this covers all that a sender can do.
-    by_listed = entries.all_changes(before.entries, ((id, _), _, now) => {
-      now is some(entry) and match entry.action {
-        :created
-          | :added(_)
-          | :replaced(_, _)
-          | :removed(_)
-          | :sent
-          | :resent(_)
-          | :signer_changed(_)
-          | :withdrawn(_) =>
-            packets.get(id) is some(packet) and senders.is_listed(packet.sender.email)
-        :asked(_) | :undelivered(_) | :signed(_, _) | :declined(_) | :completed => true
-      }
-    })
-
-    kept_listed = tx.keeps_rule("only a listed sender takes a sender's step", by_listed)
-    proved require kept_listed
-
-    is_in_turn = links.all_changes(before.links, (_, was, now) => {
-      was is none
-        and now is some(link)
-        and packets.get(link.packet_id) is some(packet)
-        and (packet.is_turn_of(link.signer) or packet.stage is :complete)
-        and link.generation == packet.signers[link.signer].generation()
-    })
-
-    kept_in_turn = tx.keeps_rule(
-      "a link is made only in its signer's turn or at the end, and never changes",
-      is_in_turn,
-    )
-    proved require kept_in_turn
-
-    tx.guard_rule(
-      "a sender's packets are within the quota",
-      packets.count_by(it => it.sender, tx.user_id) <= max_packets_per_sender,
-      message: "You have too many packets.",
-    )
-
-    tx.guard_rule(
-      "a sender's rows are within the quota",
-      (usage.get(tx.user_id) else 0) <= max_usage_per_sender,
-      message: "Your packets and their audit trails have used up your room.",
-    )
-  }
 }
