@@ -7,7 +7,7 @@ import server/jobs { Queue }
 import server/rules
 import server/saved_state { Tx }
 import ./letters
-import ./mailer { Mailer }
+import ./mailer { Letter, Mailer, answer_in }
 import ./notices { Notice, Outbox, Queued }
 import ./state as stored { database, Link, State }
 import ./trail { Revisions }
@@ -60,17 +60,10 @@ fn deliver(mailer: Mailer, secret: [u8], job: jobs.Job<Queued>) -> Outcome {
   (token, revisions) = (token_for(secret, job), revisions_to_tell(database.state(), queued))
   link = "{mailer.site}/sign/{token}"
   letter = letters.write(packet, queued.packet_id, queued.notice, revisions, link)
-  verdict = mailer.send_if(letter, () => save_link_if_current(queued, revisions, token))
-  if verdict is :give_up(failure, _) { return :undelivered(failure) }
+  verdict = mailer.send_if(letter, () => confirm(queued, revisions, token))
   jobs.require_sent(verdict) catch failure {
-    // The library retries a refusal that may only be a sending limit. That suits mail that can't be
-    // resent, but a packet would stall meanwhile, and its sender can resend a request.
-    if queued.notice.news.is_request() and mailer.refusal_in(letter, failure) is some(refusal) {
-      return :undelivered(refusal)
-    }
-
-    if job.is_last_try { return :undelivered(failure) }
-    fail failure
+    reason = reason_to_give_up(mailer, job, letter, verdict, failure) else fail failure
+    return :undelivered(reason)
   }
 
   :sent
@@ -96,24 +89,65 @@ fn token_for(secret: [u8], job: jobs.Job<Queued>) -> Text {
 }
 
 // This runs just before the relay takes the mail, so a link works by the time that it's read, and
-// an attempt that ends earlier saves nothing. If there's more to tell by now than the letter has
-// `told`, the next try writes it again.
-fn save_link_if_current(queued: Queued, told: Revisions, token: Str) -> Bool {
+// an attempt that ends earlier saves nothing. If it returns false, the relay discards the mail, and
+// the next try drops it or writes it again.
+fn confirm(queued: Queued, told: Revisions, token: Str) -> Bool {
   signer = queued.notice.link_holder() else return true
+  link = Link { packet_id: queued.packet_id, signer, generation: queued.notice.generation }
   database.change(rules.no_caller(), (state, _) => {
-    if not queued.notice.is_current(state.packet(queued.packet_id)) { return false }
-    if revisions_to_tell(state, queued) != told { return false }
-    if state.link(token) is none {
-      state.add_link(token, Link {
-        packet_id: queued.packet_id,
-        signer,
-        generation: queued.notice.generation,
-      })
-    }
-
+    if not is_up_to_date(state, queued, told) { return false }
+    if state.link(token) is none { state.add_link(token, link) }
     true
   })
 }
+
+// Returns true if a letter is still wanted, and there's no more to tell than it has `told`.
+fn is_up_to_date(state: State, queued: Queued, told: Revisions) -> Bool {
+  queued.notice.is_current(state.packet(queued.packet_id))
+    and revisions_to_tell(state, queued) == told
+}
+
+// ## Giving up
+
+// Returns the reason to log if a mail whose try has failed isn't to be tried again.
+fn reason_to_give_up(
+  mailer: Mailer,
+  job: jobs.Job<Queued>,
+  letter: Letter,
+  verdict: error.Verdict<Text>,
+  failure: error.Error,
+) -> error.Error? {
+  // The relay's codes say that the address or the message is bad.
+  if verdict is :give_up(reason, _) { return reason }
+
+  // The library retries a refusal that may only be a sending limit. That suits mail that can't be
+  // resent, but a packet would stall meanwhile, and its sender can resend a request.
+  if job.value.notice.news.is_request() and find_refusal(mailer, letter, failure) is some(reason) {
+    return reason
+  }
+
+  // The time that `options` allows has run out.
+  if job.is_last_try { failure } else { none }
+}
+
+// Returns the reason to log if the relay refused the recipient or the mail itself. If its answer
+// was lost, this connects to it again.
+fn find_refusal(mailer: Mailer, letter: Letter, failure: error.Error) -> error.Error? {
+  match try answer_in(failure) {
+    :code(code) => if is_refusal(code) { failure } else { none }
+    :lost => {
+      code = try mailer.probe_recipient(letter)
+      if is_refusal(code) {
+        error.other("the mail was refused ({code} at recipients)")
+      } else {
+        none
+      }
+    }
+  }
+}
+
+// A 530 asks for a login.
+fn is_refusal(code: Int) -> Bool { 500 <= code <= 599 and code != 530 }
 
 fn save_outcome(edit state: State, edit tx: Tx, queued: Queued, outcome: Outcome) {
   // The sender is mailed, once, about each request to sign that's given up on, and about no other.

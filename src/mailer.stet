@@ -7,7 +7,7 @@ import server/mail
 // `site` is where links lead. It's a setting, since a request's Host is up to its client.
 pub type Mailer { relay: mail.Relay, from: smtp.Address, pub readonly site: Text }
 
-pub fn from_settings(public_url: Url) -> Mailer {
+pub fn Mailer.from_settings(public_url: Url) -> Mailer {
   from = settings.parsed("MAIL_FROM", smtp.Address.parse, "an email address")
     else fail settings.invalid("MAIL_FROM", "it isn't set")
   site = copy Str(public_url.origin())
@@ -39,32 +39,26 @@ pub fn Mailer.send_if(
   mail.try_send_smtp_if(@relay, "", @message(letter), options, confirm: confirm)
 }
 
-// Returns the reason to log if a try failed because the relay refused the recipient or the mail
-// itself.
+// What the relay said to a mail's recipient, or to the mail itself. DATA is sent along with the
+// recipient, so the code is `lost` if the relay hangs up as it answers.
+pub type Answer = code(Int) | lost
+
+// Returns none if the try failed at another step, such as the greeting, or with no answer.
 //
 // `send_if` has the code and the step only in its failure's words, as in "… (550 5.4.1 at
 // recipients)". None of those are the relay's. test/relay.py would notice if they changed.
-pub fn Mailer.refusal_in(self, letter: Letter, failure: error.Error) -> error.Error? {
+pub fn answer_in(failure: error.Error) -> Answer? uses nothing {
   words = failure.operator_message()
   (codes, rest) = (try words.cut('(').1).cut_text("at ")
   step = try rest
-
-  // DATA is sent along with the recipient, so the code is lost if the relay hangs up as it refuses.
-  if codes.is_empty() and step.starts_with("data") {
-    code = try @code_for_recipient(letter)
-    if not is_refusal(code) { return none }
-    return error.other("the mail was refused ({code} at recipients)")
-  }
+  if codes.is_empty() and step.starts_with("data") { return :lost }
 
   is_about_mail = ["recipients", "data", "body", "end_of_data"].any(name => step.starts_with(name))
-  if is_about_mail and is_refusal(try codes.cut(' ').0.to_int()) { failure } else { none }
+  if is_about_mail { Answer.code(try codes.cut(' ').0.to_int()) } else { none }
 }
 
-// A 530 asks for a login.
-fn is_refusal(code: Int) -> Bool { 500 <= code <= 599 and code != 530 }
-
-// Begins the mail again to hear the relay's answer, but never completes it.
-fn Mailer.code_for_recipient(self, letter: Letter) -> Int? {
+// Connects again and begins the mail, to hear the code for its recipient, but never completes it.
+pub fn Mailer.probe_recipient(self, letter: Letter) -> Int? {
   sent = mail.send_with(
     @relay,
     @message(letter),

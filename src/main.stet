@@ -49,14 +49,14 @@ claim never uses state.queue_mail except [State.save, State.resend, State.give_u
 
 const max_bytes_per_sender = 10 << 30
 
-fn add_routes(edit router: http.Router<Text>, outbox: Mailer) {
-  from outbox
+fn add_routes(edit router: http.Router<Text>, mailer: Mailer) {
+  from mailer
 
-  accounts.add_routes(edit router, outbox)
+  accounts.add_routes(edit router, mailer)
   sending.add_routes(edit router)
   documents.add_routes(edit router)
   signing.add_routes(edit router)
-  delivery.add_worker(edit router, outbox)
+  delivery.add_worker(edit router, mailer)
   router.health("/healthz", () => true)
 }
 
@@ -87,18 +87,18 @@ fn serve(max_bytes_per_owner: Size) {
 
   // Check the settings first, since opening the data may upgrade it, and that can't be undone.
   http_config.validate(host)
-  _ = mailer.from_settings(public_url)
+  _ = Mailer.from_settings(public_url)
   allowed = senders.from_settings()
   with settings.Given = settings.give(allowed), saved_state.Store = database.open(store_options) {
     cores.each(config.core_count(port), _ => {
-      outbox = mailer.from_settings(public_url)  // Each core needs its own.
+      mailer = Mailer.from_settings(public_url)  // Each core needs its own.
       http.serve(
         host,
         port,
         http_config,
         sign_in,
         errors,
-        router => add_routes(edit router, outbox),
+        router => add_routes(edit router, mailer),
         store: database.upkeep(),
       )
     })
