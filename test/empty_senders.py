@@ -4,13 +4,8 @@ takes an empty variable as unset."""
 import os
 import subprocess
 
-settings = {
-    "SENDERS": "",
-    "SMTP": "log",
-    "MAIL_FROM": "sign@example.com",
-    "PUBLIC_URL": os.environ["URL"],
-}
-server = subprocess.run(
-    [os.environ["PROGRAM"]], env={**os.environ, **settings}, capture_output=True, timeout=60
-)
+from harness import environment
+
+env = environment(os.environ["PORT"], SENDERS="")
+server = subprocess.run([os.environ["PROGRAM"]], env=env, capture_output=True, timeout=60)
 assert server.returncode == 2 and b"SENDERS" in server.stderr, server

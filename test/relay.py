@@ -5,18 +5,17 @@ import concurrent.futures
 import contextlib
 import email
 import email.policy
-import http.client
 import itertools
-import json
 import os
 import re
 import socket
 import socketserver
 import ssl
 import subprocess
-import tempfile
 import threading
 import time
+
+from harness import LINK, Server, free_port, wait_for
 
 USUAL_REPLIES = {
     "greeting": "220 localhost",
@@ -92,92 +91,41 @@ class Conversation(socketserver.BaseRequestHandler):
             self.server.mails.append(email.message_from_bytes(text, policy=email.policy.default))
 
 
-def wait_for(find, seconds=20):
-    deadline = time.monotonic() + seconds
-    while not (found := find()):
-        assert time.monotonic() < deadline, "it didn't happen in time"
-        time.sleep(0.02)
-    return found
-
-
-def free_port():
-    with socket.create_server(("127.0.0.1", 0)) as probe:
-        return probe.getsockname()[1]
-
-
-class Office(contextlib.ExitStack):
+class Office(Server):
     """A server and its relay, where Ann has an account."""
 
-    def __enter__(self):
-        with contextlib.ExitStack() as stack:
-            self.relay = stack.enter_context(Relay())
-            threading.Thread(target=self.relay.serve_forever, args=[0.02], daemon=True).start()
-            stack.callback(self.relay.shutdown)
-            folder = stack.enter_context(tempfile.TemporaryDirectory(dir="."))
-            self.port, self.headers, self.log_file = free_port(), {}, folder + "/server.log"
-            settings = {
-                "PORT": str(self.port),
-                "DATA": folder + "/data",
-                "SMTP": f"localhost:{self.relay.server_address[1]}",
-                "SMTP_LOGIN": "office:secret@localhost",
-                "SSL_CERT_FILE": os.path.abspath("cert.pem"),
-                "MAIL_FROM": "sign@example.com",
-                "PUBLIC_URL": f"http://127.0.0.1:{self.port}",
-            }
-            with open(self.log_file, "wb") as log:
-                server = subprocess.Popen(
-                    [os.environ["PROGRAM"]], env={**os.environ, **settings}, stdout=subprocess.PIPE, stderr=log
-                )
-            stack.enter_context(server)
-            stack.callback(server.kill)
-            assert server.stdout.readline(), "the server didn't start"
-            self.sign_up()
-            self.push(stack.pop_all())
-        return self
+    def __init__(self):
+        super().__init__(port=free_port(), SMTP_LOGIN="office:secret@localhost", SSL_CERT_FILE=os.path.abspath("cert.pem"))
 
-    def call(self, method, path, status, body=None, headers=None):
-        headers = dict(headers or self.headers)
-        if isinstance(body, dict):
-            body, headers["content-type"] = json.dumps(body), "application/json"
-        connection = http.client.HTTPConnection("127.0.0.1", self.port, timeout=60)
-        connection.request(method, path, body, headers)
-        reply = connection.getresponse()
-        contents = reply.read()
-        connection.close()
-        assert reply.status == status, (method, path, reply.status, contents[:300])
-        return contents
-
-    def sign_up(self):
-        self.call("POST", "/codes", 202, {"email": "ann@example.com"})
-        code = wait_for(lambda: self.relay.mails_to("ann"))[0].get_content().split()[-1]
-        login = {"email": "ann@example.com", "password": "a long password", "code": code}
-        self.headers = {"authorization": "Bearer " + json.loads(self.call("POST", "/join", 201, login))["token"]}
+    def set_up(self, stack):
+        self.relay = stack.enter_context(Relay())
+        threading.Thread(target=self.relay.serve_forever, args=[0.02], daemon=True).start()
+        stack.callback(self.relay.shutdown)
+        self.settings["SMTP"] = f"localhost:{self.relay.server_address[1]}"
+        super().set_up(stack)
+        self.ann = self.sign_up("ann@example.com")
         self.relay.mails.clear()
+
+    def mail_text(self, address):
+        return "".join(mail.get_content() for mail in self.relay.mails if mail["to"] == address)
 
     def send_to(self, *names, documents=("lease.pdf",)):
         new = {"title": "Lease", "groups": [[{"name": name, "email": f"{name}@example.com"} for name in names]]}
-        packet = "/packets/" + json.loads(self.call("POST", "/packets", 201, new))["id"]
+        packet = "/packets/" + self.json("POST", "/packets", 201, new, self.ann)["id"]
         for name in documents:
-            self.call("PUT", f"{packet}/documents/{name}", 201, name)
-        self.call("POST", packet + "/send", 200)
+            self.call("PUT", f"{packet}/documents/{name}", 201, name, self.ann)
+        self.call("POST", packet + "/send", 200, None, self.ann)
         return packet
 
-    def sign(self, mail):
-        link = re.search(r"/sign/[0-9a-f]{64}", mail.get_content())[0]
-        digests = re.search(r'name="digests" value="([^"]+)"', self.call("GET", link, 200).decode())[1]
-        form = {"content-type": "application/x-www-form-urlencoded"}
-        self.call("POST", link + "/sign", 303, "digests=" + digests, form)
-
     def standing(self, packet):
-        return json.loads(self.call("GET", packet, 200))["signers"][0]["status"]
+        return self.json("GET", packet, 200, None, self.ann)["signers"][0]["status"]
 
     def story(self, packet):
-        entries = json.loads(self.call("GET", packet + "/trail", 200))["entries"]
+        entries = self.json("GET", packet + "/trail", 200, None, self.ann)["entries"]
         return ", ".join(f"{entry['action']} {entry['who'].partition('@')[0]}" for entry in entries)
 
     def logged(self, pattern):
-        with open(self.log_file, errors="replace") as log:
-            return [line for line in log if re.search(pattern, line)]
+        return [line for line in self.log().split("\n") if re.search(pattern, line)]
 
     def failures(self):
         return self.logged("gave up|will be retried")
@@ -195,10 +143,10 @@ def is_given_up(step, reply, hangs_up=False):
         assert office.story(packet).endswith("asked al, undelivered al")
 
         office.relay.replies, office.relay.hangs_up_after = {}, None
-        office.call("POST", packet + "/signers/1/resend", 200)
+        office.call("POST", packet + "/signers/1/resend", 200, None, office.ann)
         [reminder] = wait_for(lambda: office.relay.mails_to("al"))
         assert [mail["subject"] for mail in office.relay.mails_to("ann")] == ["Couldn't deliver: Lease"]
-        office.sign(reminder)
+        office.sign(re.search(LINK, reminder.get_content())[0])
 
 
 def is_retried(step, reply, hangs_up=False):
@@ -268,11 +216,11 @@ def removal_during_a_try():
     """The removal mails nobody, so the mail that's on its way has to tell of it."""
     with Office() as office:
         packet = office.send_to("al", "cy", documents=["lease.pdf", "schedule.pdf"])
-        office.sign(wait_for(lambda: office.relay.mails_to("al"))[0])
+        office.sign(office.mailed("al@example.com", LINK))
         office.relay.waits = {"greeting": 5}
-        office.call("PUT", packet + "/documents/lease.pdf", 200, "new")
+        office.call("PUT", packet + "/documents/lease.pdf", 200, "new", office.ann)
         time.sleep(0.2)
-        office.call("DELETE", packet + "/documents/schedule.pdf", 200)
+        office.call("DELETE", packet + "/documents/schedule.pdf", 200, None, office.ann)
         [mail] = wait_for(lambda: office.relay.mails_to("al")[1:], seconds=40)
         assert "replaced" in mail.get_content() and "taken a document out" in mail.get_content(), mail.get_content()
 

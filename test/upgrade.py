@@ -3,13 +3,9 @@
 import contextlib
 import hashlib
 import html
-import http.client
-import json
 import os
-import re
-import shutil
-import subprocess
-import time
+
+from harness import LINK, Server
 
 # These are in before_changes.tar.gz.
 V1 = hashlib.sha256(b"v1").hexdigest()
@@ -46,67 +42,28 @@ BO_WAS_TOLD = {
 }
 
 
-def call(method, path, status, body=None, headers=None):
-    headers = dict(headers or {})
-    if isinstance(body, dict):
-        body, headers["content-type"] = json.dumps(body), "application/json"
-    connection = http.client.HTTPConnection("127.0.0.1", int(os.environ["PORT"]), timeout=60)
-    connection.request(method, path, body, headers)
-    reply = connection.getresponse()
-    contents = reply.read()
-    connection.close()
-    assert reply.status == status, (method, path, reply.status, contents[:300])
-    return contents
-
-
-def mailed(address, pattern):
-    for _ in range(3000):
-        with open("server.log", errors="replace") as log:
-            if found := re.search(pattern, log.read().partition(f'to "{address}"')[2]):
-                return found[0]
-        time.sleep(0.02)
-    raise AssertionError(f"{address} got no mail")
-
-
-def sign(link, status):
-    form = {"content-type": "application/x-www-form-urlencoded"}
-    call("POST", link + "/sign", status, "digests=" + V1, form)
-
-
 @contextlib.contextmanager
 def server_on(archive):
-    """Yields Ann's headers."""
-    subprocess.run(["tar", "xzmf", f"{os.path.dirname(__file__)}/{archive}"], check=True)
-    settings = {"SMTP": "log", "MAIL_FROM": "sign@example.com", "PUBLIC_URL": os.environ["URL"]}
-    with open("server.log", "wb") as log:
-        server = subprocess.Popen(
-            [os.environ["PROGRAM"]], env={**os.environ, **settings}, stdout=subprocess.PIPE, stderr=log
-        )
-
-    try:
-        assert server.stdout.readline(), "the server didn't start"
-        login = call("POST", "/login", 200, {"email": "ann@example.com", "password": "ann password"})
-        yield {"authorization": "Bearer " + json.loads(login)["token"]}
-    finally:
-        server.kill()
-        server.wait()
-        shutil.rmtree("data")
+    """Yields the server, and Ann's headers."""
+    with Server(saved=f"{os.path.dirname(__file__)}/{archive}") as server:
+        login = server.json("POST", "/login", 200, {"email": "ann@example.com", "password": "ann password"})
+        yield server, {"authorization": "Bearer " + login["token"]}
 
 
 # This is from the last release that couldn't change a signer. There Ann sent "Lease" to Al and Cy,
 # then Bo, then Ed. Al signed, and a reminder to Cy was still waiting.
-with server_on("before_changes.tar.gz") as ann:
-    assert b"You have signed" in call("GET", AL, 200)
-    for link in [CY, mailed("cy@example.com", r"/sign/[0-9a-f]{64}")]:
-        assert b"I am cy." in call("GET", link, 200)
+with server_on("before_changes.tar.gz") as (server, ann):
+    assert b"You have signed" in server.call("GET", AL, 200)
+    for link in [CY, server.mailed("cy@example.com", LINK)]:
+        assert b"I am cy." in server.call("GET", link, 200)
 
-    call("PUT", PACKET + "/signers/1", 200, {"name": "di", "email": "di@example.com"}, ann)
-    call("GET", AL, 410)
-    sign(AL, 410)
-    sign(CY, 303)
-    sign(mailed("di@example.com", r"/sign/[0-9a-f]{64}"), 303)
+    server.call("PUT", PACKET + "/signers/1", 200, {"name": "di", "email": "di@example.com"}, ann)
+    server.call("GET", AL, 410)
+    server.sign(AL, 410, digests=V1)
+    server.sign(CY, 303, digests=V1)
+    server.sign(server.mailed("di@example.com", LINK), 303, digests=V1)
 
-    entries = json.loads(call("GET", PACKET + "/trail", 200, None, ann))["entries"]
+    entries = server.json("GET", PACKET + "/trail", 200, None, ann)["entries"]
     assert entries[: len(OLD_TRAIL)] == OLD_TRAIL
     added = [f"{entry['action']} {entry['name']}" for entry in entries[len(OLD_TRAIL) :]]
     assert added == ["signer_changed di", "asked di", "signed cy", "signed di", "asked bo"], added
@@ -114,24 +71,24 @@ with server_on("before_changes.tar.gz") as ann:
 # This is from the last release in which a void packet showed its files. Ann sent two packets to Al,
 # then Bo, then Ed. In one, Al signed and Bo declined. In the other, both signed, and she replaced
 # lease.pdf, took schedule.pdf out, and corrected Bo's name.
-with server_on("void_and_open.tar.gz") as ann:
-    page = call("GET", VOID_BO, 200)
+with server_on("void_and_open.tar.gz") as (server, ann):
+    page = server.call("GET", VOID_BO, 200)
     assert b"Not me" in page and b"/files/" not in page
     for contents in [b"lease.pdf", b"schedule.pdf"]:
         file = "/files/" + hashlib.sha256(contents).hexdigest()
-        call("GET", VOID_BO + file, 404)
-        assert call("GET", VOID_AL + file, 200) == contents
+        server.call("GET", VOID_BO + file, 404)
+        assert server.call("GET", VOID_AL + file, 200) == contents
 
-    page = call("GET", OPEN_ED, 200)
+    page = server.call("GET", OPEN_ED, 200)
     assert b"was replaced" in page and b"was taken out" in page
-    call("POST", OPEN + "/signers/1/resend", 200, None, ann)
-    mailed("al@example.com", r"has replaced a document .* has taken a document out")
-    call("POST", OPEN + "/withdraw", 200, None, ann)
-    mailed("bo@example.com", r'^: "Withdrawn: Lease"')
+    server.call("POST", OPEN + "/signers/1/resend", 200, None, ann)
+    server.mailed("al@example.com", r"has replaced a document .* has taken a document out")
+    server.call("POST", OPEN + "/withdraw", 200, None, ann)
+    server.mailed("bo@example.com", r'^: "Withdrawn: Lease"')
 
 # This is from the last release that kept a signer's setback in two flags. Ann sent four packets to
 # Al, then Bo, then Ed, and both Al and Bo signed each one.
-with server_on("two_flags.tar.gz"):
+with server_on("two_flags.tar.gz") as (server, _):
     for link, why in BO_WAS_TOLD.items():
-        page = html.unescape(call("GET", link, 200).decode())
+        page = html.unescape(server.call("GET", link, 200).decode())
         assert f">{why} You'll get an email when it's your turn.<" in page, page
