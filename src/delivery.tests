@@ -1,7 +1,7 @@
 import tasks
 import server/scenarios {
-  Behavior, Checkpoint, PeerResponse, becomes_true, checkpoint, count_writes_containing, day,
-  move_clock, power_loss, set_peer, start, wait,
+  Checkpoint, PeerResponse, becomes_true, checkpoint, count_writes_containing, day, move_clock,
+  power_loss, set_peer, start, wait,
 }
 import ./helpers {
   change_signer, draft, link, mails_to, send_packet, sign_up, standings, status, story, subjects,
@@ -108,7 +108,7 @@ test "when the relay refuses a request, the sender sees that and is mailed, and 
   with_server(() => {
     ann = sign_up("ann")
     since = checkpoint()
-    helpers.refuse_mail_to("bo")
+    helpers.answer_mail_to("bo", :status(550))
     id = send_packet(ann, "al, bo")
     al = link(since, "al")
     _ = helpers.sign(al)
@@ -178,11 +178,7 @@ test "however any request to sign fails for good, its sender and the log are tol
     wait(2s)
 
     since = checkpoint()
-    if fault is :status(_) {
-      scenarios.set_peer_behavior("smtp", Behavior { path: "bo@example.com", response: fault })
-    } else {
-      set_peer("smtp", fault)
-    }
+    if fault is :status(_) { helpers.answer_mail_to("bo", fault) } else { set_peer("smtp", fault) }
 
     _ = match request {
       "first" => ann.post("/packets/{id}/send", "")
@@ -213,7 +209,7 @@ test "when the sender's address is refused too, that's the end of it" {
   with_server(() => {
     ann = sign_up("ann")
     at_first = checkpoint()
-    for name in ["ann", "bo"] { helpers.refuse_mail_to(name) }
+    for name in ["ann", "bo"] { helpers.answer_mail_to(name, :status(550)) }
     id = send_packet(ann, "al, bo")
     al = link(at_first, "al")
 
@@ -230,7 +226,7 @@ test "a signer shows as undelivered only in their turn, and until they're asked 
   with_server(() => {
     ann = sign_up("ann")
     since = checkpoint()
-    helpers.refuse_mail_to("bo")
+    helpers.answer_mail_to("bo", :status(550))
     id = send_packet(ann, "al, bo cy")
     al = link(since, "al")
     _ = helpers.sign(al)
@@ -238,7 +234,7 @@ test "a signer shows as undelivered only in their turn, and until they're asked 
     expect standings(helpers.upload(ann, id, "v1")) == "signed undelivered signed"
     expect standings(helpers.upload(ann, id, "v2")) == "asked waiting waiting"
 
-    helpers.accept_mail_to("bo")
+    helpers.answer_mail_to("bo", :ok)
     _ = helpers.sign(al, "v2")
     wait(2s)
     expect standings(ann.get("/packets/{id}")) == "signed asked asked"
@@ -251,7 +247,7 @@ test "an older link still signs after a newer request is refused" {
     since = checkpoint()
     id = send_packet(ann, "bo")
     bo = link(since, "bo")
-    helpers.refuse_mail_to("bo")
+    helpers.answer_mail_to("bo", :status(550))
     _ = helpers.upload(ann, id, "v2")
     wait(2s)
     expect standings(ann.get("/packets/{id}")) == "undelivered"
@@ -268,7 +264,7 @@ test "any other mail that's refused is logged, and causes no mail" {
     bo = link(at_first, "bo")
 
     since = checkpoint()
-    helpers.refuse_mail_to(refused)
+    helpers.answer_mail_to(refused, :status(550))
     _ = if ending == "Voided" { helpers.decline(bo) } else { helpers.sign(bo) }
     wait(1m)
     expect since.outgoing_calls("MAIL").map(mail => mail.header("subject")) == ["{ending}: Lease"]
@@ -287,7 +283,7 @@ test "any other mail is tried again after a refusal that may not be about its ad
     bo = link(at_first, "bo")
 
     since = checkpoint()
-    scenarios.set_peer_behavior("smtp", Behavior { path: "bo@example.com", response: :status(554) })
+    helpers.answer_mail_to("bo", :status(554))
     _ = match subject {
       "Signed by everyone" => helpers.sign(bo)
       "Voided" => helpers.decline(bo)
@@ -296,7 +292,7 @@ test "any other mail is tried again after a refusal that may not be about its ad
     }
 
     wait(2s)
-    helpers.accept_mail_to("bo")
+    helpers.answer_mail_to("bo", :ok)
     wait(15m, jumps: 10)
     expect subjects(since, "bo") == ["{subject}: Lease"] and times_logged(since, id) == 0
   })
@@ -462,7 +458,7 @@ test "a mail to a former signer that fails is put under their name, and causes n
   with_server(() => {
     ann = sign_up("ann")
     since = checkpoint()
-    helpers.refuse_mail_to("al")
+    helpers.answer_mail_to("al", :status(550))
     id = send_packet(ann, "al cy, bo, ed")
     expect subjects(since, "ann") == ["Couldn't deliver: Lease"]
     expect standings(ann.get("/packets/{id}")) == "undelivered asked waiting waiting"

@@ -1,8 +1,8 @@
 import tasks
 import server/scenarios { anonymous, checkpoint, kill, power_loss, start, wait }
 import ./helpers {
-  digest, draft, draft_with, link, names_in, refusal_of, sign_all, sign_up, standings, story,
-  subjects, take_out, with_server,
+  digest, draft, draft_with, link, names_in, refusal_of, sign, sign_up, standings, story, subjects,
+  take_out, with_server,
 }
 
 with scenarios
@@ -124,9 +124,9 @@ test "before anyone has signed, a removal mails nobody, and signing goes on with
     expect page.contains("lease.pdf") and page.contains("rules.pdf")
     expect not page.contains("payroll.pdf") and not page.contains(digest("payroll.pdf"))
     expect anonymous().get("{al}/files/{digest("payroll.pdf")}").status() == 404
-    expect sign_all(al, "lease.pdf rules.pdf").status() == 303
+    expect sign(al, "lease.pdf rules.pdf").status() == 303
     expect subjects(since, "bo") == ["Please sign: Lease"]
-    expect sign_all(link(since, "bo"), "lease.pdf rules.pdf").status() == 303
+    expect sign(link(since, "bo"), "lease.pdf rules.pdf").status() == 303
 
     certificate = ann.get("/packets/{id}/certificate").body
     expect certificate.lines().filter(line => line.cut(' ').0.size == 64)
@@ -193,8 +193,7 @@ test "only a listed sender can take a document out, and only until the packet en
     since = checkpoint()
     (unsent, voided, withdrawn) = (draft_with(ann), draft_with(ann), draft_with(ann, "cy"))
     for id in [voided, withdrawn] { _ = ann.post("/packets/{id}/send", "") }
-    digests = ["lease.pdf", "payroll.pdf", "rules.pdf"].map(name => digest(name)).join(",")
-    _ = anonymous().post("{link(since, "al")}/decline", "digests={digests}", :form)
+    _ = helpers.decline(link(since, "al"), "lease.pdf payroll.pdf rules.pdf")
     _ = helpers.withdraw(ann, withdrawn)
 
     expect refusal_of(() => take_out(eve, unsent, "payroll.pdf")) == "404 not_found"

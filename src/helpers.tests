@@ -3,8 +3,8 @@ import codec
 import json
 import sha256
 import server/scenarios {
-  Behavior, Checkpoint, OutgoingCall, Reply, TestClient, anonymous, as_user, becomes_true,
-  checkpoint, mail_relay_address, wait,
+  Behavior, Checkpoint, OutgoingCall, PeerResponse, Reply, TestClient, anonymous, as_user,
+  becomes_true, checkpoint, mail_relay_address, wait,
 }
 import ./main
 
@@ -20,16 +20,10 @@ pub fn mails_to(since: Checkpoint, name: Str) -> List<OutgoingCall> {
   since.outgoing_calls("MAIL {name}@example.com")
 }
 
-// From now on, the relay answers 550 to mail for `name`.
-pub fn refuse_mail_to(name: Str) {
-  scenarios.set_peer_behavior("smtp", Behavior {
-    path: "{name}@example.com",
-    response: :status(550),
-  })
-}
-
-pub fn accept_mail_to(name: Str) {
-  scenarios.set_peer_behavior("smtp", Behavior { path: "{name}@example.com" })
+// From now on, this is how the relay answers mail for `name`. A 550 refuses it, and a 451 defers
+// it.
+pub fn answer_mail_to(name: Str, response: PeerResponse) {
+  scenarios.set_peer_behavior("smtp", Behavior { path: "{name}@example.com", response })
 }
 
 pub fn mailed_code(name: Str) -> Text {
@@ -91,9 +85,7 @@ pub fn send_lease(sender: TestClient, signed_by: Str) -> Text {
   since = checkpoint()
   id = draft_with(sender, "al, bo, ed", lease_files)
   expect sender.post("/packets/{id}/send", "").status() == 200
-  for name in signed_by.words() {
-    expect sign_all(link(since, name), lease_files).status() == 303
-  }
+  for name in signed_by.words() { expect sign(link(since, name), lease_files).status() == 303 }
 
   wait(2s)
   id
@@ -184,22 +176,18 @@ pub fn link_in(mail: OutgoingCall) -> Text {
   url.strip_prefix("http://localhost:8090") else panic("the link leads to another site")
 }
 
-// Posts the form that signs, as it is on a page whose one document said `contents`.
+// Posts the form that signs, as it is on a page whose documents each said one of these words.
 pub fn sign(path: Str, contents: Str = "v1") -> Reply {
-  anonymous().post("{path}/sign", "digests={digest(contents)}", :form)
-}
-
-// Posts the form that signs, as it is on a page whose documents said these words.
-pub fn sign_all(path: Str, contents: Str) -> Reply {
-  digests = contents.words().map(word => digest(word)).join(",")
-  anonymous().post("{path}/sign", "digests={digests}", :form)
+  anonymous().post("{path}/sign", "digests={digests(contents)}", :form)
 }
 
 // The same for the form that declines.
-pub fn decline_all(path: Str, contents: Str, reason: Str = "") -> Reply {
-  digests = contents.words().map(word => digest(word)).join(",")
-  anonymous().post("{path}/decline", "digests={digests}&reason={reason.percent_encode()}", :form)
+pub fn decline(path: Str, contents: Str = "v1", reason: Str = "") -> Reply {
+  form = "digests={digests(contents)}&reason={reason.percent_encode()}"
+  anonymous().post("{path}/decline", form, :form)
 }
+
+fn digests(contents: Str) -> Text { contents.words().map(word => digest(word)).join(",") }
 
 pub fn status(sender: TestClient, id: Str) -> Text { sender.get("/packets/{id}").text_at("status") }
 
@@ -208,9 +196,4 @@ pub fn standings(packet: Reply) -> Text {
   List<Text>
     .filled_by(packet.int_at("signers.size"), i => packet.text_at("signers.{i}.status"))
     .join(" ")
-}
-
-pub fn decline(path: Str, contents: Str = "v1", reason: Str = "") -> Reply {
-  form = "digests={digest(contents)}&reason={reason.percent_encode()}"
-  anonymous().post("{path}/decline", form, :form)
 }

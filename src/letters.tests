@@ -1,8 +1,8 @@
 // What signers are told about replacements and removals, in their mail and on their pages.
-import server/scenarios { Behavior, Checkpoint, anonymous, checkpoint, wait }
+import server/scenarios { Checkpoint, anonymous, checkpoint, wait }
 import ./helpers {
-  change_signer, link, mails_to, resend, send_lease, sign_all, sign_up, subjects, take_out, upload,
-  with_server,
+  change_signer, link, mails_to, resend, send_lease, sign, sign_up, status, subjects, take_out,
+  upload, with_server,
 }
 
 with scenarios
@@ -24,13 +24,6 @@ fn last_mail(since: Checkpoint, name: Str) -> Text {
   (mails_to(since, name).last() else panic("{name} has no mail")).body
 }
 
-fn defer_mail_to(name: Str) {
-  scenarios.set_peer_behavior("smtp", Behavior {
-    path: "{name}@example.com",
-    response: :status(451),
-  })
-}
-
 // Returns what a signer's page says of how things stand.
 fn status_on(path: Str) -> Text {
   rest = page(path).cut_text(`<p class="status">`).1 else panic("every page has a status")
@@ -44,7 +37,7 @@ test "a page says whether a replacement came after a signature, or after the fir
     id = helpers.draft_with(ann, "al cy, ed", helpers.lease_files)
     _ = ann.post("/packets/{id}/send", "")
     (al, cy) = (link(since, "al"), link(since, "cy"))
-    expect sign_all(al, helpers.lease_files).status() == 303
+    expect sign(al, helpers.lease_files).status() == 303
     _ = upload(ann, id, "new", name: "lease.pdf")
 
     turn = "It's your turn. Please read the documents, and then sign or decline."
@@ -89,7 +82,7 @@ test "a page blames a change of signer only if that ended its reader's turn afte
       reply = match step {
         "change" => change_signer(ann, id, 1, "di")
         "replace" => upload(ann, id, "new", name: "lease.pdf")
-        else => sign_all(al, "new schedule.pdf")
+        else => sign(al, "new schedule.pdf")
       }
 
       expect reply.status() < 400
@@ -113,7 +106,7 @@ test "a removal after a change of signer is told to everyone who had been asked"
     expect since.outgoing_calls("MAIL").is_empty()
     for path in [di, bo, ed] { expect told(page(path)) == "removed" }
 
-    expect sign_all(di, "lease.pdf").status() == 303
+    expect sign(di, "lease.pdf").status() == 303
     updated = last_mail(since, "bo")
     _ = resend(ann, id, 2)
     for text in [updated, last_mail(since, "bo"), page(bo)] {
@@ -121,7 +114,7 @@ test "a removal after a change of signer is told to everyone who had been asked"
     }
 
     expect subjects(since, "bo") == ["Updated, please sign: Lease", "Reminder, please sign: Lease"]
-    expect sign_all(bo, "lease.pdf").status() == 303 and told(page(bo)) == ""
+    expect sign(bo, "lease.pdf").status() == 303 and told(page(bo)) == ""
   })
 }
 
@@ -132,21 +125,21 @@ test "a signer is told of both a replacement and a removal, until they sign agai
     since = checkpoint()
     id = send_lease(ann, signed_by: "al bo")
     (al, bo) = (link(since, "al"), link(since, "bo"))
-    if is_deferred { defer_mail_to("bo") }
+    if is_deferred { helpers.answer_mail_to("bo", :status(451)) }
     _ = upload(ann, id, "new", name: "lease.pdf")
-    expect sign_all(al, "new schedule.pdf").status() == 303
+    expect sign(al, "new schedule.pdf").status() == 303
     wait(2s)
     _ = take_out(ann, id, "schedule.pdf")
     expect told(last_mail(since, "al")) == "removed"
 
-    expect sign_all(al, "new").status() == 303
-    helpers.accept_mail_to("bo")
+    expect sign(al, "new").status() == 303
+    helpers.answer_mail_to("bo", :ok)
     wait(10m, jumps: 10)
     for text in [last_mail(since, "bo"), page(bo)] { expect told(text) == "replaced removed" }
 
-    expect sign_all(bo, "new").status() == 303
+    expect sign(bo, "new").status() == 303
     _ = change_signer(ann, id, 1, "di")
-    expect sign_all(link(since, "di"), "new").status() == 303
+    expect sign(link(since, "di"), "new").status() == 303
     mail = last_mail(since, "bo")
     expect mail.contains("has changed a signer") and told(mail) == ""
   })
@@ -157,12 +150,12 @@ test "a first request that was deferred until after a signature says what has ha
   with_server(() => {
     ann = sign_up("ann")
     since = checkpoint()
-    defer_mail_to("al")
+    helpers.answer_mail_to("al", :status(451))
     id = send_lease(ann, signed_by: "")
-    helpers.accept_mail_to("al")
+    helpers.answer_mail_to("al", :ok)
     _ = resend(ann, id, 1)
     if has_signed {
-      expect sign_all(link(since, "al"), helpers.lease_files).status() == 303
+      expect sign(link(since, "al"), helpers.lease_files).status() == 303
     }
 
     _ = take_out(ann, id, "schedule.pdf")
@@ -201,7 +194,7 @@ test "after any steps, each request and each page tells of just what its reader 
         :sign(_) | :sign_in_turn => for seat in 0..3 {
           if step is :sign(chosen) and chosen != seat { continue }
           path = readers[seat].path else continue
-          if sign_all(path, files.join(" ")).status() == 303 {
+          if sign(path, files.join(" ")).status() == 303 {
             readers[seat] = Reader { name: readers[seat].name, path }
           }
         }

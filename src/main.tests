@@ -14,7 +14,7 @@ with scenarios
 // The next two tests find each route by themselves, and copy the requests that work here.
 fn set_up_customer(name: Str) -> Customer {
   (owner, spare) = (sign_up(name), log_in(name))
-  (signer, terms) = ("{name}-signer", "{name}'s terms")
+  (signer, terms) = ("{name}-signer", "{name}'s-terms")
   for ending in ["signed", "declined", "withdrawn", "open"] {
     since = checkpoint()
     id = draft(owner, "{name}-typo", title: "{name}'s lease").text_at("id")
@@ -263,7 +263,7 @@ test "a removal takes room for all that it stores, and for signing again" {
       if not is_signed { continue }
 
       for path in paths {
-        expect helpers.sign_all(path, names[gone..].join(" ")).status() == 303
+        expect helpers.sign(path, names[gone..].join(" ")).status() == 303
       }
 
       wait(2s)
@@ -344,7 +344,7 @@ test "whatever fails, a removal changes the documents and the signatures togethe
     since = checkpoint()
     id = helpers.draft_with(ann, "bo, cy", "a b")
     _ = ann.post("/packets/{id}/send", "")
-    _ = helpers.sign_all(link(since, "bo"), "a b")
+    _ = helpers.sign(link(since, "bo"), "a b")
     wait(2s)
     reply = simulate(() => helpers.take_out(ann, id, "a"))
 
@@ -383,7 +383,7 @@ test "whatever fails, a sender hears of a request that was refused" {
   with_server(() => {
     ann = sign_up("ann")
     since = checkpoint()
-    helpers.refuse_mail_to("cy")
+    helpers.answer_mail_to("cy", :status(550))
     id = send_packet(ann, "bo, cy")
     bo = link(since, "bo")
     reply = simulate(() => {

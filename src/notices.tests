@@ -1,7 +1,7 @@
 // Who is told that a packet has ended, after its signers have been changed.
 import server/scenarios { anonymous, checkpoint, wait }
 import ./helpers {
-  change_signer, decline_all, link, mails_to, send_lease, sign_up, subjects, upload, with_server,
+  change_signer, decline, link, mails_to, send_lease, sign_up, subjects, upload, with_server,
 }
 
 with scenarios
@@ -18,11 +18,7 @@ test "someone whose name is corrected while they wait to sign again is told of t
     since = checkpoint()
     _ = change_signer(ann, id, 2, "Bo Smith", "bo@example.com")
     _ = change_signer(ann, id, 2, "Bo Smyth", "Bo@example.com")
-    _ = if ending == "Voided" {
-      decline_all(al, "new schedule.pdf")
-    } else {
-      helpers.withdraw(ann, id)
-    }
+    _ = if ending == "Voided" { decline(al, "new schedule.pdf") } else { helpers.withdraw(ann, id) }
 
     names = (if ending == "Voided" { "ann al Bo ed" } else { "al Bo ed" }).words().list()
     for name in names { expect subjects(since, name) == ["{ending}: Lease"] }
@@ -40,7 +36,7 @@ test "a corrected signer isn't told of a decline if their place was never asked"
     since = checkpoint()
     id = send_lease(ann, signed_by: "")
     _ = change_signer(ann, id, 2, "Bo Smith", "bo@example.com")
-    expect decline_all(link(since, "al"), helpers.lease_files).status() == 303
+    expect decline(link(since, "al"), helpers.lease_files).status() == 303
     expect subjects(since, "ann") == ["Voided: Lease"] and subjects(since, "bo") == []
   })
 }
@@ -52,7 +48,7 @@ test "nor if their place has had another address since it was asked" {
     id = send_lease(ann, signed_by: "al bo")
     _ = upload(ann, id, "new", name: "lease.pdf")
     for name in ["di", "bo"] { _ = change_signer(ann, id, 2, name) }
-    expect decline_all(link(since, "al"), "new schedule.pdf").status() == 303
+    expect decline(link(since, "al"), "new schedule.pdf").status() == 303
     expect subjects(since, "bo") == ["Please sign: Lease", "No longer needed: Lease"]
     expect subjects(since, "di") == []
   })

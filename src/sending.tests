@@ -69,13 +69,13 @@ test "a resend reaches a signer whose request was refused, and ends no signature
   with_server(() => {
     ann = sign_up("ann")
     at_first = checkpoint()
-    helpers.refuse_mail_to("bo")
+    helpers.answer_mail_to("bo", :status(550))
     id = send_packet(ann, "al, bo")
     _ = sign(link(at_first, "al"))
     wait(2s)
 
     since = checkpoint()
-    helpers.accept_mail_to("bo")
+    helpers.answer_mail_to("bo", :ok)
     reply = helpers.resend(ann, id, 2)
     expect reply.status() == 200 and standings(reply) == "signed asked"
     expect subjects(since, "bo") == ["Reminder, please sign: Lease"]
@@ -378,7 +378,7 @@ test "a withdrawal drops the requests that are waiting, and its own mail may fai
     wait(1m)
     expect helpers.withdraw(ann, id).status() == 200
     set_peer("smtp", :ok)
-    helpers.refuse_mail_to("cy")
+    helpers.answer_mail_to("cy", :status(550))
     wait(15m, jumps: 10)
     expect subjects(since, "al") == ["Withdrawn: Lease"] and since.outgoing_calls("MAIL").size == 1
     expect story(ann, id).ends_with("withdrawn ann, undelivered cy")

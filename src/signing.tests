@@ -216,7 +216,7 @@ test "taking a document out ends the signatures that covered it, and those signe
     id = helpers.draft_with(ann, "al, bo, cy, di")
     _ = ann.post("/packets/{id}/send", "")
     (all, left) = ("lease.pdf payroll.pdf rules.pdf", "lease.pdf rules.pdf")
-    for name in ["al", "bo"] { _ = helpers.sign_all(link(at_first, name), all) }
+    for name in ["al", "bo"] { _ = helpers.sign(link(at_first, name), all) }
     (al, bo, cy) = (link(at_first, "al"), link(at_first, "bo"), link(at_first, "cy"))
 
     since = checkpoint()
@@ -224,18 +224,18 @@ test "taking a document out ends the signatures that covered it, and those signe
     expect helpers.standings(reply) == "asked waiting waiting waiting"
     expect story(ann, id).ends_with("signed bo, asked cy, removed ann, asked al")
     expect subjects(since, "al").size == 1 and since.outgoing_calls("MAIL").size == 1
-    for page in [anonymous().get(bo), anonymous().get(cy), helpers.sign_all(cy, left)] {
+    for page in [anonymous().get(bo), anonymous().get(cy), helpers.sign(cy, left)] {
       expect page.body.contains("A document was taken out") and not page.contains("replaced")
     }
 
     for (name, path) in [("al", al), ("bo", bo), ("cy", cy)] {
       expect subjects(since, name) == ["Updated, please sign: Lease"]
       expect mails_to(since, name)[0].body.contains("has taken a document out")
-      expect helpers.sign_all(path, left).status() == 303
+      expect helpers.sign(path, left).status() == 303
     }
 
     expect subjects(since, "di") == ["Please sign: Lease"]
-    expect helpers.sign_all(link(since, "di"), left).status() == 303
+    expect helpers.sign(link(since, "di"), left).status() == 303
     expect status(ann, id) == "complete"
 
     // Only those who signed it can still read it.
@@ -250,15 +250,15 @@ test "someone who keeps their turn through a removal isn't mailed, and can't sig
     at_first = checkpoint()
     id = helpers.draft_with(ann, "al cy", "lease.pdf payroll.pdf")
     _ = ann.post("/packets/{id}/send", "")
-    _ = helpers.sign_all(link(at_first, "al"), "lease.pdf payroll.pdf")
+    _ = helpers.sign(link(at_first, "al"), "lease.pdf payroll.pdf")
     cy = link(at_first, "cy")
 
     since = checkpoint()
     expect helpers.standings(helpers.take_out(ann, id, "payroll.pdf")) == "asked asked"
     expect subjects(since, "al") == ["Updated, please sign: Lease"] and subjects(since, "cy") == []
-    stale = helpers.sign_all(cy, "lease.pdf payroll.pdf")
+    stale = helpers.sign(cy, "lease.pdf payroll.pdf")
     expect stale.status() == 409 and stale.contains("taken out")
-    expect helpers.sign_all(cy, "lease.pdf").status() == 303 and status(ann, id) == "open"
+    expect helpers.sign(cy, "lease.pdf").status() == 303 and status(ann, id) == "open"
   })
 }
 
@@ -279,7 +279,7 @@ test "someone is told of every replacement and removal, and of a change that las
     id = helpers.draft_with(ann, "al, bo", "v1 payroll")
     _ = ann.post("/packets/{id}/send", "")
     var first = "al", contents = "v1 payroll"
-    _ = helpers.sign_all(link(since, first), contents)
+    _ = helpers.sign(link(since, first), contents)
     bo = link(since, "bo")
     for step in steps.words() {
       if step == "change" { first = "di" }
@@ -289,7 +289,7 @@ test "someone is told of every replacement and removal, and of a change that las
         "change" => change_signer(ann, id, 1, first)
         "replace" => upload(ann, id, "v2", name: "v1")
         "remove" => helpers.take_out(ann, id, "payroll")
-        else => helpers.sign_all(link(since, first), contents)
+        else => helpers.sign(link(since, first), contents)
       }
 
       expect reply.status() < 400
@@ -297,7 +297,7 @@ test "someone is told of every replacement and removal, and of a change that las
     }
 
     (page, later) = (anonymous().get(bo), checkpoint())
-    _ = helpers.sign_all(link(since, first), contents)
+    _ = helpers.sign(link(since, first), contents)
     expect subjects(later, "bo") == ["Updated, please sign: Lease"]
     for word in ["replaced", "take", "changed"] {
       expect page.body.contains(word) == causes.contains(word)
@@ -386,11 +386,11 @@ test "a file that someone signed keeps its name, whichever documents are taken o
     _ = upload(ann, id, "c", name: "c")
     _ = ann.post("/packets/{id}/send", "")
     al = link(since, "al")
-    expect helpers.sign_all(al, "a b c").status() == 303
+    expect helpers.sign(al, "a b c").status() == 303
 
     _ = helpers.take_out(ann, id, first)
     _ = upload(ann, id, "new", name: second)
-    expect helpers.sign_all(al, "a b c".replace(first, "").replace(second, "new")).status() == 303
+    expect helpers.sign(al, "a b c".replace(first, "").replace(second, "new")).status() == 303
     _ = helpers.take_out(ann, id, second)
     for _ in 0..2 {
       for (text, name) in [("a", "a"), ("b", "b"), ("c", "c"), ("new", second)] {
@@ -450,10 +450,10 @@ test "someone who declines can no longer download the documents" {
     since = checkpoint()
     id = helpers.send_lease(ann, signed_by: "al")
     (al, bo, files) = (link(since, "al"), link(since, "bo"), helpers.lease_files)
-    expect helpers.decline_all(bo, files, "Not me").status() == 303
+    expect helpers.decline(bo, files, "Not me").status() == 303
 
     expect downloads(bo, files) == "" and downloads(al, files) == files
-    for page in [anonymous().get(bo).body, helpers.sign_all(bo, files).body] {
+    for page in [anonymous().get(bo).body, helpers.sign(bo, files).body] {
       expect page.contains("Not me") and attributes(page, `href="`).is_empty()
       for name in files.words() {
         expect not page.contains(name) and not page.contains(digest(name))
@@ -473,7 +473,7 @@ test "once a packet is void, a signer keeps the files of a signature that has en
     id = helpers.send_lease(ann, signed_by: "al")
     (al, bo) = (link(since, "al"), link(since, "bo"))
     _ = upload(ann, id, "new", name: "lease.pdf")
-    expect helpers.decline_all(al, "new schedule.pdf").status() == 303
+    expect helpers.decline(al, "new schedule.pdf").status() == 303
 
     expect downloads(al, "lease.pdf schedule.pdf new") == "lease.pdf schedule.pdf"
     expect downloads(bo, "lease.pdf schedule.pdf new") == ""
@@ -560,7 +560,7 @@ test "of a last signature and a removal at the same time, just one is taken" {
     bo = link(since, "bo")
     (signed, removed) = simulate(
       only: [],
-      () => tasks.all(() => helpers.sign_all(bo, "a b"), () => helpers.take_out(ann, id, "b")),
+      () => tasks.all(() => helpers.sign(bo, "a b"), () => helpers.take_out(ann, id, "b")),
     )
     outcome = "{signed.status()} {removed.status()} {status(ann, id)}"
     expect outcome == "303 409 complete" or outcome == "409 200 open"
