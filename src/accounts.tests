@@ -1,6 +1,6 @@
 import json
 import server/scenarios { anonymous, checkpoint, set_peer, start, wait }
-import ./helpers { draft, mailed_code, with_server }
+import ./helpers { draft, mailed_code, send, with_server }
 
 with scenarios
 
@@ -96,7 +96,7 @@ test "an account that's no longer listed can only read, and its open packets go 
       helpers.upload(ann, id, "v2"),
       helpers.upload(ann, id, "v1"),
       helpers.upload(ann, unsent, "v1", name: "rules.txt"),
-      ann.post("/packets/{unsent}/send", ""),
+      send(ann, unsent),
       helpers.resend(ann, id, 1),
       helpers.resend(ann, id, 2),
       helpers.change_signer(ann, id, 1, "di"),

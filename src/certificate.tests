@@ -1,7 +1,7 @@
 import json
 import server/scenarios { anonymous, checkpoint, wait }
 import ./fields { FileName, Name, Title }
-import ./helpers { digest, link, send_packet, sign, sign_up, subjects, upload, with_server }
+import ./helpers { digest, link, send, send_packet, sign, sign_up, subjects, upload, with_server }
 import ./packet { Decline, Document, Person, Sender }
 import ./trail { Action }
 
@@ -69,7 +69,7 @@ test "a file and a person that a draft had by mistake are only in the certificat
     id = helpers.draft_with(ann, "jo", "lease.pdf wrong.pdf")
     _ = helpers.take_out(ann, id, "wrong.pdf")
     _ = helpers.change_signer(ann, id, 1, "al")
-    _ = ann.post("/packets/{id}/send", "")
+    _ = send(ann, id)
     al = link(since, "al")
     expect sign(al, "lease.pdf").status() == 303
 
@@ -92,7 +92,7 @@ test "a title can't list a file in the certificate, and a name can't add an addr
     groups = `[[{"name":"Pat <pat@bank.example>","email":"eve@example.com"}]]`
     id = ann.post("/packets", "\{\"title\":{title},\"groups\":{groups}}").text_at("id")
     _ = upload(ann, id, "v1")
-    _ = ann.post("/packets/{id}/send", "")
+    _ = send(ann, id)
     _ = sign(link(since, "eve"))
 
     certificate = ann.get("/packets/{id}/certificate").body

@@ -4,8 +4,8 @@ import server/scenarios {
   power_loss, set_peer, start, wait,
 }
 import ./helpers {
-  change_signer, draft, link, mails_to, send_packet, sign_up, standings, status, story, subjects,
-  with_server,
+  change_signer, draft, draft_with, link, mails_to, send, send_packet, sign_up, standings, status,
+  story, subjects, with_server,
 }
 
 with scenarios
@@ -69,10 +69,10 @@ test "a packet is sent once, and only with documents" {
   with_server(() => {
     ann = sign_up("ann")
     empty = draft(ann, "bo").text_at("id")
-    expect ann.post("/packets/{empty}/send", "").text_at("error") == "no_documents"
+    expect send(ann, empty).text_at("error") == "no_documents"
 
     id = send_packet(ann, "bo")
-    expect ann.post("/packets/{id}/send", "").text_at("error") == "already_sent"
+    expect send(ann, id).text_at("error") == "already_sent"
     expect helpers.upload(ann, id, "v1", name: "extra.txt").text_at("error") == "already_sent"
   })
 }
@@ -172,16 +172,15 @@ test "however any request to sign fails for good, its sender and the log are tol
   with_server(() => {
     ann = sign_up("ann")
     at_first = checkpoint()
-    id = draft(ann, if request == "next" { "al, bo" } else { "bo, al" }).text_at("id")
-    _ = helpers.upload(ann, id, "v1")
-    if request != "first" { _ = ann.post("/packets/{id}/send", "") }
+    id = draft_with(ann, if request == "next" { "al, bo" } else { "bo, al" }, "lease.txt=v1")
+    if request != "first" { _ = send(ann, id) }
     wait(2s)
 
     since = checkpoint()
     if fault is :status(_) { helpers.answer_mail_to("bo", fault) } else { set_peer("smtp", fault) }
 
     _ = match request {
-      "first" => ann.post("/packets/{id}/send", "")
+      "first" => send(ann, id)
       "next" => helpers.sign(link(at_first, "al"))
       "replaced" => helpers.upload(ann, id, "v2")
       else => helpers.resend(ann, id, 1)
@@ -373,7 +372,7 @@ test "the longest title and an awkward one reach the signer as they were written
       since = checkpoint()
       id = draft(ann, "bo", title: title).text_at("id")
       _ = helpers.upload(ann, id, "v1")
-      _ = ann.post("/packets/{id}/send", "")
+      _ = send(ann, id)
       expect subjects(since, "bo") == ["Please sign: {title}"]
     }
   })

@@ -1,8 +1,8 @@
 import tasks
 import server/scenarios { anonymous, checkpoint, kill, power_loss, start, wait }
 import ./helpers {
-  digest, draft, draft_with, link, names_in, refusal_of, sign, sign_up, standings, story, subjects,
-  take_out, with_server,
+  digest, draft, draft_with, link, names_in, refusal_of, send_packet, sign, sign_up, standings,
+  story, subjects, take_out, three_files, with_server,
 }
 
 with scenarios
@@ -93,12 +93,12 @@ test "a draft can lose all of its documents, and a name that's uploaded again go
       expect take_out(ann, id, name).status() == 200
     }
 
-    expect refusal_of(() => ann.post("/packets/{id}/send", "")) == "409 no_documents"
+    expect refusal_of(() => helpers.send(ann, id)) == "409 no_documents"
     for name in ["rules.pdf", "lease.pdf"] {
       expect helpers.upload(ann, id, name, name: name).status() == 201
     }
 
-    sent = ann.post("/packets/{id}/send", "")
+    sent = helpers.send(ann, id)
     expect sent.status() == 200 and names_in(sent) == "rules.pdf lease.pdf"
   })
 }
@@ -107,8 +107,7 @@ test "before anyone has signed, a removal mails nobody, and signing goes on with
   with_server(() => {
     ann = sign_up("ann")
     at_first = checkpoint()
-    id = draft_with(ann)
-    _ = ann.post("/packets/{id}/send", "")
+    id = send_packet(ann, "al, bo", three_files)
     al = link(at_first, "al")
 
     since = checkpoint()
@@ -142,8 +141,7 @@ test "an open packet keeps its last document, and takes none back" {
   with_server(() => {
     ann = sign_up("ann")
     since = checkpoint()
-    id = draft_with(ann)
-    _ = ann.post("/packets/{id}/send", "")
+    id = send_packet(ann, "al, bo", three_files)
     for name in ["lease.pdf", "payroll.pdf"] { expect take_out(ann, id, name).status() == 200 }
     expect refusal_of(() => take_out(ann, id, "rules.pdf")) == "409 last_document"
     expect refusal_of(() => helpers.upload(ann, id, "v2", name: "payroll.pdf"))
@@ -160,7 +158,7 @@ test "of two documents with the same bytes, the one that's left keeps its own na
     id = draft(ann, "al, bo").text_at("id")
     for name in ["a.pdf", "b.pdf"] { _ = helpers.upload(ann, id, "v1", name: name) }
     _ = take_out(ann, id, "a.pdf")
-    _ = ann.post("/packets/{id}/send", "")
+    _ = helpers.send(ann, id)
     al = link(since, "al")
     expect anonymous().get(al).contains("b.pdf") and not anonymous().get(al).contains("a.pdf")
 
@@ -180,7 +178,7 @@ test "of two documents with the same bytes, the one that's left keeps its own na
 test "a document that's taken out doesn't count towards the 50" {
   with_server(() => {
     ann = sign_up("ann")
-    id = draft_with(ann, names: List.filled_by(50, i => "{i}.pdf").join(" "))
+    id = draft_with(ann, documents: List.filled_by(50, i => "{i}.pdf").join(" "))
     expect helpers.upload(ann, id, "v1").text_at("error") == "too_many_documents"
     expect take_out(ann, id, "7.pdf").status() == 200
     expect helpers.upload(ann, id, "v1").status() == 201
@@ -192,8 +190,8 @@ test "only a listed sender can take a document out, and only until the packet en
     (ann, eve) = (sign_up("ann"), sign_up("eve"))
     since = checkpoint()
     (unsent, voided, withdrawn) = (draft_with(ann), draft_with(ann), draft_with(ann, "cy"))
-    for id in [voided, withdrawn] { _ = ann.post("/packets/{id}/send", "") }
-    _ = helpers.decline(link(since, "al"), "lease.pdf payroll.pdf rules.pdf")
+    for id in [voided, withdrawn] { _ = helpers.send(ann, id) }
+    _ = helpers.decline(link(since, "al"), three_files)
     _ = helpers.withdraw(ann, withdrawn)
 
     expect refusal_of(() => take_out(eve, unsent, "payroll.pdf")) == "404 not_found"
@@ -223,8 +221,7 @@ test "a late repeat of a removal's idempotency key doesn't take a new upload out
 test "when every document is taken out of a sent packet at the same time, one is left" {
   with_server(() => {
     ann = sign_up("ann")
-    id = draft_with(ann)
-    _ = ann.post("/packets/{id}/send", "")
+    id = send_packet(ann, "al, bo", three_files)
     wait(2s)
     names: List<Text> = ["lease.pdf", "payroll.pdf", "rules.pdf"]
     statuses = simulate(only: [], () => tasks.map(names, name => take_out(ann, id, name).status()))

@@ -66,28 +66,45 @@ pub fn take_out(sender: TestClient, id: Str, name: Str) -> Reply {
   sender.delete("/packets/{id}/documents/{name}")
 }
 
-// Drafts a packet with these documents, each of which says its own name, and returns its id.
+pub const lease_files = "lease.pdf schedule.pdf"
+pub const three_files = "lease.pdf payroll.pdf rules.pdf"
+
+// Drafts a packet with these documents, and returns its id. One that's written as "lease.txt=v1"
+// says "v1", and any other says its own name.
 pub fn draft_with(
   sender: TestClient,
   groups: Str = "al, bo",
-  names: Str = "lease.pdf payroll.pdf rules.pdf",
+  documents: Str = three_files,
 ) -> Text {
   id = draft(sender, groups).text_at("id")
-  for name in names.words() { expect upload(sender, id, name, name: name).status() == 201 }
+  for word in documents.words() {
+    expect upload(sender, id, contents_of(word), name: word.cut('=').0).status() == 201
+  }
+
   id
 }
 
-// The documents of `send_lease`, each of which says its own name.
-pub const lease_files = "lease.pdf schedule.pdf"
+fn contents_of(document: Str) -> Text { copy (document.cut('=').1 else document) }
 
-// Sends a packet to Al, then Bo, then Ed, and returns its id once these people have signed it.
-pub fn send_lease(sender: TestClient, signed_by: Str) -> Text {
+pub fn send(sender: TestClient, id: Str) -> Reply { sender.post("/packets/{id}/send", "") }
+
+// Drafts and sends a packet, and returns its id. The people in `signed_by` sign it first, and the
+// mail that each signature causes is waited for.
+pub fn send_packet(
+  sender: TestClient,
+  groups: Str,
+  documents: Str = "lease.txt=v1",
+  signed_by: Str = "",
+) -> Text {
   since = checkpoint()
-  id = draft_with(sender, "al, bo, ed", lease_files)
-  expect sender.post("/packets/{id}/send", "").status() == 200
-  for name in signed_by.words() { expect sign(link(since, name), lease_files).status() == 303 }
+  id = draft_with(sender, groups, documents)
+  expect send(sender, id).status() == 200
+  contents = documents.words().map(word => contents_of(word)).join(" ")
+  for name in signed_by.words() {
+    expect sign(link(since, name), contents).status() == 303
+    wait(2s)
+  }
 
-  wait(2s)
   id
 }
 
@@ -110,14 +127,6 @@ pub fn story(sender: TestClient, id: Str) -> Text {
   })
 
   steps.join(", ")
-}
-
-// Sends a packet whose one document says "v1", and returns its id.
-pub fn send_packet(sender: TestClient, groups: Str) -> Text {
-  id = draft(sender, groups).text_at("id")
-  expect upload(sender, id, "v1").status() == 201
-  expect sender.post("/packets/{id}/send", "").status() == 200
-  id
 }
 
 pub fn resend(sender: TestClient, id: Str, number: Int) -> Reply {

@@ -1,8 +1,8 @@
 // What signers are told about replacements and removals, in their mail and on their pages.
 import server/scenarios { Checkpoint, anonymous, checkpoint, wait }
 import ./helpers {
-  change_signer, link, mails_to, resend, send_lease, sign, sign_up, status, subjects, take_out,
-  upload, with_server,
+  change_signer, lease_files, link, mails_to, resend, send_packet, sign, sign_up, status, subjects,
+  take_out, upload, with_server,
 }
 
 with scenarios
@@ -34,10 +34,9 @@ test "a page says whether a replacement came after a signature, or after the fir
   with_server(() => {
     ann = sign_up("ann")
     since = checkpoint()
-    id = helpers.draft_with(ann, "al cy, ed", helpers.lease_files)
-    _ = ann.post("/packets/{id}/send", "")
+    id = send_packet(ann, "al cy, ed", lease_files)
     (al, cy) = (link(since, "al"), link(since, "cy"))
-    expect sign(al, helpers.lease_files).status() == 303
+    expect sign(al, lease_files).status() == 303
     _ = upload(ann, id, "new", name: "lease.pdf")
 
     turn = "It's your turn. Please read the documents, and then sign or decline."
@@ -50,7 +49,7 @@ test "a request says to read what's left after a removal, and to read again afte
   with_server(() => {
     ann = sign_up("ann")
     since = checkpoint()
-    id = send_lease(ann, signed_by: "al")
+    id = send_packet(ann, "al, bo, ed", lease_files, signed_by: "al")
     _ = take_out(ann, id, "schedule.pdf")
     expect last_mail(since, "al").lines()[2]
       == `ann@example.com has taken a document out of "Lease", so no earlier signature counts. `
@@ -76,7 +75,7 @@ test "a page blames a change of signer only if that ended its reader's turn afte
   with_server(() => {
     ann = sign_up("ann")
     since = checkpoint()
-    id = send_lease(ann, signed_by: "al bo")
+    id = send_packet(ann, "al, bo, ed", lease_files, signed_by: "al bo")
     (al, bo) = (link(since, "al"), link(since, "bo"))
     for step in steps.words() {
       reply = match step {
@@ -96,7 +95,7 @@ test "a removal after a change of signer is told to everyone who had been asked"
   with_server(() => {
     ann = sign_up("ann")
     at_first = checkpoint()
-    id = send_lease(ann, signed_by: "al bo")
+    id = send_packet(ann, "al, bo, ed", lease_files, signed_by: "al bo")
     _ = change_signer(ann, id, 1, "di")
     (di, bo, ed) = (link(at_first, "di"), link(at_first, "bo"), link(at_first, "ed"))
 
@@ -123,7 +122,7 @@ test "a signer is told of both a replacement and a removal, until they sign agai
   with_server(() => {
     ann = sign_up("ann")
     since = checkpoint()
-    id = send_lease(ann, signed_by: "al bo")
+    id = send_packet(ann, "al, bo, ed", lease_files, signed_by: "al bo")
     (al, bo) = (link(since, "al"), link(since, "bo"))
     if is_deferred { helpers.answer_mail_to("bo", :status(451)) }
     _ = upload(ann, id, "new", name: "lease.pdf")
@@ -151,12 +150,11 @@ test "a first request that was deferred until after a signature says what has ha
     ann = sign_up("ann")
     since = checkpoint()
     helpers.answer_mail_to("al", :status(451))
-    id = send_lease(ann, signed_by: "")
+    id = send_packet(ann, "al, bo, ed", lease_files)
+    wait(2s)
     helpers.answer_mail_to("al", :ok)
     _ = resend(ann, id, 1)
-    if has_signed {
-      expect sign(link(since, "al"), helpers.lease_files).status() == 303
-    }
+    if has_signed { expect sign(link(since, "al"), lease_files).status() == 303 }
 
     _ = take_out(ann, id, "schedule.pdf")
 
@@ -183,8 +181,7 @@ test "after any steps, each request and each page tells of just what its reader 
     ann = sign_up("ann")
     var since = checkpoint(), files = "a b c d".words().map(word => copy word)
     var readers = "al cy bo ed".words().map(name => Reader { name })
-    id = helpers.draft_with(ann, "al cy, bo, ed", files.join(" "))
-    _ = ann.post("/packets/{id}/send", "")
+    id = send_packet(ann, "al cy, bo, ed", files.join(" "))
     readers[0].path = link(since, "al")
     readers[1].path = link(since, "cy")
 

@@ -5,8 +5,8 @@ import server/request_search
 import server/scenarios { anonymous, checkpoint, wait }
 import server/two_worlds
 import ./helpers {
-  decline, digest, draft, link, log_in, mails_to, send_packet, sign, sign_up, status, story, upload,
-  with_server,
+  decline, digest, draft, link, log_in, mails_to, send, send_packet, sign, sign_up, status, story,
+  upload, with_server,
 }
 
 with scenarios
@@ -22,7 +22,7 @@ fn set_up_customer(name: Str) -> Customer {
     _ = upload(owner, id, "{name}'s payroll", name: "payroll.txt")
     expect helpers.take_out(owner, id, "payroll.txt").status() == 200
     expect helpers.change_signer(owner, id, 1, signer).status() == 200
-    _ = owner.post("/packets/{id}/send", "")
+    _ = send(owner, id)
     path = link(since, signer)
     _ = anonymous().get(path)
     if ending == "open" {
@@ -104,7 +104,7 @@ test "a signer can't tell which file was replaced before they signed" {
     )
 
     _ = upload(ann, id, "v1")
-    _ = ann.post("/packets/{id}/send", "")
+    _ = send(ann, id)
     bo = link(since, "bo")
     expect sign(bo).status() == 303
     worlds.also_get([bo, "{bo}/files/{digest("Di's terms")}"])
@@ -175,7 +175,7 @@ test "all that's stored for a packet counts against its sender, before anyone an
     expect_rows_are_counted()
 
     since = checkpoint()
-    _ = ann.post("/packets/{id}/send", "")
+    _ = send(ann, id)
     paths = helpers.links(since, "bo")
     others = List.filled_by(documents - 1, i => ",{digest("{i + 1}")}").join("")
     scenarios.set_peer("smtp", :down)  // so that the mail stays queued
@@ -230,7 +230,7 @@ test "a change of signer takes room for all that it stores, and for signing agai
 
     expect_rows_are_counted()
 
-    _ = ann.post("/packets/{id}/send", "")
+    _ = send(ann, id)
     form = "digests={List.filled(20, digest("v1")).join(",")}"
     for i in 0..8 {
       expect helpers.change_signer(ann, id, 1, "𝒜".repeat(100), "{i}@example.com").status() == 200
@@ -253,8 +253,7 @@ test "a removal takes room for all that it stores, and for signing again" {
     ann = sign_up("ann")
     since = checkpoint()
     names = List.filled_by(20, i => "{i}{"𝒜".repeat(198)}".percent_encode())
-    id = helpers.draft_with(ann, "{"bo ".repeat(10)}, ed", names.join(" "))
-    _ = ann.post("/packets/{id}/send", "")
+    id = send_packet(ann, "{"bo ".repeat(10)}, ed", names.join(" "))
     paths = helpers.links(since, "bo")
     for gone in 1..20 {
       (stored, counted) = (stored_bytes(), counted_bytes())
@@ -286,7 +285,7 @@ test "with an idempotency key, a write stores at most twice the room that it tak
       keyed = ann.with_header("idempotency-key", "{key}")
       match step {
         "draft" => id = draft(keyed, "bo ".repeat(100)).text_at("id")
-        "send" => expect keyed.post("/packets/{id}/send", "").status() == 200
+        "send" => expect send(keyed, id).status() == 200
         "resend" => expect helpers.resend(keyed, id, 1).status() == 200
         "change" => expect helpers.change_signer(keyed, id, 1, "di").status() == 200
         else => expect upload(keyed, id, step).status() is 200 | 201
@@ -342,10 +341,7 @@ test "whatever fails, a removal changes the documents and the signatures togethe
   with_server(() => {
     ann = sign_up("ann")
     since = checkpoint()
-    id = helpers.draft_with(ann, "bo, cy", "a b")
-    _ = ann.post("/packets/{id}/send", "")
-    _ = helpers.sign(link(since, "bo"), "a b")
-    wait(2s)
+    id = send_packet(ann, "bo, cy", "a b", signed_by: "bo")
     reply = simulate(() => helpers.take_out(ann, id, "a"))
 
     packet = ann.get("/packets/{id}")

@@ -1,7 +1,8 @@
 // Who is told that a packet has ended, after its signers have been changed.
 import server/scenarios { anonymous, checkpoint, wait }
 import ./helpers {
-  change_signer, decline, link, mails_to, send_lease, sign_up, subjects, upload, with_server,
+  change_signer, decline, lease_files, link, mails_to, send_packet, sign_up, subjects, upload,
+  with_server,
 }
 
 with scenarios
@@ -11,7 +12,7 @@ test "someone whose name is corrected while they wait to sign again is told of t
   with_server(() => {
     ann = sign_up("ann")
     at_first = checkpoint()
-    id = send_lease(ann, signed_by: "al bo")
+    id = send_packet(ann, "al, bo, ed", lease_files, signed_by: "al bo")
     _ = upload(ann, id, "new", name: "lease.pdf")
     (al, bo) = (link(at_first, "al"), link(at_first, "bo"))
 
@@ -34,9 +35,10 @@ test "a corrected signer isn't told of a decline if their place was never asked"
   with_server(() => {
     ann = sign_up("ann")
     since = checkpoint()
-    id = send_lease(ann, signed_by: "")
+    id = send_packet(ann, "al, bo, ed", lease_files)
+    wait(2s)
     _ = change_signer(ann, id, 2, "Bo Smith", "bo@example.com")
-    expect decline(link(since, "al"), helpers.lease_files).status() == 303
+    expect decline(link(since, "al"), lease_files).status() == 303
     expect subjects(since, "ann") == ["Voided: Lease"] and subjects(since, "bo") == []
   })
 }
@@ -45,7 +47,7 @@ test "nor if their place has had another address since it was asked" {
   with_server(() => {
     ann = sign_up("ann")
     since = checkpoint()
-    id = send_lease(ann, signed_by: "al bo")
+    id = send_packet(ann, "al, bo, ed", lease_files, signed_by: "al bo")
     _ = upload(ann, id, "new", name: "lease.pdf")
     for name in ["di", "bo"] { _ = change_signer(ann, id, 2, name) }
     expect decline(link(since, "al"), "new schedule.pdf").status() == 303
@@ -58,7 +60,7 @@ test "a former signer who was never themselves asked gets no mail, whoever had t
   with_server(() => {
     ann = sign_up("ann")
     at_first = checkpoint()
-    id = send_lease(ann, signed_by: "al bo")
+    id = send_packet(ann, "al, bo, ed", lease_files, signed_by: "al bo")
     _ = upload(ann, id, "new", name: "lease.pdf")
     wait(2s)
 

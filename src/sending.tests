@@ -164,8 +164,7 @@ test "a trail of 2,000 entries takes no more resends, changes or removals, but c
   with_server(() => {
     ann = sign_up("ann")
     set_peer("smtp", :down)
-    id = helpers.draft_with(ann, "al ".repeat(100), "lease.txt payroll.pdf rules.pdf")
-    _ = ann.post("/packets/{id}/send", "")
+    id = send_packet(ann, "al ".repeat(100), "lease.txt payroll.pdf rules.pdf")
     for version in 0..18 { _ = helpers.upload(ann, id, "{version}") }
     for _ in 0..76 { _ = helpers.resend(ann, id, 1) }
     expect helpers.resend(ann, id, 1).status() == 200
@@ -268,7 +267,7 @@ test "only the sender can change a signer, to a valid one, and a draft mails nob
     expect since.outgoing_calls("MAIL").is_empty()
 
     _ = helpers.upload(ann, unsent, "v1")
-    _ = ann.post("/packets/{unsent}/send", "")
+    _ = helpers.send(ann, unsent)
     expect helpers.resend(ann, unsent, 1).status() == 200
     expect helpers.links(since, "di").size == 2 and since.outgoing_calls("MAIL").size == 2
     expect story(ann, unsent)

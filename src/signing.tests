@@ -1,8 +1,8 @@
 import tasks
 import server/scenarios { Reply, anonymous, becomes_true, checkpoint, consistently, set_peer, wait }
 import ./helpers {
-  change_signer, digest, draft, link, mails_to, send_packet, sign_up, status, story, subjects,
-  upload, with_server,
+  change_signer, digest, draft, lease_files, link, mails_to, send, send_packet, sign_up, status,
+  story, subjects, three_files, upload, with_server,
 }
 
 with scenarios
@@ -19,7 +19,7 @@ test "a signer reads the documents on the page, and signs with its form" {
     id = draft(ann, "bo", title: "<b>Lease</b>").text_at("id")
     _ = upload(ann, id, "terms")
     _ = upload(ann, id, "<script>rules</script>", name: "house%20rules.html")
-    _ = ann.post("/packets/{id}/send", "")
+    _ = send(ann, id)
 
     var browser = anonymous().with_cookies()
     shown = browser.get(link(since, "bo"))
@@ -43,9 +43,7 @@ test "two documents with the same bytes are each downloaded under their own name
   with_server(() => {
     ann = sign_up("ann")
     since = checkpoint()
-    id = draft(ann, "bo").text_at("id")
-    for name in ["ours.txt", "yours.txt"] { _ = upload(ann, id, "terms", name: name) }
-    _ = ann.post("/packets/{id}/send", "")
+    _ = send_packet(ann, "bo", "ours.txt=terms yours.txt=terms")
 
     paths = attributes(anonymous().get(link(since, "bo")).body, `href="`)
     expect anonymous().get(paths[0]).header("content-disposition").contains(`"ours.txt"`)
@@ -72,7 +70,7 @@ test "after any uploads, the page's links give each document's bytes under its n
       documents[names[name].percent_encode()] = "v{version}"
     }
 
-    _ = ann.post("/packets/{id}/send", "")
+    _ = send(ann, id)
     saved = attributes(anonymous().get(link(since, "bo")).body, `href="`).map(path => {
       file = anonymous().get(path)
       name = file.header("content-disposition").cut_text("UTF-8''").1 else panic("it has no name")
@@ -87,10 +85,8 @@ test "a document whose name is invisible still has a link to click" {
   with_server(() => {
     ann = sign_up("ann")
     since = checkpoint()
-    id = draft(ann, "bo").text_at("id")
     name = each("\u{200b}", "\u{3164}", "\u{2800}")
-    _ = upload(ann, id, "small print", name: name.percent_encode())
-    _ = ann.post("/packets/{id}/send", "")
+    _ = send_packet(ann, "bo", name.percent_encode())
 
     page = anonymous().get(link(since, "bo")).body
     expect page.contains("{name}</a>") and not page.contains(">{name}</a>")
@@ -140,8 +136,7 @@ test "a replacement asks those who had signed again, in their order" {
   with_server(() => {
     ann = sign_up("ann")
     at_first = checkpoint()
-    id = send_packet(ann, "bo, cy, di")
-    for name in ["bo", "cy"] { _ = helpers.sign(link(at_first, name)) }
+    id = send_packet(ann, "bo, cy, di", signed_by: "bo cy")
     (bo, cy, di) = (link(at_first, "bo"), link(at_first, "cy"), link(at_first, "di"))
 
     since = checkpoint()
@@ -169,8 +164,7 @@ test "changing someone who has signed asks later groups again, and keeps the res
   with_server(() => {
     ann = sign_up("ann")
     at_first = checkpoint()
-    id = send_packet(ann, "al cy, bo, ed")
-    for name in ["al", "cy", "bo"] { _ = helpers.sign(link(at_first, name)) }
+    id = send_packet(ann, "al cy, bo, ed", signed_by: "al cy bo")
     (bo, ed) = (link(at_first, "bo"), link(at_first, "ed"))
 
     since = checkpoint()
@@ -213,10 +207,8 @@ test "taking a document out ends the signatures that covered it, and those signe
   with_server(() => {
     ann = sign_up("ann")
     at_first = checkpoint()
-    id = helpers.draft_with(ann, "al, bo, cy, di")
-    _ = ann.post("/packets/{id}/send", "")
-    (all, left) = ("lease.pdf payroll.pdf rules.pdf", "lease.pdf rules.pdf")
-    for name in ["al", "bo"] { _ = helpers.sign(link(at_first, name), all) }
+    left = "lease.pdf rules.pdf"
+    id = send_packet(ann, "al, bo, cy, di", three_files, signed_by: "al bo")
     (al, bo, cy) = (link(at_first, "al"), link(at_first, "bo"), link(at_first, "cy"))
 
     since = checkpoint()
@@ -248,9 +240,7 @@ test "someone who keeps their turn through a removal isn't mailed, and can't sig
   with_server(() => {
     ann = sign_up("ann")
     at_first = checkpoint()
-    id = helpers.draft_with(ann, "al cy", "lease.pdf payroll.pdf")
-    _ = ann.post("/packets/{id}/send", "")
-    _ = helpers.sign(link(at_first, "al"), "lease.pdf payroll.pdf")
+    id = send_packet(ann, "al cy", "lease.pdf payroll.pdf", signed_by: "al")
     cy = link(at_first, "cy")
 
     since = checkpoint()
@@ -276,8 +266,7 @@ test "someone is told of every replacement and removal, and of a change that las
   with_server(() => {
     ann = sign_up("ann")
     since = checkpoint()
-    id = helpers.draft_with(ann, "al, bo", "v1 payroll")
-    _ = ann.post("/packets/{id}/send", "")
+    id = send_packet(ann, "al, bo", "v1 payroll")
     var first = "al", contents = "v1 payroll"
     _ = helpers.sign(link(since, first), contents)
     bo = link(since, "bo")
@@ -350,7 +339,7 @@ test "a signer can read the old version of any document that they signed, under 
     id = draft(ann, "bo cy").text_at("id")
     _ = upload(ann, id, "lease 1")
     for text in ["rules 0", "rules 1"] { _ = upload(ann, id, text, name: "rules.txt") }
-    _ = ann.post("/packets/{id}/send", "")
+    _ = send(ann, id)
     (bo, cy) = (link(since, "bo"), link(since, "cy"))
     form = "digests={digest("lease 1")},{digest("rules 1")}"
     expect anonymous().post("{bo}/sign", form, :form).status() == 303
@@ -384,7 +373,7 @@ test "a file that someone signed keeps its name, whichever documents are taken o
     // The draft's order isn't the one that they were first added in.
     for name in ["c", "x"] { _ = helpers.take_out(ann, id, name) }
     _ = upload(ann, id, "c", name: "c")
-    _ = ann.post("/packets/{id}/send", "")
+    _ = send(ann, id)
     al = link(since, "al")
     expect helpers.sign(al, "a b c").status() == 303
 
@@ -411,7 +400,7 @@ test "once a packet is withdrawn, a signer is shown and sent only files that the
     id = draft(ann, "bo cy").text_at("id")
     _ = upload(ann, id, "rules 1", name: "rules.txt")
     _ = upload(ann, id, "lease 1")
-    _ = ann.post("/packets/{id}/send", "")
+    _ = send(ann, id)
     (bo, cy) = (link(since, "bo"), link(since, "cy"))
     form = "digests={digest("rules 1")},{digest("lease 1")}"
     expect anonymous().post("{bo}/sign", form, :form).status() == 303
@@ -448,8 +437,8 @@ test "someone who declines can no longer download the documents" {
   with_server(() => {
     ann = sign_up("ann")
     since = checkpoint()
-    id = helpers.send_lease(ann, signed_by: "al")
-    (al, bo, files) = (link(since, "al"), link(since, "bo"), helpers.lease_files)
+    id = send_packet(ann, "al, bo, ed", lease_files, signed_by: "al")
+    (al, bo, files) = (link(since, "al"), link(since, "bo"), lease_files)
     expect helpers.decline(bo, files, "Not me").status() == 303
 
     expect downloads(bo, files) == "" and downloads(al, files) == files
@@ -470,7 +459,7 @@ test "once a packet is void, a signer keeps the files of a signature that has en
   with_server(() => {
     ann = sign_up("ann")
     since = checkpoint()
-    id = helpers.send_lease(ann, signed_by: "al")
+    id = send_packet(ann, "al, bo, ed", lease_files, signed_by: "al")
     (al, bo) = (link(since, "al"), link(since, "bo"))
     _ = upload(ann, id, "new", name: "lease.pdf")
     expect helpers.decline(al, "new schedule.pdf").status() == 303
@@ -555,8 +544,7 @@ test "of a last signature and a removal at the same time, just one is taken" {
   with_server(() => {
     ann = sign_up("ann")
     since = checkpoint()
-    id = helpers.draft_with(ann, "bo", "a b")
-    _ = ann.post("/packets/{id}/send", "")
+    id = send_packet(ann, "bo", "a b")
     bo = link(since, "bo")
     (signed, removed) = simulate(
       only: [],
@@ -571,8 +559,7 @@ test "a decline voids the packet, and the sender and everyone who was asked are 
   with_server(() => {
     ann = sign_up("ann")
     at_first = checkpoint()
-    id = send_packet(ann, "bo, cy di, ed")
-    _ = helpers.sign(link(at_first, "bo"))
+    id = send_packet(ann, "bo, cy di, ed", signed_by: "bo")
     (cy, di) = (link(at_first, "cy"), link(at_first, "di"))
 
     since = checkpoint()
