@@ -206,3 +206,8 @@ pub fn standings(packet: Reply) -> Text {
     .filled_by(packet.int_at("signers.size"), i => packet.text_at("signers.{i}.status"))
     .join(" ")
 }
+
+// Returns the value of each attribute in the page that follows `start`.
+pub fn attributes(html: Str, start: Str) -> List<Text> {
+  html.split_text(start).list()[1..].map(rest => copy rest.cut('"').0)
+}

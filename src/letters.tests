@@ -91,6 +91,97 @@ test "a page blames a change of signer only if that ended its reader's turn afte
   })
 }
 
+test "someone who may have read a document, but hasn't signed, is told that it was replaced" {
+  with_server(() => {
+    ann = sign_up("ann")
+    since = checkpoint()
+    id = send_packet(ann, "bo")
+    wait(2s)
+    _ = upload(ann, id, "v2")
+    expect subjects(since, "bo") == ["Please sign: Lease", "Updated, please sign: Lease"]
+  })
+}
+
+test "someone is told of every replacement and removal, and of a change that last ended their turn" {
+  (steps, causes) = each(
+    ("remove replace", "replaced take"),
+    ("replace remove", "replaced take"),
+    ("replace sign remove", "replaced take"),
+    ("remove change", "take"),
+    ("change sign remove", "take"),
+    ("change remove", "take changed"),
+    ("remove sign change", "take changed"),
+  )
+
+  with_server(() => {
+    ann = sign_up("ann")
+    since = checkpoint()
+    id = send_packet(ann, "al, bo", "v1 payroll")
+    var first = "al", contents = "v1 payroll"
+    _ = sign(link(since, first), contents)
+    bo = link(since, "bo")
+    for step in steps.words() {
+      if step == "change" { first = "di" }
+      if step == "replace" { contents = contents.replace("v1", "v2") }
+      if step == "remove" { contents = contents.replace("payroll", "") }
+      reply = match step {
+        "change" => change_signer(ann, id, 1, first)
+        "replace" => upload(ann, id, "v2", name: "v1")
+        "remove" => take_out(ann, id, "payroll")
+        else => sign(link(since, first), contents)
+      }
+
+      expect reply.status() < 400
+      wait(2s)
+    }
+
+    (page, later) = (anonymous().get(bo), checkpoint())
+    _ = sign(link(since, first), contents)
+    expect subjects(later, "bo") == ["Updated, please sign: Lease"]
+    for word in ["replaced", "take", "changed"] {
+      expect page.body.contains(word) == causes.contains(word)
+      expect mails_to(later, "bo")[0].body.contains(word) == causes.contains(word)
+    }
+  })
+}
+
+test "someone is told of a replacement just if there was one since they were first asked" {
+  (steps, is_told) = each(
+    ("replace change", true),
+    ("change replace", true),
+    ("change sign replace", true),
+    ("replace sign change", true),
+    ("change change", false),
+  )
+
+  with_server(() => {
+    ann = sign_up("ann")
+    since = checkpoint()
+    id = send_packet(ann, "a, bo")
+    _ = sign(link(since, "a"))
+    bo = link(since, "bo")
+    var first = "a", contents = "v1"
+    for step in steps.words() {
+      if step == "change" { first.add("a") }
+      if step == "replace" { contents = "v2" }
+      reply = match step {
+        "change" => change_signer(ann, id, 1, first)
+        "replace" => upload(ann, id, contents)
+        else => sign(link(since, first), contents)
+      }
+
+      expect reply.status() < 400
+      wait(2s)
+    }
+
+    expect anonymous().get(bo).contains("replaced") == is_told
+    later = checkpoint()
+    _ = sign(link(since, first), contents)
+    expect subjects(later, "bo") == ["Updated, please sign: Lease"]
+    expect mails_to(later, "bo")[0].body.contains("replaced") == is_told
+  })
+}
+
 test "a removal after a change of signer is told to everyone who had been asked" {
   with_server(() => {
     ann = sign_up("ann")
