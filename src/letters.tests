@@ -111,17 +111,21 @@ test "someone is told of every replacement and removal, and of a change that las
     ("change sign remove", "take"),
     ("change remove", "take changed"),
     ("remove sign change", "take changed"),
+    ("replace change", "replaced"),
+    ("change replace", "replaced"),
+    ("change sign replace", "replaced"),
+    ("replace sign change", "replaced changed"),
+    ("change change", "changed"),
   )
 
   with_server(() => {
     ann = sign_up("ann")
     since = checkpoint()
-    id = send_packet(ann, "al, bo", "v1 payroll")
     var first = "al", contents = "v1 payroll"
-    _ = sign(link(since, first), contents)
+    id = send_packet(ann, "al, bo", contents, signed_by: first)
     bo = link(since, "bo")
-    for step in steps.words() {
-      if step == "change" { first = "di" }
+    for number, step in steps.words().list() {
+      if step == "change" { first = "new{number}" }
       if step == "replace" { contents = contents.replace("v1", "v2") }
       if step == "remove" { contents = contents.replace("payroll", "") }
       reply = match step {
@@ -142,43 +146,6 @@ test "someone is told of every replacement and removal, and of a change that las
       expect page.body.contains(word) == causes.contains(word)
       expect mails_to(later, "bo")[0].body.contains(word) == causes.contains(word)
     }
-  })
-}
-
-test "someone is told of a replacement just if there was one since they were first asked" {
-  (steps, is_told) = each(
-    ("replace change", true),
-    ("change replace", true),
-    ("change sign replace", true),
-    ("replace sign change", true),
-    ("change change", false),
-  )
-
-  with_server(() => {
-    ann = sign_up("ann")
-    since = checkpoint()
-    id = send_packet(ann, "a, bo")
-    _ = sign(link(since, "a"))
-    bo = link(since, "bo")
-    var first = "a", contents = "v1"
-    for step in steps.words() {
-      if step == "change" { first.add("a") }
-      if step == "replace" { contents = "v2" }
-      reply = match step {
-        "change" => change_signer(ann, id, 1, first)
-        "replace" => upload(ann, id, contents)
-        else => sign(link(since, first), contents)
-      }
-
-      expect reply.status() < 400
-      wait(2s)
-    }
-
-    expect anonymous().get(bo).contains("replaced") == is_told
-    later = checkpoint()
-    _ = sign(link(since, first), contents)
-    expect subjects(later, "bo") == ["Updated, please sign: Lease"]
-    expect mails_to(later, "bo")[0].body.contains("replaced") == is_told
   })
 }
 
@@ -260,7 +227,7 @@ type Seat = Int where 0 <= it < 4
 type Step = sign(Seat) | sign_in_turn | replace | remove | change(Seat) | resend(Seat)
 type Steps = List<Step> where it.size <= 14
 
-// The model knows only the ticket's words: what has happened since someone last signed, or since
+// The model keeps only what has happened since someone last signed, or if they never have, since
 // they were first mailed.
 data Reader { name: Text, path: Text? = none, is_replaced: Bool = false, is_removed: Bool = false }
 

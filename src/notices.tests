@@ -43,7 +43,7 @@ test "a corrected signer isn't told of a decline if their place was never asked"
   })
 }
 
-test "nor if their place has had another address since it was asked" {
+test "a signer isn't told of a decline if their place has had another address since it was asked" {
   with_server(() => {
     ann = sign_up("ann")
     since = checkpoint()
