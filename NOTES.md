@@ -24,6 +24,7 @@ These are the ones that neither SPEC.md nor README.md gives.
 - A document can be any file but an empty one. Uploading its current bytes again changes nothing, and putting an older version back revives no signature.
 - A packet that has been sent takes no document under a new name, or under one that was taken out. A draft takes either, at the end of its list.
 - A signer can download the current files, and older ones that they signed, under the names that those had. A file still counts as signed after that signature has ended.
+- A download by digest can have the name of another document with the same bytes.
 
 ### Signers and their links
 - A packet's title, its groups and the number of signers in each are fixed when it's drafted. An address that's listed twice is two signers, each with their own link.
@@ -53,12 +54,14 @@ These are the ones that neither SPEC.md nor README.md gives.
 - A removal adds one `removed` entry, a resend one `resent`, and a withdrawal one `withdrawn`, with the reason. A change of signer adds one `signer_changed`, even in a draft, with the new `who` and `name`, and `old_who` and `old_name`.
 - Every entry goes on naming the person whom it was about, and so does "Couldn't deliver".
 - Only a complete packet has a certificate, but the sender can read the rest of any packet. The certificate shows signers each other's addresses, and the former signers. Its title and names are in quotes, since they're just what the sender typed, and only an address shows who had a link.
+- Signers' certificates show the draft's trail, with any file or person that was there by mistake, which a new draft avoids.
 
 ### Refusals
 - A packet that has ended answers any step with 409, and a sender's with the code `complete`, `voided` or `withdrawn`, except that sending it again gets `already_sent`. A resend or a withdrawal of a draft gets 409 `not_sent`.
 - A resend or a change gets 404 first if there's no such signer. In an open packet, a resend out of turn gets 409 `already_signed`, or else `not_your_turn`.
 - A removal from a packet that hasn't ended gets the first that applies of 404 for a name that it doesn't have, 409 `last_document` for an open packet's last, and 409 for a full trail or room.
 - An upload, a removal, a resend or a change of signer that repeats an `idempotency-key` isn't done again, and gets 409 `already_done`. Drafting, sending and withdrawing get their first reply.
+- If two signers send the same `idempotency-key`, the second gets 409, but a browser sends none.
 - If a signer's answer meets the hourly limit or a full store, their page says that it wasn't recorded, and to try later. If a failure may have saved it, the page says to check.
 
 ### Accounts
